@@ -11,3 +11,16 @@ pub table Kind       | scarcity: Int {
 }
 
 pub Kind is Json
+
+// Whether a machine of this kind will do for a patron with these needs.
+pub fn Kind.suits(self, needs: Kind) -> Bool {
+  claim result == match needs {
+    :short_stay => true
+    :ordinary => self is not :short_stay
+    :scanner => self is :scanner | :accessible_scanner
+    :accessible => self is :accessible | :accessible_scanner
+    :accessible_scanner => self is :accessible_scanner
+  }
+
+  self == needs or @scarcity > needs.scarcity
+}

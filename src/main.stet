@@ -6,14 +6,26 @@ import settings
 import system
 import server/config
 import server/http
+import server/jobs
 import server/saved_state
 import ./access
 import ./api/librarians
+import ./api/patrons
 import ./state { database }
 
 fn add_routes(edit router: http.Router<Text>) {
   librarians.add_routes(edit router)
+  patrons.add_routes(edit router)
   router.health("/healthz", () => true)
+  router.background(forget_ended_visits)
+}
+
+fn forget_ended_visits() {
+  jobs.when_due(
+    database,
+    state => state.visits.times(it => it.forgotten),
+    (state, _, id) => state.visits.remove(id),
+  )
 }
 
 fn main() {

@@ -1,0 +1,52 @@
+// A patron's visit, from taking a ticket to leaving.
+import json { Json }
+import server/store
+import ./kinds { Kind }
+
+// How long a patron can still look up why their visit ended.
+const memory_time = 1h
+
+pub table guaranteed_time(needs: Kind) -> Duration {
+  :short_stay => 15m
+  :ordinary or :scanner or :accessible or :accessible_scanner => 60m
+}
+
+pub type Span = Duration where it >= 0s
+
+pub data Visit {
+  number: Int,  // Shown on screens. It counts up in the order that patrons join.
+  pin: Text,    // Typed at the machine, so that nobody else can take the patron's turn.
+  needs: Kind,
+  guaranteed: Span,  // of the session that's running, or else of the next
+  stage: Stage,
+}
+
+pub type Stage = waiting(Place) | ended(Ending)
+
+pub data Place { since: Moment }
+
+pub data Ending { reason: EndReason, at: Moment }
+
+pub type EndReason = left
+pub EndReason is Json
+
+pub fn Visit.end(edit self, reason: EndReason, now: Moment) {
+  @stage = :ended(Ending { reason, at: now })
+}
+
+// Those who need equipment come first, since fewer machines will do for them. That costs the others
+// nothing on the machines that have none.
+fn Visit.priority(self) -> Int {
+  if @needs is :short_stay | :ordinary { 2 } else { 1 }
+}
+
+pub data VisitIndexes { line: store.Index<(Int, Int)>, forgotten: store.Due }
+
+pub VisitIndexes is store.Indexes<Text, Visit> {
+  fn add_keys(edit self, _id: Text, visit: Visit) {
+    match visit.stage {
+      :waiting(_) => @line.add((visit.priority(), visit.number))
+      :ended(ending) => @forgotten.add(ending.at + memory_time)
+    }
+  }
+}
