@@ -1,0 +1,76 @@
+// Shares some machines among the patrons in a line. Machines of one kind are interchangeable here.
+import ./kinds { Kind }
+
+// Returns the kind of machine that each patron gets, if any. Each in turn takes the plainest that
+// suits them. Between a scanner and an accessible machine, they take the one that those behind them
+// can better spare.
+pub fn assign(line: [Kind], machines: [Kind]) -> List<Kind?> {
+  claim result.size == line.size
+
+  // Nobody gets a machine that they can't use, or one that doesn't exist.
+  claim every at, given in result {
+    if given is some(kind) { kind.suits(line[at]) }
+  }
+
+  claim every kind: Kind { left_over(kind, machines, result) >= 0 }
+
+  // A machine is left over only if all who could use it have got one that's at least as plain.
+  claim every kind: Kind {
+    if left_over(kind, machines, result) > 0 { is_unwanted(kind, line, result) }
+  }
+
+  // Nor does it go to someone further back unless that's so of all who are ahead of them.
+  claim every at, given in result {
+    if given is some(kind) { is_unwanted(kind, line, result[..at]) }
+  }
+
+  var supply = tally(machines), demand = tally(line), assigned = List<Kind?>()
+  for needs in line {
+    invariant every kind: Kind { supply[Int(kind)] == left_over(kind, machines, assigned) }
+    invariant every kind: Kind { supply[Int(kind)] >= 0 }
+    invariant every kind: Kind {
+      if supply[Int(kind)] > 0 { is_unwanted(kind, line, assigned) }
+    }
+
+    demand[Int(needs)] -= 1
+    given = plainest(needs, supply, demand)
+    if given is some(kind) { supply[Int(kind)] -= 1 }
+    assigned.push(given)
+  }
+
+  assigned
+}
+
+spec fn left_over(kind: Kind, machines: [Kind], assigned: [Kind?]) -> Int {
+  machines.count(each => each == kind) - assigned.count(given => given == some(kind))
+}
+
+spec fn is_unwanted(kind: Kind, line: [Kind], assigned: [Kind?]) -> Bool {
+  assigned.size <= line.size and every at, given in assigned {
+    if kind.suits(line[at]) { given is some(other) and other.scarcity <= kind.scarcity }
+  }
+}
+
+// A count for each kind, in the order of `Kind.all`.
+type Tally = [Int; 5]
+
+fn tally(kinds: [Kind]) -> Tally {
+  claim every kind: Kind { result[Int(kind)] == kinds.count(each => each == kind) }
+
+  var counts = [0; 5]
+  for kind in kinds { counts[Int(kind)] += 1 }
+  counts
+}
+
+fn plainest(needs: Kind, supply: Tally, demand: Tally) -> Kind? {
+  claim if result is some(kind) { kind.suits(needs) and supply[Int(kind)] > 0 }
+  claim every other: Kind {
+    if other.suits(needs) and supply[Int(other)] > 0 {
+      result is some(kind) and kind.scarcity <= other.scarcity
+    }
+  }
+
+  Kind.all
+    .filter(kind => kind.suits(needs) and supply[Int(kind)] > 0)
+    .min_by(kind => (kind.scarcity, demand[Int(kind)] - supply[Int(kind)]))
+}

@@ -1,0 +1,42 @@
+test "a patron takes the plainest machine that will do" {
+  expect assign([:short_stay], Kind.all) == [some(:short_stay)]
+  expect assign([:ordinary], [:scanner, :short_stay, :ordinary]) == [some(:ordinary)]
+  expect assign([:ordinary], [:accessible_scanner, :accessible]) == [some(:accessible)]
+}
+
+test "a patron whom nothing suits doesn't hold up the line" {
+  expect assign([:scanner, :ordinary, :ordinary], [:ordinary]) == [none, some(:ordinary), none]
+}
+
+test "a patron who can use any equipment leaves what someone behind them needs" {
+  machines: List<Kind> = [:scanner, :accessible]
+  expect assign([:ordinary, :scanner], machines) == [some(:accessible), some(:scanner)]
+  expect assign([:ordinary, :accessible], machines) == [some(:scanner), some(:accessible)]
+}
+
+// Tries every way to share out the machines.
+fn most_served(line: [Kind], machines: [Kind]) -> Int {
+  needs = line.first() else return 0
+  var most = most_served(line[1..], machines)
+  for at, kind in machines {
+    if not kind.suits(needs) { continue }
+    most = max(most, 1 + most_served(line[1..], machines[..at] + machines[at + 1..]))
+  }
+
+  most
+}
+
+type Few = List<Kind> where it.size <= 6
+
+test "no other matching would serve more patrons" (line: Few, machines: Few) {
+  expect assign(line, machines).count(given => given is not none) == most_served(line, machines)
+}
+
+test "nor would one in any library of three machines and three patrons" {
+  triples = Kind.all.flat_map(a => Kind.all.flat_map(b => Kind.all.map(c => [a, b, c])))
+  for line in triples {
+    for machines in triples {
+      expect assign(line, machines).count(given => given is not none) == most_served(line, machines)
+    }
+  }
+}
