@@ -22,4 +22,4 @@ SPEC.md leaves these open. Each has the answer that the program gives today.
 3. A session is ended early only for someone who can use that machine.
 4. A patron whose computer fails goes to the front with exactly their unused minutes.
 5. Nobody is sent to a computer that is paused, is taken, or lacks what they need.
-6. Scarce equipment isn't given to someone for whom a plainer computer is free.
+6. Scarce equipment stays free while the plainer free computers can take everyone who could use them.

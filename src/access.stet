@@ -1,12 +1,38 @@
-// Who is calling.
+// Who is calling: a librarian with a token from the settings, or a machine with its own key.
+import codec
+import error
 import server/auth
 import server/config
 import server/http
+import server/verbs
+import ./state { database }
 
+const machine_role = 1
 pub const librarian_role = 2
+
+// This keeps a machine's id apart from that of a librarian with the same name.
+const machine_prefix = "machine:"
 
 pub type Librarian = http.Staff<Text>
 
+pub check AsMachine { pub readonly name: Text, pub readonly caller: http.SignedIn<Text> }
+
+pub AsMachine is verbs.Caller<Text> {
+  checks = ["machine"]
+
+  fn admit(take by: http.SignedIn<Text>, _given: (), edit _tx: verbs.NoDatabase) -> AsMachine {
+    if by.role != machine_role { fail error.forbidden("Only a machine may do that.") }
+    AsMachine { name: by.id.trim_prefix(machine_prefix), caller: by }
+  }
+}
+
 pub fn sign_in(librarians: config.Tokens, request: http.SignInRequest) -> auth.SignIn<Text> {
-  auth.by_proof(auth.verify_token(request.bearer(), librarians), librarian_role)
+  if auth.verify_token(request.bearer(), librarians) is some(proof) {
+    return auth.by_proof(proof, librarian_role)
+  }
+
+  auth.by_hash(request.bearer(), hash => {
+    name = database.state().machine_with_key(codec.hex(hash)) else return :unknown
+    :found("{machine_prefix}{name}", machine_role)
+  })
 }

@@ -1,9 +1,10 @@
 // What patrons, machines and librarians can do. Each action is one change to the State.
 import error
+import ./dispatch
 import ./kinds { Kind }
 import ./machines { Machine, MachineName }
 import ./state { State }
-import ./visits { Place, Visit }
+import ./visits { Call, Place, Visit }
 
 const max_machines = 1_000
 const max_waiting = 2_000
@@ -40,8 +41,35 @@ pub fn join(edit state: State, id: Str, needs: Kind, pin: Str, now: Moment) {
 }
 
 pub fn leave(edit state: State, id: Str, now: Moment) {
-  var visit = error.found(state.visits.get(id))
-  if visit.stage is :ended(_) { return }
-  visit.end(:left, now)
-  state.visits.put(id, visit)
+  visit = error.found(state.visits.get(id))
+  if visit.stage is not :ended(_) { state.visits.put(id, visit.ended(:left, now)) }
+}
+
+// A machine asks what to do next. Calls begin and lapse only here, so that it hears of them at
+// once.
+pub fn check_in(edit state: State, name: Str, now: Moment) {
+  machine = record_contact(edit state, name, now)
+  if state.occupant(name) is some((id, visit)) {
+    if not (visit.stage is :called(call) and call.time_left() == 0s) { return }
+    state.visits.put(id, visit.ended(:missed_call, now))
+  }
+
+  if dispatch.next_for_free(state, machine.kind, now) is some((id, visit)) {
+    call_patron(edit state, id, visit, name)
+  }
+}
+
+fn record_contact(edit state: State, name: Str, now: Moment) -> Machine {
+  var machine = error.found(state.machines.get(name))
+  if state.occupant(name) is some((id, _)) {
+    _ = state.visits.update(id, visit => visit.spend(machine.time_worked(now)))
+  }
+
+  machine.last_contact = now
+  state.machines.put(name, machine)
+  machine
+}
+
+fn call_patron(edit state: State, id: Str, visit: Visit, name: Str) {
+  state.visits.put(id, Visit { ..visit, stage: :called(Call { machine: name }) })
 }

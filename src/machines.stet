@@ -1,6 +1,7 @@
 // The library's computers.
 import server/store
 import ./kinds { Kind }
+import ./visits { Span }
 
 pub type MachineName = Text where is_machine_name(it), "must be 1 to 40 of a-z, 0-9 and -"
 
@@ -8,7 +9,20 @@ fn is_machine_name(name: Str) -> Bool {
   1 <= name.size <= 40 and name.bytes.all(byte => byte is 'a'..='z' | '0'..='9' | '-')
 }
 
-pub data Machine { kind: Kind, key_hash: Text }
+// A machine that says nothing for longer than this may be off or broken.
+const max_silence = 60s
+
+pub data Machine { kind: Kind, key_hash: Text, last_contact: Moment? = none }
+
+pub fn Machine.is_in_touch(self, now: Moment) -> Bool {
+  @last_contact is some(last) and last <= now and now - last <= max_silence
+}
+
+// How long the machine is known to have worked since it was last heard from. A patron is charged
+// only for this, so a dead machine, an outage or a clock that's reset costs them nothing.
+pub fn Machine.time_worked(self, now: Moment) -> Span {
+  if @last_contact is some(last) and @is_in_touch(now) { now - last } else { 0s }
+}
 
 pub data MachineIndexes { key_hash: store.Index<Text> }
 

@@ -11,11 +11,13 @@ import server/saved_state
 import ./access
 import ./api/librarians
 import ./api/patrons
+import ./api/screens
 import ./state { database }
 
 fn add_routes(edit router: http.Router<Text>) {
   librarians.add_routes(edit router)
   patrons.add_routes(edit router)
+  screens.add_routes(edit router)
   router.health("/healthz", () => true)
   router.background(forget_ended_visits)
 }

@@ -1,10 +1,38 @@
 // Shares some machines among the patrons in a line. Machines of one kind are interchangeable here.
 import ./kinds { Kind }
 
+// Returns the position of the patron that a free machine of this kind should call. `free` is all
+// the free machines, including that one.
+pub fn next_for_free(kind: Kind, line: [Kind], free: [Kind]) -> Int? {
+  claim if result is some(at) { is_fair_choice(kind, line, at) }
+
+  // It takes a patron only if every plainer machine that they could use is needed too.
+  claim if result is some(at) {
+    every other: Kind {
+      if other.suits(line[at]) and other.scarcity < kind.scarcity {
+        left_over(other, free, assign(line, free)) == 0
+      }
+    }
+  }
+
+  // It stays free only if there's another machine for everyone who could use it.
+  claim if result is none and free.has(kind) { is_unwanted(kind, line, assign(line, free)) }
+
+  matched = try assign(line, free).find(some(kind))
+
+  // Patrons with the same needs can trade machines, so the first of them gets the one that's ready.
+  line.find(line[matched])
+}
+
+// The patron can use the machine, and nobody with the same needs is ahead of them.
+spec fn is_fair_choice(kind: Kind, line: [Kind], at: Int) -> Bool {
+  0 <= at < line.size and kind.suits(line[at]) and not line[..at].has(line[at])
+}
+
 // Returns the kind of machine that each patron gets, if any. Each in turn takes the plainest that
 // suits them. Between a scanner and an accessible machine, they take the one that those behind them
 // can better spare.
-pub fn assign(line: [Kind], machines: [Kind]) -> List<Kind?> {
+fn assign(line: [Kind], machines: [Kind]) -> List<Kind?> {
   claim result.size == line.size
 
   // Nobody gets a machine that they can't use, or one that doesn't exist.

@@ -14,6 +14,12 @@ test "a patron who can use any equipment leaves what someone behind them needs" 
   expect assign([:ordinary, :accessible], machines) == [some(:scanner), some(:accessible)]
 }
 
+test "patrons with the same needs are called in order, whichever machine asks first" {
+  free: List<Kind> = [:ordinary, :scanner]
+  expect next_for_free(:scanner, [:ordinary], free) is none
+  expect next_for_free(each(free), [:ordinary, :ordinary], free) == 0
+}
+
 // Tries every way to share out the machines.
 fn most_served(line: [Kind], machines: [Kind]) -> Int {
   needs = line.first() else return 0

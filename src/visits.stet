@@ -3,6 +3,9 @@ import json { Json }
 import server/store
 import ./kinds { Kind }
 
+// How long a machine waits for the patron that it has called.
+const arrival_time = 5m
+
 // How long a patron can still look up why their visit ended.
 const memory_time = 1h
 
@@ -21,17 +24,29 @@ pub data Visit {
   stage: Stage,
 }
 
-pub type Stage = waiting(Place) | ended(Ending)
+pub type Stage = waiting(Place) | called(Call) | ended(Ending)
 
 pub data Place { since: Moment }
 
+pub data Call { machine: Text, held_for: Span = 0s }
+
+pub fn Call.time_left(self) -> Span { max(arrival_time - @held_for, 0s) }
+
 pub data Ending { reason: EndReason, at: Moment }
 
-pub type EndReason = left
+pub type EndReason = left | missed_call
 pub EndReason is Json
 
-pub fn Visit.end(edit self, reason: EndReason, now: Moment) {
-  @stage = :ended(Ending { reason, at: now })
+// Counts time for which the patron's machine was working.
+pub fn Visit.spend(edit self, time: Span) {
+  match edit @stage {
+    :called(call) => call.held_for += time
+    :waiting(_) | :ended(_) => {}
+  }
+}
+
+pub fn Visit.ended(self, reason: EndReason, now: Moment) -> Visit {
+  Visit { ..self, stage: :ended(Ending { reason, at: now }) }
 }
 
 // Those who need equipment come first, since fewer machines will do for them. That costs the others
@@ -40,12 +55,17 @@ fn Visit.priority(self) -> Int {
   if @needs is :short_stay | :ordinary { 2 } else { 1 }
 }
 
-pub data VisitIndexes { line: store.Index<(Int, Int)>, forgotten: store.Due }
+pub data VisitIndexes {
+  line: store.Index<(Int, Int)>,
+  machine: store.Index<Text>,
+  forgotten: store.Due,
+}
 
 pub VisitIndexes is store.Indexes<Text, Visit> {
   fn add_keys(edit self, _id: Text, visit: Visit) {
     match visit.stage {
       :waiting(_) => @line.add((visit.priority(), visit.number))
+      :called(call) => @machine.add_unique(call.machine)
       :ended(ending) => @forgotten.add(ending.at + memory_time)
     }
   }

@@ -30,16 +30,18 @@ data Ticket is Json {
   status: Status,
 }
 
-type Status = waiting(Waiting) | ended(Ended)
+type Status = waiting(Waiting) | called(Called) | ended(Ended)
 Status is Json { tag = :member("is") }
 
 data Waiting { position: Int }
+data Called { machine: Text, seconds_to_arrive: time.Seconds }
 data Ended { reason: EndReason }
 
 fn ticket(state: State, id: Str) -> Ticket {
   visit = error.found(state.visits.get(id))
   status: Status = match visit.stage {
     :waiting(_) => :waiting(Waiting { position: position(state, id) })
+    :called(call) => :called(Called { machine: call.machine, seconds_to_arrive: call.time_left() })
     :ended(ending) => :ended(Ended { reason: ending.reason })
   }
 

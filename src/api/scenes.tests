@@ -1,6 +1,6 @@
 // Helpers for the tests that run the real server on a simulated network, disk and clock.
 import json
-import server/scenarios { Reply, TestClient, anonymous, as_user }
+import server/scenarios { Reply, TestClient, anonymous, as_user, wait }
 import ../kinds { Kind }
 import ../main
 
@@ -14,11 +14,30 @@ pub fn librarian() -> TestClient {
   as_user("lee").with_header("authorization", "Bearer {librarian_token}")
 }
 
-// Adds a machine, and returns a client that has its key.
-pub fn install(name: Str, kind: Kind) -> TestClient {
+// Plays the program on one of the library's machines.
+pub data Terminal { client: TestClient }
+
+pub fn install(name: Str, kind: Kind) -> Terminal {
   body = json.object().put("name", name).put("kind", kind.name).finish()
   key = librarian().post("/machines", body).text_at("key")
-  as_user(name).with_header("authorization", "Bearer {key}")
+  Terminal { client: as_user(name).with_header("authorization", "Bearer {key}") }
+}
+
+pub fn Terminal.check_in(self) -> Reply { @client.post("/machine/check-in", "") }
+
+pub fn Terminal.shows(self) -> Text { @check_in().text_at("show") }
+
+pub fn Terminal.is_calling(self, patron: Patron) -> Bool {
+  screen = @check_in()
+  screen.text_at("show") == "calling" and screen.int_at("number") == patron.number
+}
+
+// Lets time pass while these machines check in twice a minute.
+pub fn run_for(time: Duration, terminals: [Terminal]) {
+  for round in 0..=time / 30s {
+    if round > 0 { wait(30s) }
+    for terminal in terminals { expect terminal.check_in().status() == 200 }
+  }
 }
 
 pub data Patron { id: Text, number: Int, pin: Text }

@@ -1,0 +1,33 @@
+// The routes that a machine calls. Each answers with what its screen should show, and is safe to
+// send again.
+import json { Json }
+import time
+import server/http { Request, Response }
+import server/verbs { Verbs }
+import ../access { AsMachine }
+import ../floor
+import ../state { database, State }
+
+pub fn add_routes(edit router: http.Router<Text>) {
+  router.write("POST /machine/check-in", check_in)
+}
+
+type Screen = free | calling(Calling)
+Screen is Json { tag = :member("show") }
+
+data Calling { number: Int, seconds_to_arrive: time.Seconds }
+
+fn screen(state: State, name: Str) -> Screen {
+  (_, visit) = state.occupant(name) else return :free
+  match visit.stage {
+    :called(call) => :calling(Calling { number: visit.number, seconds_to_arrive: call.time_left() })
+    :waiting(_) | :ended(_) => panic("a machine's occupant is at that machine")
+  }
+}
+
+fn check_in(machine: AsMachine, request: Request) -> Response {
+  database.write(request, machine.caller, (state, tx) => {
+    floor.check_in(edit state, machine.name, tx.now)
+    http.json_of(200, screen(state, machine.name))
+  })
+}
