@@ -4,7 +4,7 @@ import ./dispatch
 import ./kinds { Kind }
 import ./machines { Machine, MachineName }
 import ./state { State }
-import ./visits { Call, Place, Visit }
+import ./visits { Call, Place, Session, Visit }
 
 const max_machines = 1_000
 const max_waiting = 2_000
@@ -57,6 +57,31 @@ pub fn check_in(edit state: State, name: Str, now: Moment) {
   if dispatch.next_for_free(state, machine.kind, now) is some((id, visit)) {
     call_patron(edit state, id, visit, name)
   }
+}
+
+// The patron who was called sits down, and only now do their minutes begin.
+pub fn start_session(edit state: State, name: Str, pin: Str, now: Moment) {
+  _ = record_contact(edit state, name, now)
+  (id, visit) = state.occupant(name)
+    else fail error.conflict("This machine isn't calling anyone.", code: "not_calling")
+  if pin != visit.pin {
+    fail error.forbidden("That isn't this ticket's PIN.", code: "wrong_pin")
+  }
+
+  if visit.stage is :called(_) {
+    state.visits.put(id, Visit { ..visit, stage: :seated(Session { machine: name }) })
+  }
+}
+
+// The patron logs out. This takes their number so that a late request can't end the next session.
+pub fn finish_session(edit state: State, name: Str, number: Int, now: Moment) {
+  _ = record_contact(edit state, name, now)
+  (id, visit) = state.occupant(name) else return
+  if visit.number != number or visit.stage is not :seated(_) {
+    fail error.conflict("That ticket has no session on this machine.", code: "not_in_session")
+  }
+
+  state.visits.put(id, visit.ended(:finished, now))
 }
 
 fn record_contact(edit state: State, name: Str, now: Moment) -> Machine {

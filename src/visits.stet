@@ -24,7 +24,7 @@ pub data Visit {
   stage: Stage,
 }
 
-pub type Stage = waiting(Place) | called(Call) | ended(Ending)
+pub type Stage = waiting(Place) | called(Call) | seated(Session) | ended(Ending)
 
 pub data Place { since: Moment }
 
@@ -32,15 +32,28 @@ pub data Call { machine: Text, held_for: Span = 0s }
 
 pub fn Call.time_left(self) -> Span { max(arrival_time - @held_for, 0s) }
 
+// A session has no end time. Whatever it uses beyond the guarantee is extra time.
+pub data Session { machine: Text, used: Span = 0s }
+
 pub data Ending { reason: EndReason, at: Moment }
 
-pub type EndReason = left | missed_call
+pub type EndReason = left | missed_call | finished
 pub EndReason is Json
+
+// The guaranteed time that the patron hasn't had yet.
+pub fn Visit.unused(self) -> Span {
+  match @stage {
+    :waiting(_) | :called(_) => @guaranteed
+    :seated(session) => max(@guaranteed - session.used, 0s)
+    :ended(_) => 0s
+  }
+}
 
 // Counts time for which the patron's machine was working.
 pub fn Visit.spend(edit self, time: Span) {
   match edit @stage {
     :called(call) => call.held_for += time
+    :seated(session) => session.used += time
     :waiting(_) | :ended(_) => {}
   }
 }
@@ -66,6 +79,7 @@ pub VisitIndexes is store.Indexes<Text, Visit> {
     match visit.stage {
       :waiting(_) => @line.add((visit.priority(), visit.number))
       :called(call) => @machine.add_unique(call.machine)
+      :seated(session) => @machine.add_unique(session.machine)
       :ended(ending) => @forgotten.add(ending.at + memory_time)
     }
   }

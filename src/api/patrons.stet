@@ -30,11 +30,12 @@ data Ticket is Json {
   status: Status,
 }
 
-type Status = waiting(Waiting) | called(Called) | ended(Ended)
+type Status = waiting(Waiting) | called(Called) | seated(Seated) | ended(Ended)
 Status is Json { tag = :member("is") }
 
 data Waiting { position: Int }
 data Called { machine: Text, seconds_to_arrive: time.Seconds }
+data Seated { machine: Text }
 data Ended { reason: EndReason }
 
 fn ticket(state: State, id: Str) -> Ticket {
@@ -42,6 +43,7 @@ fn ticket(state: State, id: Str) -> Ticket {
   status: Status = match visit.stage {
     :waiting(_) => :waiting(Waiting { position: position(state, id) })
     :called(call) => :called(Called { machine: call.machine, seconds_to_arrive: call.time_left() })
+    :seated(session) => :seated(Seated { machine: session.machine })
     :ended(ending) => :ended(Ended { reason: ending.reason })
   }
 
@@ -50,7 +52,7 @@ fn ticket(state: State, id: Str) -> Ticket {
     number: visit.number,
     pin: visit.pin,
     needs: visit.needs,
-    guaranteed_seconds_left: visit.guaranteed,
+    guaranteed_seconds_left: visit.unused(),
     status,
   }
 }

@@ -1,5 +1,6 @@
 // Helpers for the tests that run the real server on a simulated network, disk and clock.
 import json
+import time
 import server/scenarios { Reply, TestClient, anonymous, as_user, wait }
 import ../kinds { Kind }
 import ../main
@@ -32,9 +33,24 @@ pub fn Terminal.is_calling(self, patron: Patron) -> Bool {
   screen.text_at("show") == "calling" and screen.int_at("number") == patron.number
 }
 
+pub fn Terminal.type_pin(self, pin: Str) -> Reply {
+  @client.post("/machine/start", json.object().put("pin", pin).finish())
+}
+
+pub fn Terminal.log_out(self, patron: Patron) -> Reply {
+  @client.post("/machine/finish", json.object().put("number", patron.number).finish())
+}
+
+// A new patron joins, is called to this machine and sits down.
+pub fn Terminal.seat(self, needs: Kind) -> Patron {
+  patron = join(needs)
+  expect @is_calling(patron) and @type_pin(patron.pin).text_at("show") == "session"
+  patron
+}
+
 // Lets time pass while these machines check in twice a minute.
-pub fn run_for(time: Duration, terminals: [Terminal]) {
-  for round in 0..=time / 30s {
+pub fn run_for(length: Duration, terminals: [Terminal]) {
+  for round in 0..=length / 30s {
     if round > 0 { wait(30s) }
     for terminal in terminals { expect terminal.check_in().status() == 200 }
   }
@@ -50,3 +66,8 @@ pub fn join(needs: Kind) -> Patron {
 pub fn Patron.ticket(self) -> Reply { anonymous().get("/tickets/{@id}") }
 pub fn Patron.position(self) -> Int { @ticket().int_at("status.position") }
 pub fn Patron.leave(self) -> Reply { anonymous().delete("/tickets/{@id}") }
+pub fn Patron.status(self) -> Text { @ticket().text_at("status.is") }
+
+pub fn Patron.unused(self) -> Duration {
+  json.decode<time.Seconds>(@ticket().json_at("guaranteed_seconds_left"))
+}

@@ -10,17 +10,22 @@ import ../state { database, State }
 
 pub fn add_routes(edit router: http.Router<Text>) {
   router.write("POST /machine/check-in", check_in)
+  router.write("POST /machine/start", start_session)
+  router.write("POST /machine/finish", finish_session)
 }
 
-type Screen = free | calling(Calling)
+type Screen = free | calling(Calling) | session(InSession)
 Screen is Json { tag = :member("show") }
 
 data Calling { number: Int, seconds_to_arrive: time.Seconds }
+data InSession { number: Int, guaranteed_seconds_left: time.Seconds }
 
 fn screen(state: State, name: Str) -> Screen {
   (_, visit) = state.occupant(name) else return :free
   match visit.stage {
     :called(call) => :calling(Calling { number: visit.number, seconds_to_arrive: call.time_left() })
+    :seated(_) =>
+      :session(InSession { number: visit.number, guaranteed_seconds_left: visit.unused() })
     :waiting(_) | :ended(_) => panic("a machine's occupant is at that machine")
   }
 }
@@ -28,6 +33,24 @@ fn screen(state: State, name: Str) -> Screen {
 fn check_in(machine: AsMachine, request: Request) -> Response {
   database.write(request, machine.caller, (state, tx) => {
     floor.check_in(edit state, machine.name, tx.now)
+    http.json_of(200, screen(state, machine.name))
+  })
+}
+
+data Start is Json { pin: Text }
+
+fn start_session(machine: AsMachine, request: Request, start: Start) -> Response {
+  database.write(request, machine.caller, (state, tx) => {
+    floor.start_session(edit state, machine.name, start.pin, tx.now)
+    http.json_of(200, screen(state, machine.name))
+  })
+}
+
+data Finish is Json { number: Int }
+
+fn finish_session(machine: AsMachine, request: Request, finish: Finish) -> Response {
+  database.write(request, machine.caller, (state, tx) => {
+    floor.finish_session(edit state, machine.name, finish.number, tx.now)
     http.json_of(200, screen(state, machine.name))
   })
 }

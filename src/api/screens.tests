@@ -56,3 +56,42 @@ test "machines and librarians can't do each other's work" {
     expect stranger.post("/machine/check-in", "").status() == 401
   })
 }
+
+test "only the patron who was called can sit down, and their minutes begin when they do" {
+  with_server(() => {
+    pc = install("pc", :ordinary)
+    ann = join(:ordinary)
+    expect pc.type_pin(ann.pin).text_at("error") == "not_calling"
+    run_for(3m, [pc])
+    expect pc.type_pin("guess").text_at("error") == "wrong_pin"
+    wait(20s)
+    expect pc.type_pin(ann.pin).int_at("guaranteed_seconds_left") == 3600
+
+    // Typing the PIN again doesn't start the hour again.
+    run_for(10m, [pc])
+    expect pc.type_pin(ann.pin).status() == 200
+    expect ann.unused().round_up(10s) == 50m
+  })
+}
+
+test "a session extends while nobody waiting can use its machine" {
+  with_server(() => {
+    (quick, _) = (install("quick", :short_stay), install("scan", :scanner))
+    ann = quick.seat(:short_stay)
+    _ = (join(:ordinary), join(:scanner))
+    run_for(25m, [quick])
+    expect ann.status() == "seated" and ann.unused() == 0s
+  })
+}
+
+test "logging out frees the machine, and a late repeat doesn't end the next session" {
+  with_server(() => {
+    pc = install("pc", :ordinary)
+    ann = pc.seat(:ordinary)
+    for _ in 0..2 { expect pc.log_out(ann).text_at("show") == "free" }
+    expect ann.ticket().text_at("status.reason") == "finished"
+
+    bo = pc.seat(:ordinary)
+    expect pc.log_out(ann).status() == 409 and bo.status() == "seated"
+  })
+}
