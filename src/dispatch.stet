@@ -3,13 +3,23 @@
 import ./kinds { Kind }
 import ./matching
 import ./state { State }
-import ./visits { Visit }
+import ./visits { Visit, Warning }
 
 // Returns the patron, and their id, that a free machine of this kind should call.
 pub fn next_for_free(state: State, kind: Kind, now: Moment) -> (Text, Visit)? {
   line = state.line()
   needs = line.map(((_, visit)) => visit.needs)
   line[try matching.next_for_free(kind, needs, free_kinds(state, now))]
+}
+
+// Returns the patron, and their id, for whom the session on this machine has to end.
+pub fn next_for_busy(state: State, name: Str, kind: Kind, now: Moment) -> (Text, Visit)? {
+  sessions = sessions_to_end(state, now)
+  ahead = try sessions.filter(each => each.kind == kind).find_where(each => each.machine == name)
+  line = state.line()
+  needs = line.map(((_, visit)) => visit.needs)
+  busy = sessions.map(each => each.kind)
+  line[try matching.next_for_busy(kind, ahead, needs, free_kinds(state, now), busy)]
 }
 
 fn free_kinds(state: State, now: Moment) -> List<Kind> {
@@ -20,4 +30,30 @@ fn free_kinds(state: State, now: Moment) -> List<Kind> {
   }
 
   kinds
+}
+
+data Candidate { machine: Text, kind: Kind, warning: Warning, extra_time_from: Moment }
+
+// The sessions that may be warned, in the order that they should end. A warning stays where it is
+// once it's been given, and the next goes to whoever has had the most extra time.
+fn sessions_to_end(state: State, now: Moment) -> List<Candidate> {
+  var candidates = List<Candidate>()
+  for row in state.machines.all() {
+    machine = row.value()
+    (_, visit) = state.occupant(row.key()) else continue
+    :seated(session) = visit.stage else continue
+    last_contact = machine.last_contact else continue
+    if machine.is_in_touch(now) and visit.may_be_warned() {
+      candidates.push(Candidate {
+        machine: session.machine,
+        kind: machine.kind,
+        warning: session.warning,
+        extra_time_from: last_contact + (visit.guaranteed - session.used),
+      })
+    }
+  }
+
+  candidates.sorted_by(
+    each => (each.warning is :unwarned, each.warning.time_left(), each.extra_time_from)
+  )
 }

@@ -45,17 +45,42 @@ pub fn leave(edit state: State, id: Str, now: Moment) {
   if visit.stage is not :ended(_) { state.visits.put(id, visit.ended(:left, now)) }
 }
 
-// A machine asks what to do next. Calls begin and lapse only here, so that it hears of them at
-// once.
-pub fn check_in(edit state: State, name: Str, now: Moment) {
+// A machine asks what to do next. The service calls, warns and ends only here, and only at the
+// machine that's asking, so nothing happens to a patron while their machine can't tell them.
+pub fn check_in(edit state: State, name: Str, shows_warning: Bool, now: Moment) {
   machine = record_contact(edit state, name, now)
   if state.occupant(name) is some((id, visit)) {
-    if not (visit.stage is :called(call) and call.time_left() == 0s) { return }
-    state.visits.put(id, visit.ended(:missed_call, now))
+    match visit.stage {
+      :seated(session) =>
+        return review_session(edit state, id, visit, session, machine.kind, shows_warning, now)
+      :called(call) if call.time_left() == 0s =>
+        state.visits.put(id, visit.ended(:missed_call, now))
+      else => return
+    }
   }
 
   if dispatch.next_for_free(state, machine.kind, now) is some((id, visit)) {
     call_patron(edit state, id, visit, name)
+  }
+}
+
+// Extends a session, warns its patron, or ends it and calls the one that it was ended for.
+fn review_session(
+  edit state: State,
+  id: Str,
+  visit: Visit,
+  session: Session,
+  kind: Kind,
+  shows_warning: Bool,
+  now: Moment,
+) {
+  next = dispatch.next_for_busy(state, session.machine, kind, now)
+  warning = visits.next_warning(session.warning, next is not none, shows_warning)
+  if next is some((next_id, next_visit)) and visit.unused() == 0s and warning.time_left() == 0s {
+    state.visits.put(id, visit.ended(:time_up, now))
+    call_patron(edit state, next_id, next_visit, session.machine)
+  } else {
+    state.visits.put(id, Visit { ..visit, stage: :seated(Session { ..session, warning }) })
   }
 }
 

@@ -24,6 +24,37 @@ pub fn next_for_free(kind: Kind, line: [Kind], free: [Kind]) -> Int? {
   line.find(line[matched])
 }
 
+// Returns the position of the patron for whom a session on a machine of this kind has to end.
+// `busy` is all the machines whose sessions may be ended, including that one, and `ahead` is how
+// many of the same kind would end before it.
+pub fn next_for_busy(kind: Kind, ahead: Size, line: [Kind], free: [Kind], busy: [Kind]) -> Int? {
+  claim if result is some(at) { is_fair_choice(kind, line, at) }
+
+  // The free machines aren't enough for everyone who could use this one.
+  claim if result is not none {
+    any at, given in assign(line, free) { given is none and kind.suits(line[at]) }
+  }
+
+  rest = unserved(line, assign(line, free))
+  assigned = assign(rest, busy)
+  if assigned.count(given => given == some(kind)) <= ahead { return none }
+  line.find(rest[try assigned.find(some(kind))])
+}
+
+fn unserved(line: [Kind], assigned: [Kind?]) -> List<Kind> {
+  require assigned.size == line.size
+  claim every needs in result {
+    any at, given in assigned { given is none and line[at] == needs }
+  }
+
+  var rest = List<Kind>()
+  for at, given in assigned {
+    if given is none { rest.push(line[at]) }
+  }
+
+  rest
+}
+
 // The patron can use the machine, and nobody with the same needs is ahead of them.
 spec fn is_fair_choice(kind: Kind, line: [Kind], at: Int) -> Bool {
   0 <= at < line.size and kind.suits(line[at]) and not line[..at].has(line[at])

@@ -20,6 +20,15 @@ test "patrons with the same needs are called in order, whichever machine asks fi
   expect next_for_free(each(free), [:ordinary, :ordinary], free) == 0
 }
 
+test "only as many sessions end as the free machines leave patrons for, on the plainest machines" {
+  line: List<Kind> = [:ordinary, :ordinary]
+  busy: List<Kind> = [:short_stay, :ordinary, :ordinary, :scanner]
+  expect next_for_busy(:ordinary, 0, line, [:ordinary], busy) == 0
+  expect next_for_busy(:ordinary, 1, line, [:ordinary], busy) is none
+  expect next_for_busy(:ordinary, 1, line, [], busy) == 0
+  expect next_for_busy(each(:short_stay, :scanner), 0, line, [], busy) is none
+}
+
 // Tries every way to share out the machines.
 fn most_served(line: [Kind], machines: [Kind]) -> Int {
   needs = line.first() else return 0

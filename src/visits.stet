@@ -6,6 +6,8 @@ import ./kinds { Kind }
 // How long a machine waits for the patron that it has called.
 const arrival_time = 5m
 
+pub const warning_time = 5m
+
 // How long a patron can still look up why their visit ended.
 const memory_time = 1h
 
@@ -33,11 +35,28 @@ pub data Call { machine: Text, held_for: Span = 0s }
 pub fn Call.time_left(self) -> Span { max(arrival_time - @held_for, 0s) }
 
 // A session has no end time. Whatever it uses beyond the guarantee is extra time.
-pub data Session { machine: Text, used: Span = 0s }
+pub data Session { machine: Text, used: Span = 0s, warning: Warning = :unwarned }
+
+// A warning counts only while the machine says that it's on the screen, since the reply that asked
+// for it may have been lost.
+pub type Warning = unwarned | requested | shown_for(Span)
+
+pub fn Warning.time_left(self) -> Span {
+  if self is :shown_for(time) { max(warning_time - time, 0s) } else { warning_time }
+}
+
+// The warning after a check-in. One that's withdrawn or interrupted has to start again.
+pub table next_warning(warning: Warning, is_wanted: Bool, is_shown: Bool) -> Warning {
+  _                | false | _     => :unwarned
+  :unwarned        | true  | _     => :requested
+  _                | true  | false => :requested
+  :requested       | true  | true  => :shown_for(0s)
+  :shown_for(time) | true  | true  => :shown_for(time)
+}
 
 pub data Ending { reason: EndReason, at: Moment }
 
-pub type EndReason = left | missed_call | finished
+pub type EndReason = left | missed_call | finished | time_up
 pub EndReason is Json
 
 // The guaranteed time that the patron hasn't had yet.
@@ -49,11 +68,18 @@ pub fn Visit.unused(self) -> Span {
   }
 }
 
+// A warning may run during the last guaranteed minutes, so that the line waits no longer than
+// those.
+pub fn Visit.may_be_warned(self) -> Bool { @unused() <= warning_time }
+
 // Counts time for which the patron's machine was working.
 pub fn Visit.spend(edit self, time: Span) {
   match edit @stage {
     :called(call) => call.held_for += time
-    :seated(session) => session.used += time
+    :seated(session) => {
+      session.used += time
+      if session.warning is :shown_for(shown) { session.warning = :shown_for(shown + time) }
+    }
     :waiting(_) | :ended(_) => {}
   }
 }

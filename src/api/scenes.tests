@@ -24,7 +24,13 @@ pub fn install(name: Str, kind: Kind) -> Terminal {
   Terminal { client: as_user(name).with_header("authorization", "Bearer {key}") }
 }
 
-pub fn Terminal.check_in(self) -> Reply { @client.post("/machine/check-in", "") }
+pub fn Terminal.report(self, shows_warning: Bool) -> Reply {
+  @client.post("/machine/check-in", json.object().put("shows_warning", shows_warning).finish())
+}
+
+// Saying that a warning is shown does nothing until one is requested. So this acts as a machine
+// that shows each one promptly, without having to remember its screen.
+pub fn Terminal.check_in(self) -> Reply { @report(shows_warning: true) }
 
 pub fn Terminal.shows(self) -> Text { @check_in().text_at("show") }
 

@@ -14,25 +14,30 @@ pub fn add_routes(edit router: http.Router<Text>) {
   router.write("POST /machine/finish", finish_session)
 }
 
-type Screen = free | calling(Calling) | session(InSession)
+type Screen = free | calling(Calling) | session(InSession) | warning(Warned)
 Screen is Json { tag = :member("show") }
 
 data Calling { number: Int, seconds_to_arrive: time.Seconds }
 data InSession { number: Int, guaranteed_seconds_left: time.Seconds }
+data Warned { number: Int, seconds_left: time.Seconds }
 
 fn screen(state: State, name: Str) -> Screen {
   (_, visit) = state.occupant(name) else return :free
   match visit.stage {
     :called(call) => :calling(Calling { number: visit.number, seconds_to_arrive: call.time_left() })
+    :seated(session) if session.warning is not :unwarned =>
+      :warning(Warned { number: visit.number, seconds_left: session.warning.time_left() })
     :seated(_) =>
       :session(InSession { number: visit.number, guaranteed_seconds_left: visit.unused() })
     :waiting(_) | :ended(_) => panic("a machine's occupant is at that machine")
   }
 }
 
-fn check_in(machine: AsMachine, request: Request) -> Response {
+data CheckIn is Json { shows_warning: Bool }
+
+fn check_in(machine: AsMachine, request: Request, sent: CheckIn) -> Response {
   database.write(request, machine.caller, (state, tx) => {
-    floor.check_in(edit state, machine.name, tx.now)
+    floor.check_in(edit state, machine.name, sent.shows_warning, tx.now)
     http.json_of(200, screen(state, machine.name))
   })
 }

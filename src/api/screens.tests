@@ -1,5 +1,5 @@
 import tasks
-import server/scenarios { anonymous, wait }
+import server/scenarios { anonymous, move_clock, power_loss, start, wait }
 import ./scenes { install, join, librarian, run_for, with_server }
 
 with scenarios
@@ -93,5 +93,77 @@ test "logging out frees the machine, and a late repeat doesn't end the next sess
 
     bo = pc.seat(:ordinary)
     expect pc.log_out(ann).status() == 409 and bo.status() == "seated"
+  })
+}
+
+test "with a line, the warning fills the last five guaranteed minutes" {
+  with_server(() => {
+    quick = install("quick", :short_stay)
+    ann = quick.seat(:short_stay)
+    bo = join(:short_stay)
+    run_for(9m + 30s, [quick])
+    expect quick.shows() == "session"
+    run_for(30s, [quick])
+    expect quick.check_in().int_at("seconds_left") == 300
+    run_for(4m + 30s, [quick])
+    expect quick.shows() == "warning"
+    run_for(30s, [quick])
+    expect quick.is_calling(bo) and ann.ticket().text_at("status.reason") == "time_up"
+  })
+}
+
+test "the patron who has had the most extra time is warned, and nobody else" {
+  with_server(() => {
+    (a, b) = (install("a", :short_stay), install("b", :short_stay))
+    _ = b.seat(:short_stay)
+    wait(5s)
+    _ = a.seat(:short_stay)
+    run_for(20m, [a, b])
+    wait(20s)
+    _ = join(:short_stay)
+    expect [a.shows(), b.shows(), a.shows()] == ["session", "warning", "session"]
+  })
+}
+
+// Ann is in extra time, and has had all but half a minute of a warning because Bo is waiting.
+fn with_warning_nearly_over(scene: fn(scenes.Terminal, scenes.Patron)) {
+  with_server(() => {
+    quick = install("quick", :short_stay)
+    _ = quick.seat(:short_stay)
+    run_for(16m, [quick])
+    bo = join(:short_stay)
+    expect quick.shows() == "warning"
+    run_for(4m + 30s, [quick])
+    scene(quick, bo)
+  })
+}
+
+test "a warning is withdrawn when the line empties, and the next one is a full one" {
+  with_warning_nearly_over((quick, bo) => {
+    if each(true, false) { _ = bo.leave() } else { expect install("pc", :ordinary).is_calling(bo) }
+    wait(40s)
+    expect quick.shows() == "session"
+    _ = join(:short_stay)
+    for _ in 0..2 { expect quick.check_in().int_at("seconds_left") == 300 }
+  })
+}
+
+test "a warning that isn't on the screen doesn't count" {
+  with_warning_nearly_over((quick, _) => {
+    for _ in 0..12 {
+      wait(40s)
+      expect quick.report(shows_warning: false).int_at("seconds_left") == 300
+    }
+  })
+}
+
+test "neither an outage nor a reset clock uses up a warning" {
+  with_warning_nearly_over((quick, _) => {
+    power_loss()
+    move_clock(each(10m, -10m))
+    start([])
+    expect quick.shows() == "warning"
+    run_for(30s, [quick])
+    expect quick.shows() == "calling"
   })
 }
