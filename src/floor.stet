@@ -21,6 +21,23 @@ pub fn add_machine(edit state: State, name: MachineName, kind: Kind, key_hash: S
   state.machines.insert(name, Machine { kind, key_hash })
 }
 
+// Its patron was last charged when it last checked in, so they lose nothing while they find help.
+pub fn pause(edit state: State, name: Str, now: Moment) {
+  if not state.machines.update(name, machine => { machine.is_paused = true }) {
+    fail error.not_found()
+  }
+
+  (id, visit) = state.occupant(name) else return
+  place = Place { since: now, is_displaced: true }
+  state.visits.put(id, Visit { ..visit, guaranteed: visit.unused(), stage: :waiting(place) })
+}
+
+pub fn resume(edit state: State, name: Str) {
+  if not state.machines.update(name, machine => { machine.is_paused = false }) {
+    fail error.not_found()
+  }
+}
+
 pub fn join(edit state: State, id: Str, needs: Kind, pin: Str, now: Moment) {
   if not state.machines.all().values().any(machine => machine.kind.suits(needs)) {
     fail error.conflict("No machine here has what you need.", code: "no_suitable_machine")
@@ -49,6 +66,7 @@ pub fn leave(edit state: State, id: Str, now: Moment) {
 // machine that's asking, so nothing happens to a patron while their machine can't tell them.
 pub fn check_in(edit state: State, name: Str, shows_warning: Bool, now: Moment) {
   machine = record_contact(edit state, name, now)
+  if machine.is_paused { return }
   if state.occupant(name) is some((id, visit)) {
     match visit.stage {
       :seated(session) =>

@@ -12,7 +12,12 @@ fn is_machine_name(name: Str) -> Bool {
 // A machine that says nothing for longer than this may be off or broken.
 const max_silence = 60s
 
-pub data Machine { kind: Kind, key_hash: Text, last_contact: Moment? = none }
+pub data Machine {
+  kind: Kind,
+  key_hash: Text,
+  last_contact: Moment? = none,
+  is_paused: Bool = false,
+}
 
 pub fn Machine.is_in_touch(self, now: Moment) -> Bool {
   @last_contact is some(last) and last <= now and now - last <= max_silence

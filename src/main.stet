@@ -35,7 +35,11 @@ fn main() {
   host = settings.host("HOST") else "127.0.0.1"
   port = settings.port("PORT") else 8080
   librarian_tokens = config.tokens_from_env("LIBRARIAN_TOKENS")
-  http_config = http.Config { max_body: 65_536, staff_role: access.librarian_role }
+  http_config = http.Config {
+    max_body: 65_536,
+    staff_role: access.librarian_role,
+    logged_params: ["name"],
+  }
 
   // Check the settings first, since opening the data may upgrade it, and that can't be undone.
   http_config.validate(host)

@@ -28,7 +28,8 @@ pub data Visit {
 
 pub type Stage = waiting(Place) | called(Call) | seated(Session) | ended(Ending)
 
-pub data Place { since: Moment }
+// A patron is displaced if they're waiting again because their machine was paused.
+pub data Place { since: Moment, is_displaced: Bool = false }
 
 pub data Call { machine: Text, held_for: Span = 0s }
 
@@ -88,10 +89,10 @@ pub fn Visit.ended(self, reason: EndReason, now: Moment) -> Visit {
   Visit { ..self, stage: :ended(Ending { reason, at: now }) }
 }
 
-// Those who need equipment come first, since fewer machines will do for them. That costs the others
-// nothing on the machines that have none.
-fn Visit.priority(self) -> Int {
-  if @needs is :short_stay | :ordinary { 2 } else { 1 }
+// Displaced patrons come first. Next are those who need equipment, since fewer machines will do for
+// them. That costs the others nothing on the machines that have none.
+fn priority(place: Place, needs: Kind) -> Int {
+  if place.is_displaced { 0 } else if needs is :short_stay | :ordinary { 2 } else { 1 }
 }
 
 pub data VisitIndexes {
@@ -103,7 +104,7 @@ pub data VisitIndexes {
 pub VisitIndexes is store.Indexes<Text, Visit> {
   fn add_keys(edit self, _id: Text, visit: Visit) {
     match visit.stage {
-      :waiting(_) => @line.add((visit.priority(), visit.number))
+      :waiting(place) => @line.add((priority(place, visit.needs), visit.number))
       :called(call) => @machine.add_unique(call.machine)
       :seated(session) => @machine.add_unique(session.machine)
       :ended(ending) => @forgotten.add(ending.at + memory_time)

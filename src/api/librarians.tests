@@ -1,5 +1,6 @@
-import server/scenarios { anonymous, kill, start }
-import ./scenes { install, librarian, with_server }
+import tasks
+import server/scenarios { anonymous, kill, start, wait }
+import ./scenes { install, join, librarian, run_for, with_server }
 
 with scenarios
 
@@ -19,5 +20,68 @@ test "a machine needs a librarian, a plain name and a known kind" {
     expect librarian().post("/machines", `{"name":"PC/1","kind":"scanner"}`).status() == 400
     expect librarian().post("/machines", `{"name":"","kind":"scanner"}`).status() == 400
     expect librarian().post("/machines", `{"name":"pc-1","kind":"fax"}`).status() == 400
+  })
+}
+
+test "a patron whose machine dies goes to the front with the minutes that they had then" {
+  with_server(() => {
+    (pc, scan) = (install("pc", :ordinary), install("scan", :scanner))
+    (ann, bo) = (join(:scanner), pc.seat(:ordinary))
+    run_for(23m, [pc])
+    unused = bo.unused()
+    expect unused.round_up(10s) == 37m
+
+    wait(8m)  // It takes Bo this long to find a librarian.
+    for _ in 0..2 {
+      expect librarian().post("/machines/pc/pause", "").status() == 204
+    }
+
+    expect [bo.position(), ann.position()] == [1, 2]
+    expect scan.is_calling(bo) and scan.type_pin(bo.pin).status() == 200
+    expect bo.unused() == unused
+  })
+}
+
+test "a patron whose machine fails in extra time goes to the front, and still gets a full warning" {
+  with_server(() => {
+    (a, b) = (install("a", :short_stay), install("b", :short_stay))
+    ann = a.seat(:short_stay)
+    run_for(16m, [a])
+    bo = join(:short_stay)
+    _ = librarian().post("/machines/a/pause", "")
+    expect ann.position() == 1 and ann.unused() == 0s
+
+    expect b.is_calling(ann) and b.type_pin(ann.pin).status() == 200
+    run_for(5m, [b])
+    expect ann.status() == "seated"
+    run_for(30s, [b])
+    expect b.is_calling(bo)
+  })
+}
+
+test "a paused machine calls nobody, and nobody waits for it, until it's resumed" {
+  with_server(() => {
+    (pc, scan) = (install("pc", :ordinary), install("scan", :scanner))
+    _ = librarian().post("/machines/pc/pause", "")
+    ann = join(:ordinary)
+    expect pc.shows() == "paused" and scan.is_calling(ann)
+
+    bo = join(:ordinary)
+    expect librarian().post("/machines/pc/resume", "").status() == 204
+    expect pc.is_calling(bo)
+    expect librarian().post("/machines/other/{each("pause", "resume")}", "").status() == 404
+  })
+}
+
+test "whatever fails, a patron who sits down as their machine is paused keeps their whole hour" {
+  with_server(() => {
+    pc = install("pc", :ordinary)
+    ann = join(:ordinary)
+    expect pc.is_calling(ann)
+    _ = simulate(
+      () => tasks.all(() => pc.type_pin(ann.pin), () => librarian().post("/machines/pc/pause", ""))
+    )
+    expect librarian().post("/machines/pc/pause", "").status() == 204
+    expect ann.position() == 1 and ann.unused() == 60m
   })
 }

@@ -1,5 +1,6 @@
 // The routes that a machine calls. Each answers with what its screen should show, and is safe to
 // send again.
+import error
 import json { Json }
 import time
 import server/http { Request, Response }
@@ -14,7 +15,7 @@ pub fn add_routes(edit router: http.Router<Text>) {
   router.write("POST /machine/finish", finish_session)
 }
 
-type Screen = free | calling(Calling) | session(InSession) | warning(Warned)
+type Screen = free | paused | calling(Calling) | session(InSession) | warning(Warned)
 Screen is Json { tag = :member("show") }
 
 data Calling { number: Int, seconds_to_arrive: time.Seconds }
@@ -22,6 +23,7 @@ data InSession { number: Int, guaranteed_seconds_left: time.Seconds }
 data Warned { number: Int, seconds_left: time.Seconds }
 
 fn screen(state: State, name: Str) -> Screen {
+  if error.found(state.machines.get(name)).is_paused { return :paused }
   (_, visit) = state.occupant(name) else return :free
   match visit.stage {
     :called(call) => :calling(Calling { number: visit.number, seconds_to_arrive: call.time_left() })
