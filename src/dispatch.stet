@@ -7,6 +7,8 @@ import ./visits { Visit, Warning }
 
 // Returns the patron, and their id, that a free machine of this kind should call.
 pub fn next_for_free(state: State, kind: Kind, now: Moment) -> (Text, Visit)? {
+  claim if result is some((id, visit)) { state.is_waiting(id, visit) and kind.suits(visit.needs) }
+
   line = state.line()
   needs = line.map(((_, visit)) => visit.needs)
   line[try matching.next_for_free(kind, needs, free_kinds(state, now))]
@@ -14,6 +16,8 @@ pub fn next_for_free(state: State, kind: Kind, now: Moment) -> (Text, Visit)? {
 
 // Returns the patron, and their id, for whom the session on this machine has to end.
 pub fn next_for_busy(state: State, name: Str, kind: Kind, now: Moment) -> (Text, Visit)? {
+  claim if result is some((id, visit)) { state.is_waiting(id, visit) and kind.suits(visit.needs) }
+
   sessions = sessions_to_end(state, now)
   ahead = try sessions.filter(each => each.kind == kind).find_where(each => each.machine == name)
   line = state.line()

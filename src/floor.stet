@@ -62,6 +62,11 @@ pub fn leave(edit state: State, id: Str, now: Moment) {
   if visit.stage is not :ended(_) { state.visits.put(id, visit.ended(:left, now)) }
 }
 
+pub fn forget(edit state: State, id: Str) {
+  if state.visits.get(id)?.stage is not some(:ended(_)) { panic("only an ended visit comes due") }
+  state.visits.remove(id)
+}
+
 // A machine asks what to do next. The service calls, warns and ends only here, and only at the
 // machine that's asking, so nothing happens to a patron while their machine can't tell them.
 pub fn check_in(edit state: State, name: Str, shows_warning: Bool, now: Moment) {

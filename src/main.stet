@@ -12,6 +12,7 @@ import ./access
 import ./api/librarians
 import ./api/patrons
 import ./api/screens
+import ./floor
 import ./state { database }
 
 fn add_routes(edit router: http.Router<Text>) {
@@ -26,7 +27,7 @@ fn forget_ended_visits() {
   jobs.when_due(
     database,
     state => state.visits.times(it => it.forgotten),
-    (state, _, id) => state.visits.remove(id),
+    (state, _, id) => floor.forget(edit state, id),
   )
 }
 

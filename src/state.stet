@@ -3,6 +3,7 @@ import error
 import server/saved_state { Tx }
 import server/store
 import ./machines { Machine, MachineIndexes }
+import ./promises
 import ./visits { Visit, VisitIndexes }
 
 pub type State {
@@ -18,7 +19,22 @@ pub State is store.Tables
 pub const database = saved_state.Database<State>.new()
 
 // The waiting patrons and their ids, from the front.
-pub fn State.line(self) -> List<(Text, Visit)> { @visits.all_by(it => it.line).to_list() }
+pub fn State.line(self) -> List<(Text, Visit)> {
+  claim every entry in result { @is_waiting(entry.0, entry.1) }
+
+  // Nobody is ahead of a displaced patron but another one.
+  claim every at, entry in result {
+    if entry.1.is_displaced() {
+      every ahead in 0..at { result[ahead].1.is_displaced() }
+    }
+  }
+
+  @visits.all_by(it => it.line).to_list()
+}
+
+pub spec fn State.is_waiting(self, id: Str, visit: Visit) -> Bool {
+  @visits.row(id) == visit and visit.stage is :waiting(_)
+}
 
 // The patron that a machine is calling or serving, and their id.
 pub fn State.occupant(self, name: Str) -> (Text, Visit)? { @visits.find(it => it.machine, name) }
@@ -34,5 +50,39 @@ pub State is saved_state.Stored {
     if @machine_with_key(hash) is none { fail error.new(401, code: "key_revoked") }
   }
 
-  fn rules(_before: State, _after: State, edit _tx: Tx) {}
+  fn rules(before: State, after: State, edit tx: Tx) {
+    kept_minutes =
+      tx.keeps_rule("nobody loses their guaranteed minutes", promises.keeps_minutes(before, after))
+    proved require kept_minutes
+
+    kept_warnings = tx.keeps_rule(
+      "extra time ends only after a full warning",
+      promises.warns_in_full(before, after),
+    )
+    proved require kept_warnings
+
+    kept_time = tx.keeps_rule(
+      "time is counted only as it passes",
+      promises.counts_real_time(before, after, tx.now),
+    )
+    proved require kept_time
+
+    kept_handovers = tx.keeps_rule(
+      "a session is ended only for someone who can use its machine",
+      promises.ends_only_for_someone(before, after),
+    )
+    proved require kept_handovers
+
+    kept_faults = tx.keeps_rule(
+      "a failed machine's patron goes to the front with their unused minutes",
+      promises.makes_up_for_faults(before, after),
+    )
+    proved require kept_faults
+
+    kept_places = tx.keeps_rule(
+      "nobody is sent to a machine that is paused or won't do",
+      promises.places_well(before, after),
+    )
+    proved require kept_places
+  }
 }

@@ -89,6 +89,8 @@ pub fn Visit.ended(self, reason: EndReason, now: Moment) -> Visit {
   Visit { ..self, stage: :ended(Ending { reason, at: now }) }
 }
 
+pub fn Visit.is_displaced(self) -> Bool { @stage is :waiting(place) and place.is_displaced }
+
 // Displaced patrons come first. Next are those who need equipment, since fewer machines will do for
 // them. That costs the others nothing on the machines that have none.
 fn priority(place: Place, needs: Kind) -> Int {

@@ -1,0 +1,106 @@
+// What the library promises its patrons, as tests of one change to the State. They spell out their
+// own times and sums, so that a slip in the actions or their helpers isn't repeated here.
+import ./state { State }
+import ./visits { Visit }
+
+pub fn keeps_minutes(before: State, after: State) -> Bool {
+  after.visits.all_changes(before.visits, (_, old_visit, new_visit) => {
+    visit = new_visit else return old_visit?.stage is none | some(:ended(_))
+    was = old_visit else return owed(visit) == if visit.needs is :short_stay { 15m } else { 60m }
+    still_owed = max(owed(was) - time_seated(before, after, was), 0s)
+    :ended(ending) = visit.stage else return owed(visit) == still_owed
+    match ending.reason {
+      :left | :finished => true
+      :missed_call => was.stage is :called(_)
+      :time_up => still_owed == 0s
+    }
+  })
+}
+
+pub fn warns_in_full(before: State, after: State) -> Bool {
+  after.visits.all_changes(before.visits, (_, was, visit) => {
+    elapsed = time_seated(before, after, was)
+    shown = if time_warned(was) is some(earlier) { earlier + elapsed } else { 0s }
+    if is_cut_off(was, visit) { return shown >= 5m }
+    time_warned(visit) is none or time_warned(visit) == shown
+  })
+}
+
+// The two above measure time between a machine's contacts. So each contact has to be recorded when
+// it happens, and a session or a warning has to begin at one.
+pub fn counts_real_time(before: State, after: State, now: Moment) -> Bool {
+  are_contacts_true = after.machines.all_changes(before.machines, (_, was, machine) => {
+    machine is none or machine?.last_contact == was?.last_contact or machine?.last_contact == now
+  })
+
+  are_contacts_true and after.visits.all_changes(before.visits, (_, was, visit) => {
+    some(:seated(session)) = visit?.stage else return true
+    sits_down = was?.stage is not some(:seated(_))
+    sees_warning = time_warned(was) is none and time_warned(visit) is not none
+    not (sits_down or sees_warning) or after.machines.get(session.machine)?.last_contact == now
+  })
+}
+
+pub fn ends_only_for_someone(before: State, after: State) -> Bool {
+  after.visits.all_changes(before.visits, (_, was, visit) => {
+    if not is_cut_off(was, visit) { return true }
+    name = machine_of(was) else return false
+    machine = after.machines.get(name) else return false
+    (id, next) = after.occupant(name) else return false
+    before.visits.get(id)?.stage is some(:waiting(_)) and machine.kind.suits(next.needs)
+  })
+}
+
+pub fn makes_up_for_faults(before: State, after: State) -> Bool {
+  after.machines.all_changes(before.machines, (name, old_machine, machine) => {
+    if old_machine?.is_paused == true or machine?.is_paused == false { return true }
+    (id, was) = before.occupant(name) else return true
+    visit = after.visits.get(id) else return false
+    visit.stage is :waiting(place) and place.is_displaced and owed(visit) == owed(was)
+  })
+}
+
+pub fn places_well(before: State, after: State) -> Bool {
+  after.visits.all_changes(before.visits, (_, was, visit) => {
+    name = machine_of(visit) else return true
+    if machine_of(was) is some(earlier) { return name == earlier and visit?.needs == was?.needs }
+    machine = after.machines.get(name) else return false
+    not machine.is_paused and visit is some(patron) and machine.kind.suits(patron.needs)
+  })
+}
+
+fn owed(visit: Visit) -> Duration {
+  match visit.stage {
+    :waiting(_) | :called(_) => visit.guaranteed
+    :seated(session) if session.used < visit.guaranteed => visit.guaranteed - session.used
+    :seated(_) | :ended(_) => 0s
+  }
+}
+
+// How long a seated patron's machine worked during this change. A gap of over a minute isn't work.
+fn time_seated(before: State, after: State, was: Visit?) -> Duration {
+  some(:seated(session)) = was?.stage else return 0s
+  from = before.machines.get(session.machine)?.last_contact else return 0s
+  to = after.machines.get(session.machine)?.last_contact else return 0s
+  if 0s <= to - from <= 1m { to - from } else { 0s }
+}
+
+fn time_warned(visit: Visit?) -> Duration? {
+  some(:seated(session)) = visit?.stage else return none
+  if session.warning is :shown_for(time) { time } else { none }
+}
+
+// Whether the service, and not the patron, ends a session in this change.
+fn is_cut_off(was: Visit?, visit: Visit?) -> Bool {
+  was?.stage is not some(:ended(_))
+    and visit?.stage is some(:ended(ending))
+    and ending.reason is :time_up
+}
+
+fn machine_of(visit: Visit?) -> Text? {
+  match (try visit).stage {
+    :called(call) => call.machine
+    :seated(session) => session.machine
+    :waiting(_) | :ended(_) => none
+  }
+}

@@ -1,0 +1,77 @@
+// These break each promise on purpose. No route does, so nothing else would notice a weakened one.
+import ./kinds { Kind }
+import ./machines { Machine }
+import ./visits { Call, Ending, Place, Session, Stage, Warning }
+
+const earlier = Moment.epoch()
+const now = earlier + 10s
+
+fn seated(used: Duration, warning: Warning = :unwarned) -> Stage {
+  :seated(Session { machine: "pc", used, warning })
+}
+
+fn called() -> Stage { :called(Call { machine: "pc" }) }
+fn waiting(is_displaced: Bool = false) -> Stage { :waiting(Place { since: earlier, is_displaced }) }
+fn cut_off() -> Stage { :ended(Ending { reason: :time_up, at: now }) }
+
+fn patron(stage: Stage, guaranteed: Duration = 60m, needs: Kind = :ordinary) -> Visit {
+  Visit { number: 1, pin: "000000", needs, guaranteed, stage }
+}
+
+// A library with one ordinary machine.
+fn library(last_contact: Moment, patrons: [Visit], is_paused: Bool = false) -> State {
+  var state = State {}
+  state.machines.insert("pc", Machine { kind: :ordinary, key_hash: "", last_contact, is_paused })
+  for at, visit in patrons { state.visits.insert("{at}", visit) }
+  state
+}
+
+test "minutes can't be overcharged, cut short, dropped or never given" {
+  before = library(earlier, [patron(seated(59m))])
+  expect keeps_minutes(before, library(now, [patron(seated(59m + 10s))]))
+  expect not keeps_minutes(before, library(now, [patron(seated(59m + 11s))]))
+  expect not keeps_minutes(before, library(now, [patron(cut_off())]))
+  expect not keeps_minutes(before, library(now, []))
+  expect not keeps_minutes(library(now, []), library(now, [patron(waiting(), 15m)]))
+}
+
+test "a warning can't be skipped, cut short or hurried" {
+  ended = library(now, [patron(cut_off())])
+  expect warns_in_full(library(earlier, [patron(seated(2h, :shown_for(290s)))]), ended)
+
+  before = library(earlier, [patron(seated(2h, each(:unwarned, :requested, :shown_for(289s))))])
+  expect not warns_in_full(before, ended)
+  expect not warns_in_full(before, library(now, [patron(seated(2h, :shown_for(300s)))]))
+}
+
+test "a contact can't be postdated, nor a session or a warning backdated" {
+  expect not counts_real_time(library(earlier, []), library(now + 1s, []), now)
+
+  (was, visit) = each((called(), seated(0s)), (seated(2h, :requested), seated(2h, :shown_for(0s))))
+  before = library(earlier, [patron(was)])
+  expect counts_real_time(before, library(now, [patron(visit)]), now)
+  expect not counts_real_time(before, library(earlier, [patron(visit)]), now)
+}
+
+test "a session can't end for nobody, or for someone who needs another machine" {
+  (needs, next) = (each(Kind.ordinary, :scanner), each(called(), waiting()))
+  before = library(earlier, [patron(seated(2h)), patron(waiting(), needs: needs)])
+  after = library(now, [patron(cut_off()), patron(next, needs: needs)])
+  expect ends_only_for_someone(before, after) == (needs == :ordinary and next == called())
+}
+
+test "a paused machine's patron can't be left there, sent to the back or given other minutes" {
+  before = library(now, [patron(seated(23m))])
+  front = waiting(is_displaced: true)
+  expect makes_up_for_faults(before, library(now, [patron(front, 37m)], is_paused: true))
+
+  wrong = each(patron(seated(23m)), patron(waiting(), 37m), patron(front, 36m), patron(front, 60m))
+  expect not makes_up_for_faults(before, library(now, [wrong], is_paused: true))
+}
+
+test "a patron can't be called to a paused or unsuitable machine" {
+  before = library(now, [patron(waiting())])
+  expect places_well(before, library(now, [patron(called())]))
+  expect not places_well(before, library(now, [patron(called())], is_paused: true))
+  expect not places_well(before, library(now, [patron(called(), needs: :accessible)]))
+}
