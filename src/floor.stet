@@ -38,6 +38,11 @@ pub fn resume(edit state: State, name: Str) {
   }
 }
 
+pub fn remove_machine(edit state: State, name: Str, now: Moment) {
+  pause(edit state, name, now)
+  state.machines.remove(name)
+}
+
 pub fn join(edit state: State, id: Str, needs: Kind, pin: Str, now: Moment) {
   if not state.machines.all().values().any(machine => machine.kind.suits(needs)) {
     fail error.conflict("No machine here has what you need.", code: "no_suitable_machine")
@@ -60,6 +65,12 @@ pub fn join(edit state: State, id: Str, needs: Kind, pin: Str, now: Moment) {
 pub fn leave(edit state: State, id: Str, now: Moment) {
   visit = error.found(state.visits.get(id))
   if visit.stage is not :ended(_) { state.visits.put(id, visit.ended(:left, now)) }
+}
+
+pub fn remove_from_line(edit state: State, number: Int, now: Moment) {
+  line = state.line()
+  (id, visit) = line.first_where(((_, each)) => each.number == number) else fail error.not_found()
+  state.visits.put(id, visit.ended(:removed, now))
 }
 
 pub fn forget(edit state: State, id: Str) {

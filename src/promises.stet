@@ -11,6 +11,7 @@ pub fn keeps_minutes(before: State, after: State) -> Bool {
     :ended(ending) = visit.stage else return owed(visit) == still_owed
     match ending.reason {
       :left | :finished => true
+      :removed => was.stage is :waiting(_)
       :missed_call => was.stage is :called(_)
       :time_up => still_owed == 0s
     }

@@ -57,7 +57,7 @@ pub table next_warning(warning: Warning, is_wanted: Bool, is_shown: Bool) -> War
 
 pub data Ending { reason: EndReason, at: Moment }
 
-pub type EndReason = left | missed_call | finished | time_up
+pub type EndReason = left | removed | missed_call | finished | time_up
 pub EndReason is Json
 
 // The guaranteed time that the patron hasn't had yet.
@@ -87,6 +87,11 @@ pub fn Visit.spend(edit self, time: Span) {
 
 pub fn Visit.ended(self, reason: EndReason, now: Moment) -> Visit {
   Visit { ..self, stage: :ended(Ending { reason, at: now }) }
+}
+
+pub fn Visit.place(self) -> Place {
+  :waiting(place) = @stage else panic("only a waiting patron has a place in the line")
+  place
 }
 
 pub fn Visit.is_displaced(self) -> Bool { @stage is :waiting(place) and place.is_displaced }

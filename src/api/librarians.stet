@@ -3,17 +3,40 @@ import codec
 import json { Json }
 import server/auth
 import server/http { Request, Response }
+import server/saved_state
 import server/verbs { Verbs }
 import ../access { Librarian }
 import ../floor
 import ../kinds { Kind }
 import ../machines { MachineName }
 import ../state { database }
+import ./screens { Screen }
 
 pub fn add_routes(edit router: http.Router<Text>) {
+  router.read("GET /machines", list_machines)
   router.write("POST /machines", add_machine)
+  router.write("DELETE /machines/:name", remove_machine)
   router.write("POST /machines/:name/pause", pause)
   router.write("POST /machines/:name/resume", resume)
+  router.read("GET /line", show_line)
+  router.write("DELETE /line/:number", remove_from_line)
+}
+
+data MachineList is Json { machines: List<MachineStatus> }
+data MachineStatus { name: Text, kind: Kind, is_in_touch: Bool, screen: Screen }
+
+fn list_machines(_: Librarian, request: Request) -> MachineList {
+  // The clock is read second, or a check-in between the two would seem to be in the future.
+  saved = database.state()
+  now = Clock.now()
+  saved_state.read(request, saved, state => MachineList {
+    machines: state.machines.all().to_list().map(((name, machine)) => MachineStatus {
+      name,
+      kind: machine.kind,
+      is_in_touch: machine.is_in_touch(now),
+      screen: screens.screen(state, name),
+    }),
+  })
 }
 
 data NewMachine is Json { name: MachineName, kind: Kind }
@@ -23,6 +46,13 @@ fn add_machine(librarian: Librarian, request: Request, new: NewMachine) -> Respo
     key = auth.new_token()
     floor.add_machine(edit state, new.name, new.kind, codec.hex(key.hash))
     http.json_of(201, new).with_token("key", key)
+  })
+}
+
+fn remove_machine(librarian: Librarian, request: Request, name: Str) -> Response {
+  database.write(request, librarian, (state, tx) => {
+    floor.remove_machine(edit state, name, tx.now)
+    http.empty(204)
   })
 }
 
@@ -36,6 +66,30 @@ fn pause(librarian: Librarian, request: Request, name: Str) -> Response {
 fn resume(librarian: Librarian, request: Request, name: Str) -> Response {
   database.write(request, librarian, (state, _) => {
     floor.resume(edit state, name)
+    http.empty(204)
+  })
+}
+
+data Line is Json { line: List<Waiting> }
+data Waiting { number: Int, needs: Kind, since: Moment, is_displaced: Bool }
+
+fn show_line(_: Librarian, request: Request) -> Line {
+  database.read(request, state => Line {
+    line: state.line().map(((_, visit)) => {
+      place = visit.place()
+      Waiting {
+        number: visit.number,
+        needs: visit.needs,
+        since: place.since,
+        is_displaced: place.is_displaced,
+      }
+    }),
+  })
+}
+
+fn remove_from_line(librarian: Librarian, request: Request, number: Int) -> Response {
+  database.write(request, librarian, (state, tx) => {
+    floor.remove_from_line(edit state, number, tx.now)
     http.empty(204)
   })
 }

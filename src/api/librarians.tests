@@ -85,3 +85,37 @@ test "whatever fails, a patron who sits down as their machine is paused keeps th
     expect ann.position() == 1 and ann.unused() == 60m
   })
 }
+
+test "librarians see what each machine is doing, and which have gone quiet" {
+  with_server(() => {
+    ann = install("pc", :ordinary).seat(:ordinary)
+    listed = librarian().get("/machines")
+    expect listed.int_at("machines.0.screen.number") == ann.number
+    expect listed.json_at("machines.0.is_in_touch") == "true"
+    wait(61s)
+    expect librarian().get("/machines").json_at("machines.0.is_in_touch") == "false"
+  })
+}
+
+test "removing a machine sends its patron to the front, and revokes its key for good" {
+  with_server(() => {
+    pc = install("pc", :ordinary)
+    (ann, _) = (pc.seat(:ordinary), join(:ordinary))
+    expect librarian().delete("/machines/pc").status() == 204
+    expect install("pc", :ordinary).is_calling(ann)
+    expect pc.check_in().status() == 401
+  })
+}
+
+test "librarians see the line without its secrets, and can remove only a patron who is waiting" {
+  with_server(() => {
+    (ann, bo) = (install("pc", :ordinary).seat(:ordinary), join(:short_stay))
+    line = librarian().get("/line")
+    expect line.int_at("line.size") == 1 and line.int_at("line.0.number") == bo.number
+    expect not line.contains(bo.id) and not line.contains(bo.pin)
+
+    expect librarian().delete("/line/{ann.number}").status() == 404
+    expect librarian().delete("/line/{bo.number}").status() == 204
+    expect bo.ticket().text_at("status.reason") == "removed"
+  })
+}

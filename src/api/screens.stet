@@ -15,14 +15,14 @@ pub fn add_routes(edit router: http.Router<Text>) {
   router.write("POST /machine/finish", finish_session)
 }
 
-type Screen = free | paused | calling(Calling) | session(InSession) | warning(Warned)
-Screen is Json { tag = :member("show") }
+pub type Screen = free | paused | calling(Calling) | session(InSession) | warning(Warned)
+pub Screen is Json { tag = :member("show") }
 
-data Calling { number: Int, seconds_to_arrive: time.Seconds }
-data InSession { number: Int, guaranteed_seconds_left: time.Seconds }
-data Warned { number: Int, seconds_left: time.Seconds }
+pub data Calling { number: Int, seconds_to_arrive: time.Seconds }
+pub data InSession { number: Int, guaranteed_seconds_left: time.Seconds }
+pub data Warned { number: Int, seconds_left: time.Seconds }
 
-fn screen(state: State, name: Str) -> Screen {
+pub fn screen(state: State, name: Str) -> Screen {
   if error.found(state.machines.get(name)).is_paused { return :paused }
   (_, visit) = state.occupant(name) else return :free
   match visit.stage {
