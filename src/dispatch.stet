@@ -30,8 +30,7 @@ fn free_kinds(state: State, now: Moment) -> List<Kind> {
   var kinds = List<Kind>()
   for row in state.machines.all() {
     machine = row.value()
-    if machine.is_paused { continue }
-    if machine.is_in_touch(now) and state.occupant(row.key()) is none { kinds.push(machine.kind) }
+    if machine.is_working(now) and state.occupant(row.key()) is none { kinds.push(machine.kind) }
   }
 
   kinds

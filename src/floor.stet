@@ -5,6 +5,7 @@ import ./kinds { Kind }
 import ./machines { Machine, MachineName }
 import ./state { State }
 import ./visits { Call, Place, Session, Visit }
+import ./waits
 
 const max_machines = 1_000
 const max_waiting = 2_000
@@ -94,7 +95,7 @@ pub fn check_in(edit state: State, name: Str, shows_warning: Bool, now: Moment) 
   }
 
   if dispatch.next_for_free(state, machine.kind, now) is some((id, visit)) {
-    call_patron(edit state, id, visit, name)
+    call_patron(edit state, id, visit, name, now)
   }
 }
 
@@ -112,7 +113,7 @@ fn review_session(
   warning = visits.next_warning(session.warning, next is not none, shows_warning)
   if next is some((next_id, next_visit)) and visit.unused() == 0s and warning.time_left() == 0s {
     state.visits.put(id, visit.ended(:time_up, now))
-    call_patron(edit state, next_id, next_visit, session.machine)
+    call_patron(edit state, next_id, next_visit, session.machine, now)
   } else {
     state.visits.put(id, Visit { ..visit, stage: :seated(Session { ..session, warning }) })
   }
@@ -154,6 +155,7 @@ fn record_contact(edit state: State, name: Str, now: Moment) -> Machine {
   machine
 }
 
-fn call_patron(edit state: State, id: Str, visit: Visit, name: Str) {
+fn call_patron(edit state: State, id: Str, visit: Visit, name: Str, now: Moment) {
+  waits.record(edit state, visit, now)
   state.visits.put(id, Visit { ..visit, stage: :called(Call { machine: name }) })
 }

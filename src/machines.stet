@@ -23,6 +23,8 @@ pub fn Machine.is_in_touch(self, now: Moment) -> Bool {
   @last_contact is some(last) and last <= now and now - last <= max_silence
 }
 
+pub fn Machine.is_working(self, now: Moment) -> Bool { not @is_paused and @is_in_touch(now) }
+
 // How long the machine is known to have worked since it was last heard from. A patron is charged
 // only for this, so a dead machine, an outage or a clock that's reset costs them nothing.
 pub fn Machine.time_worked(self, now: Moment) -> Span {

@@ -21,6 +21,7 @@ fn add_routes(edit router: http.Router<Text>) {
   screens.add_routes(edit router)
   router.health("/healthz", () => true)
   router.background(forget_ended_visits)
+  router.background(forget_old_waits)
 }
 
 fn forget_ended_visits() {
@@ -28,6 +29,14 @@ fn forget_ended_visits() {
     database,
     state => state.visits.times(it => it.forgotten),
     (state, _, id) => floor.forget(edit state, id),
+  )
+}
+
+fn forget_old_waits() {
+  jobs.when_due(
+    database,
+    state => state.waits.times(it => it.forgotten),
+    (state, _, id) => state.waits.remove(id),
   )
 }
 

@@ -5,6 +5,7 @@ import server/store
 import ./machines { Machine, MachineIndexes }
 import ./promises
 import ./visits { Visit, VisitIndexes }
+import ./waits { Wait, WaitIndexes }
 
 pub type State {
   // By name.
@@ -12,6 +13,8 @@ pub type State {
   // By the ticket's id, which only its patron knows.
   pub visits: store.Table<Text, Visit, store.InMemory, VisitIndexes> = store.Table(),
   pub last_number: Int = 0,
+  pub waits: store.Table<Int, Wait, store.InMemory, WaitIndexes> = store.Table(),
+  pub last_wait: Int = 0,
 }
 
 pub State is store.Tables

@@ -9,7 +9,8 @@ import ../access { Librarian }
 import ../floor
 import ../kinds { Kind }
 import ../machines { MachineName }
-import ../state { database }
+import ../state { database, State }
+import ../waits { KindReport }
 import ./screens { Screen }
 
 pub fn add_routes(edit router: http.Router<Text>) {
@@ -20,15 +21,14 @@ pub fn add_routes(edit router: http.Router<Text>) {
   router.write("POST /machines/:name/resume", resume)
   router.read("GET /line", show_line)
   router.write("DELETE /line/:number", remove_from_line)
+  router.read("GET /waits", show_waits)
 }
 
 data MachineList is Json { machines: List<MachineStatus> }
 data MachineStatus { name: Text, kind: Kind, is_in_touch: Bool, screen: Screen }
 
 fn list_machines(_: Librarian, request: Request) -> MachineList {
-  // The clock is read second, or a check-in between the two would seem to be in the future.
-  saved = database.state()
-  now = Clock.now()
+  (saved, now) = snapshot()
   saved_state.read(request, saved, state => MachineList {
     machines: state.machines.all().to_list().map(((name, machine)) => MachineStatus {
       name,
@@ -93,3 +93,13 @@ fn remove_from_line(librarian: Librarian, request: Request, number: Int) -> Resp
     http.empty(204)
   })
 }
+
+data WaitReport is Json { waits: List<KindReport> }
+
+fn show_waits(_: Librarian, request: Request) -> WaitReport {
+  (saved, now) = snapshot()
+  saved_state.read(request, saved, state => WaitReport { waits: waits.report(state, now) })
+}
+
+// The clock is read second, or a check-in between the two would seem to be in the future.
+fn snapshot() -> (Frozen<State>, Moment) { (database.state(), Clock.now()) }

@@ -1,5 +1,5 @@
 import tasks
-import server/scenarios { anonymous, kill, start, wait }
+import server/scenarios { anonymous, becomes_true, kill, move_clock, start, stored_rows, wait }
 import ./scenes { install, join, librarian, run_for, with_server }
 
 with scenarios
@@ -117,5 +117,40 @@ test "librarians see the line without its secrets, and can remove only a patron 
     expect librarian().delete("/line/{ann.number}").status() == 404
     expect librarian().delete("/line/{bo.number}").status() == 204
     expect bo.ticket().text_at("status.reason") == "removed"
+  })
+}
+
+test "librarians see waits by equipment, and a day later they're deleted" {
+  with_server(() => {
+    scan = install("scan", :scanner)
+    (ann, _) = (join(:scanner), join(:ordinary))
+    wait(2m)
+    expect scan.is_calling(ann)
+    kinds = json.decode<WaitReport>(librarian().get("/waits").body).waits
+    expect kinds.map(kind => kind.waiting_now.count) == [0, 1, 0, 0, 0]
+    expect kinds[Int(Kind.scanner)].called_in_last_day.longest_seconds?.seconds() == 120
+
+    expect stored_rows("waits").size == 1
+    move_clock(25h)
+    expect becomes_true(10s, () => stored_rows("waits").is_empty())
+  })
+}
+
+test "neither a patron nor a machine can use a librarian's routes" {
+  with_server(() => {
+    pc = install("pc", :ordinary)
+    routes = [
+      ("GET", "/machines"),
+      ("DELETE", "/machines/pc"),
+      ("POST", "/machines/pc/pause"),
+      ("POST", "/machines/pc/resume"),
+      ("GET", "/line"),
+      ("DELETE", "/line/1"),
+      ("GET", "/waits"),
+    ]
+    for (method, path) in routes {
+      expect anonymous().call(method, path, "").status() == 401
+      expect pc.client.call(method, path, "").status() == 403
+    }
   })
 }

@@ -1,0 +1,64 @@
+// How long patrons wait, by the kind of machine that they need.
+import json { Json }
+import time
+import server/store
+import ./kinds { Kind }
+import ./state { State }
+import ./visits { Span, Visit }
+
+const report_period = 24h
+
+// A wait that ended with a call. A displaced patron has one for each time that they were in the
+// line.
+pub data Wait { needs: Kind, length: Span, ended_at: Moment }
+
+pub data WaitIndexes { forgotten: store.Due }
+
+pub WaitIndexes is store.Indexes<Int, Wait> {
+  fn add_keys(edit self, _id: Int, wait: Wait) { @forgotten.add(wait.ended_at + report_period) }
+}
+
+pub fn record(edit state: State, visit: Visit, now: Moment) {
+  state.last_wait += 1
+  wait = Wait { needs: visit.needs, length: time_waited(visit, now), ended_at: now }
+  state.waits.insert(state.last_wait, wait)
+}
+
+// If the clock was set back during a wait, its length is unknown, but can't be negative.
+fn time_waited(visit: Visit, now: Moment) -> Span { max(now - visit.place().since, 0s) }
+
+pub data KindReport is Json {
+  needs: Kind,
+  working_machines: Int,  // of any kind that will do
+  waiting_now: Summary,
+  called_in_last_day: Summary,
+}
+
+pub data Summary { count: Int, average_seconds: time.Seconds?, longest_seconds: time.Seconds? }
+pub Summary is Json { writes_null = true }
+
+pub fn report(state: State, now: Moment) -> List<KindReport> {
+  line = state.line().map(((_, visit)) => visit)
+  working = state.machines.all().values().filter(machine => machine.is_working(now))
+  recent = state.waits.all().values().filter(wait => now - wait.ended_at < report_period)
+  Kind.all.map(needs => KindReport {
+    needs,
+    working_machines: working.count(machine => machine.kind.suits(needs)),
+    waiting_now: summarize(
+      line.filter(visit => visit.needs == needs).map(visit => time_waited(visit, now))
+    ),
+    called_in_last_day: summarize(
+      recent.filter(wait => wait.needs == needs).map(wait => wait.length)
+    ),
+  })
+}
+
+fn summarize(lengths: [Span]) -> Summary {
+  average = if lengths.is_empty() {
+    none
+  } else {
+    some(Duration.from_ms(lengths.sum(length => length.ms()) / lengths.size))
+  }
+
+  Summary { count: lengths.size, average_seconds: average, longest_seconds: lengths.max() }
+}
