@@ -49,7 +49,7 @@ pub fn join(edit state: State, id: Str, needs: Kind, pin: Str, now: Moment) {
     fail error.conflict("No machine here has what you need.", code: "no_suitable_machine")
   }
 
-  if state.line().size >= max_waiting {
+  if state.visits.all_by(it => it.line).count() >= max_waiting {
     fail error.conflict("The waiting list is full.", code: "line_full")
   }
 

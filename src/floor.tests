@@ -1,0 +1,134 @@
+// Plays generated days at a small library. The promises are proved, but a service that never called
+// anyone would keep them too, so this checks that the line moves. It also times each patron with a
+// stopwatch of its own, going only by what the screens show.
+import ./api/screens { Screen }
+
+const tick = 30s
+
+type Desk = Int where 0 <= it < 4
+type Ticks = Int where 1 <= it <= 130
+type Event = join(Kind) | give_up | log_out(Desk) | pause(Desk) | resume(Desk) | pass(Ticks)
+type Events = List<Event> where it.size <= 40
+
+type Day {
+  state: State = State {},
+  now: Moment = Moment.epoch(),
+  shown: List<Screen> = [],          // by desk
+  warned_for: List<Duration> = [],   // by desk
+  owed: Map<Int, Duration> = Map(),  // by ticket number
+}
+
+fn Day.open(kinds: [Kind]) -> Day {
+  var day = Day {}
+  for desk, kind in kinds {
+    add_machine(edit day.state, "{desk}", kind, "key {desk}")
+    day.shown.push(:free)
+    day.warned_for.push(0s)
+  }
+
+  day
+}
+
+fn Day.play(edit self, event: Event) {
+  match event {
+    :join(needs) => {
+      number = @state.last_number + 1
+      join(edit @state, "{number}", needs, "pin", @now) catch error.Error { status: 409, .. } {
+        return
+      }
+
+      @owed[number] = if needs is :short_stay { 15m } else { 60m }
+    }
+    :give_up => if @state.line().first() is some((id, _)) { leave(edit @state, id, @now) }
+    :log_out(desk) => if seated_number(@shown[desk]) is some(number) {
+      finish_session(edit @state, "{desk}", number, @now)
+      @shown[desk] = :free
+    }
+    :pause(desk) => {
+      pause(edit @state, "{desk}", @now)
+      @shown[desk] = :paused
+    }
+    :resume(desk) => resume(edit @state, "{desk}")
+    :pass(ticks) => for _ in 0..ticks { @advance() }
+  }
+}
+
+fn Day.advance(edit self) {
+  @now += tick
+  for desk in 0..@shown.size { @visit_desk(desk) }
+}
+
+fn Day.visit_desk(edit self, desk: Int) {
+  was_seated = seated_number(@shown[desk])
+  was_warned = @shown[desk] is :warning(_)
+  @warned_for[desk] = if was_warned { @warned_for[desk] + tick } else { 0s }
+  check_in(edit @state, "{desk}", was_warned, @now)
+  if screens.screen(@state, "{desk}") is :calling(_) {
+    start_session(edit @state, "{desk}", "pin", @now)
+  }
+
+  @shown[desk] = screens.screen(@state, "{desk}")
+
+  if was_seated is some(number) {
+    owed = max(@owed_to(number) - tick, 0s)
+    @owed[number] = owed
+    if seated_number(@shown[desk]) != number { expect owed == 0s and @warned_for[desk] >= 5m }
+  }
+
+  if @shown[desk] is :session(session) {
+    expect session.guaranteed_seconds_left == @owed_to(session.number)
+  }
+}
+
+fn Day.owed_to(self, number: Int) -> Duration { @owed.get(number) else panic("an unknown ticket") }
+
+fn seated_number(screen: Screen) -> Int? {
+  match screen {
+    :session(session) => session.number
+    :warning(warned) => warned.number
+    :free | :paused | :calling(_) => none
+  }
+}
+
+// How many are waiting who could use a machine that isn't paused.
+fn Day.servable(self) -> Int {
+  open = @state.machines.all().values().filter(machine => not machine.is_paused)
+  @state.line().count(((_, visit)) => open.any(machine => machine.kind.suits(visit.needs)))
+}
+
+test "everyone gets their minutes and their warning, and the line clears" (
+  kinds: [Kind; 4],
+  crowd: [Kind; 6],
+  events: Events,
+) {
+  set_time_limit(120s)
+  var day = Day.open(kinds)
+  for needs in crowd { day.play(:join(needs)) }
+  for event in events { day.play(event) }
+
+  // Someone is called at least once in each guaranteed hour.
+  while day.servable() > 0 {
+    (waiting, since) = (day.servable(), day.now)
+    while day.servable() == waiting {
+      day.advance()
+      expect day.now - since <= 60m + tick
+    }
+  }
+
+  day.advance()
+  expect not day.shown.any(screen => screen is :warning(_))
+}
+
+test "a full line refuses a new patron, but not one whose machine has failed" {
+  var day = Day.open([:ordinary])
+  day.play(:join(:ordinary))
+  day.advance()
+  for _ in 0..max_waiting { day.play(:join(:ordinary)) }
+  expect join(edit day.state, "late", :ordinary, "pin", day.now) fails error.Error {
+    status: 409,
+    ..,
+  }
+
+  day.play(:pause(0))
+  expect day.state.line().size == max_waiting + 1 and day.state.line()[0].1.number == 1
+}

@@ -1,0 +1,22 @@
+import server/access_test { Customer }
+import server/request_search
+import server/scenarios
+import ./api/scenes { install, join, librarian, run_for, with_server }
+
+// Takes one patron through a whole session, and leaves another under a warning.
+fn set_up_library(name: Str) -> Customer {
+  quick = install("pc-{name.lower_ascii()}", :short_stay)
+  _ = quick.log_out(quick.seat(:short_stay))
+  _ = quick.seat(:short_stay)
+  run_for(10m, [quick])
+  waiting = join(:short_stay)
+  _ = quick.check_in()
+  _ = waiting.leave()
+  _ = librarian().delete("/line/{join(:short_stay).number}")
+  Customer { people: [librarian(), quick.client] }
+}
+
+test "no sequence of requests breaks a rule, panics or gets a 500" (seed: request_search.Seed)
+    with scenarios {
+  request_search.run(with_server, seed, set_up_library)
+}
