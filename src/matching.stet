@@ -15,6 +15,9 @@ pub fn next_for_free(kind: Kind, line: [Kind], free: [Kind]) -> Int? {
     }
   }
 
+  // It passes over a patron who could use it only if there's another machine for them.
+  claim if result is some(at) { is_unwanted(kind, line, assign(line, free)[..at]) }
+
   // It stays free only if there's another machine for everyone who could use it.
   claim if result is none and free.has(kind) { is_unwanted(kind, line, assign(line, free)) }
 
