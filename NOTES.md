@@ -6,7 +6,7 @@ SPEC.md leaves these open. Each has the answer that the program gives today.
 - **How long are the times?** A short stay is guaranteed 15 minutes, and any other 60. A warning
   lasts 5 minutes, and a patron who is called has 5 minutes to sit down.
 - **Should the last scanner or accessible computer be kept empty?** It isn't. It goes to a patron who
-  doesn't need it when nobody waiting does and nothing plainer is free. Someone who needs it and
+  doesn't need it when nobody ahead does and nothing plainer is free. Someone who needs it and
   comes later then waits out that patron's guaranteed minutes.
 - **What if a computer fails during extra time?** Its patron still goes to the front, with no
   guaranteed minutes. Their next session is all extra time, so it lasts at least one warning.
@@ -22,4 +22,29 @@ SPEC.md leaves these open. Each has the answer that the program gives today.
 3. A session is ended early only for someone who can use that machine.
 4. A patron whose computer fails goes to the front with exactly their unused minutes.
 5. Nobody is sent to a computer that is paused, is taken, or lacks what they need.
-6. Scarce equipment stays free while the plainer free computers can take everyone who could use them.
+6. Scarce equipment goes to someone who doesn't need it only when every plainer free computer that
+   they could use is needed too.
+
+## Other rules
+- The line has patrons whose computer failed first, then those who need equipment, then the rest.
+  Each group is in order of ticket number. So while only equipped computers work, a stream of patrons
+  who need them keeps the rest waiting.
+- Any free computer that suits a patron is used before anyone is warned for them.
+- A warning goes to the plainest kind of computer that will do, and there to whoever has had the most
+  extra time. It may begin 5 minutes before the guarantee ends.
+- While a patron waits out that warning, someone behind them with other needs may be called to
+  another kind of computer.
+- A warning is withdrawn when nobody needs that computer any longer, as when a plainer one can be
+  warned instead. The next starts from 5 minutes, as does one that the computer stops showing.
+- A computer that never shows its warning keeps its session. Librarians see its warning stay at 300
+  seconds, and can pause it.
+- A computer that's silent for over a minute is left out of the matching, and that time doesn't count
+  against its patron's minutes, warning or call. They stay with it until a librarian pauses it.
+- A patron who misses their call loses their ticket, even if they were at the front after a failure.
+- A short stay is 15 minutes on any computer, and extends like any other session.
+- Nobody can join if no computer, paused or not, suits them. Those who are already waiting stay in the
+  line if the last such computer is removed.
+- A wait runs from joining, or from the pause, to the call. It's reported under what the patron needs.
+- An ended ticket can be looked up for an hour.
+- There may be 1,000 computers and 2,000 waiting patrons, though one whose computer fails always gets
+  back in. An address may join or leave 120 times a minute.
