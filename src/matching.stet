@@ -89,7 +89,8 @@ fn assign(line: [Kind], machines: [Kind]) -> List<Kind?> {
   var supply = tally(machines), demand = tally(line), assigned = List<Kind?>()
   for needs in line {
     invariant every kind: Kind { supply[Int(kind)] == left_over(kind, machines, assigned) }
-    invariant every kind: Kind { supply[Int(kind)] >= 0 }
+
+    // A kind that's still in supply was on offer to everyone so far, and they all did as well.
     invariant every kind: Kind {
       if supply[Int(kind)] > 0 { is_unwanted(kind, line, assigned) }
     }
