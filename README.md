@@ -60,10 +60,10 @@ that is no longer `session` or `warning`, and never by a countdown of its own.
 ## What's proved
 
 Of every route and background job (src/promises.stet):
-- The service never ends a session that has guaranteed minutes left, and counts those down only by the
-  time between its machine's requests.
-- It ends a session only after counting five minutes of warning in the same way.
-- In the same change, it gives that machine to a waiting patron who can use it.
+- A session's time is never up while it has guaranteed minutes left, and those are counted down only
+  by the time between its machine's requests.
+- Nor is it up until five minutes of warning have been counted in the same way.
+- When it's up, its machine goes at once to a waiting patron who can use it.
 - The patron of a machine that's paused or removed waits again with exactly their unused minutes,
   ahead of everyone whose machine hasn't failed.
 - Nobody is called to a machine that's paused or lacks what they need.
@@ -78,6 +78,6 @@ Of the matching, given the line and the machines that are free (src/matching.ste
 
 **Only tested:** finding which machines are free and whose extra time ends first; that the line keeps
 moving, and the matching serves as many as any could; that a warning counts only while the machine
-reports showing it; the time allowed to answer a call; who may call each route, and so that only a
-patron or their machine can give up their session; the replies and the report of waits; and recovery
-from crashes and disk faults.
+reports showing it; the time allowed to answer a call; who may call each route; that a session
+ends as `left` or `finished` only when its patron asks; the replies and the report of waits; and
+recovery from crashes and disk faults.
