@@ -8,12 +8,13 @@ pub fn keeps_minutes(before: State, after: State) -> Bool {
     visit = new_visit else return old_visit?.stage is none | some(:ended(_))
     was = old_visit else return owed(visit) == if visit.needs is :short_stay { 15m } else { 60m }
     still_owed = max(owed(was) - time_seated(before, after, was), 0s)
+    if is_cut_off(after, was, visit) and still_owed > 0s { return false }
     :ended(ending) = visit.stage else return owed(visit) == still_owed
     match ending.reason {
-      :left | :finished => true
+      :left => true
+      :finished | :time_up => was.stage is :seated(_)
       :removed => was.stage is :waiting(_)
       :missed_call => was.stage is :called(_)
-      :time_up => still_owed == 0s
     }
   })
 }
@@ -22,7 +23,7 @@ pub fn warns_in_full(before: State, after: State) -> Bool {
   after.visits.all_changes(before.visits, (_, was, visit) => {
     elapsed = time_seated(before, after, was)
     shown = if time_warned(was) is some(earlier) { earlier + elapsed } else { 0s }
-    if is_cut_off(was, visit) { return shown >= 5m }
+    if is_cut_off(after, was, visit) { return shown >= 5m }
     time_warned(visit) is none or time_warned(visit) == shown
   })
 }
@@ -44,7 +45,7 @@ pub fn counts_real_time(before: State, after: State, now: Moment) -> Bool {
 
 pub fn ends_only_for_someone(before: State, after: State) -> Bool {
   after.visits.all_changes(before.visits, (_, was, visit) => {
-    if not is_cut_off(was, visit) { return true }
+    if not is_cut_off(after, was, visit) { return true }
     name = machine_of(was) else return false
     machine = after.machines.get(name) else return false
     (id, next) = after.occupant(name) else return false
@@ -91,12 +92,18 @@ fn time_warned(visit: Visit?) -> Duration? {
   if session.warning is :shown_for(time) { time } else { none }
 }
 
-// Whether the service, and not the patron, ends a session in this change.
-fn is_cut_off(was: Visit?, visit: Visit?) -> Bool {
-  was?.stage is not some(:ended(_))
-    and visit?.stage is some(:ended(ending))
-    and ending.reason is :time_up
+// Whether a patron loses their seat in this change, other than by their own choice or a fault.
+fn is_cut_off(after: State, was: Visit?, visit: Visit?) -> Bool {
+  some(:seated(session)) = was?.stage else return false
+  match visit?.stage {
+    some(:seated(next)) => next.machine != session.machine
+    some(:waiting(_)) => is_in_service(after, session.machine)
+    some(:ended(ending)) => ending.reason is not :left | :finished
+    some(:called(_)) | none => true
+  }
 }
+
+fn is_in_service(state: State, name: Str) -> Bool { state.machines.get(name)?.is_paused == false }
 
 fn machine_of(visit: Visit?) -> Text? {
   match (try visit).stage {

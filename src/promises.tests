@@ -1,7 +1,7 @@
 // These break each promise on purpose. No route does, so nothing else would notice a weakened one.
 import ./kinds { Kind }
 import ./machines { Machine }
-import ./visits { Call, Ending, Place, Session, Stage, Warning }
+import ./visits { Call, EndReason, Ending, Place, Session, Stage, Warning }
 
 const earlier = Moment.epoch()
 const now = earlier + 10s
@@ -12,7 +12,8 @@ fn seated(used: Duration, warning: Warning = :unwarned) -> Stage {
 
 fn called() -> Stage { :called(Call { machine: "pc" }) }
 fn waiting(is_displaced: Bool = false) -> Stage { :waiting(Place { since: earlier, is_displaced }) }
-fn cut_off() -> Stage { :ended(Ending { reason: :time_up, at: now }) }
+fn ended(reason: EndReason) -> Stage { :ended(Ending { reason, at: now }) }
+fn cut_off() -> Stage { ended(:time_up) }
 
 fn patron(stage: Stage, guaranteed: Duration = 60m, needs: Kind = :ordinary) -> Visit {
   Visit { number: 1, pin: "000000", needs, guaranteed, stage }
@@ -36,12 +37,37 @@ test "minutes can't be overcharged, cut short, dropped or never given" {
 }
 
 test "a warning can't be skipped, cut short or hurried" {
-  ended = library(now, [patron(cut_off())])
-  expect warns_in_full(library(earlier, [patron(seated(2h, :shown_for(290s)))]), ended)
+  over = library(now, [patron(cut_off())])
+  expect warns_in_full(library(earlier, [patron(seated(2h, :shown_for(290s)))]), over)
 
   before = library(earlier, [patron(seated(2h, each(:unwarned, :requested, :shown_for(289s))))])
-  expect not warns_in_full(before, ended)
+  expect not warns_in_full(before, over)
   expect not warns_in_full(before, library(now, [patron(seated(2h, :shown_for(300s)))]))
+}
+
+test "a patron who is unseated from a working machine is cut off, wherever they're put" {
+  before = library(now, [patron(seated(23m))])
+  after = library(now, [patron(each(waiting(), waiting(is_displaced: true), called()), 37m)])
+  expect not keeps_minutes(before, after)
+  expect not warns_in_full(before, after)
+  expect not ends_only_for_someone(before, after)
+}
+
+test "a patron who leaves, logs out or has their machine paused isn't cut off" {
+  before = library(now, [patron(seated(23m))])
+  after = each(
+    library(now, [patron(ended(:left))]),
+    library(now, [patron(ended(:finished))]),
+    library(now, [patron(waiting(is_displaced: true), 37m)], is_paused: true),
+  )
+  expect keeps_minutes(before, after)
+  expect warns_in_full(before, after)
+  expect ends_only_for_someone(before, after)
+}
+
+test "a patron who hasn't sat down can't be logged out, or have their time run out" {
+  before = library(now, [patron(each(waiting(), called()), 0s)])
+  expect not keeps_minutes(before, library(now, [patron(ended(each(:finished, :time_up)), 0s)]))
 }
 
 test "a contact can't be postdated, nor a session or a warning backdated" {
