@@ -62,6 +62,21 @@ pub fn makes_up_for_faults(before: State, after: State) -> Bool {
   })
 }
 
+// A patron keeps their place for as long as they wait, and only a fault puts one at the front.
+// Nothing else takes a call back either, since that would cost a displaced patron their place.
+pub fn keeps_places(before: State, after: State) -> Bool {
+  after.visits.all_changes(before.visits, (_, was, visit) => {
+    some(:waiting(place)) = visit?.stage else return true
+    match was?.stage {
+      none => not place.is_displaced
+      some(:waiting(earlier)) => place == earlier
+      some(:called(call)) => place.is_displaced and not is_in_service(after, call.machine)
+      some(:seated(session)) => place.is_displaced != is_in_service(after, session.machine)
+      some(:ended(_)) => false
+    }
+  })
+}
+
 pub fn places_well(before: State, after: State) -> Bool {
   after.visits.all_changes(before.visits, (_, was, visit) => {
     name = machine_of(visit) else return true

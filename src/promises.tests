@@ -95,6 +95,26 @@ test "a paused machine's patron can't be left there, sent to the back or given o
   expect not makes_up_for_faults(before, library(now, [wrong], is_paused: true))
 }
 
+test "a waiting patron can't lose the front of the line, or be given it" {
+  (was_displaced, is_displaced) = (each(true, false), each(true, false))
+  before = library(now, [patron(waiting(was_displaced))])
+  after = library(now, [patron(waiting(is_displaced))])
+  expect keeps_places(before, after) == (was_displaced == is_displaced)
+}
+
+test "only a patron whose own machine has failed can be put at the front" {
+  (front, is_paused) = (patron(waiting(is_displaced: true)), each(true, false))
+  after = library(now, [front], is_paused)
+  expect keeps_places(library(now, [patron(each(called(), seated(0s)))]), after) == is_paused
+  expect not keeps_places(library(now, [patron(each(waiting(), cut_off()))]), after)
+  expect not keeps_places(library(now, []), after)
+}
+
+test "a patron who has been called can't be sent to the back" {
+  after = library(now, [patron(waiting())], is_paused: each(true, false))
+  expect not keeps_places(library(now, [patron(called())]), after)
+}
+
 test "a patron can't be called to a paused or unsuitable machine" {
   before = library(now, [patron(waiting())])
   expect places_well(before, library(now, [patron(called())]))

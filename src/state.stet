@@ -83,9 +83,15 @@ pub State is saved_state.Stored {
     proved require kept_faults
 
     kept_places = tx.keeps_rule(
+      "a patron is put at the front only by a fault, and keeps their place",
+      promises.keeps_places(before, after),
+    )
+    proved require kept_places
+
+    kept_placements = tx.keeps_rule(
       "nobody is sent to a machine that is paused or won't do",
       promises.places_well(before, after),
     )
-    proved require kept_places
+    proved require kept_placements
   }
 }
