@@ -47,9 +47,10 @@ pub fn ends_only_for_someone(before: State, after: State) -> Bool {
   after.visits.all_changes(before.visits, (_, was, visit) => {
     if not is_cut_off(after, was, visit) { return true }
     name = machine_of(was) else return false
-    machine = after.machines.get(name) else return false
-    (id, next) = after.occupant(name) else return false
-    before.visits.get(id)?.stage is some(:waiting(_)) and machine.kind.suits(next.needs)
+    machine = before.machines.get(name) else return false
+    (id, _) = after.occupant(name) else return false
+    next = before.visits.get(id) else return false
+    next.stage is :waiting(_) and machine.kind.suits(next.needs)
   })
 }
 
@@ -84,6 +85,27 @@ pub fn places_well(before: State, after: State) -> Bool {
     machine = after.machines.get(name) else return false
     not machine.is_paused and visit is some(patron) and machine.kind.suits(patron.needs)
   })
+}
+
+// The other promises rest on these facts, so a change could get around them by rewriting one. A
+// ticket starts in the line with a higher number than any before it, and is never reopened.
+pub fn keeps_records(before: State, after: State) -> Bool {
+  are_kinds_kept = after.machines.all_changes(before.machines, (_, was, machine) => {
+    was is none or machine is none or machine?.kind == was?.kind
+  })
+
+  are_tickets_kept = after.visits.all_changes(before.visits, (_, old_visit, new_visit) => {
+    visit = new_visit else return true
+    was = old_visit
+      else return visit.stage is :waiting(_)
+        and before.last_number < visit.number <= after.last_number
+    was.stage is not :ended(_)
+      and visit.needs == was.needs
+      and visit.number == was.number
+      and visit.pin == was.pin
+  })
+
+  are_kinds_kept and are_tickets_kept and after.last_number >= before.last_number
 }
 
 fn owed(visit: Visit) -> Duration {

@@ -86,6 +86,16 @@ test "a session can't end for nobody, or for someone who needs another machine" 
   expect ends_only_for_someone(before, after) == (needs == :ordinary and next == called())
 }
 
+test "nor can it end for them by rewriting their needs, or the machine's kind" {
+  before = library(earlier, [patron(seated(2h)), patron(waiting(), needs: :scanner)])
+  var relabeled = library(now, [patron(cut_off()), patron(called(), needs: :scanner)])
+  expect relabeled.machines.update("pc", machine => { machine.kind = :scanner })
+  for after in [library(now, [patron(cut_off()), patron(called())]), relabeled] {
+    expect not ends_only_for_someone(before, after)
+    expect not keeps_records(before, after)
+  }
+}
+
 test "a paused machine's patron can't be left there, sent to the back or given other minutes" {
   before = library(now, [patron(seated(23m))])
   front = waiting(is_displaced: true)
@@ -120,4 +130,26 @@ test "a patron can't be called to a paused or unsuitable machine" {
   expect places_well(before, library(now, [patron(called())]))
   expect not places_well(before, library(now, [patron(called())], is_paused: true))
   expect not places_well(before, library(now, [patron(called(), needs: :accessible)]))
+}
+
+test "a ticket can't be given other needs, another number or another PIN, or be reopened" {
+  before = library(now, [patron(waiting())])
+  visit = patron(each(waiting(), called()))
+  expect keeps_records(before, library(now, [visit]))
+
+  wrong = each(
+    Visit { ..visit, needs: :scanner },
+    Visit { ..visit, number: 9 },
+    Visit { ..visit, pin: "1" },
+  )
+  expect not keeps_records(before, library(now, [wrong]))
+  expect not keeps_records(library(now, [patron(cut_off())]), library(now, [visit]))
+}
+
+test "a new ticket can't skip the line, or have a number that may be used twice" {
+  (stage, number) = (each(waiting(), called(), seated(0s)), each(7, 8, 9))
+  before = State { ..library(now, []), last_number: 7 }
+  after = State { ..library(now, [Visit { ..patron(stage), number }]), last_number: 8 }
+  expect keeps_records(before, after) == (stage == waiting() and number == 8)
+  expect not keeps_records(before, State { ..library(now, []), last_number: 6 })
 }

@@ -93,5 +93,11 @@ pub State is saved_state.Stored {
       promises.places_well(before, after),
     )
     proved require kept_placements
+
+    kept_records = tx.keeps_rule(
+      "a ticket's details and a machine's kind are never rewritten",
+      promises.keeps_records(before, after),
+    )
+    proved require kept_records
   }
 }
