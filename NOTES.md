@@ -35,7 +35,8 @@ SPEC.md leaves these open. Each has the answer that the program gives today.
 - While a patron waits out that warning, someone behind them with other needs may be called to
   another kind of computer.
 - A warning is withdrawn when nobody needs that computer any longer, as when a plainer one can be
-  warned instead. The next starts from 5 minutes, as does one that the computer stops showing.
+  warned instead. The next starts from 5 minutes, as does one that the computer stops showing. Of two
+  on the same kind of computer, the one that would end later is withdrawn.
 - A computer that never shows its warning keeps its session. Librarians see its warning stay at 300
   seconds, and can pause it.
 - A computer that's silent for over a minute is left out of the matching, and that time doesn't count

@@ -3,7 +3,7 @@
 import ./kinds { Kind }
 import ./matching
 import ./state { State }
-import ./visits { Visit, Warning }
+import ./visits { Visit }
 
 // Returns the patron, and their id, that a free machine of this kind should call.
 pub fn next_for_free(state: State, kind: Kind, now: Moment) -> (Text, Visit)? {
@@ -36,7 +36,15 @@ fn free_kinds(state: State, now: Moment) -> List<Kind> {
   kinds
 }
 
-data Candidate { machine: Text, kind: Kind, warning: Warning, extra_time_from: Moment }
+// Each session's time is counted only up to its own machine's last contact, so sessions are
+// compared by moments. By their counts, whichever machine was asking would seem to be ahead.
+data Candidate {
+  machine: Text,
+  kind: Kind,
+  is_unwarned: Bool,
+  warning_ends: Moment,
+  extra_time_from: Moment,
+}
 
 // The sessions that may be warned, in the order that they should end. A warning stays where it is
 // once it's been given, and the next goes to whoever has had the most extra time.
@@ -48,16 +56,16 @@ fn sessions_to_end(state: State, now: Moment) -> List<Candidate> {
     :seated(session) = visit.stage else continue
     last_contact = machine.last_contact else continue
     if machine.is_in_touch(now) and visit.may_be_warned() {
+      counted_until = if session.warning is :shown_for(_) { last_contact } else { now }
       candidates.push(Candidate {
         machine: session.machine,
         kind: machine.kind,
-        warning: session.warning,
+        is_unwarned: session.warning is :unwarned,
+        warning_ends: counted_until + session.warning.time_left(),
         extra_time_from: last_contact + (visit.guaranteed - session.used),
       })
     }
   }
 
-  candidates.sorted_by(
-    each => (each.warning is :unwarned, each.warning.time_left(), each.extra_time_from)
-  )
+  candidates.sorted_by(each => (each.is_unwarned, each.warning_ends, each.extra_time_from))
 }

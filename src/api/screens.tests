@@ -167,3 +167,25 @@ test "neither an outage nor a reset clock uses up a warning" {
     expect quick.shows() == "calling"
   })
 }
+
+test "when one of two warnings is no longer needed, the later one is withdrawn" {
+  with_server(() => {
+    (a, b) = (install("a", :short_stay), install("b", :short_stay))
+    _ = (a.seat(:short_stay), b.seat(:short_stay))
+    run_for(16m, [a, b])
+    (cy, _) = (join(:short_stay), join(:short_stay))
+    for machine in [a, b] {
+      for _ in 0..2 { expect machine.shows() == "warning" }
+      wait(1s)
+    }
+
+    // The machines now take turns, so whichever is asking has had more of its warning counted.
+    _ = cy.leave()
+    for _ in 0..3 {
+      expect a.shows() == "warning"
+      wait(5s)
+      expect b.shows() == "session"
+      wait(5s)
+    }
+  })
+}
