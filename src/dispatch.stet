@@ -1,5 +1,6 @@
 // Decides whom a machine should serve next. No plan is stored: it's worked out afresh at each
 // check-in, so it follows patrons who leave and machines that go quiet.
+import ./fairness
 import ./kinds { Kind }
 import ./matching
 import ./state { State }
@@ -18,8 +19,9 @@ pub fn next_for_free(state: State, kind: Kind, now: Moment) -> (Text, Visit)? {
 pub fn next_for_busy(state: State, name: Str, kind: Kind, now: Moment) -> (Text, Visit)? {
   claim if result is some((id, visit)) { state.is_waiting(id, visit) and kind.suits(visit.needs) }
 
-  sessions = sessions_to_end(state, now)
-  ahead = try sessions.filter(each => each.kind == kind).find_where(each => each.machine == name)
+  sessions = warnable_sessions(state, now)
+  ahead = try in_order_of_ending(sessions.filter(each => each.kind == kind))
+    .find_where(each => each.machine == name)
   line = state.line()
   needs = line.map(((_, visit)) => visit.needs)
   busy = sessions.map(each => each.kind)
@@ -27,10 +29,17 @@ pub fn next_for_busy(state: State, name: Str, kind: Kind, now: Moment) -> (Text,
 }
 
 fn free_kinds(state: State, now: Moment) -> List<Kind> {
+  claim result == fairness.free_kinds(state, now)
+
   var kinds = List<Kind>()
-  for row in state.machines.all() {
-    machine = row.value()
-    if machine.is_working(now) and state.occupant(row.key()) is none { kinds.push(machine.kind) }
+  machines = state.machines.all().to_list()
+  for at, (name, machine) in machines {
+    invariant kinds == machines[..at]
+      .filter(each => fairness.is_free(state, each.0, now))
+      .map(each => each.1.kind)
+
+    prove state.machines.row(name) == machine
+    if machine.is_working(now) and state.occupant(name) is none { kinds.push(machine.kind) }
   }
 
   kinds
@@ -46,13 +55,25 @@ data Candidate {
   extra_time_from: Moment,
 }
 
-// The sessions that may be warned, in the order that they should end. A warning stays where it is
-// once it's been given, and the next goes to whoever has had the most extra time.
-fn sessions_to_end(state: State, now: Moment) -> List<Candidate> {
+// A warning stays where it is once it's been given, and the next goes to whoever has had the most
+// extra time.
+fn in_order_of_ending(sessions: [Candidate]) -> List<Candidate> {
+  sessions.sorted_by(each => (each.is_unwarned, each.warning_ends, each.extra_time_from))
+}
+
+fn warnable_sessions(state: State, now: Moment) -> List<Candidate> {
+  claim result.map(each => each.kind) == fairness.warnable_kinds(state, now)
+
   var candidates = List<Candidate>()
-  for row in state.machines.all() {
-    machine = row.value()
-    (_, visit) = state.occupant(row.key()) else continue
+  machines = state.machines.all().to_list()
+  for at, (name, machine) in machines {
+    invariant candidates.map(each => each.kind)
+      == machines[..at]
+        .filter(each => fairness.is_warnable(state, each.0, now))
+        .map(each => each.1.kind)
+
+    prove state.machines.row(name) == machine
+    (_, visit) = state.occupant(name) else continue
     :seated(session) = visit.stage else continue
     last_contact = machine.last_contact else continue
     if machine.is_in_touch(now) and visit.may_be_warned() {
@@ -67,5 +88,5 @@ fn sessions_to_end(state: State, now: Moment) -> List<Candidate> {
     }
   }
 
-  candidates.sorted_by(each => (each.is_unwarned, each.warning_ends, each.extra_time_from))
+  candidates
 }

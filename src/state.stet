@@ -2,6 +2,7 @@
 import error
 import server/saved_state { Tx }
 import server/store
+import ./fairness
 import ./machines { Machine, MachineIndexes }
 import ./promises
 import ./visits { Visit, VisitIndexes }
@@ -25,6 +26,17 @@ pub const database = saved_state.Database<State>.new()
 pub fn State.line(self) -> List<(Text, Visit)> {
   claim every entry in result { @is_waiting(entry.0, entry.1) }
 
+  // Each of them is in it once, and in order.
+  claim every id: Text {
+    if @visits.row(id)?.stage is some(:waiting(_)) {
+      any entry in result { entry.0 == id }
+    }
+  }
+
+  claim every at, entry in result {
+    every ahead in 0..at { fairness.is_ahead(result[ahead].1, entry.1) }
+  }
+
   // Nobody is ahead of a displaced patron but another one.
   claim every at, entry in result {
     if entry.1.is_displaced() {
@@ -32,7 +44,20 @@ pub fn State.line(self) -> List<(Text, Visit)> {
     }
   }
 
-  @visits.all_by(it => it.line).to_list()
+  line = @visits.all_by(it => it.line).to_list()
+
+  // The store doesn't promise a proof that a walk gives each row only once, so that's checked here.
+  for at, (_, visit) in line {
+    invariant every done in 0..at {
+      every ahead in 0..done { fairness.is_ahead(line[ahead].1, line[done].1) }
+    }
+
+    if at > 0 and line[at - 1].1.turn() >= visit.turn() {
+      panic("each patron has a turn of their own")
+    }
+  }
+
+  line
 }
 
 pub spec fn State.is_waiting(self, id: Str, visit: Visit) -> Bool {
