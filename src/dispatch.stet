@@ -9,6 +9,10 @@ import ./visits { Visit }
 // Returns the patron, and their id, that a free machine of this kind should call.
 pub fn next_for_free(state: State, kind: Kind, now: Moment) -> (Text, Visit)? {
   claim if result is some((id, visit)) { state.is_waiting(id, visit) and kind.suits(visit.needs) }
+  claim if result is some((id, _)) { fairness.is_fair_call(state, kind, id, now) }
+  claim if result is none and fairness.free_kinds(state, now).has(kind) {
+    fairness.is_spare(state, kind, now)
+  }
 
   line = state.line()
   needs = line.map(((_, visit)) => visit.needs)
@@ -18,6 +22,8 @@ pub fn next_for_free(state: State, kind: Kind, now: Moment) -> (Text, Visit)? {
 // Returns the patron, and their id, for whom the session on this machine has to end.
 pub fn next_for_busy(state: State, name: Str, kind: Kind, now: Moment) -> (Text, Visit)? {
   claim if result is some((id, visit)) { state.is_waiting(id, visit) and kind.suits(visit.needs) }
+  claim if result is not none { fairness.is_warnable(state, name, now) }
+  claim if result is some((id, _)) { fairness.is_fair_handover(state, kind, id, now) }
 
   sessions = warnable_sessions(state, now)
   ahead = try in_order_of_ending(sessions.filter(each => each.kind == kind))
@@ -63,6 +69,7 @@ fn in_order_of_ending(sessions: [Candidate]) -> List<Candidate> {
 
 fn warnable_sessions(state: State, now: Moment) -> List<Candidate> {
   claim result.map(each => each.kind) == fairness.warnable_kinds(state, now)
+  claim every each in result { fairness.is_warnable(state, each.machine, now) }
 
   var candidates = List<Candidate>()
   machines = state.machines.all().to_list()

@@ -2,8 +2,40 @@
 // use this. Like the promises, it spells out its own times and ranks.
 import ./kinds { Kind }
 import ./machines { Machine }
+import ./plans
 import ./state { State }
 import ./visits { Visit }
+
+// This patron is the one that this machine should call.
+pub spec fn is_next(state: State, name: Str, id: Str, now: Moment) -> Bool {
+  machine = state.machines.row(name) else return false
+  (is_free(state, name, now) and is_fair_call(state, machine.kind, id, now))
+    or (is_warnable(state, name, now) and is_fair_handover(state, machine.kind, id, now))
+}
+
+// It's this patron's turn for a free machine of this kind.
+pub spec fn is_fair_call(state: State, kind: Kind, id: Str, now: Moment) -> Bool {
+  opaque
+  any at, entry in state.line() {
+    entry.0 == id and plans.is_fair_call(kind, needs(state), free_kinds(state, now), at)
+  }
+}
+
+// It's this patron's turn for a machine of this kind, and a session there has to end for them.
+pub spec fn is_fair_handover(state: State, kind: Kind, id: Str, now: Moment) -> Bool {
+  opaque
+  (free, busy) = (free_kinds(state, now), warnable_kinds(state, now))
+  any at, entry in state.line() {
+    entry.0 == id and plans.is_fair_handover(kind, needs(state), free, busy, at)
+  }
+}
+
+pub spec fn is_spare(state: State, kind: Kind, now: Moment) -> Bool {
+  opaque
+  plans.is_spare(kind, needs(state), free_kinds(state, now))
+}
+
+spec fn needs(state: State) -> [Kind] { state.line().map(entry => entry.1.needs) }
 
 pub spec fn is_ahead(patron: Visit, other: Visit) -> Bool {
   rank(patron) < rank(other) or (rank(patron) == rank(other) and patron.number < other.number)
@@ -15,12 +47,16 @@ spec fn rank(patron: Visit) -> Int {
 }
 
 pub spec fn is_free(state: State, name: Str, now: Moment) -> Bool {
+  opaque
   machine = state.machines.row(name) else return false
-  not machine.is_paused and is_in_touch(machine, now) and patrons_at(state, name).is_empty()
+  not machine.is_paused
+    and is_in_touch(machine, now)
+    and every id: Text { not state.is_at(id, name) }
 }
 
 // The machine has a session with at most five guaranteed minutes left.
 pub spec fn is_warnable(state: State, name: Str, now: Moment) -> Bool {
+  opaque
   machine = state.machines.row(name) else return false
   is_in_touch(machine, now) and any id: Text {
     state.visits.row(id) is some(visit)
@@ -30,18 +66,16 @@ pub spec fn is_warnable(state: State, name: Str, now: Moment) -> Bool {
   }
 }
 
-spec fn patrons_at(state: State, name: Str) -> SpecMap<Text, Visit> {
-  state.visits.rows_with(it => it.machine, name)
-}
-
 spec fn is_in_touch(machine: Machine, now: Moment) -> Bool {
   machine.last_contact is some(last) and 0s <= now - last <= 1m
 }
 
 pub spec fn free_kinds(state: State, now: Moment) -> [Kind] {
+  opaque
   state.machines.entries().filter(each => is_free(state, each.0, now)).map(each => each.1.kind)
 }
 
 pub spec fn warnable_kinds(state: State, now: Moment) -> [Kind] {
+  opaque
   state.machines.entries().filter(each => is_warnable(state, each.0, now)).map(each => each.1.kind)
 }

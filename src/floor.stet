@@ -1,6 +1,7 @@
 // What patrons, machines and librarians can do. Each action is one change to the State.
 import error
 import ./dispatch
+import ./fairness
 import ./kinds { Kind }
 import ./machines { Machine, MachineName }
 import ./state { State }
@@ -94,6 +95,7 @@ pub fn check_in(edit state: State, name: Str, shows_warning: Bool, now: Moment) 
     }
   }
 
+  prove fairness.is_free(state, name, now)
   if dispatch.next_for_free(state, machine.kind, now) is some((id, visit)) {
     call_patron(edit state, id, visit, name, now)
   }
@@ -109,11 +111,14 @@ fn review_session(
   shows_warning: Bool,
   now: Moment,
 ) {
+  proved require state.machines.row(session.machine)?.kind == kind
+  proved require state.visits.row(id) == visit and visit.stage == :seated(session)
+
   next = dispatch.next_for_busy(state, session.machine, kind, now)
   warning = visits.next_warning(session.warning, next is not none, shows_warning)
   if next is some((next_id, next_visit)) and visit.unused() == 0s and warning.time_left() == 0s {
-    state.visits.put(id, visit.ended(:time_up, now))
     call_patron(edit state, next_id, next_visit, session.machine, now)
+    state.visits.put(id, visit.ended(:time_up, now))
   } else {
     state.visits.put(id, Visit { ..visit, stage: :seated(Session { ..session, warning }) })
   }
@@ -156,6 +161,8 @@ fn record_contact(edit state: State, name: Str, now: Moment) -> Machine {
 }
 
 fn call_patron(edit state: State, id: Str, visit: Visit, name: Str, now: Moment) {
+  proved require fairness.is_next(state, name, id, now)
+
   waits.record(edit state, visit, now)
   state.visits.put(id, Visit { ..visit, stage: :called(Call { machine: name }) })
 }

@@ -65,7 +65,22 @@ pub spec fn State.is_waiting(self, id: Str, visit: Visit) -> Bool {
 }
 
 // The patron that a machine is calling or serving, and their id.
-pub fn State.occupant(self, name: Str) -> (Text, Visit)? { @visits.find(it => it.machine, name) }
+pub fn State.occupant(self, name: Str) -> (Text, Visit)? {
+  claim if result is some((id, visit)) { @visits.row(id) == visit and @is_at(id, name) }
+  claim every id: Text {
+    if @is_at(id, name) { result is some((found, _)) and found == id }
+  }
+
+  @visits.find(it => it.machine, name)
+}
+
+pub spec fn State.is_at(self, id: Str, name: Str) -> Bool {
+  match @visits.row(id)?.stage {
+    some(:called(call)) => call.machine == name
+    some(:seated(session)) => session.machine == name
+    some(:waiting(_)) | some(:ended(_)) | none => false
+  }
+}
 
 pub fn State.machine_with_key(self, hash: Str) -> Text? {
   (name, _) = try @machines.find(it => it.key_hash, hash)
