@@ -4,19 +4,26 @@ import ./fairness
 import ./kinds { Kind }
 import ./matching
 import ./state { State }
+import ./turns
 import ./visits { Visit }
 
 // Returns the patron, and their id, that a free machine of this kind should call.
 pub fn next_for_free(state: State, kind: Kind, now: Moment) -> (Text, Visit)? {
   claim if result is some((id, visit)) { state.is_waiting(id, visit) and kind.suits(visit.needs) }
   claim if result is some((id, _)) { fairness.is_fair_call(state, kind, id, now) }
+  claim if result is some((id, visit)) {
+    turns.wrongs_nobody(state, kind, id, visit, is_handover: false, now)
+  }
+
   claim if result is none and fairness.free_kinds(state, now).has(kind) {
     fairness.is_spare(state, kind, now)
   }
 
   line = state.line()
   needs = line.map(((_, visit)) => visit.needs)
-  line[try matching.next_for_free(kind, needs, free_kinds(state, now))]
+  at = try matching.next_for_free(kind, needs, free_kinds(state, now))
+  proof turns.fair_call_wrongs_nobody(state, line, kind, at, now)
+  line[at]
 }
 
 // Returns the patron, and their id, for whom the session on this machine has to end.
@@ -24,6 +31,9 @@ pub fn next_for_busy(state: State, name: Str, kind: Kind, now: Moment) -> (Text,
   claim if result is some((id, visit)) { state.is_waiting(id, visit) and kind.suits(visit.needs) }
   claim if result is not none { fairness.is_warnable(state, name, now) }
   claim if result is some((id, _)) { fairness.is_fair_handover(state, kind, id, now) }
+  claim if result is some((id, visit)) {
+    turns.wrongs_nobody(state, kind, id, visit, is_handover: true, now)
+  }
 
   sessions = warnable_sessions(state, now)
   ahead = try in_order_of_ending(sessions.filter(each => each.kind == kind))
@@ -31,7 +41,9 @@ pub fn next_for_busy(state: State, name: Str, kind: Kind, now: Moment) -> (Text,
   line = state.line()
   needs = line.map(((_, visit)) => visit.needs)
   busy = sessions.map(each => each.kind)
-  line[try matching.next_for_busy(kind, ahead, needs, free_kinds(state, now), busy)]
+  at = try matching.next_for_busy(kind, ahead, needs, free_kinds(state, now), busy)
+  proof turns.fair_handover_wrongs_nobody(state, line, kind, at, now)
+  line[at]
 }
 
 fn free_kinds(state: State, now: Moment) -> List<Kind> {

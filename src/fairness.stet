@@ -37,6 +37,20 @@ pub spec fn is_spare(state: State, kind: Kind, now: Moment) -> Bool {
 
 spec fn needs(state: State) -> [Kind] { state.line().map(entry => entry.1.needs) }
 
+// The line has every waiting patron and nobody else, each once and in order.
+pub spec fn is_line(state: State, line: [(Text, Visit)]) -> Bool {
+  all_wait = every entry in line { state.is_waiting(entry.0, entry.1) }
+  none_is_missing = every id: Text {
+    if state.visits.row(id)?.stage is some(:waiting(_)) {
+      any entry in line { entry.0 == id }
+    }
+  }
+
+  all_wait and none_is_missing and every at, entry in line {
+    every ahead in 0..at { is_ahead(line[ahead].1, entry.1) }
+  }
+}
+
 pub spec fn is_ahead(patron: Visit, other: Visit) -> Bool {
   rank(patron) < rank(other) or (rank(patron) == rank(other) and patron.number < other.number)
 }

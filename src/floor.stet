@@ -5,6 +5,7 @@ import ./fairness
 import ./kinds { Kind }
 import ./machines { Machine, MachineName }
 import ./state { State }
+import ./turns
 import ./visits { Call, Place, Session, Visit }
 import ./waits
 
@@ -83,6 +84,8 @@ pub fn forget(edit state: State, id: Str) {
 // A machine asks what to do next. The service calls, warns and ends only here, and only at the
 // machine that's asking, so nothing happens to a patron while their machine can't tell them.
 pub fn check_in(edit state: State, name: Str, shows_warning: Bool, now: Moment) {
+  claim turns.are_kept(old state, state, now)
+
   machine = record_contact(edit state, name, now)
   if machine.is_paused { return }
   if state.occupant(name) is some((id, visit)) {
@@ -95,10 +98,16 @@ pub fn check_in(edit state: State, name: Str, shows_warning: Bool, now: Moment) 
     }
   }
 
-  prove fairness.is_free(state, name, now)
-  if dispatch.next_for_free(state, machine.kind, now) is some((id, visit)) {
-    call_patron(edit state, id, visit, name, now)
-  }
+  call_next(edit state, name, machine.kind, now)
+}
+
+fn call_next(edit state: State, name: Str, kind: Kind, now: Moment) {
+  proved require state.machines.row(name)?.kind == kind and fairness.is_free(state, name, now)
+  claim turns.are_kept(old state, state, now)
+
+  (id, visit) = dispatch.next_for_free(state, kind, now) else return
+  call_patron(edit state, id, visit, name, now)
+  proof turns.call_keeps_turns(old state, state, name, id, is_handover: false, now)
 }
 
 // Extends a session, warns its patron, or ends it and calls the one that it was ended for.
@@ -113,12 +122,14 @@ fn review_session(
 ) {
   proved require state.machines.row(session.machine)?.kind == kind
   proved require state.visits.row(id) == visit and visit.stage == :seated(session)
+  claim turns.are_kept(old state, state, now)
 
   next = dispatch.next_for_busy(state, session.machine, kind, now)
   warning = visits.next_warning(session.warning, next is not none, shows_warning)
   if next is some((next_id, next_visit)) and visit.unused() == 0s and warning.time_left() == 0s {
     call_patron(edit state, next_id, next_visit, session.machine, now)
     state.visits.put(id, visit.ended(:time_up, now))
+    proof turns.call_keeps_turns(old state, state, session.machine, next_id, is_handover: true, now)
   } else {
     state.visits.put(id, Visit { ..visit, stage: :seated(Session { ..session, warning }) })
   }

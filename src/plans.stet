@@ -1,5 +1,7 @@
 // What it means to share machines fairly among a line. A plan gives each patron a kind of machine,
 // or none. Only proofs use this, and it calls none of the matching's code.
+part proofs/plans
+
 import ./kinds { Kind }
 
 // A free machine of this kind may call the patron at this position.
@@ -19,9 +21,7 @@ pub spec fn is_fair_handover(
   at: Int,
 ) -> Bool {
   is_first_of_their_needs(kind, line, at) and any plan: List<Kind?> {
-    is_fair(line, free, plan)
-      and left_out(line, plan).find(line[at]) is some(among_rest)
-      and is_fair_call(kind, left_out(line, plan), busy, among_rest)
+    is_fair(line, free, plan) and justifies_handover(kind, left_out(line, plan), busy, line[at])
   }
 }
 
@@ -49,6 +49,10 @@ spec fn justifies_call(kind: Kind, line: [Kind], free: [Kind], plan: [Kind?], at
       left_over(other, free, plan) == 0
     }
   }
+}
+
+spec fn justifies_handover(kind: Kind, rest: [Kind], busy: [Kind], needs: Kind) -> Bool {
+  rest.find(needs) is some(first) and is_fair_call(kind, rest, busy, first)
 }
 
 pub spec fn is_fair(line: [Kind], machines: [Kind], plan: [Kind?]) -> Bool {
@@ -86,6 +90,14 @@ pub spec fn is_unwanted(kind: Kind, line: [Kind], plan: [Kind?]) -> Bool {
 
 // The needs of those who get no machine, in the line's order.
 pub spec fn left_out(line: [Kind], plan: [Kind?]) -> [Kind] {
+  claim every needs in result {
+    any at, given in plan { given is none and line.get(at) == needs }
+  }
+
+  claim every at, given in plan {
+    if given is none and plan.size <= line.size { result.has(line[at]) }
+  }
+
   last = plan.size - 1
   if not 0 <= last < line.size { return [] }
   left_out(line, plan[..last]) + if plan[last] is none { [line[last]] } else { [] }

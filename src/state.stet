@@ -5,6 +5,7 @@ import server/store
 import ./fairness
 import ./machines { Machine, MachineIndexes }
 import ./promises
+import ./turns
 import ./visits { Visit, VisitIndexes }
 import ./waits { Wait, WaitIndexes }
 
@@ -24,18 +25,7 @@ pub const database = saved_state.Database<State>.new()
 
 // The waiting patrons and their ids, from the front.
 pub fn State.line(self) -> List<(Text, Visit)> {
-  claim every entry in result { @is_waiting(entry.0, entry.1) }
-
-  // Each of them is in it once, and in order.
-  claim every id: Text {
-    if @visits.row(id)?.stage is some(:waiting(_)) {
-      any entry in result { entry.0 == id }
-    }
-  }
-
-  claim every at, entry in result {
-    every ahead in 0..at { fairness.is_ahead(result[ahead].1, entry.1) }
-  }
+  claim fairness.is_line(self, result)
 
   // Nobody is ahead of a displaced patron but another one.
   claim every at, entry in result {
@@ -139,5 +129,8 @@ pub State is saved_state.Stored {
       promises.keeps_records(before, after),
     )
     proved require kept_records
+
+    // This is about every row, so it's proved without also being tested at each change.
+    proved require turns.are_kept(before, after, tx.now)
   }
 }

@@ -1,0 +1,157 @@
+// Carries what a fair call rules out from lists of kinds over to the stored patrons and machines.
+part of turns
+
+pub proof fn fair_call_wrongs_nobody(
+  state: State,
+  line: [(Text, Visit)],
+  kind: Kind,
+  at: Int,
+  now: Moment,
+) {
+  require fairness.is_line(state, line)
+  require plans.is_fair_call(
+    kind,
+    line.map(entry => entry.1.needs),
+    fairness.free_kinds(state, now),
+    at,
+  )
+  claim wrongs_nobody(state, kind, line[at].0, line[at].1, false, now)
+
+  plans.fair_call_wrongs_nobody(
+    kind,
+    line.map(entry => entry.1.needs),
+    fairness.free_kinds(state, now),
+    at,
+  )
+  lists_have_the_machines(state, now)
+  prove every ahead in 0..at {
+    if kind.suits(line[ahead].1.needs) {
+      line[ahead].1.needs != line[at].1.needs
+        and has_alternative(state, kind, line[ahead].1.needs, false, now)
+    }
+  }
+
+  prove jumps_nobody(state, kind, line[at].1, false, now)
+  another_in_line_is_waiting(state, line, at)
+}
+
+pub proof fn fair_handover_wrongs_nobody(
+  state: State,
+  line: [(Text, Visit)],
+  kind: Kind,
+  at: Int,
+  now: Moment,
+) {
+  require fairness.is_line(state, line)
+  require plans.is_fair_handover(
+    kind,
+    line.map(entry => entry.1.needs),
+    fairness.free_kinds(state, now),
+    fairness.warnable_kinds(state, now),
+    at,
+  )
+  claim wrongs_nobody(state, kind, line[at].0, line[at].1, true, now)
+
+  plans.fair_handover_wrongs_nobody(
+    kind,
+    line.map(entry => entry.1.needs),
+    fairness.free_kinds(state, now),
+    fairness.warnable_kinds(state, now),
+    at,
+  )
+  lists_have_the_machines(state, now)
+  prove every ahead in 0..at {
+    if kind.suits(line[ahead].1.needs) {
+      line[ahead].1.needs != line[at].1.needs
+        and has_alternative(state, kind, line[ahead].1.needs, true, now)
+    }
+  }
+
+  prove jumps_nobody(state, kind, line[at].1, true, now)
+  another_in_line_is_waiting(state, line, at)
+}
+
+// A call is judged before it's made, and making it changes nothing for the other patrons and
+// machines.
+pub proof fn call_keeps_turns(
+  before: State,
+  after: State,
+  name: Str,
+  id: Str,
+  is_handover: Bool,
+  now: Moment,
+) {
+  require before.machines.row(name) is some(machine)
+    and waiting(before, id) is some(patron)
+    and wrongs_nobody(before, machine.kind, id, patron, is_handover, now)
+  require is_handover == has_session(before, name) and after.is_at(id, name)
+  require identical(after.machines, before.machines)
+  require every other: Text {
+    other == id
+      or after.visits.row(other) == before.visits.row(other)
+      or (before.is_at(other, name) and after.visits.row(other)?.stage is some(:ended(_)))
+  }
+
+  claim are_kept(before, after, now)
+
+  prove every other: Text {
+    waiting(after, other) == if other == id { none } else { waiting(before, other) }
+  }
+
+  prove every other: Text {
+    is_free(after, other, now) == (other != name and is_free(before, other, now))
+  }
+
+  prove every other: Text {
+    if other != name and is_warnable(before, other, now) { is_warnable(after, other, now) }
+  }
+
+  prove not (is_handover and is_free(before, name, now))
+
+  if before.machines.row(name) is some(machine) and waiting(before, id) is some(patron) {
+    prove every needs: Kind {
+      if has_alternative(before, machine.kind, needs, is_handover, now) {
+        has_alternative(after, machine.kind, needs, is_handover, now)
+      }
+    }
+
+    prove every kind: Kind {
+      if suits_another(before, kind, id) { suits_another(after, kind, id) }
+    }
+
+    prove wrongs_nobody(after, machine.kind, id, patron, is_handover, now)
+  }
+}
+
+proof fn lists_have_the_machines(state: State, now: Moment) {
+  claim every name: Text {
+    if is_free(state, name, now) and state.machines.row(name) is some(machine) {
+      fairness.free_kinds(state, now).has(machine.kind)
+    }
+  }
+
+  claim every kind in fairness.free_kinds(state, now) {
+    any name: Text {
+      is_free(state, name, now) and state.machines.row(name)?.kind == kind
+    }
+  }
+
+  claim every kind in fairness.warnable_kinds(state, now) {
+    any name: Text {
+      is_warnable(state, name, now) and state.machines.row(name)?.kind == kind
+    }
+  }
+}
+
+proof fn another_in_line_is_waiting(state: State, line: [(Text, Visit)], at: Int) {
+  require fairness.is_line(state, line), 0 <= at < line.size
+  claim every kind: Kind {
+    if plans.suits_another(kind, line.map(entry => entry.1.needs), at) {
+      suits_another(state, kind, line[at].0)
+    }
+  }
+
+  prove every other, entry in line {
+    if other != at { entry.0 != line[at].0 and waiting(state, entry.0) == entry.1 }
+  }
+}

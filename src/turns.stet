@@ -1,0 +1,106 @@
+// The wrongs that calling a patron must never do. This is said from the other patrons' side and
+// without the matching's plans, so it doesn't share a mistake in those. Only proofs use it.
+part proofs/turns
+
+import ./fairness { is_ahead, is_free, is_warnable }
+import ./kinds { Kind }
+import ./plans
+import ./state { State }
+import ./visits { Visit }
+
+// Whoever is taken from the line to a machine in this change wrongs nobody who is left in it.
+pub spec fn are_kept(before: State, after: State, now: Moment) -> Bool {
+  every id: Text {
+    every name: Text {
+      if before.visits.row(id) is some(patron)
+          and patron.stage is :waiting(_)
+          and after.is_at(id, name) {
+        after.machines.row(name) is some(machine)
+          and wrongs_nobody(after, machine.kind, id, patron, has_session(before, name), now)
+      }
+    }
+  }
+}
+
+pub spec fn wrongs_nobody(
+  state: State,
+  kind: Kind,
+  id: Str,
+  patron: Visit,
+  is_handover: Bool,
+  now: Moment,
+) -> Bool {
+  opaque
+  jumps_nobody(state, kind, patron, is_handover, now)
+    and wastes_nothing(state, kind, id, patron.needs, is_handover, now)
+}
+
+// Anyone ahead who could use this machine has other needs, and another machine to go to.
+spec fn jumps_nobody(
+  state: State,
+  kind: Kind,
+  patron: Visit,
+  is_handover: Bool,
+  now: Moment,
+) -> Bool {
+  every id: Text {
+    if waiting(state, id) is some(other) and is_ahead(other, patron) and kind.suits(other.needs) {
+      other.needs != patron.needs and has_alternative(state, kind, other.needs, is_handover, now)
+    }
+  }
+}
+
+spec fn has_alternative(
+  state: State,
+  kind: Kind,
+  needs: Kind,
+  is_handover: Bool,
+  now: Moment,
+) -> Bool {
+  any name: Text {
+    state.machines.row(name) is some(machine)
+      and machine.kind.suits(needs)
+      and if is_handover {
+        is_free(state, name, now) or (machine.kind != kind and is_warnable(state, name, now))
+      } else {
+        machine.kind != kind and is_free(state, name, now)
+      }
+  }
+}
+
+// Equipment isn't taken, nor a session ended, while a free machine that would do is of no use to
+// anyone else.
+spec fn wastes_nothing(
+  state: State,
+  kind: Kind,
+  id: Str,
+  needs: Kind,
+  is_handover: Bool,
+  now: Moment,
+) -> Bool {
+  every name: Text {
+    if state.machines.row(name) is some(machine)
+        and is_free(state, name, now)
+        and machine.kind.suits(needs)
+        and (is_handover or machine.kind.scarcity < kind.scarcity) {
+      suits_another(state, machine.kind, id)
+    }
+  }
+}
+
+spec fn suits_another(state: State, kind: Kind, id: Str) -> Bool {
+  any other: Text {
+    other != id and waiting(state, other) is some(visit) and kind.suits(visit.needs)
+  }
+}
+
+spec fn waiting(state: State, id: Str) -> Visit? {
+  visit = try state.visits.row(id)
+  if visit.stage is :waiting(_) { visit } else { none }
+}
+
+spec fn has_session(state: State, name: Str) -> Bool {
+  any id: Text {
+    state.visits.row(id)?.stage is some(:seated(session)) and session.machine == name
+  }
+}
