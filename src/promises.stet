@@ -28,18 +28,36 @@ pub fn warns_in_full(before: State, after: State) -> Bool {
   })
 }
 
-// The two above measure time between a machine's contacts. So each contact has to be recorded when
-// it happens, and a session or a warning has to begin at one.
+// A missed call costs a patron all of their minutes, so they get the whole time to answer it.
+pub fn holds_calls(before: State, after: State) -> Bool {
+  after.visits.all_changes(before.visits, (_, was, visit) => {
+    held = if was?.stage is some(:called(call)) {
+      call.held_for + time_worked(before, after, call.machine)
+    } else {
+      0s
+    }
+
+    match visit?.stage {
+      some(:called(call)) => call.held_for == held
+      some(:ended(ending)) => ending.reason is not :missed_call or held >= 5m
+      some(:waiting(_)) | some(:seated(_)) | none => true
+    }
+  })
+}
+
+// The three above measure time between a machine's contacts. So each contact has to be recorded
+// when it happens, and a call, a session or a warning has to begin at one.
 pub fn counts_real_time(before: State, after: State, now: Moment) -> Bool {
   are_contacts_true = after.machines.all_changes(before.machines, (_, was, machine) => {
     machine is none or machine?.last_contact == was?.last_contact or machine?.last_contact == now
   })
 
   are_contacts_true and after.visits.all_changes(before.visits, (_, was, visit) => {
-    some(:seated(session)) = visit?.stage else return true
-    sits_down = was?.stage is not some(:seated(_))
+    name = machine_of(visit) else return true
+    is_called = machine_of(was) is none
+    sits_down = was?.stage is not some(:seated(_)) and visit?.stage is some(:seated(_))
     sees_warning = time_warned(was) is none and time_warned(visit) is not none
-    not (sits_down or sees_warning) or after.machines.get(session.machine)?.last_contact == now
+    not (is_called or sits_down or sees_warning) or after.machines.get(name)?.last_contact == now
   })
 }
 
@@ -116,11 +134,15 @@ fn owed(visit: Visit) -> Duration {
   }
 }
 
-// How long a seated patron's machine worked during this change. A gap of over a minute isn't work.
 fn time_seated(before: State, after: State, was: Visit?) -> Duration {
   some(:seated(session)) = was?.stage else return 0s
-  from = before.machines.get(session.machine)?.last_contact else return 0s
-  to = after.machines.get(session.machine)?.last_contact else return 0s
+  time_worked(before, after, session.machine)
+}
+
+// How long a machine worked during this change. A gap of over a minute isn't work.
+fn time_worked(before: State, after: State, name: Str) -> Duration {
+  from = before.machines.get(name)?.last_contact else return 0s
+  to = after.machines.get(name)?.last_contact else return 0s
   if 0s <= to - from <= 1m { to - from } else { 0s }
 }
 

@@ -10,7 +10,7 @@ fn seated(used: Duration, warning: Warning = :unwarned) -> Stage {
   :seated(Session { machine: "pc", used, warning })
 }
 
-fn called() -> Stage { :called(Call { machine: "pc" }) }
+fn called(held_for: Duration = 0s) -> Stage { :called(Call { machine: "pc", held_for }) }
 fn waiting(is_displaced: Bool = false) -> Stage { :waiting(Place { since: earlier, is_displaced }) }
 fn ended(reason: EndReason) -> Stage { :ended(Ending { reason, at: now }) }
 fn cut_off() -> Stage { ended(:time_up) }
@@ -70,10 +70,25 @@ test "a patron who hasn't sat down can't be logged out, or have their time run o
   expect not keeps_minutes(before, library(now, [patron(ended(each(:finished, :time_up)), 0s)]))
 }
 
-test "a contact can't be postdated, nor a session or a warning backdated" {
+test "a call can't be hurried, or missed early" {
+  missed = library(now, [patron(ended(:missed_call))])
+  expect holds_calls(library(earlier, [patron(called(290s))]), missed)
+
+  before = library(earlier, [patron(called(289s))])
+  expect holds_calls(before, library(now, [patron(called(299s))]))
+  expect not holds_calls(before, library(now, [patron(called(300s))]))
+  expect not holds_calls(before, missed)
+  expect not holds_calls(library(earlier, [patron(waiting())]), library(now, [patron(called(10s))]))
+}
+
+test "a contact can't be postdated, nor a call, a session or a warning backdated" {
   expect not counts_real_time(library(earlier, []), library(now + 1s, []), now)
 
-  (was, visit) = each((called(), seated(0s)), (seated(2h, :requested), seated(2h, :shown_for(0s))))
+  (was, visit) = each(
+    (waiting(), called()),
+    (called(), seated(0s)),
+    (seated(2h, :requested), seated(2h, :shown_for(0s))),
+  )
   before = library(earlier, [patron(was)])
   expect counts_real_time(before, library(now, [patron(visit)]), now)
   expect not counts_real_time(before, library(earlier, [patron(visit)]), now)

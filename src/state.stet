@@ -94,6 +94,10 @@ pub State is saved_state.Stored {
     )
     proved require kept_warnings
 
+    kept_calls =
+      tx.keeps_rule("a call is missed only after five minutes", promises.holds_calls(before, after))
+    proved require kept_calls
+
     kept_time = tx.keeps_rule(
       "time is counted only as it passes",
       promises.counts_real_time(before, after, tx.now),
