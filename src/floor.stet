@@ -13,6 +13,9 @@ const max_machines = 1_000
 const max_waiting = 2_000
 
 pub fn add_machine(edit state: State, name: MachineName, kind: Kind, key_hash: Str) {
+  claim fails == ((old state).machines.has(name) or (old state).machines.size() >= 1_000)
+  claim if succeeds { state.machines.row(name) == Machine { kind, key_hash } }
+
   if state.machines.has(name) {
     fail error.conflict("Another machine has that name.", code: "name_taken")
   }
@@ -26,6 +29,10 @@ pub fn add_machine(edit state: State, name: MachineName, kind: Kind, key_hash: S
 
 // Its patron was last charged when it last checked in, so they lose nothing while they find help.
 pub fn pause(edit state: State, name: Str, now: Moment) {
+  claim if (old state).machines.has(name) {
+    succeeds and state.machines.row(name)?.is_paused == true
+  }
+
   if not state.machines.update(name, machine => { machine.is_paused = true }) {
     fail error.not_found()
   }
@@ -36,6 +43,10 @@ pub fn pause(edit state: State, name: Str, now: Moment) {
 }
 
 pub fn resume(edit state: State, name: Str) {
+  claim if (old state).machines.has(name) {
+    succeeds and state.machines.row(name)?.is_paused == false
+  }
+
   if not state.machines.update(name, machine => { machine.is_paused = false }) {
     fail error.not_found()
   }
@@ -47,6 +58,10 @@ pub fn remove_machine(edit state: State, name: Str, now: Moment) {
 }
 
 pub fn join(edit state: State, id: Str, needs: Kind, pin: Str, now: Moment) {
+  claim if succeeds {
+    state.visits.row(id) is some(visit) and visit.needs == needs and visit.pin == pin
+  }
+
   if not state.machines.all().values().any(machine => machine.kind.suits(needs)) {
     fail error.conflict("No machine here has what you need.", code: "no_suitable_machine")
   }
@@ -84,7 +99,13 @@ pub fn forget(edit state: State, id: Str) {
 // A machine asks what to do next. The service calls, warns and ends only here, and only at the
 // machine that's asking, so nothing happens to a patron while their machine can't tell them.
 pub fn check_in(edit state: State, name: Str, shows_warning: Bool, now: Moment) {
+  claim succeeds == (old state).machines.has(name)
   claim turns.are_kept(old state, state, now)
+
+  // It's left with nobody only if there's another free machine for everyone who could use it.
+  claim if state.machines.row(name) is some(machine) and not machine.is_paused {
+    (any id: Text { state.is_at(id, name) }) or fairness.is_spare(state, machine.kind, now)
+  }
 
   machine = record_contact(edit state, name, now)
   if machine.is_paused { return }
@@ -104,6 +125,7 @@ pub fn check_in(edit state: State, name: Str, shows_warning: Bool, now: Moment) 
 fn call_next(edit state: State, name: Str, kind: Kind, now: Moment) {
   proved require state.machines.row(name)?.kind == kind and fairness.is_free(state, name, now)
   claim turns.are_kept(old state, state, now)
+  claim (any id: Text { state.is_at(id, name) }) or fairness.is_spare(state, kind, now)
 
   (id, visit) = dispatch.next_for_free(state, kind, now) else return
   call_patron(edit state, id, visit, name, now)
@@ -124,6 +146,15 @@ fn review_session(
   proved require state.visits.row(id) == visit and visit.stage == :seated(session)
   claim turns.are_kept(old state, state, now)
 
+  // The promises don't ask for a warning if the patron left, so this mustn't say that they did.
+  claim if state.visits.row(id)?.stage is some(:ended(ending)) { ending.reason is :time_up }
+
+  // A warning stands only while someone needs the machine, and counts only while it's shown.
+  claim if state.visits.row(id)?.stage is some(:seated(kept)) and kept.warning is not :unwarned {
+    (shows_warning or kept.warning is :requested)
+      and any next: Text { fairness.is_next(old state, session.machine, next, now) }
+  }
+
   next = dispatch.next_for_busy(state, session.machine, kind, now)
   warning = visits.next_warning(session.warning, next is not none, shows_warning)
   if next is some((next_id, next_visit)) and visit.unused() == 0s and warning.time_left() == 0s {
@@ -137,6 +168,13 @@ fn review_session(
 
 // The patron who was called sits down, and only now do their minutes begin.
 pub fn start_session(edit state: State, name: Str, pin: Str, now: Moment) {
+  claim every id: Text {
+    if (old state).machines.has(name) and (old state).is_at(id, name) {
+      succeeds == ((old state).visits.row(id)?.pin == pin)
+        and (fails or state.visits.row(id)?.stage is some(:seated(_)))
+    }
+  }
+
   _ = record_contact(edit state, name, now)
   (id, visit) = state.occupant(name)
     else fail error.conflict("This machine isn't calling anyone.", code: "not_calling")
