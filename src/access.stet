@@ -4,6 +4,7 @@ import error
 import server/auth
 import server/config
 import server/http
+import server/saved_state { Tx }
 import server/verbs
 import ./state { database }
 
@@ -23,6 +24,18 @@ pub AsMachine is verbs.Caller<Text> {
   fn admit(take by: http.SignedIn<Text>, _given: (), edit _tx: verbs.NoDatabase) -> AsMachine {
     if by.role != machine_role { fail error.forbidden("Only a machine may do that.") }
     AsMachine { name: by.id.trim_prefix(machine_prefix), caller: by }
+  }
+}
+
+// Whom a change is made for. Patrons don't sign in, so they're anonymous, as background jobs are.
+pub type Actor = librarian | machine(Text) | anonymous
+
+pub fn actor(tx: Tx) -> Actor {
+  if tx.role == librarian_role { return :librarian }
+  if tx.role == machine_role {
+    :machine(tx.user_id.trim_prefix(machine_prefix))
+  } else {
+    :anonymous
   }
 }
 

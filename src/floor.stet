@@ -102,6 +102,13 @@ pub fn check_in(edit state: State, name: Str, shows_warning: Bool, now: Moment) 
   claim succeeds == (old state).machines.has(name)
   claim turns.are_kept(old state, state, now)
 
+  // The promises ask for no warning if the patron logged out, so this must never say that they did.
+  claim every id: Text {
+    if state.visits.row(id)?.stage is some(:ended(ending)) {
+      ending.reason is :time_up | :missed_call or state.visits.row(id) == (old state).visits.row(id)
+    }
+  }
+
   // It's left with nobody only if there's another free machine for everyone who could use it.
   claim if state.machines.row(name) is some(machine) and not machine.is_paused {
     (any id: Text { state.is_at(id, name) }) or fairness.is_spare(state, machine.kind, now)
@@ -145,9 +152,6 @@ fn review_session(
   proved require state.machines.row(session.machine)?.kind == kind
   proved require state.visits.row(id) == visit and visit.stage == :seated(session)
   claim turns.are_kept(old state, state, now)
-
-  // The promises don't ask for a warning if the patron left, so this mustn't say that they did.
-  claim if state.visits.row(id)?.stage is some(:ended(ending)) { ending.reason is :time_up }
 
   // A warning stands only while someone needs the machine, and counts only while it's shown.
   claim if state.visits.row(id)?.stage is some(:seated(kept)) and kept.warning is not :unwarned {

@@ -1,5 +1,6 @@
 // What the library promises its patrons, as tests of one change to the State. They spell out their
 // own times and sums, so that a slip in the actions or their helpers isn't repeated here.
+import ./access { Actor }
 import ./state { State }
 import ./visits { Visit }
 
@@ -124,6 +125,25 @@ pub fn keeps_records(before: State, after: State) -> Bool {
   })
 
   are_kinds_kept and are_tickets_kept and after.last_number >= before.last_number
+}
+
+// The other promises let off a patron who leaves and a machine that's paused, and trust a contact.
+// So each of those has to come from the right kind of caller.
+pub fn respects_roles(before: State, after: State, actor: Actor) -> Bool {
+  are_machines_allowed = after.machines.all_changes(before.machines, (name, was, machine) => {
+    is_managed = machine?.is_paused != was?.is_paused or machine?.key_hash != was?.key_hash
+    is_heard_from = machine is not none and machine?.last_contact != was?.last_contact
+    (not is_managed or actor is :librarian) and (not is_heard_from or actor == :machine(name))
+  })
+
+  are_machines_allowed and after.visits.all_changes(before.visits, (_, was, visit) => {
+    some(:ended(ending)) = visit?.stage else return true
+    match ending.reason {
+      :left => actor is :anonymous
+      :removed => actor is :librarian
+      :finished | :missed_call | :time_up => actor is :machine(name) and machine_of(was) == name
+    }
+  })
 }
 
 fn owed(visit: Visit) -> Duration {

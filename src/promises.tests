@@ -20,7 +20,7 @@ fn patron(stage: Stage, guaranteed: Duration = 60m, needs: Kind = :ordinary) -> 
 }
 
 // A library with one ordinary machine.
-fn library(last_contact: Moment, patrons: [Visit], is_paused: Bool = false) -> State {
+fn library(last_contact: Moment?, patrons: [Visit], is_paused: Bool = false) -> State {
   var state = State {}
   state.machines.insert("pc", Machine { kind: :ordinary, key_hash: "", last_contact, is_paused })
   for at, visit in patrons { state.visits.insert("{at}", visit) }
@@ -167,4 +167,30 @@ test "a new ticket can't skip the line, or have a number that may be used twice"
   after = State { ..library(now, [Visit { ..patron(stage), number }]), last_number: 8 }
   expect keeps_records(before, after) == (stage == waiting() and number == 8)
   expect not keeps_records(before, State { ..library(now, []), last_number: 6 })
+}
+
+fn any_actor() -> Actor {
+  each(Actor.librarian, :machine("pc"), :machine("other"), :anonymous)
+}
+
+test "each way of ending a visit is open to one caller" {
+  (reason, allowed) = each(
+    (EndReason.left, Actor.anonymous),
+    (:removed, :librarian),
+    (:finished, :machine("pc")),
+    (:missed_call, :machine("pc")),
+    (:time_up, :machine("pc")),
+  )
+  actor = any_actor()
+  (before, after) = (library(now, [patron(seated(0s))]), library(now, [patron(ended(reason))]))
+  expect respects_roles(before, after, actor) == (actor == allowed)
+}
+
+test "only a librarian adds, pauses, resumes or removes a machine, and only the machine checks in" {
+  actor = any_actor()
+  (open, other) = (library(none, []), each(State {}, library(none, [], is_paused: true)))
+  expect respects_roles(open, other, actor) == (actor is :librarian)
+  expect respects_roles(other, open, actor) == (actor is :librarian)
+  expect respects_roles(open, library(now, []), actor) == (actor == :machine("pc"))
+  expect not respects_roles(State {}, library(now, []), actor)
 }

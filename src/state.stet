@@ -2,6 +2,7 @@
 import error
 import server/saved_state { Tx }
 import server/store
+import ./access
 import ./fairness
 import ./machines { Machine, MachineIndexes }
 import ./promises
@@ -133,6 +134,12 @@ pub State is saved_state.Stored {
       promises.keeps_records(before, after),
     )
     proved require kept_records
+
+    // A proof doesn't know who a route's caller is, so this one is only tested at each change.
+    tx.guard_rule(
+      "only the right caller ends a visit, or speaks for a machine",
+      promises.respects_roles(before, after, access.actor(tx)),
+    )
 
     // This is about every row, so it's proved without also being tested at each change.
     proved require turns.are_kept(before, after, tx.now)
