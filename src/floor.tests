@@ -119,6 +119,49 @@ test "everyone gets their minutes and their warning, and the line clears" (
   expect not day.shown.any(screen => screen is :warning(_))
 }
 
+type LineSize = Int where 0 <= it <= 5
+type GapMs = Int where 1 <= it <= 5_000
+data Round { waiting: LineSize, gaps: [GapMs; 4] }
+type Rounds = List<Round> where it.size <= 12  // These are over before any warning is.
+
+test "however check-ins are timed, one session is warned for each patron, longest first" (
+  rounds: Rounds,
+) {
+  // The higher the desk, the more extra time its patron has had.
+  var day = Day.open([:short_stay; 4])
+  for desk in reverse 0..4 {
+    day.play(:join(:short_stay))
+    day.now += 1s
+    day.visit_desk(desk)
+  }
+
+  for _ in 0..20 {
+    day.now += 50s
+    for desk in 0..4 { _ = day.gets_warning(desk) }
+  }
+
+  var warned = List<Int>()
+  for round in rounds {
+    while day.state.line().size < round.waiting { day.play(:join(:short_stay)) }
+    while day.state.line().size > round.waiting { day.play(:give_up) }
+
+    // Desks ask in order, so that's the order in which new warnings begin.
+    warned.truncate(round.waiting)
+    unwarned = [3, 2, 1, 0].filter(desk => not warned.has(desk))
+    warned.append(unwarned.first_items(round.waiting - warned.size).sorted())
+    for desk, gap in round.gaps {
+      day.now += Duration.from_ms(gap)
+      expect day.gets_warning(desk) == warned.has(desk)
+    }
+  }
+}
+
+// Checks in, and again at once to report any warning that went up.
+fn Day.gets_warning(edit self, desk: Int) -> Bool {
+  for _ in 0..2 { check_in(edit @state, "{desk}", shows_warning: true, @now) }
+  screens.screen(@state, "{desk}") is :warning(_)
+}
+
 test "a full line refuses a new patron, but not one whose machine has failed" {
   var day = Day.open([:ordinary])
   day.play(:join(:ordinary))
