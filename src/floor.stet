@@ -162,6 +162,7 @@ fn review_session(
   next = dispatch.next_for_busy(state, session.machine, kind, now)
   warning = visits.next_warning(session.warning, next is not none, shows_warning)
   if next is some((next_id, next_visit)) and visit.unused() == 0s and warning.time_left() == 0s {
+    // The call comes first, since it's judged by the sessions as they were when it was chosen.
     call_patron(edit state, next_id, next_visit, session.machine, now)
     state.visits.put(id, visit.ended(:time_up, now))
     proof turns.call_keeps_turns(old state, state, session.machine, next_id, is_handover: true, now)

@@ -45,18 +45,14 @@ pub proof fn fair_handover_wrongs_nobody(
       fair_call_wrongs_nobody(kind, rest, busy, first)
       left_out_keeps_order(line, plan, at)
       front = left_out(line, plan[..at])
+
+      // Nobody ahead has this patron's needs, so those of them who are left out come before
+      // `first`.
       prove not front.has(line[at])
       prove front.size <= first
-      prove every needs in front {
-        if kind.suits(needs) { has_other_kind(kind, needs, busy) }
-      }
 
       prove every ahead in 0..at {
         if plan[ahead] is some(other) { free.has(other) and other.suits(line[ahead]) }
-      }
-
-      prove every ahead in 0..at {
-        if plan[..at][ahead] is none { front.has(line[ahead]) }
       }
     }
   }
@@ -68,10 +64,7 @@ pub proof fn fair_handover_wrongs_nobody(
       }
     }
   } by {
-    prove every other in free {
-      if other.suits(line[at]) { left_over(other, free, plan) == 0 }
-    }
-
+    // Someone with these needs is left out, so every free machine that suits them went to another.
     prove every other in free {
       if other.suits(line[at]) { plan.has(some(other)) }
     }

@@ -95,10 +95,6 @@ pub proof fn call_keeps_turns(
   claim are_kept(before, after, now)
 
   prove every other: Text {
-    waiting(after, other) == if other == id { none } else { waiting(before, other) }
-  }
-
-  prove every other: Text {
     is_free(after, other, now) == (other != name and is_free(before, other, now))
   }
 
@@ -109,12 +105,6 @@ pub proof fn call_keeps_turns(
   prove not (is_handover and is_free(before, name, now))
 
   if before.machines.row(name) is some(machine) and waiting(before, id) is some(patron) {
-    prove every needs: Kind {
-      if has_alternative(before, machine.kind, needs, is_handover, now) {
-        has_alternative(after, machine.kind, needs, is_handover, now)
-      }
-    }
-
     prove every kind: Kind {
       if suits_another(before, kind, id) { suits_another(after, kind, id) }
     }
@@ -149,9 +139,5 @@ proof fn another_in_line_is_waiting(state: State, line: [(Text, Visit)], at: Int
     if plans.suits_another(kind, line.map(entry => entry.1.needs), at) {
       suits_another(state, kind, line[at].0)
     }
-  }
-
-  prove every other, entry in line {
-    if other != at { entry.0 != line[at].0 and waiting(state, entry.0) == entry.1 }
   }
 }
