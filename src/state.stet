@@ -36,6 +36,9 @@ pub fn State.line(self) -> List<(Text, Visit)> {
   }
 
   line = @visits.all_by(it => it.line).to_list()
+  prove every at, entry in line {
+    every ahead in 0..at { not fairness.is_ahead(entry.1, line[ahead].1) }
+  }
 
   // The store doesn't promise a proof that a walk gives each row only once, so that's checked here.
   for at, (_, visit) in line {
@@ -43,8 +46,8 @@ pub fn State.line(self) -> List<(Text, Visit)> {
       every ahead in 0..done { fairness.is_ahead(line[ahead].1, line[done].1) }
     }
 
-    if at > 0 and line[at - 1].1.turn() >= visit.turn() {
-      panic("each patron has a turn of their own")
+    if at > 0 and line[at - 1].1.number == visit.number {
+      panic("no ticket number is in the line twice")
     }
   }
 

@@ -96,9 +96,6 @@ pub fn Visit.place(self) -> Place {
 
 pub fn Visit.is_displaced(self) -> Bool { @stage is :waiting(place) and place.is_displaced }
 
-// What the line is sorted by.
-pub fn Visit.turn(self) -> (Int, Int) { (priority(@place(), @needs), @number) }
-
 // Displaced patrons come first. Next are those who need equipment, since fewer machines will do for
 // them. That costs the others nothing on the machines that have none.
 fn priority(place: Place, needs: Kind) -> Int {
