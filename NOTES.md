@@ -20,10 +20,17 @@ SPEC.md leaves these open. Each has the answer that the program gives today.
 1. Nobody loses their guaranteed minutes.
 2. Extra time ends only after a full warning.
 3. A session is ended early only for someone who can use that machine.
-4. A patron whose computer fails goes to the front with exactly their unused minutes.
+4. A patron whose computer fails goes to the front with exactly their unused minutes. They stay there
+   while they wait, and nothing but a failure puts anyone there.
 5. Nobody is sent to a computer that is paused, is taken, or lacks what they need.
 6. Scarce equipment goes to someone who doesn't need it only when every plainer free computer that
    they could use is needed too.
+7. Patrons with the same needs are called in the line's order, and a computer passes over someone who
+   could use it only when there's another for them.
+8. A patron who is called has the full time to sit down.
+9. A ticket's needs, number and PIN never change, nor does a computer's kind. An ended ticket stays ended.
+10. Only a librarian manages computers or removes a ticket, and a computer speaks only for itself.
+11. A ticket's id and PIN are shown only to whoever took it, or already has its id.
 
 ## Other rules
 - The line has patrons whose computer failed first, then those who need equipment, then the rest.

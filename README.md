@@ -59,25 +59,56 @@ that is no longer `session` or `warning`, and never by a countdown of its own.
 
 ## What's proved
 
-Of every route and background job (src/promises.stet):
-- A session's time is never up while it has guaranteed minutes left, and those are counted down only
-  by the time between its machine's requests.
-- Nor is it up until five minutes of warning have been counted in the same way.
-- When it's up, its machine goes at once to a waiting patron who can use it.
+The proofs are about the stored data, and about requests that don't panic. They trust the store's
+library, and say nothing of replies or of what a machine really shows.
+
+Of every route and background job, and also checked at every change (src/promises.stet):
+- A patron loses their seat only when their guaranteed minutes are used up and five minutes of warning
+  have been counted, unless they leave or log out, or their machine is paused or removed.
+- Their machine then goes at once to a patron who was waiting, and whose needs it already met.
+- A call is missed only after five minutes, and is taken back only from a paused or removed machine.
+- Minutes, warnings and calls are counted down only by the time between their machine's requests, and
+  not by a gap of over a minute.
 - The patron of a machine that's paused or removed waits again with exactly their unused minutes,
-  ahead of everyone whose machine hasn't failed.
+  ahead of everyone whose machine hasn't failed. They keep that place for as long as they wait, and
+  nobody else is given it.
 - Nobody is called to a machine that's paused or lacks what they need.
+- A ticket starts in the line, with a higher number than any before it. Its needs, number and PIN never
+  change, it's never reopened, and a machine's kind never changes.
 
-Of the matching, given the line and the machines that are free (src/matching.stet):
-- A free machine takes a patron only if every plainer one that they could use is needed too.
-- It passes over a patron who could use it only if there's another free machine for them.
+Of every route and background job, with no check at run time (src/turns.stet):
 - Patrons with the same needs are called in the line's order.
-- A busy machine is wanted only if the free ones leave out someone who could use it.
+- A machine passes over a patron who could use it only if another that suits them is free. One whose
+  session has just been ended may also pass over them if another that suits them can be warned.
+- No machine is taken while a plainer one that would do is free and suits nobody else in the line. Nor
+  is a session ended while any such machine is free.
 
-**Checked at every change:** no machine has two patrons.
+The last two don't count how many patrons need that other machine. These do, and are proved of the
+check-in, which makes all of today's calls (src/floor.stet, in the terms of src/fairness.stet and
+src/plans.stet). They go by the whole stored line, and by exactly the machines that are free or can be
+warned:
+- A free machine takes a patron only if every plainer one that they could use is needed too.
+- It passes over a patron who could use it, or stays free, only if there's another free machine for them.
+- A session is warned or ended only if the free machines leave out someone who could use its machine,
+  and every plainer machine that suits them and can be warned is needed too.
+- A session is warned only in its last five guaranteed minutes or later, and a check-in that doesn't
+  report the warning starts it again.
+- A check-in never records that a patron left or logged out.
 
-**Only tested:** finding which machines are free and whose extra time ends first; that the line keeps
-moving, and the matching serves as many as any could; that a warning counts only while the machine
-reports showing it; the time allowed to answer a call; who may call each route; that a session
-ends as `left` or `finished` only when its patron asks; the replies and the report of waits; and
-recovery from crashes and disk faults.
+Of the actions in src/floor.stet, once a route has let the caller in: a known machine is never refused a
+check-in, a pause or a resume, a new name is accepted up to the limit, and a called patron's PIN starts
+their session, as no other does.
+
+**Only checked at run time:**
+- At every change, no machine has two patrons.
+- At every change, only a librarian adds, pauses, resumes or removes a machine, or removes a ticket.
+  Only a machine itself checks in, logs its patron out or times them out. A visit ends as `left` only
+  in a change that has no signed-in caller.
+- Whenever the line is read, nobody is in it twice.
+
+**Only tested:** that a session is warned and ended when it should be, and whose ends first; that the line
+keeps moving, and the matching serves as many as any could; that joining, leaving, logging out and
+removing a machine or a ticket are accepted; signing in, and who may read each route; that only its patron
+can give up a ticket; that today's replies to others don't depend on a ticket's id or PIN
+(src/access.tests, where a new route has to be added); the replies and the report of waits; and recovery
+from crashes and disk faults.
