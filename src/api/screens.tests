@@ -1,5 +1,5 @@
 import tasks
-import server/scenarios { anonymous, move_clock, power_loss, start, wait }
+import server/scenarios { anonymous, move_clock, power_loss, start, stored_rows, wait }
 import ./scenes { install, join, librarian, run_for, with_server }
 
 with scenarios
@@ -187,5 +187,24 @@ test "when one of two warnings is no longer needed, the later one is withdrawn" 
       expect b.shows() == "session"
       wait(5s)
     }
+  })
+}
+
+test "a machine that repeats an idempotency key is told what to show now, and no reply is kept" {
+  with_server(() => {
+    pc = install("pc", :ordinary)
+    retrying = ["check-in", "start", "finish"].map(key => scenes.Terminal {
+      client: pc.client.with_header("idempotency-key", key),
+    })
+
+    ann = pc.seat(:ordinary)
+    rows = stored_rows().size
+    expect retrying[0].shows() == "session" and retrying[1].type_pin(ann.pin).status() == 200
+    expect retrying[2].log_out(ann).text_at("show") == "free"
+
+    _ = librarian().post("/machines/pc/pause", "")
+    expect retrying[0].shows() == "paused" and retrying[1].type_pin(ann.pin).status() == 409
+    expect retrying[2].log_out(ann).text_at("show") == "paused"
+    expect stored_rows().size == rows
   })
 }
