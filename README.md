@@ -55,7 +55,8 @@ like `{"error": "wrong_pin", "message": "…"}`. To retry a join safely, send a 
 
 A machine should check in about every 10 seconds, and at once when it puts up a warning. Each reply's
 `show` is `free`, `paused`, `calling`, `session` or `warning`. The machine logs its patron out when
-that is no longer `session` or `warning`, and never by a countdown of its own.
+that is no longer `session` or `warning`, and never by a countdown of its own. Its requests are safe to
+send again, and any `idempotency-key` on them is ignored.
 
 ## What's proved
 

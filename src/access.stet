@@ -4,6 +4,7 @@ import error
 import server/auth
 import server/config
 import server/http
+import server/rules
 import server/saved_state { Tx }
 import server/verbs
 import ./state { database }
@@ -16,7 +17,7 @@ const machine_prefix = "machine:"
 
 pub type Librarian = http.Staff<Text>
 
-pub check AsMachine { pub readonly name: Text, pub readonly caller: http.SignedIn<Text> }
+pub check AsMachine { pub readonly name: Text, caller: http.SignedIn<Text> }
 
 pub AsMachine is verbs.Caller<Text> {
   checks = ["machine"]
@@ -25,6 +26,11 @@ pub AsMachine is verbs.Caller<Text> {
     if by.role != machine_role { fail error.forbidden("Only a machine may do that.") }
     AsMachine { name: by.id.trim_prefix(machine_prefix), caller: by }
   }
+}
+
+// A machine acts on each reply, so it must never be given one that was stored for a repeat.
+pub fn AsMachine.author(self) -> rules.Actor<Text> {
+  rules.caller(@caller).ignore_idempotency_key()
 }
 
 // Whom a change is made for. Patrons don't sign in, so they're anonymous, as background jobs are.

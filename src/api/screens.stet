@@ -38,7 +38,7 @@ pub fn screen(state: State, name: Str) -> Screen {
 data CheckIn is Json { shows_warning: Bool }
 
 fn check_in(machine: AsMachine, request: Request, sent: CheckIn) -> Response {
-  database.write(request, machine.caller, (state, tx) => {
+  database.write(request, machine.author(), (state, tx) => {
     floor.check_in(edit state, machine.name, sent.shows_warning, tx.now)
     http.json_of(200, screen(state, machine.name))
   })
@@ -47,7 +47,7 @@ fn check_in(machine: AsMachine, request: Request, sent: CheckIn) -> Response {
 data Start is Json { pin: Text }
 
 fn start_session(machine: AsMachine, request: Request, start: Start) -> Response {
-  database.write(request, machine.caller, (state, tx) => {
+  database.write(request, machine.author(), (state, tx) => {
     floor.start_session(edit state, machine.name, start.pin, tx.now)
     http.json_of(200, screen(state, machine.name))
   })
@@ -56,7 +56,7 @@ fn start_session(machine: AsMachine, request: Request, start: Start) -> Response
 data Finish is Json { number: Int }
 
 fn finish_session(machine: AsMachine, request: Request, finish: Finish) -> Response {
-  database.write(request, machine.caller, (state, tx) => {
+  database.write(request, machine.author(), (state, tx) => {
     floor.finish_session(edit state, machine.name, finish.number, tx.now)
     http.json_of(200, screen(state, machine.name))
   })
