@@ -154,3 +154,16 @@ test "neither a patron nor a machine can use a librarian's routes" {
     }
   })
 }
+
+test "a patron whose machine fails doesn't lose the equipment that they need to a crowd behind" {
+  with_server(() => {
+    (pc, scan) = (install("pc", :ordinary), install("scan", :scanner))
+    (ann, bo) = (pc.seat(:ordinary), scan.seat(:scanner))
+    (spare_scan, spare_desk) = (install("scan-2", :scanner), install("desk", :accessible))
+    expect spare_scan.shows() == "free" and spare_desk.shows() == "free"
+
+    for name in ["pc", "scan"] { _ = librarian().post("/machines/{name}/pause", "") }
+    for _ in 0..2 { _ = join(:accessible) }
+    expect spare_scan.is_calling(bo) and spare_desk.is_calling(ann)
+  })
+}
