@@ -41,17 +41,50 @@ fn most_served(line: [Kind], machines: [Kind]) -> Int {
   most
 }
 
+// Who is served by the way of sharing that does best for the first patron, then for the second, and
+// so on.
+fn best_for_the_front(line: [Kind], machines: [Kind]) -> List<Bool> {
+  needs = line.first() else return []
+  var best: List<Bool> = [false] + best_for_the_front(line[1..], machines)
+  for at, kind in machines {
+    if not kind.suits(needs) { continue }
+    served: List<Bool> = [true] + best_for_the_front(line[1..], machines[..at] + machines[at + 1..])
+    if served > best { best = served }
+  }
+
+  best
+}
+
+fn expect_best_matching(line: [Kind], machines: [Kind]) {
+  served = assign(line, machines).map(given => given is not none)
+  expect served.count(is_served => is_served) == most_served(line, machines)
+  expect served == best_for_the_front(line, machines)
+}
+
 type Few = List<Kind> where it.size <= 6
 
-test "no other matching would serve more patrons" (line: Few, machines: Few) {
-  expect assign(line, machines).count(given => given is not none) == most_served(line, machines)
+test "no other matching would serve more patrons, or one nearer the front" (
+  line: Few,
+  machines: Few,
+) {
+  expect_best_matching(line, machines)
 }
 
 test "nor would one in any library of three machines and three patrons" {
   triples = Kind.all.flat_map(a => Kind.all.flat_map(b => Kind.all.map(c => [a, b, c])))
   for line in triples {
-    for machines in triples {
-      expect assign(line, machines).count(given => given is not none) == most_served(line, machines)
-    }
+    for machines in triples { expect_best_matching(line, machines) }
+  }
+}
+
+// A scanner and an accessible machine are equally scarce, so this is where there's a choice.
+test "nor for any five patrons, with one machine of each kind of equipment" {
+  var lines: List<List<Kind>> = [[]]
+  for _ in 0..5 {
+    lines = lines.flat_map(line => Kind.all.map(needs => line + [needs]))
+  }
+
+  for line in lines {
+    expect_best_matching(line, [:scanner, :accessible, :accessible_scanner])
   }
 }
