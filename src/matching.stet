@@ -44,7 +44,7 @@ fn unserved(line: [Kind], assigned: [Kind?]) -> List<Kind> {
 fn assign(line: [Kind], machines: [Kind]) -> List<Kind?> {
   claim plans.is_fair(line, machines, result)
 
-  var supply = tally(machines), demand = tally(line), assigned = List<Kind?>()
+  var supply = tally(machines), behind = queues(line), assigned = List<Kind?>()
   for needs in line {
     invariant every kind: Kind {
       supply[Int(kind)] == plans.left_over(kind, machines, assigned)
@@ -55,8 +55,8 @@ fn assign(line: [Kind], machines: [Kind]) -> List<Kind?> {
       if supply[Int(kind)] > 0 { plans.is_unwanted(kind, line, assigned) }
     }
 
-    demand[Int(needs)] -= 1
-    given = plainest(needs, supply, demand)
+    _ = behind[Int(needs)].pop()
+    given = plainest(needs, supply, behind)
     if given is some(kind) { supply[Int(kind)] -= 1 }
     assigned.push(given)
   }
@@ -75,7 +75,16 @@ fn tally(kinds: [Kind]) -> Tally {
   counts
 }
 
-fn plainest(needs: Kind, supply: Tally, demand: Tally) -> Kind? {
+// For each kind, the positions of the patrons who ask for it, from the back of the line.
+type Queues = [List<Size>; 5]
+
+fn queues(line: [Kind]) -> Queues {
+  var positions: Queues = [[], [], [], [], []]
+  for at, needs in reverse line { positions[Int(needs)].push(at) }
+  positions
+}
+
+fn plainest(needs: Kind, supply: Tally, behind: Queues) -> Kind? {
   claim if result is some(kind) { kind.suits(needs) and supply[Int(kind)] > 0 }
   claim every other: Kind {
     if other.suits(needs) and supply[Int(other)] > 0 {
@@ -85,5 +94,13 @@ fn plainest(needs: Kind, supply: Tally, demand: Tally) -> Kind? {
 
   Kind.all
     .filter(kind => kind.suits(needs) and supply[Int(kind)] > 0)
-    .min_by(kind => (kind.scarcity, demand[Int(kind)] - supply[Int(kind)]))
+    .min_by(kind => (kind.scarcity, cost_to_others(supply[Int(kind)], behind[Int(kind)])))
+}
+
+// Taking a machine may leave the last patron who had one of its kind without, and the nearer the
+// front they are, the worse that is. If it leaves nobody without, the more are spare the better.
+fn cost_to_others(supply: Int, queue: [Size]) -> (Int, Int) {
+  shortfall = queue.size - supply
+  loser = queue.get(shortfall) else Int.max_value()
+  (-loser, shortfall)
 }
