@@ -208,3 +208,18 @@ test "a machine that repeats an idempotency key is told what to show now, and no
     expect stored_rows().size == rows
   })
 }
+
+test "a warning doesn't start again on a machine that's just as scarce" {
+  with_server(() => {
+    (desk, scan) = (install("desk", :accessible), install("scan", :scanner))
+    _ = desk.seat(:short_stay)
+    run_for(9m, [desk])
+    _ = scan.seat(:short_stay)
+    run_for(6m, [desk, scan])
+
+    // The scanner reaches its last five minutes when the desk's warning has one to go.
+    cy = join(:ordinary)
+    run_for(6m, [desk, scan])
+    expect desk.is_calling(cy) and scan.shows() == "session"
+  })
+}
