@@ -162,6 +162,53 @@ fn Day.gets_warning(edit self, desk: Int) -> Bool {
   screens.screen(@state, "{desk}") is :warning(_)
 }
 
+type StartTick = Int where 0 <= it < 20
+
+// Starts a short stay at each desk at its own time, so that they can be warned one after another.
+fn Day.staggered(kinds: [Kind], starts: [StartTick]) -> Day {
+  var day = Day.open(kinds)
+  for desk in 0..kinds.size { pause(edit day.state, "{desk}", day.now) }
+  for ticks in 0..20 {
+    for desk, start in starts {
+      if start != ticks { continue }
+      resume(edit day.state, "{desk}")
+      day.play(:join(:short_stay))
+    }
+
+    day.advance()
+  }
+
+  day
+}
+
+type Crowd = List<Kind> where 1 <= it.size <= 4
+
+test "while nobody gives up, a warning is withdrawn only for a plainer machine" (
+  others: [Kind; 2],
+  starts: [StartTick; 4],
+  crowd: Crowd,
+) {
+  kinds: List<Kind> = [:scanner, :accessible, others[0], others[1]]
+  var day = Day.staggered(kinds, starts)
+  for needs in crowd { day.play(:join(needs)) }
+  for _ in 0..40 {
+    before = copy day.shown
+    day.advance()
+    for desk, kind in kinds {
+      :warning(warned) = before[desk] else continue
+      if day.shown[desk] is :session(session) and session.number == warned.number {
+        expect [0, 1, 2, 3].any(
+          other => kinds[other].scarcity < kind.scarcity and day.is_in_last_minutes(other)
+        )
+      }
+    }
+  }
+}
+
+fn Day.is_in_last_minutes(self, desk: Int) -> Bool {
+  seated_number(@shown[desk]) is some(number) and @owed_to(number) <= 5m
+}
+
 test "a full line refuses a new patron, but not one whose machine has failed" {
   var day = Day.open([:ordinary])
   day.play(:join(:ordinary))
