@@ -41,7 +41,8 @@ pub fn next_for_busy(state: State, name: Str, kind: Kind, now: Moment) -> (Text,
   line = state.line()
   needs = line.map(((_, visit)) => visit.needs)
   busy = sessions.map(each => each.kind)
-  at = try matching.next_for_busy(kind, ahead, needs, free_kinds(state, now), busy)
+  warned = sessions.filter(each => not each.is_unwarned).map(each => each.kind)
+  at = try matching.next_for_busy(kind, ahead, needs, free_kinds(state, now), busy, warned)
   proof turns.fair_handover_wrongs_nobody(state, line, kind, at, now)
   line[at]
 }

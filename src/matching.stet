@@ -16,12 +16,19 @@ pub fn next_for_free(kind: Kind, line: [Kind], free: [Kind]) -> Int? {
 
 // Returns the position of the patron for whom a session on a machine of this kind has to end.
 // `busy` is all the machines whose sessions may be ended, including that one, and `ahead` is how
-// many of the same kind would end before it.
-pub fn next_for_busy(kind: Kind, ahead: Size, line: [Kind], free: [Kind], busy: [Kind]) -> Int? {
+// many of the same kind would end before it. `warned` is those of them that have a warning already.
+pub fn next_for_busy(
+  kind: Kind,
+  ahead: Size,
+  line: [Kind],
+  free: [Kind],
+  busy: [Kind],
+  warned: [Kind] = [],
+) -> Int? {
   claim if result is some(at) { plans.is_fair_handover(kind, line, free, busy, at) }
 
   rest = unserved(line, assign(line, free))
-  assigned = assign(rest, busy)
+  assigned = assign(rest, busy, warned)
   if assigned.count(given => given == some(kind)) <= ahead { return none }
   line.find(rest[try assigned.find(some(kind))])
 }
@@ -40,11 +47,12 @@ fn unserved(line: [Kind], assigned: [Kind?]) -> List<Kind> {
 
 // Returns the kind of machine that each patron gets, if any. Each in turn takes the plainest that
 // suits them. Between a scanner and an accessible machine, they take the one that those behind them
-// can better spare.
-fn assign(line: [Kind], machines: [Kind]) -> List<Kind?> {
+// can better spare, or else one that's being warned already.
+fn assign(line: [Kind], machines: [Kind], warned: [Kind] = []) -> List<Kind?> {
   claim plans.is_fair(line, machines, result)
 
-  var supply = tally(machines), behind = queues(line), assigned = List<Kind?>()
+  var supply = tally(machines), warnings = tally(warned), behind = queues(line)
+  var assigned = List<Kind?>()
   for needs in line {
     invariant every kind: Kind {
       supply[Int(kind)] == plans.left_over(kind, machines, assigned)
@@ -56,8 +64,12 @@ fn assign(line: [Kind], machines: [Kind]) -> List<Kind?> {
     }
 
     _ = behind[Int(needs)].pop()
-    given = plainest(needs, supply, behind)
-    if given is some(kind) { supply[Int(kind)] -= 1 }
+    given = plainest(needs, supply, warnings, behind)
+    if given is some(kind) {
+      supply[Int(kind)] -= 1
+      warnings[Int(kind)] -= 1
+    }
+
     assigned.push(given)
   }
 
@@ -84,7 +96,7 @@ fn queues(line: [Kind]) -> Queues {
   positions
 }
 
-fn plainest(needs: Kind, supply: Tally, behind: Queues) -> Kind? {
+fn plainest(needs: Kind, supply: Tally, warnings: Tally, behind: Queues) -> Kind? {
   claim if result is some(kind) { kind.suits(needs) and supply[Int(kind)] > 0 }
   claim every other: Kind {
     if other.suits(needs) and supply[Int(other)] > 0 {
@@ -94,13 +106,15 @@ fn plainest(needs: Kind, supply: Tally, behind: Queues) -> Kind? {
 
   Kind.all
     .filter(kind => kind.suits(needs) and supply[Int(kind)] > 0)
-    .min_by(kind => (kind.scarcity, cost_to_others(supply[Int(kind)], behind[Int(kind)])))
+    .min_by(kind => (kind.scarcity, cost_to_others(kind, supply, warnings, behind)))
 }
 
-// Taking a machine may leave the last patron who had one of its kind without, and the nearer the
-// front they are, the worse that is. If it leaves nobody without, the more are spare the better.
-fn cost_to_others(supply: Int, queue: [Size]) -> (Int, Int) {
-  shortfall = queue.size - supply
+// Taking a machine may leave a patron who needs its kind without, and the nearer the front they
+// are, the worse that is. Next worst is a new warning, and then leaving fewer of the kind to spare.
+fn cost_to_others(kind: Kind, supply: Tally, warnings: Tally, behind: Queues) -> (Int, Bool, Int) {
+  queue = behind[Int(kind)]
+  shortfall = queue.size - supply[Int(kind)]
   loser = queue.get(shortfall) else Int.max_value()
-  (-loser, shortfall)
+  needs_new_warning = warnings[Int(kind)] <= queue.size
+  (-loser, needs_new_warning, shortfall)
 }
