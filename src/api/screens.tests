@@ -223,3 +223,20 @@ test "a warning doesn't start again on a machine that's just as scarce" {
     expect desk.is_calling(cy) and scan.shows() == "session"
   })
 }
+
+test "a machine that never shows its warning doesn't keep a patron from the others" {
+  with_server(() => {
+    (stuck, sound) = (install("stuck", :short_stay), install("sound", each(:short_stay, :scanner)))
+    (ann, _) = (stuck.seat(:short_stay), sound.seat(:short_stay))
+    run_for(16m, [stuck, sound])
+    cy = join(:short_stay)
+    for _ in 0..=8m / 30s {
+      expect stuck.report(shows_warning: false).text_at("show") == "warning"
+      if sound.is_calling(cy) { break }
+      wait(30s)
+    }
+
+    expect sound.is_calling(cy)
+    expect stuck.shows() == "session" and ann.status() == "seated"
+  })
+}
