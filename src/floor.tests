@@ -209,6 +209,37 @@ fn Day.is_in_last_minutes(self, desk: Int) -> Bool {
   seated_number(@shown[desk]) is some(number) and @owed_to(number) <= 5m
 }
 
+// What a machine does at each tick, over and over.
+type Conduct = shows_warning | hides_warning | stays_silent
+type Habit = List<Conduct> where 1 <= it.size <= 12
+
+test "whatever the other machines do, extra time on a sound one ends for a patron who needs it" (
+  kinds: [Kind; 4],
+  starts: [StartTick; 4],
+  habits: [Habit; 3],
+  crowd: Crowd,
+) {
+  sound = 3
+  var day = Day.staggered(kinds, starts)
+  day.play(:pass(30))
+  in_extra_time = seated_number(day.shown[sound])
+  for needs in crowd { day.play(:join(needs)) }
+
+  // The others may each use up most of a warning before they're given up on.
+  for ticks in 0..40m / tick {
+    day.now += tick
+    day.visit_desk(sound)
+    for desk, habit in habits {
+      conduct = habit[ticks % habit.size]
+      if conduct is :stays_silent { continue }
+      check_in(edit day.state, "{desk}", conduct is :shows_warning, day.now)
+    }
+  }
+
+  is_needed = day.state.line().any(((_, visit)) => kinds[sound].suits(visit.needs))
+  expect not is_needed or seated_number(day.shown[sound]) != in_extra_time
+}
+
 test "a full line refuses a new patron, but not one whose machine has failed" {
   var day = Day.open([:ordinary])
   day.play(:join(:ordinary))
