@@ -36,6 +36,8 @@ SPEC.md leaves these open. Each has the answer that the program gives today.
 - The line has patrons whose computer failed first, then those who need equipment, then the rest.
   Each group is in order of ticket number. So while only equipped computers work, a stream of patrons
   who need them keeps the rest waiting.
+- A patron who could have a scanner or an accessible computer leaves the one that's needed by someone
+  nearer the front. If both can be spared, they keep to one that's already being warned.
 - Any free computer that suits a patron is used before anyone is warned for them.
 - A warning goes to the plainest kind of computer that will do, and there to whoever has had the most
   extra time. It may begin 5 minutes before the guarantee ends.
@@ -46,6 +48,10 @@ SPEC.md leaves these open. Each has the answer that the program gives today.
   on the same kind of computer, the one that would end later is withdrawn.
 - A computer that never shows its warning keeps its session. Librarians see its warning stay at 300
   seconds, and can pause it.
+- A warning has stalled once it's over 2 minutes behind, because it was hidden or its computer was
+  silent, even if that was the service's outage. It goes on, but another session is warned as well. The
+  patron gets whichever finishes first, and the other warning is withdrawn. The same goes for any later
+  warning in a session that has stalled.
 - A computer that's silent for over a minute is left out of the matching, and that time doesn't count
   against its patron's minutes, warning or call. They stay with it until a librarian pauses it.
 - A patron who misses their call loses their ticket, even if they were at the front after a failure.

@@ -80,7 +80,8 @@ Of every route and background job, and also checked at every change (src/promise
 Of every route and background job, with no check at run time (src/turns.stet):
 - Patrons with the same needs are called in the line's order.
 - A machine passes over a patron who could use it only if another that suits them is free. One whose
-  session has just been ended may also pass over them if another that suits them can be warned.
+  session has just been ended may also pass over them if another that suits them can be warned, and
+  hasn't stalled (NOTES.md says when one has).
 - No machine is taken while a plainer one that would do is free and suits nobody else in the line. Nor
   is a session ended while any such machine is free.
 
@@ -91,7 +92,7 @@ warned:
 - A free machine takes a patron only if every plainer one that they could use is needed too.
 - It passes over a patron who could use it, or stays free, only if there's another free machine for them.
 - A session is warned or ended only if the free machines leave out someone who could use its machine,
-  and every plainer machine that suits them and can be warned is needed too.
+  and every plainer machine that suits them and can be warned is needed too, or has stalled.
 - A session is warned only in its last five guaranteed minutes or later, and a check-in that doesn't
   report the warning starts it again.
 - A check-in never records that a patron left or logged out.

@@ -28,14 +28,15 @@ pub fn next_for_free(state: State, kind: Kind, now: Moment) -> (Text, Visit)? {
 
 // Returns the patron, and their id, for whom the session on this machine has to end.
 pub fn next_for_busy(state: State, name: Str, kind: Kind, now: Moment) -> (Text, Visit)? {
+  proved require state.machines.row(name)?.kind == kind
   claim if result is some((id, visit)) { state.is_waiting(id, visit) and kind.suits(visit.needs) }
   claim if result is not none { fairness.is_warnable(state, name, now) }
-  claim if result is some((id, _)) { fairness.is_fair_handover(state, kind, id, now) }
+  claim if result is some((id, _)) { fairness.is_fair_handover(state, name, kind, id, now) }
   claim if result is some((id, visit)) {
     turns.wrongs_nobody(state, kind, id, visit, is_handover: true, now)
   }
 
-  sessions = warnable_sessions(state, now)
+  sessions = candidates(state, name, now)
   ahead = try in_order_of_ending(sessions.filter(each => each.kind == kind))
     .find_where(each => each.machine == name)
   line = state.line()
@@ -43,7 +44,7 @@ pub fn next_for_busy(state: State, name: Str, kind: Kind, now: Moment) -> (Text,
   busy = sessions.map(each => each.kind)
   warned = sessions.filter(each => not each.is_unwarned).map(each => each.kind)
   at = try matching.next_for_busy(kind, ahead, needs, free_kinds(state, now), busy, warned)
-  proof turns.fair_handover_wrongs_nobody(state, line, kind, at, now)
+  proof turns.fair_handover_wrongs_nobody(state, line, name, kind, at, now)
   line[at]
 }
 
@@ -69,38 +70,45 @@ fn free_kinds(state: State, now: Moment) -> List<Kind> {
 data Candidate {
   machine: Text,
   kind: Kind,
+  is_stalled: Bool,
   is_unwarned: Bool,
   warning_ends: Moment,
   extra_time_from: Moment,
 }
 
 // A warning stays where it is once it's been given, and the next goes to whoever has had the most
-// extra time.
+// extra time. A stalled one is the last to be withdrawn, so hiding it doesn't get rid of it.
 fn in_order_of_ending(sessions: [Candidate]) -> List<Candidate> {
-  sessions.sorted_by(each => (each.is_unwarned, each.warning_ends, each.extra_time_from))
+  sessions.sorted_by(
+    each => (not each.is_stalled, each.is_unwarned, each.warning_ends, each.extra_time_from)
+  )
 }
 
-fn warnable_sessions(state: State, now: Moment) -> List<Candidate> {
-  claim result.map(each => each.kind) == fairness.warnable_kinds(state, now)
+// The sessions that could end for the line. One whose warning has stalled is counted only by its
+// own machine, so another is warned as well, and the patron gets whichever finishes first.
+fn candidates(state: State, asking: Str, now: Moment) -> List<Candidate> {
+  claim result.map(each => each.kind) == fairness.candidate_kinds(state, asking, now)
   claim every each in result { fairness.is_warnable(state, each.machine, now) }
 
-  var candidates = List<Candidate>()
+  var found = List<Candidate>()
   machines = state.machines.all().to_list()
   for at, (name, machine) in machines {
-    invariant candidates.map(each => each.kind)
+    invariant found.map(each => each.kind)
       == machines[..at]
-        .filter(each => fairness.is_warnable(state, each.0, now))
+        .filter(each => fairness.is_candidate(state, each.0, asking, now))
         .map(each => each.1.kind)
 
     prove state.machines.row(name) == machine
     (_, visit) = state.occupant(name) else continue
     :seated(session) = visit.stage else continue
     last_contact = machine.last_contact else continue
+    if session.has_stalled and name != asking { continue }
     if machine.is_in_touch(now) and visit.may_be_warned() {
       counted_until = if session.warning is :shown_for(_) { last_contact } else { now }
-      candidates.push(Candidate {
+      found.push(Candidate {
         machine: session.machine,
         kind: machine.kind,
+        is_stalled: session.has_stalled and session.warning is not :unwarned,
         is_unwarned: session.warning is :unwarned,
         warning_ends: counted_until + session.warning.time_left(),
         extra_time_from: last_contact + (visit.guaranteed - session.used),
@@ -108,5 +116,5 @@ fn warnable_sessions(state: State, now: Moment) -> List<Candidate> {
     }
   }
 
-  candidates
+  found
 }

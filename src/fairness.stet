@@ -10,7 +10,7 @@ import ./visits { Visit }
 pub spec fn is_next(state: State, name: Str, id: Str, now: Moment) -> Bool {
   machine = state.machines.row(name) else return false
   (is_free(state, name, now) and is_fair_call(state, machine.kind, id, now))
-    or (is_warnable(state, name, now) and is_fair_handover(state, machine.kind, id, now))
+    or (is_warnable(state, name, now) and is_fair_handover(state, name, machine.kind, id, now))
 }
 
 // It's this patron's turn for a free machine of this kind.
@@ -21,10 +21,11 @@ pub spec fn is_fair_call(state: State, kind: Kind, id: Str, now: Moment) -> Bool
   }
 }
 
-// It's this patron's turn for a machine of this kind, and a session there has to end for them.
-pub spec fn is_fair_handover(state: State, kind: Kind, id: Str, now: Moment) -> Bool {
+// It's this patron's turn for this machine, which is of this kind, and its session has to end for
+// them.
+pub spec fn is_fair_handover(state: State, name: Str, kind: Kind, id: Str, now: Moment) -> Bool {
   opaque
-  (free, busy) = (free_kinds(state, now), warnable_kinds(state, now))
+  (free, busy) = (free_kinds(state, now), candidate_kinds(state, name, now))
   any at, entry in state.line() {
     entry.0 == id and plans.is_fair_handover(kind, needs(state), free, busy, at)
   }
@@ -80,6 +81,20 @@ pub spec fn is_warnable(state: State, name: Str, now: Moment) -> Bool {
   }
 }
 
+pub spec fn has_stalled(state: State, name: Str) -> Bool {
+  opaque
+  any id: Text {
+    state.visits.row(id)?.stage is some(:seated(session))
+      and session.machine == name
+      and session.has_stalled
+  }
+}
+
+// The machine that's asking may count on this one's session to end.
+pub spec fn is_candidate(state: State, name: Str, asking: Str, now: Moment) -> Bool {
+  is_warnable(state, name, now) and (name == asking or not has_stalled(state, name))
+}
+
 spec fn is_in_touch(machine: Machine, now: Moment) -> Bool {
   machine.last_contact is some(last) and 0s <= now - last <= 1m
 }
@@ -89,7 +104,9 @@ pub spec fn free_kinds(state: State, now: Moment) -> [Kind] {
   state.machines.entries().filter(each => is_free(state, each.0, now)).map(each => each.1.kind)
 }
 
-pub spec fn warnable_kinds(state: State, now: Moment) -> [Kind] {
+pub spec fn candidate_kinds(state: State, asking: Str, now: Moment) -> [Kind] {
   opaque
-  state.machines.entries().filter(each => is_warnable(state, each.0, now)).map(each => each.1.kind)
+  state.machines.entries()
+    .filter(each => is_candidate(state, each.0, asking, now))
+    .map(each => each.1.kind)
 }

@@ -167,7 +167,7 @@ fn review_session(
     state.visits.put(id, visit.ended(:time_up, now))
     proof turns.call_keeps_turns(old state, state, session.machine, next_id, is_handover: true, now)
   } else {
-    state.visits.put(id, Visit { ..visit, stage: :seated(Session { ..session, warning }) })
+    state.visits.put(id, Visit { ..visit, stage: :seated(session.with_warning(warning, now)) })
   }
 }
 

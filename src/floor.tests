@@ -219,7 +219,22 @@ test "whatever the other machines do, extra time on a sound one ends for a patro
   habits: [Habit; 3],
   crowd: Crowd,
 ) {
-  sound = 3
+  expect_sound_desk_serves(kinds, starts, habits, crowd)
+}
+
+test "two machines that hide their warnings can't take turns to keep a patron waiting" {
+  hides: Habit = [:hides_warning]
+  expect_sound_desk_serves(
+    kinds: [:scanner, :accessible, :scanner, :accessible],
+    starts: [0, 0, 0, 0],
+    habits: [hides, hides, [:stays_silent, :stays_silent, :hides_warning]],
+    crowd: [:ordinary],
+  )
+}
+
+// The last desk is sound, and the others each have a habit.
+fn expect_sound_desk_serves(kinds: [Kind], starts: [StartTick], habits: [Habit], crowd: [Kind]) {
+  sound = habits.size
   var day = Day.staggered(kinds, starts)
   day.play(:pass(30))
   in_extra_time = seated_number(day.shown[sound])

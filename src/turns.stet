@@ -2,7 +2,7 @@
 // without the matching's plans, so it doesn't share a mistake in those. Only proofs use it.
 part proofs/turns
 
-import ./fairness { is_ahead, is_free, is_warnable }
+import ./fairness { is_ahead, is_free, has_stalled, is_warnable }
 import ./kinds { Kind }
 import ./plans
 import ./state { State }
@@ -61,7 +61,10 @@ spec fn has_alternative(
     state.machines.row(name) is some(machine)
       and machine.kind.suits(needs)
       and if is_handover {
-        is_free(state, name, now) or (machine.kind != kind and is_warnable(state, name, now))
+        is_free(state, name, now)
+          or (machine.kind != kind
+            and is_warnable(state, name, now)
+            and not has_stalled(state, name))
       } else {
         machine.kind != kind and is_free(state, name, now)
       }

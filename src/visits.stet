@@ -8,6 +8,9 @@ const arrival_time = 5m
 
 pub const warning_time = 5m
 
+// How far a warning may fall behind before the line stops waiting for it.
+const max_warning_delay = 2m
+
 // How long a patron can still look up why their visit ended.
 const memory_time = 1h
 
@@ -36,7 +39,24 @@ pub data Call { machine: Text, held_for: Span = 0s }
 pub fn Call.time_left(self) -> Span { max(arrival_time - @held_for, 0s) }
 
 // A session has no end time. Whatever it uses beyond the guarantee is extra time.
-pub data Session { machine: Text, used: Span = 0s, warning: Warning = :unwarned }
+pub data Session {
+  machine: Text,
+  used: Span = 0s,
+  warning: Warning = :unwarned,
+  // When the warning was first requested, however often it has restarted.
+  warned_at: Moment? = none,
+  // This outlasts the warning, or two faulty machines could take turns to keep a patron waiting.
+  has_stalled: Bool = false,
+}
+
+// A warning falls behind when its machine hides it or goes silent, and then it may never finish.
+pub fn Session.with_warning(self, warning: Warning, now: Moment) -> Session {
+  if warning is :unwarned { return Session { ..self, warning, warned_at: none } }
+  warned_at = @warned_at else now
+  counted = if warning is :shown_for(time) { time } else { 0s }
+  has_stalled = @has_stalled or now - warned_at > counted + max_warning_delay
+  Session { ..self, warning, warned_at, has_stalled }
+}
 
 // A warning counts only while the machine says that it's on the screen, since the reply that asked
 // for it may have been lost.

@@ -23,7 +23,7 @@ pub proof fn fair_call_wrongs_nobody(
     fairness.free_kinds(state, now),
     at,
   )
-  lists_have_the_machines(state, now)
+  free_kinds_match_the_machines(state, now)
   prove every ahead in 0..at {
     if kind.suits(line[ahead].1.needs) {
       line[ahead].1.needs != line[at].1.needs
@@ -38,16 +38,18 @@ pub proof fn fair_call_wrongs_nobody(
 pub proof fn fair_handover_wrongs_nobody(
   state: State,
   line: [(Text, Visit)],
+  asking: Str,
   kind: Kind,
   at: Int,
   now: Moment,
 ) {
+  require state.machines.row(asking)?.kind == kind
   require fairness.is_line(state, line)
   require plans.is_fair_handover(
     kind,
     line.map(entry => entry.1.needs),
     fairness.free_kinds(state, now),
-    fairness.warnable_kinds(state, now),
+    fairness.candidate_kinds(state, asking, now),
     at,
   )
   claim wrongs_nobody(state, kind, line[at].0, line[at].1, true, now)
@@ -56,10 +58,11 @@ pub proof fn fair_handover_wrongs_nobody(
     kind,
     line.map(entry => entry.1.needs),
     fairness.free_kinds(state, now),
-    fairness.warnable_kinds(state, now),
+    fairness.candidate_kinds(state, asking, now),
     at,
   )
-  lists_have_the_machines(state, now)
+  free_kinds_match_the_machines(state, now)
+  candidates_are_machines(state, asking, now)
   prove every ahead in 0..at {
     if kind.suits(line[ahead].1.needs) {
       line[ahead].1.needs != line[at].1.needs
@@ -102,6 +105,10 @@ pub proof fn call_keeps_turns(
     if other != name and is_warnable(before, other, now) { is_warnable(after, other, now) }
   }
 
+  prove every other: Text {
+    if has_stalled(after, other) and other != name { has_stalled(before, other) }
+  }
+
   prove not (is_handover and is_free(before, name, now))
 
   if before.machines.row(name) is some(machine) and waiting(before, id) is some(patron) {
@@ -113,7 +120,7 @@ pub proof fn call_keeps_turns(
   }
 }
 
-proof fn lists_have_the_machines(state: State, now: Moment) {
+proof fn free_kinds_match_the_machines(state: State, now: Moment) {
   claim every name: Text {
     if is_free(state, name, now) and state.machines.row(name) is some(machine) {
       fairness.free_kinds(state, now).has(machine.kind)
@@ -125,10 +132,12 @@ proof fn lists_have_the_machines(state: State, now: Moment) {
       is_free(state, name, now) and state.machines.row(name)?.kind == kind
     }
   }
+}
 
-  claim every kind in fairness.warnable_kinds(state, now) {
+proof fn candidates_are_machines(state: State, asking: Str, now: Moment) {
+  claim every kind in fairness.candidate_kinds(state, asking, now) {
     any name: Text {
-      is_warnable(state, name, now) and state.machines.row(name)?.kind == kind
+      fairness.is_candidate(state, name, asking, now) and state.machines.row(name)?.kind == kind
     }
   }
 }
