@@ -109,6 +109,16 @@ pub fn check_in(edit state: State, name: Str, shows_warning: Bool, now: Moment) 
     }
   }
 
+  // Unless the machine shows a warning that it was asked for, its patron stays, with none counted.
+  claim every id: Text {
+    if (old state).machines.row(name)?.is_paused == false
+        and (old state).visits.row(id)?.stage is some(:seated(was))
+        and was.machine == name
+        and (was.warning is :unwarned or not shows_warning) {
+      state.visits.row(id)?.stage is some(:seated(session)) and session.warning is not :shown_for(_)
+    }
+  }
+
   // It's left with nobody only if there's another free machine for everyone who could use it.
   claim if state.machines.row(name) is some(machine) and not machine.is_paused {
     (any id: Text { state.is_at(id, name) }) or fairness.is_spare(state, machine.kind, now)
