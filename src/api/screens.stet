@@ -23,6 +23,16 @@ pub data InSession { number: Int, guaranteed_seconds_left: time.Seconds }
 pub data Warned { number: Int, seconds_left: time.Seconds }
 
 pub fn screen(state: State, name: Str) -> Screen {
+  // Any other screen would log the patron out, or keep their warning from them.
+  claim every id: Text {
+    if state.machines.row(name)?.is_paused == false
+        and state.visits.row(id)?.stage is some(:seated(session))
+        and session.machine == name {
+      succeeds
+        and if session.warning is :unwarned { result is :session(_) } else { result is :warning(_) }
+    }
+  }
+
   if error.found(state.machines.get(name)).is_paused { return :paused }
   (_, visit) = state.occupant(name) else return :free
   match visit.stage {
