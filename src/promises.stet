@@ -2,7 +2,7 @@
 // own times and sums, so that a slip in the actions or their helpers isn't repeated here.
 import ./access { Actor }
 import ./state { State }
-import ./visits { Visit }
+import ./visits { Session, Visit }
 
 pub fn keeps_minutes(before: State, after: State) -> Bool {
   after.visits.all_changes(before.visits, (_, old_visit, new_visit) => {
@@ -70,6 +70,21 @@ pub fn ends_only_for_someone(before: State, after: State) -> Bool {
     (id, _) = after.occupant(name) else return false
     next = before.visits.get(id) else return false
     next.stage is :waiting(_) and machine.kind.suits(next.needs)
+  })
+}
+
+// A stall lets another patron's session end in this one's place, so it has to be a real one.
+pub fn stalls_only_when_behind(before: State, after: State, now: Moment) -> Bool {
+  after.visits.all_changes(before.visits, (_, was, visit) => {
+    some(:seated(session)) = visit?.stage else return true
+    some(:seated(earlier)) =
+      was?.stage else return session.warned_at is none and not session.has_stalled
+    if session == Session { ..earlier, used: session.used } { return true }
+    warned_at = session.warned_at else return session.has_stalled == earlier.has_stalled
+    is_behind = now - warned_at > (time_warned(visit) else 0s) + 2m
+    session.warning is not :unwarned
+      and warned_at == (earlier.warned_at else now)
+      and (session.has_stalled == earlier.has_stalled or (session.has_stalled and is_behind))
   })
 }
 

@@ -111,6 +111,25 @@ test "nor can it end for them by rewriting their needs, or the machine's kind" {
   }
 }
 
+fn warned_since(warned_at: Moment, has_stalled: Bool = false) -> State {
+  session = Session { machine: "pc", warning: :shown_for(1m), warned_at, has_stalled }
+  library(now, [patron(:seated(session))])
+}
+
+test "a session can't stall early, have its warning backdated, or lose its stall" {
+  behind = each(2m, 2m + 1s)
+  warned_at = now - 1m - behind
+  (running, stalled) = (warned_since(warned_at), warned_since(warned_at, has_stalled: true))
+  expect stalls_only_when_behind(running, stalled, now) == (behind > 2m)
+  expect not stalls_only_when_behind(stalled, running, now)
+  expect not stalls_only_when_behind(warned_since(now), running, now)
+  expect not stalls_only_when_behind(
+    library(now, [patron(each(called(), seated(2h)))]),
+    running,
+    now,
+  )
+}
+
 test "a paused machine's patron can't be left there, sent to the back or given other minutes" {
   before = library(now, [patron(seated(23m))])
   front = waiting(is_displaced: true)

@@ -114,6 +114,12 @@ pub State is saved_state.Stored {
     )
     proved require kept_handovers
 
+    kept_stalls = tx.keeps_rule(
+      "a session stalls only when its warning is two minutes behind",
+      promises.stalls_only_when_behind(before, after, tx.now),
+    )
+    proved require kept_stalls
+
     kept_faults = tx.keeps_rule(
       "a failed machine's patron goes to the front with their unused minutes",
       promises.makes_up_for_faults(before, after),
