@@ -7,12 +7,28 @@ SPEC.md leaves these open. Each has the answer that the program gives today.
   lasts 5 minutes, and a patron who is called has 5 minutes to sit down.
 - **Should the last scanner or accessible computer be kept empty?** It isn't. It goes to a patron who
   doesn't need it when nobody ahead does and nothing plainer is free. Someone who needs it and
-  comes later then waits out that patron's guaranteed minutes.
+  comes later then waits out that patron's guaranteed minutes. That's so even if a plainer computer
+  is in extra time, which could be ended instead.
+- **Should a patron at the front take the first session that ends?** They don't, even after a
+  failure. They wait out the warning on the plainest computer that will do, and someone behind them may
+  get another kind meanwhile. Taking the first would save them minutes, and tie up more equipment.
 - **What if a computer fails during extra time?** Its patron still goes to the front, with no
   guaranteed minutes. Their next session is all extra time, so it lasts at least one warning.
 - **When did a computer fail?** At its last check-in, however much later a librarian pauses it.
+- **Has a silent computer failed?** Not until a librarian pauses it. So a patron who was called to it
+  stays called while other computers stand free. They could go to the front after some minutes instead.
+- **Should a missed call cost the ticket?** It does, along with any minutes owed after a failure. So a
+  computer that checks in but has a broken keyboard ends a ticket every 5 minutes until it's paused.
+  A patron could be given a second call instead.
+- **Should wrong PINs be limited?** They aren't, since a stranger could then lock out the patron who was
+  called. Someone with a computer's key could try them all, and so take a turn at that computer.
+- **Can the server's clock be trusted?** It's taken to be, so it should be adjusted gradually. A step
+  forward of under a minute comes off patrons' minutes and warnings. After as small a step back,
+  librarians see computers as out of touch for that long.
 - **Who may join?** Anyone who can reach the service. It has no list of library cards and keeps
-  nothing personal, so it can't stop one person from taking two tickets.
+  nothing personal, so it can't stop one person from taking two tickets. One address can fill the line
+  in 17 minutes, and each false ticket can end someone's extra time and hold a computer for 5 minutes.
+  The alternative is to give kiosks keys, or to check library cards.
 - **What happens at closing time?** Nothing. Tickets that are left wait until they're called or
   removed, and a computer should finish its session before it's switched off.
 
@@ -30,7 +46,8 @@ SPEC.md leaves these open. Each has the answer that the program gives today.
 8. A patron who is called has the full time to sit down.
 9. A ticket's needs, number and PIN never change, nor does a computer's kind. An ended ticket stays ended.
 10. Only a librarian manages computers or removes a ticket, and a computer speaks only for itself.
-11. A ticket's id and PIN are shown only to whoever took it, or already has its id.
+11. A ticket's id and PIN are shown only to whoever took it, or already has its id or the
+    idempotency key that it was taken with.
 
 ## Other rules
 - The line has patrons whose computer failed first, then those who need equipment, then the rest.
@@ -41,11 +58,9 @@ SPEC.md leaves these open. Each has the answer that the program gives today.
 - Any free computer that suits a patron is used before anyone is warned for them.
 - A warning goes to the plainest kind of computer that will do, and there to whoever has had the most
   extra time. It may begin 5 minutes before the guarantee ends.
-- While a patron waits out that warning, someone behind them with other needs may be called to
-  another kind of computer.
 - A warning is withdrawn when nobody needs that computer any longer, as when a plainer one can be
   warned instead. The next starts from 5 minutes, as does one that the computer stops showing. Of two
-  on the same kind of computer, the one that would end later is withdrawn.
+  on the same kind of computer, the one that would end later is withdrawn, unless it has stalled.
 - A computer that never shows its warning keeps its session. Librarians see its warning stay at 300
   seconds, and can pause it.
 - A warning has stalled once it's over 2 minutes behind, because it was hidden or its computer was
@@ -54,7 +69,6 @@ SPEC.md leaves these open. Each has the answer that the program gives today.
   warning in a session that has stalled.
 - A computer that's silent for over a minute is left out of the matching, and that time doesn't count
   against its patron's minutes, warning or call. They stay with it until a librarian pauses it.
-- A patron who misses their call loses their ticket, even if they were at the front after a failure.
 - A short stay is 15 minutes on any computer, and extends like any other session.
 - Nobody can join if no computer, paused or not, suits them. Those who are already waiting stay in the
   line if the last such computer is removed.

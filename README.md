@@ -34,7 +34,8 @@ curl -s 127.0.0.1:8080/waits --oauth2-bearer $TOKEN
 
 Patrons don't sign in. Machines and librarians send their key or token as a bearer token. Errors look
 like `{"error": "wrong_pin", "message": "…"}`. To retry a join safely, send a random
-`idempotency-key` header.
+`idempotency-key` header. Keep it secret, since anyone at the same address who sends it within a day is
+shown that ticket.
 
 | Caller | Route | What it does |
 |-|-|-|
@@ -61,12 +62,13 @@ send again, and any `idempotency-key` on them is ignored.
 ## What's proved
 
 The proofs are about the stored data, and about requests that don't panic. They trust the store's
-library, and say nothing of replies or of what a machine really shows.
+library and the server's clock, and say nothing of how a reply is sent or of what a machine really shows.
 
 Of every route and background job, and also checked at every change (src/promises.stet):
 - A patron loses their seat only when their guaranteed minutes are used up and five minutes of warning
   have been counted, unless they leave or log out, or their machine is paused or removed.
 - Their machine then goes at once to a patron who was waiting, and whose needs it already met.
+- A session counts as stalled only once a warning has fallen over two minutes behind.
 - A call is missed only after five minutes, and is taken back only from a paused or removed machine.
 - Minutes, warnings and calls are counted down only by the time between their machine's requests, and
   not by a gap of over a minute.
@@ -81,7 +83,7 @@ Of every route and background job, with no check at run time (src/turns.stet):
 - Patrons with the same needs are called in the line's order.
 - A machine passes over a patron who could use it only if another that suits them is free. One whose
   session has just been ended may also pass over them if another that suits them can be warned, and
-  hasn't stalled (NOTES.md says when one has).
+  hasn't stalled.
 - No machine is taken while a plainer one that would do is free and suits nobody else in the line. Nor
   is a session ended while any such machine is free.
 
@@ -93,13 +95,14 @@ warned:
 - It passes over a patron who could use it, or stays free, only if there's another free machine for them.
 - A session is warned or ended only if the free machines leave out someone who could use its machine,
   and every plainer machine that suits them and can be warned is needed too, or has stalled.
-- A session is warned only in its last five guaranteed minutes or later, and a check-in that doesn't
-  report the warning starts it again.
+- A session is warned only in its last five guaranteed minutes or later. A check-in that doesn't
+  report a warning that it was asked for ends no session, and leaves none of the warning counted.
 - A check-in never records that a patron left or logged out.
 
 Of the actions in src/floor.stet, once a route has let the caller in: a known machine is never refused a
 check-in, a pause or a resume, a new name is accepted up to the limit, and a called patron's PIN starts
-their session, as no other does.
+their session, as no other does. The screen that's worked out for a seated patron's machine is their
+warning if they have one, and otherwise their session, unless it's paused (src/api/screens.stet).
 
 **Only checked at run time:**
 - At every change, no machine has two patrons.
@@ -108,8 +111,10 @@ their session, as no other does.
   in a change that has no signed-in caller.
 - Whenever the line is read, nobody is in it twice.
 
-**Only tested:** that a session is warned and ended when it should be, and whose ends first; that the line
-keeps moving, and the matching serves as many as any could; that joining, leaving, logging out and
+**Only tested:** that a session is warned and ended when it should be, and whose ends first; that a warning
+stays where it is; that the line keeps moving, even past faulty machines; that the free machines, and then
+those that can be warned, are each shared among as many patrons as they could be, and those nearest the
+front; that joining, leaving, logging out and
 removing a machine or a ticket are accepted; signing in, and who may read each route; that only its patron
 can give up a ticket; that today's replies to others don't depend on a ticket's id or PIN
 (src/access.tests, where a new route has to be added); the replies and the report of waits; and recovery

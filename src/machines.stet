@@ -26,7 +26,8 @@ pub fn Machine.is_in_touch(self, now: Moment) -> Bool {
 pub fn Machine.is_working(self, now: Moment) -> Bool { not @is_paused and @is_in_touch(now) }
 
 // How long the machine is known to have worked since it was last heard from. A patron is charged
-// only for this, so a dead machine, an outage or a clock that's reset costs them nothing.
+// only for this, so a dead machine or an outage costs them nothing. Nor does a clock that's reset,
+// unless it's put forward by so little that the machine still seems to be in touch.
 pub fn Machine.time_worked(self, now: Moment) -> Span {
   if @last_contact is some(last) and @is_in_touch(now) { now - last } else { 0s }
 }
