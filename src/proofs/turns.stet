@@ -109,13 +109,7 @@ pub proof fn call_keeps_turns(
     if has_stalled(after, other) and other != name { has_stalled(before, other) }
   }
 
-  prove not (is_handover and is_free(before, name, now))
-
   if before.machines.row(name) is some(machine) and waiting(before, id) is some(patron) {
-    prove every kind: Kind {
-      if suits_another(before, kind, id) { suits_another(after, kind, id) }
-    }
-
     prove wrongs_nobody(after, machine.kind, id, patron, is_handover, now)
   }
 }
