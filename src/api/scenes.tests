@@ -54,10 +54,10 @@ pub fn Terminal.seat(self, needs: Kind) -> Patron {
   patron
 }
 
-// Lets time pass while these machines check in twice a minute.
-pub fn run_for(length: Duration, terminals: [Terminal]) {
-  for round in 0..=length / 30s {
-    if round > 0 { wait(30s) }
+// Lets time pass while these machines check in.
+pub fn run_for(length: Duration, terminals: [Terminal], interval: Duration = 30s) {
+  for round in 0..=length / interval {
+    if round > 0 { wait(interval) }
     for terminal in terminals { expect terminal.check_in().status() == 200 }
   }
 }
@@ -76,4 +76,8 @@ pub fn Patron.status(self) -> Text { @ticket().text_at("status.is") }
 
 pub fn Patron.unused(self) -> Duration {
   json.decode<time.Seconds>(@ticket().json_at("guaranteed_seconds_left"))
+}
+
+pub fn Patron.time_to_arrive(self) -> Duration {
+  json.decode<time.Seconds>(@ticket().json_at("status.seconds_to_arrive"))
 }

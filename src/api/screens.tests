@@ -240,3 +240,91 @@ test "a machine that never shows its warning doesn't keep a patron from the othe
     expect stuck.shows() == "session" and ann.status() == "seated"
   })
 }
+
+test "a patron who was called to a machine that goes silent is called to another" {
+  with_server(() => {
+    (a, b) = (install("a", :ordinary), install("b", :ordinary))
+    ann = join(:ordinary)
+    expect a.is_calling(ann)
+    run_for(110s, [b], interval: 10s)
+    expect ann.status() == "called" and ann.ticket().text_at("status.machine") == "a"
+
+    wait(11s)
+    expect b.is_calling(ann) and ann.time_to_arrive() == 5m
+    expect b.type_pin(ann.pin).int_at("guaranteed_seconds_left") == 3600
+    expect a.shows() == "free"
+  })
+}
+
+test "a machine that's back within two minutes keeps its call" {
+  with_server(() => {
+    (a, b) = (install("a", :ordinary), install("b", :ordinary))
+    ann = join(:ordinary)
+    expect a.is_calling(ann)
+    run_for(110s, [b], interval: 10s)
+    expect a.is_calling(ann) and ann.time_to_arrive() == 5m
+    run_for(1m, [a, b], interval: 10s)
+    expect a.is_calling(ann) and b.shows() == "free"
+  })
+}
+
+test "a patron whose call is taken back is at the front, and the same machine may call them again" {
+  with_server(() => {
+    (scan, a) = (install("s", :scanner), install("a", :ordinary))
+    (_, bo) = (scan.seat(:scanner), join(:ordinary))
+    expect a.is_calling(bo)
+    cy = join(:scanner)
+    run_for(150s, [scan], interval: 10s)
+    expect [bo.position(), cy.position()] == [1, 2]
+    expect librarian().get("/line").json_at("line.0.is_displaced") == "true"
+
+    refused = a.type_pin(bo.pin)
+    expect refused.status() == 409 and refused.text_at("error") == "not_calling"
+    expect a.is_calling(bo) and bo.time_to_arrive() == 5m
+  })
+}
+
+test "a patron whose second machine goes silent too still has exactly their unused minutes" {
+  with_server(() => {
+    (a, b, c) = (install("a", :ordinary), install("b", :ordinary), install("c", :ordinary))
+    ann = a.seat(:ordinary)
+    run_for(20m, [a], interval: 10s)
+    unused = ann.unused()
+    expect unused.round_up(10s) == 40m
+
+    _ = librarian().post("/machines/a/pause", "")
+    expect b.is_calling(ann)
+    run_for(150s, [a, c], interval: 10s)
+    expect c.is_calling(ann) and c.type_pin(ann.pin).text_at("show") == "session"
+    expect ann.unused() == unused
+  })
+}
+
+test "a patron who has sat down keeps their seat and their minutes while their machine is silent" {
+  with_server(() => {
+    (a, b) = (install("a", :ordinary), install("b", :ordinary))
+    ann = a.seat(:ordinary)
+    run_for(20m, [a], interval: 10s)
+    unused = ann.unused()
+    expect unused.round_up(10s) == 40m
+
+    run_for(10m, [b], interval: 10s)
+    expect ann.status() == "seated" and ann.ticket().text_at("status.machine") == "a"
+    expect a.shows() == "session" and ann.unused() == unused
+  })
+}
+
+test "an outage counts as silence, whichever machine is the first to check in after it" {
+  with_server(() => {
+    (a, b) = (install("a", :ordinary), install("b", :ordinary))
+    ann = join(:ordinary)
+    run_for(4m, [a])
+    power_loss()
+    move_clock(121s)
+    start([])
+
+    (first, second) = if each(true, false) { (a, b) } else { (b, a) }
+    expect first.is_calling(ann) and ann.time_to_arrive() == 5m
+    expect second.shows() == "free"
+  })
+}
