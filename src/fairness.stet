@@ -95,6 +95,13 @@ pub spec fn is_candidate(state: State, name: Str, asking: Str, now: Moment) -> B
   is_warnable(state, name, now) and (name == asking or not has_stalled(state, name))
 }
 
+// The patron is called to a machine that hasn't been heard from for over two minutes.
+pub spec fn has_dead_call(state: State, id: Str, now: Moment) -> Bool {
+  state.visits.row(id)?.stage is some(:called(call))
+    and state.machines.row(call.machine)?.last_contact is some(last)
+    and now - last > 2m
+}
+
 spec fn is_in_touch(machine: Machine, now: Moment) -> Bool {
   machine.last_contact is some(last) and 0s <= now - last <= 1m
 }

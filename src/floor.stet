@@ -119,6 +119,19 @@ pub fn check_in(edit state: State, name: Str, shows_warning: Bool, now: Moment) 
     }
   }
 
+  // Nobody is left waiting on a call from any machine that has gone silent.
+  claim every id: Text {
+    if succeeds { not fairness.has_dead_call(state, id, now) }
+  }
+
+  // Such a patron waits again at the front, unless this machine gives them a whole new call.
+  claim every id: Text {
+    if succeeds and fairness.has_dead_call(old state, id, now) {
+      state.visits.row(id)?.stage == :waiting(Place { since: now, is_displaced: true })
+        or state.visits.row(id)?.stage == :called(Call { machine: name, held_for: 0s })
+    }
+  }
+
   // It's left with nobody only if there's another free machine for everyone who could use it.
   claim if state.machines.row(name) is some(machine) and not machine.is_paused {
     (any id: Text { state.is_at(id, name) }) or fairness.is_spare(state, machine.kind, now)

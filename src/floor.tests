@@ -255,6 +255,90 @@ fn expect_sound_desk_serves(kinds: [Kind], starts: [StartTick], habits: [Habit],
   expect not is_needed or seated_number(day.shown[sound]) != in_extra_time
 }
 
+// Machines check in only when they're awake, and patrons sit down only when they turn up.
+type Incident =
+  | join(Kind)
+  | turn_up(Desk)
+  | log_out(Desk)
+  | pause(Desk)
+  | resume(Desk)
+  | pass(Spell)
+
+type Incidents = List<Incident> where it.size <= 30
+data Spell { awake: [Bool; 4], gap: Gap, rounds: RoundCount }
+type RoundCount = Int where 1 <= it <= 12
+
+table Gap    | length: Duration {
+  usual      | 10s
+  slow       | 1m
+  at_limit   | 2m
+  over_limit | 2m + 1ms
+}
+
+// A day, and what an onlooker has noted of it.
+type Watch {
+  day: Day,
+  heard_at: Map<Text, Moment> = Map(),  // by machine
+}
+
+fn Watch.play(edit self, incident: Incident) {
+  match incident {
+    :join(needs) => @day.play(:join(needs))
+    :turn_up(desk) => if screens.screen(@day.state, "{desk}") is :calling(_) {
+      start_session(edit @day.state, "{desk}", "pin", @day.now)
+      @heard_at["{desk}"] = @day.now
+    }
+    :log_out(desk) => if seated_number(screens.screen(@day.state, "{desk}")) is some(number) {
+      finish_session(edit @day.state, "{desk}", number, @day.now)
+    }
+    :pause(desk) => @day.play(:pause(desk))
+    :resume(desk) => @day.play(:resume(desk))
+    :pass(spell) => for _ in 0..spell.rounds {
+      @day.now += spell.gap.length
+      for desk, is_awake in spell.awake {
+        if is_awake { @hear_from("{desk}") }
+      }
+    }
+  }
+}
+
+fn Watch.hear_from(edit self, name: Str) {
+  before = @day.state.visits.all().to_list()
+  check_in(edit @day.state, name, shows_warning: true, @day.now)
+  for (id, was) in before {
+    visit = @day.state.visits.get(id) else panic("a check-in forgets no visit")
+    match was.stage {
+      :called(call) if @silence_of(call.machine) > 2m => {
+        front = Visit { ..was, stage: :waiting(Place { since: @day.now, is_displaced: true }) }
+        expect visit == front or visit == Visit { ..was, stage: :called(Call { machine: name }) }
+      }
+      :called(call) if call.machine != name => expect visit == was
+      :called(call) => expect visit.unused() == was.unused() or call.time_left() <= 1m
+      :seated(session) if session.machine != name => expect visit == was
+      :seated(_) if @silence_of(name) > 1m =>
+        expect visit.stage is :seated(_) and visit.unused() == was.unused()
+      :seated(_) | :waiting(_) | :ended(_) => {}
+    }
+  }
+
+  @heard_at[name] = @day.now
+}
+
+fn Watch.silence_of(self, name: Str) -> Duration {
+  @day.now - (@heard_at.get(name) else panic("a machine with a patron has been heard from"))
+}
+
+test "whichever machines go silent, their calls are taken back, and nobody else is moved" (
+  kinds: [Kind; 4],
+  crowd: [Kind; 6],
+  incidents: Incidents,
+) {
+  var watch = Watch { day: Day.open(kinds) }
+  for needs in crowd { watch.play(:join(needs)) }
+  for desk in 0..4 { watch.hear_from("{desk}") }
+  for incident in incidents { watch.play(incident) }
+}
+
 test "a full line refuses a new patron, but not one whose machine has failed" {
   var day = Day.open([:ordinary])
   day.play(:join(:ordinary))
