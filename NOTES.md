@@ -15,8 +15,6 @@ SPEC.md leaves these open. Each has the answer that the program gives today.
 - **What if a computer fails during extra time?** Its patron still goes to the front, with no
   guaranteed minutes. Their next session is all extra time, so it lasts at least one warning.
 - **When did a computer fail?** At its last check-in, however much later a librarian pauses it.
-- **Has a silent computer failed?** Not until a librarian pauses it. So a patron who was called to it
-  stays called while other computers stand free. They could go to the front after some minutes instead.
 - **Should a missed call cost the ticket?** It does, along with any minutes owed after a failure. So a
   computer that checks in but has a broken keyboard ends a ticket every 5 minutes until it's paused.
   A patron could be given a second call instead.
@@ -48,6 +46,9 @@ SPEC.md leaves these open. Each has the answer that the program gives today.
 10. Only a librarian manages computers or removes a ticket, and a computer speaks only for itself.
 11. A ticket's id and PIN are shown only to whoever took it, or already has its id or the
     idempotency key that it was taken with.
+12. A call is taken back only from a computer that was paused, was removed or has been silent for over
+    two minutes, and its patron then goes to the front with exactly the minutes they had.
+13. Nobody who has sat down loses their seat or any minutes because their computer is silent.
 
 ## Other rules
 - The line has patrons whose computer failed first, then those who need equipment, then the rest.
@@ -68,11 +69,16 @@ SPEC.md leaves these open. Each has the answer that the program gives today.
   patron gets whichever finishes first, and the other warning is withdrawn. The same goes for any later
   warning in a session that has stalled.
 - A computer that's silent for over a minute is left out of the matching, and that time doesn't count
-  against its patron's minutes, warning or call. They stay with it until a librarian pauses it.
+  against its patron's minutes, warning or call. One who has sat down stays until a librarian pauses it.
+- Once a calling computer has been silent for over 2 minutes, even through the service's outage, the
+  next check-in from any computer takes its call back, be it a paused one or the silent one itself.
+  Until then the patron's PIN still works there. They wait again as after a pause, and their next call
+  has the full 5 minutes. The computer isn't paused, and may call them again as soon as it checks in.
 - A short stay is 15 minutes on any computer, and extends like any other session.
 - Nobody can join if no computer, paused or not, suits them. Those who are already waiting stay in the
   line if the last such computer is removed.
-- A wait runs from joining, or from the pause, to the call. It's reported under what the patron needs.
+- A wait runs from joining, or from a pause or a call taken back, to the next call. It's reported under
+  what the patron needs.
 - An ended ticket can be looked up for an hour.
 - There may be 1,000 computers and 2,000 waiting patrons, though one whose computer fails always gets
   back in. An address may join or leave 120 times a minute.

@@ -57,7 +57,8 @@ shown that ticket.
 A machine should check in about every 10 seconds, and at once when it puts up a warning. Each reply's
 `show` is `free`, `paused`, `calling`, `session` or `warning`. The machine logs its patron out when
 that is no longer `session` or `warning`, and never by a countdown of its own. Its requests are safe to
-send again, and any `idempotency-key` on them is ignored.
+send again, and any `idempotency-key` on them is ignored. If it goes over two minutes without checking
+in while it's calling someone, the call is taken back and they go to the front of the line.
 
 ## What's proved
 
@@ -67,14 +68,17 @@ library and the server's clock, and say nothing of how a reply is sent or of wha
 Of every route and background job, and also checked at every change (src/promises.stet):
 - A patron loses their seat only when their guaranteed minutes are used up and five minutes of warning
   have been counted, unless they leave or log out, or their machine is paused or removed.
-- Their machine then goes at once to a patron who was waiting, and whose needs it already met.
+- Their machine then goes at once to a patron who was waiting, or whose call has just been taken back,
+  and whose needs it already met.
 - A session counts as stalled only once a warning has fallen over two minutes behind.
-- A call is missed only after five minutes, and is taken back only from a paused or removed machine.
+- A call is missed only after five minutes. It's taken back only from a machine that's paused, removed
+  or silent for over two minutes. Its patron keeps exactly their minutes, and either waits again at the
+  front or is given a whole new call.
 - Minutes, warnings and calls are counted down only by the time between their machine's requests, and
   not by a gap of over a minute.
 - The patron of a machine that's paused or removed waits again with exactly their unused minutes,
   ahead of everyone whose machine hasn't failed. They keep that place for as long as they wait, and
-  nobody else is given it.
+  it's given only to them and to those whose calls are taken back.
 - Nobody is called to a machine that's paused or lacks what they need.
 - A ticket starts in the line, with a higher number than any before it. Its needs, number and PIN never
   change, it's never reopened, and a machine's kind never changes.
@@ -97,6 +101,8 @@ warned:
   and every plainer machine that suits them and can be warned is needed too, or has stalled.
 - A session is warned only in its last five guaranteed minutes or later. A check-in that doesn't
   report a warning that it was asked for ends no session, and leaves none of the warning counted.
+- A check-in leaves nobody called to a machine that has been silent for over two minutes. Each such
+  patron starts a new wait at the front, or is called afresh by the machine that's asking.
 - A check-in never records that a patron left or logged out.
 
 Of the actions in src/floor.stet, once a route has let the caller in: a known machine is never refused a

@@ -38,8 +38,7 @@ pub fn pause(edit state: State, name: Str, now: Moment) {
   }
 
   (id, visit) = state.occupant(name) else return
-  place = Place { since: now, is_displaced: true }
-  state.visits.put(id, Visit { ..visit, guaranteed: visit.unused(), stage: :waiting(place) })
+  state.visits.put(id, visit.displaced(now))
 }
 
 pub fn resume(edit state: State, name: Str) {
@@ -137,6 +136,8 @@ pub fn check_in(edit state: State, name: Str, shows_warning: Bool, now: Moment) 
     (any id: Text { state.is_at(id, name) }) or fairness.is_spare(state, machine.kind, now)
   }
 
+  // This comes before the contact is recorded, since the silence may have been this machine's own.
+  take_back_dead_calls(edit state, now)
   machine = record_contact(edit state, name, now)
   if machine.is_paused { return }
   if state.occupant(name) is some((id, visit)) {
@@ -150,6 +151,42 @@ pub fn check_in(edit state: State, name: Str, shows_warning: Bool, now: Moment) 
   }
 
   call_next(edit state, name, machine.kind, now)
+}
+
+// A dead machine's call would never run out. A patron who has sat down may still be working, so
+// moving them is left to a librarian.
+fn take_back_dead_calls(edit state: State, now: Moment) {
+  claim every id: Text {
+    state.visits.row(id)
+      == if fairness.has_dead_call(old state, id, now) {
+        (old state).visits.row(id)?.displaced(now)
+      } else {
+        (old state).visits.row(id)
+      }
+  }
+
+  calls = state.visits.all_by(it => it.called).to_list()
+  prove every id: Text {
+    if fairness.has_dead_call(state, id, now) {
+      any call in calls { call.0 == id }
+    }
+  }
+
+  for at, (id, visit) in calls {
+    invariant every other: Text {
+      state.visits.row(other)
+        == if fairness.has_dead_call(old state, other, now)
+            and (any done in 0..at { calls[done].0 == other }) {
+              (old state).visits.row(other)?.displaced(now)
+            } else {
+              (old state).visits.row(other)
+            }
+    }
+
+    if visit.stage is :called(call) and state.machines.get(call.machine)?.seems_dead(now) == true {
+      state.visits.put(id, visit.displaced(now))
+    }
+  }
 }
 
 fn call_next(edit state: State, name: Str, kind: Kind, now: Moment) {

@@ -12,6 +12,9 @@ fn is_machine_name(name: Str) -> Bool {
 // A machine that says nothing for longer than this may be off or broken.
 const max_silence = 60s
 
+// One that says nothing for longer than this can't keep a patron waiting on its call.
+const max_silence_in_call = 2m
+
 pub data Machine {
   kind: Kind,
   key_hash: Text,
@@ -24,6 +27,10 @@ pub fn Machine.is_in_touch(self, now: Moment) -> Bool {
 }
 
 pub fn Machine.is_working(self, now: Moment) -> Bool { not @is_paused and @is_in_touch(now) }
+
+pub fn Machine.seems_dead(self, now: Moment) -> Bool {
+  @last_contact is some(last) and now - last > max_silence_in_call
+}
 
 // How long the machine is known to have worked since it was last heard from. A patron is charged
 // only for this, so a dead machine or an outage costs them nothing. Nor does a clock that's reset,

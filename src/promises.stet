@@ -30,9 +30,9 @@ pub fn warns_in_full(before: State, after: State) -> Bool {
 }
 
 // A missed call costs a patron all of their minutes, so they get the whole time to answer it.
-pub fn holds_calls(before: State, after: State) -> Bool {
+pub fn holds_calls(before: State, after: State, now: Moment) -> Bool {
   after.visits.all_changes(before.visits, (_, was, visit) => {
-    held = if was?.stage is some(:called(call)) {
+    held = if was?.stage is some(:called(call)) and not has_dead_call(before, was, now) {
       call.held_for + time_worked(before, after, call.machine)
     } else {
       0s
@@ -55,21 +55,22 @@ pub fn counts_real_time(before: State, after: State, now: Moment) -> Bool {
 
   are_contacts_true and after.visits.all_changes(before.visits, (_, was, visit) => {
     name = machine_of(visit) else return true
-    is_called = machine_of(was) is none
+    is_called = machine_of(was) is none or is_called_again(before, was, visit, now)
     sits_down = was?.stage is not some(:seated(_)) and visit?.stage is some(:seated(_))
     sees_warning = time_warned(was) is none and time_warned(visit) is not none
     not (is_called or sits_down or sees_warning) or after.machines.get(name)?.last_contact == now
   })
 }
 
-pub fn ends_only_for_someone(before: State, after: State) -> Bool {
+pub fn ends_only_for_someone(before: State, after: State, now: Moment) -> Bool {
   after.visits.all_changes(before.visits, (_, was, visit) => {
     if not is_cut_off(after, was, visit) { return true }
     name = machine_of(was) else return false
     machine = before.machines.get(name) else return false
     (id, _) = after.occupant(name) else return false
     next = before.visits.get(id) else return false
-    next.stage is :waiting(_) and machine.kind.suits(next.needs)
+    (next.stage is :waiting(_) or is_called_again(before, next, after.visits.get(id), now))
+      and machine.kind.suits(next.needs)
   })
 }
 
@@ -99,23 +100,27 @@ pub fn makes_up_for_faults(before: State, after: State) -> Bool {
 
 // A patron keeps their place for as long as they wait, and only a fault puts one at the front.
 // Nothing else takes a call back either, since that would cost a displaced patron their place.
-pub fn keeps_places(before: State, after: State) -> Bool {
+pub fn keeps_places(before: State, after: State, now: Moment) -> Bool {
   after.visits.all_changes(before.visits, (_, was, visit) => {
     some(:waiting(place)) = visit?.stage else return true
     match was?.stage {
       none => not place.is_displaced
       some(:waiting(earlier)) => place == earlier
-      some(:called(call)) => place.is_displaced and not is_in_service(after, call.machine)
+      some(:called(call)) => place.is_displaced
+        and (not is_in_service(after, call.machine) or has_dead_call(before, was, now))
       some(:seated(session)) => place.is_displaced != is_in_service(after, session.machine)
       some(:ended(_)) => false
     }
   })
 }
 
-pub fn places_well(before: State, after: State) -> Bool {
+pub fn places_well(before: State, after: State, now: Moment) -> Bool {
   after.visits.all_changes(before.visits, (_, was, visit) => {
     name = machine_of(visit) else return true
-    if machine_of(was) is some(earlier) { return name == earlier and visit?.needs == was?.needs }
+    if machine_of(was) is some(earlier) and not is_called_again(before, was, visit, now) {
+      return name == earlier and visit?.needs == was?.needs
+    }
+
     machine = after.machines.get(name) else return false
     not machine.is_paused and visit is some(patron) and machine.kind.suits(patron.needs)
   })
@@ -195,6 +200,17 @@ fn is_cut_off(after: State, was: Visit?, visit: Visit?) -> Bool {
     some(:ended(ending)) => ending.reason is not :left | :finished
     some(:called(_)) | none => true
   }
+}
+
+// Whether the patron is called to a machine that hasn't been heard from for over two minutes.
+fn has_dead_call(state: State, visit: Visit?, now: Moment) -> Bool {
+  some(:called(call)) = visit?.stage else return false
+  state.machines.get(call.machine)?.last_contact is some(last) and now - last > 2m
+}
+
+// One change may take back a dead call and make the next, which is then judged as any new call is.
+fn is_called_again(before: State, was: Visit?, visit: Visit?, now: Moment) -> Bool {
+  has_dead_call(before, was, now) and visit?.stage is some(:called(_))
 }
 
 fn is_in_service(state: State, name: Str) -> Bool { state.machines.get(name)?.is_paused == false }

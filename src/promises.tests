@@ -50,7 +50,7 @@ test "a patron who is unseated from a working machine is cut off, wherever they'
   after = library(now, [patron(each(waiting(), waiting(is_displaced: true), called()), 37m)])
   expect not keeps_minutes(before, after)
   expect not warns_in_full(before, after)
-  expect not ends_only_for_someone(before, after)
+  expect not ends_only_for_someone(before, after, now)
 }
 
 test "a patron who leaves, logs out or has their machine paused isn't cut off" {
@@ -62,7 +62,7 @@ test "a patron who leaves, logs out or has their machine paused isn't cut off" {
   )
   expect keeps_minutes(before, after)
   expect warns_in_full(before, after)
-  expect ends_only_for_someone(before, after)
+  expect ends_only_for_someone(before, after, now)
 }
 
 test "a patron who hasn't sat down can't be logged out, or have their time run out" {
@@ -72,13 +72,17 @@ test "a patron who hasn't sat down can't be logged out, or have their time run o
 
 test "a call can't be hurried, or missed early" {
   missed = library(now, [patron(ended(:missed_call))])
-  expect holds_calls(library(earlier, [patron(called(290s))]), missed)
+  expect holds_calls(library(earlier, [patron(called(290s))]), missed, now)
 
   before = library(earlier, [patron(called(289s))])
-  expect holds_calls(before, library(now, [patron(called(299s))]))
-  expect not holds_calls(before, library(now, [patron(called(300s))]))
-  expect not holds_calls(before, missed)
-  expect not holds_calls(library(earlier, [patron(waiting())]), library(now, [patron(called(10s))]))
+  expect holds_calls(before, library(now, [patron(called(299s))]), now)
+  expect not holds_calls(before, library(now, [patron(called(300s))]), now)
+  expect not holds_calls(before, missed, now)
+  expect not holds_calls(
+    library(earlier, [patron(waiting())]),
+    library(now, [patron(called(10s))]),
+    now,
+  )
 }
 
 test "a contact can't be postdated, nor a call, a session or a warning backdated" {
@@ -98,7 +102,7 @@ test "a session can't end for nobody, or for someone who needs another machine" 
   (needs, next) = (each(Kind.ordinary, :scanner), each(called(), waiting()))
   before = library(earlier, [patron(seated(2h)), patron(waiting(), needs: needs)])
   after = library(now, [patron(cut_off()), patron(next, needs: needs)])
-  expect ends_only_for_someone(before, after) == (needs == :ordinary and next == called())
+  expect ends_only_for_someone(before, after, now) == (needs == :ordinary and next == called())
 }
 
 test "nor can it end for them by rewriting their needs, or the machine's kind" {
@@ -106,7 +110,7 @@ test "nor can it end for them by rewriting their needs, or the machine's kind" {
   var relabeled = library(now, [patron(cut_off()), patron(called(), needs: :scanner)])
   expect relabeled.machines.update("pc", machine => { machine.kind = :scanner })
   for after in [library(now, [patron(cut_off()), patron(called())]), relabeled] {
-    expect not ends_only_for_someone(before, after)
+    expect not ends_only_for_someone(before, after, now)
     expect not keeps_records(before, after)
   }
 }
@@ -143,27 +147,82 @@ test "a waiting patron can't lose the front of the line, or be given it" {
   (was_displaced, is_displaced) = (each(true, false), each(true, false))
   before = library(now, [patron(waiting(was_displaced))])
   after = library(now, [patron(waiting(is_displaced))])
-  expect keeps_places(before, after) == (was_displaced == is_displaced)
+  expect keeps_places(before, after, now) == (was_displaced == is_displaced)
 }
 
 test "only a patron whose own machine has failed can be put at the front" {
   (front, is_paused) = (patron(waiting(is_displaced: true)), each(true, false))
   after = library(now, [front], is_paused)
-  expect keeps_places(library(now, [patron(each(called(), seated(0s)))]), after) == is_paused
-  expect not keeps_places(library(now, [patron(each(waiting(), cut_off()))]), after)
-  expect not keeps_places(library(now, []), after)
+  expect keeps_places(library(now, [patron(each(called(), seated(0s)))]), after, now) == is_paused
+  expect not keeps_places(library(now, [patron(each(waiting(), cut_off()))]), after, now)
+  expect not keeps_places(library(now, []), after, now)
 }
 
 test "a patron who has been called can't be sent to the back" {
   after = library(now, [patron(waiting())], is_paused: each(true, false))
-  expect not keeps_places(library(now, [patron(called())]), after)
+  expect not keeps_places(library(now, [patron(called())]), after, now)
+}
+
+fn silent_for(silence: Duration, patrons: [Visit]) -> State { library(now - silence, patrons) }
+
+test "silence takes back a call only after two minutes, to the front and with the same minutes" {
+  silence = each(-1h, 2m, 2m + 1ms)
+  before = silent_for(silence, [patron(called(), 40m)])
+  front = waiting(is_displaced: true)
+  expect keeps_places(before, silent_for(silence, [patron(front, 40m)]), now) == (silence > 2m)
+  expect not keeps_places(before, silent_for(silence, [patron(waiting(), 40m)]), now)
+  expect not keeps_minutes(before, silent_for(silence, [patron(each(front, called(1s)), 39m)]))
+}
+
+test "silence can't cost a patron their seat or any of their minutes" {
+  before = silent_for(1h, [patron(seated(20m))])
+  moved = silent_for(1h, [patron(waiting(is_displaced: true), 40m)])
+  expect not keeps_places(before, moved, now) and not keeps_minutes(before, moved)
+  expect not keeps_minutes(before, library(now, [patron(seated(20m + 1s))]))
+}
+
+test "a call can start again only after two minutes of silence, and then it can't be missed" {
+  silence = each(2m, 2m + 1ms)
+  before = silent_for(silence, [patron(called(5m))])
+  expect holds_calls(before, library(now, [patron(called())]), now) == (silence > 2m)
+  expect holds_calls(before, library(now, [patron(ended(:missed_call))]), now) == (silence <= 2m)
+}
+
+// Adds a second machine, which has just been heard from.
+fn with_spare(take state: State, kind: Kind = :ordinary, is_paused: Bool = false) -> State {
+  state.machines.insert("spare", Machine { kind, key_hash: "spare", last_contact: now, is_paused })
+  state
+}
+
+test "only a silent machine's call can move, and only as a new call to a machine that will do" {
+  (silence, kind, is_paused) =
+    (each(2m, 2m + 1ms), each(Kind.ordinary, :short_stay), each(true, false))
+  (call, seat) =
+    (Stage.called(Call { machine: "spare" }), Stage.seated(Session { machine: "spare" }))
+  (was, stage) = (each(called(), seated(0s)), each(call, seat))
+  before = with_spare(silent_for(silence, [patron(was)]), kind, is_paused)
+  after = with_spare(silent_for(silence, [patron(stage)]), kind, is_paused)
+  expect places_well(before, after, now)
+    == (silence > 2m and was == called() and stage == call and kind == :ordinary and not is_paused)
+}
+
+test "a session can end for a patron who is called elsewhere only if that machine is silent" {
+  silence = each(2m, 2m + 1ms)
+  session = Stage.seated(Session { machine: "spare", used: 2h })
+  before = with_spare(silent_for(silence, [patron(session), patron(called())]))
+  after =
+    with_spare(silent_for(silence, [patron(cut_off()), patron(:called(Call { machine: "spare" }))]))
+  expect ends_only_for_someone(before, after, now) == (silence > 2m)
+
+  // Like any other, the new call has to begin at a contact.
+  expect counts_real_time(before, after, now) and not counts_real_time(before, after, now + 1s)
 }
 
 test "a patron can't be called to a paused or unsuitable machine" {
   before = library(now, [patron(waiting())])
-  expect places_well(before, library(now, [patron(called())]))
-  expect not places_well(before, library(now, [patron(called())], is_paused: true))
-  expect not places_well(before, library(now, [patron(called(), needs: :accessible)]))
+  expect places_well(before, library(now, [patron(called())]), now)
+  expect not places_well(before, library(now, [patron(called())], is_paused: true), now)
+  expect not places_well(before, library(now, [patron(called(), needs: :accessible)]), now)
 }
 
 test "a ticket can't be given other needs, another number or another PIN, or be reopened" {

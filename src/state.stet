@@ -98,8 +98,10 @@ pub State is saved_state.Stored {
     )
     proved require kept_warnings
 
-    kept_calls =
-      tx.keeps_rule("a call is missed only after five minutes", promises.holds_calls(before, after))
+    kept_calls = tx.keeps_rule(
+      "a call is missed only after five minutes",
+      promises.holds_calls(before, after, tx.now),
+    )
     proved require kept_calls
 
     kept_time = tx.keeps_rule(
@@ -110,7 +112,7 @@ pub State is saved_state.Stored {
 
     kept_handovers = tx.keeps_rule(
       "a session is ended only for someone who can use its machine",
-      promises.ends_only_for_someone(before, after),
+      promises.ends_only_for_someone(before, after, tx.now),
     )
     proved require kept_handovers
 
@@ -128,13 +130,13 @@ pub State is saved_state.Stored {
 
     kept_places = tx.keeps_rule(
       "a patron is put at the front only by a fault, and keeps their place",
-      promises.keeps_places(before, after),
+      promises.keeps_places(before, after, tx.now),
     )
     proved require kept_places
 
     kept_placements = tx.keeps_rule(
       "nobody is sent to a machine that is paused or won't do",
-      promises.places_well(before, after),
+      promises.places_well(before, after, tx.now),
     )
     proved require kept_placements
 

@@ -2,24 +2,32 @@
 // without the matching's plans, so it doesn't share a mistake in those. Only proofs use it.
 part proofs/turns
 
-import ./fairness { is_ahead, is_free, has_stalled, is_warnable }
+import ./fairness { is_ahead, is_free, has_dead_call, has_stalled, is_warnable }
 import ./kinds { Kind }
 import ./plans
 import ./state { State }
-import ./visits { Visit }
+import ./visits { Place, Visit }
 
 // Whoever is taken from the line to a machine in this change wrongs nobody who is left in it.
 pub spec fn are_kept(before: State, after: State, now: Moment) -> Bool {
   every id: Text {
     every name: Text {
-      if before.visits.row(id) is some(patron)
-          and patron.stage is :waiting(_)
-          and after.is_at(id, name) {
+      if in_line(before, after, id, now) is some(patron) and after.is_at(id, name) {
         after.machines.row(name) is some(machine)
           and wrongs_nobody(after, machine.kind, id, patron, has_session(before, name), now)
       }
     }
   }
+}
+
+// A patron whose dead call is replaced by a live one passes through the front of the line.
+spec fn in_line(before: State, after: State, id: Str, now: Moment) -> Visit? {
+  visit = try before.visits.row(id)
+  is_called_again = has_dead_call(before, id, now)
+    and after.visits.row(id)?.stage is some(:called(_))
+    and not has_dead_call(after, id, now)
+  if not is_called_again { return waiting(before, id) }
+  Visit { ..visit, stage: :waiting(Place { since: now, is_displaced: true }) }
 }
 
 pub spec fn wrongs_nobody(

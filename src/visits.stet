@@ -31,7 +31,7 @@ pub data Visit {
 
 pub type Stage = waiting(Place) | called(Call) | seated(Session) | ended(Ending)
 
-// A patron is displaced if they're waiting again because their machine was paused.
+// A patron is displaced if they're waiting again because their machine failed.
 pub data Place { since: Moment, is_displaced: Bool = false }
 
 pub data Call { machine: Text, held_for: Span = 0s }
@@ -109,6 +109,10 @@ pub fn Visit.ended(self, reason: EndReason, now: Moment) -> Visit {
   Visit { ..self, stage: :ended(Ending { reason, at: now }) }
 }
 
+pub fn Visit.displaced(self, now: Moment) -> Visit {
+  Visit { ..self, guaranteed: @unused(), stage: :waiting(Place { since: now, is_displaced: true }) }
+}
+
 pub fn Visit.place(self) -> Place {
   :waiting(place) = @stage else panic("only a waiting patron has a place in the line")
   place
@@ -125,6 +129,7 @@ fn priority(place: Place, needs: Kind) -> Int {
 pub data VisitIndexes {
   line: store.Index<(Int, Int)>,
   machine: store.Index<Text>,
+  called: store.Index<Int>,
   forgotten: store.Due,
 }
 
@@ -132,7 +137,10 @@ pub VisitIndexes is store.Indexes<Text, Visit> {
   fn add_keys(edit self, _id: Text, visit: Visit) {
     match visit.stage {
       :waiting(place) => @line.add((priority(place, visit.needs), visit.number))
-      :called(call) => @machine.add_unique(call.machine)
+      :called(call) => {
+        @machine.add_unique(call.machine)
+        @called.add(visit.number)
+      }
       :seated(session) => @machine.add_unique(session.machine)
       :ended(ending) => @forgotten.add(ending.at + memory_time)
     }
