@@ -1,34 +1,7 @@
 # Notes
 
 ## Open questions
-SPEC.md leaves these open. Each has the answer that the program gives today.
-
-- **How long are the times?** A short stay is guaranteed 15 minutes, and any other 60. A warning
-  lasts 5 minutes, and a patron who is called has 5 minutes to sit down.
-- **Should the last scanner or accessible computer be kept empty?** It isn't. It goes to a patron who
-  doesn't need it when nobody ahead does and nothing plainer is free. Someone who needs it and
-  comes later then waits out that patron's guaranteed minutes. That's so even if a plainer computer
-  is in extra time, which could be ended instead.
-- **Should a patron at the front take the first session that ends?** They don't, even after a
-  failure. They wait out the warning on the plainest computer that will do, and someone behind them may
-  get another kind meanwhile. Taking the first would save them minutes, and tie up more equipment.
-- **What if a computer fails during extra time?** Its patron still goes to the front, with no
-  guaranteed minutes. Their next session is all extra time, so it lasts at least one warning.
-- **When did a computer fail?** At its last check-in, however much later a librarian pauses it.
-- **Should a missed call cost the ticket?** It does, along with any minutes owed after a failure. So a
-  computer that checks in but has a broken keyboard ends a ticket every 5 minutes until it's paused.
-  A patron could be given a second call instead.
-- **Should wrong PINs be limited?** They aren't, since a stranger could then lock out the patron who was
-  called. Someone with a computer's key could try them all, and so take a turn at that computer.
-- **Can the server's clock be trusted?** It's taken to be, so it should be adjusted gradually. A step
-  forward of under a minute comes off patrons' minutes and warnings. After as small a step back,
-  librarians see computers as out of touch for that long.
-- **Who may join?** Anyone who can reach the service. It has no list of library cards and keeps
-  nothing personal, so it can't stop one person from taking two tickets. One address can fill the line
-  in 17 minutes, and each false ticket can end someone's extra time and hold a computer for 5 minutes.
-  The alternative is to give kiosks keys, or to check library cards.
-- **What happens at closing time?** Nothing. Tickets that are left wait until they're called or
-  removed, and a computer should finish its session before it's switched off.
+None.
 
 ## Rules that must always hold
 1. Nobody loses their guaranteed minutes.
@@ -51,14 +24,21 @@ SPEC.md leaves these open. Each has the answer that the program gives today.
 13. Nobody who has sat down loses their seat or any minutes because their computer is silent.
 
 ## Other rules
+- A short stay is guaranteed 15 minutes, and any other 60. A warning lasts 5 minutes, and a patron who
+  is called has 5 minutes to sit down.
 - The line has patrons whose computer failed first, then those who need equipment, then the rest.
   Each group is in order of ticket number. So while only equipped computers work, a stream of patrons
   who need them keeps the rest waiting.
+- The last scanner or accessible computer isn't kept empty. It goes to a patron who doesn't need it when
+  nobody ahead does and nothing plainer is free, even if a plainer one is in extra time. Someone who
+  needs it and comes later waits out that patron's guaranteed minutes.
 - A patron who could have a scanner or an accessible computer leaves the one that's needed by someone
   nearer the front. If both can be spared, they keep to one that's already being warned.
 - Any free computer that suits a patron is used before anyone is warned for them.
 - A warning goes to the plainest kind of computer that will do, and there to whoever has had the most
   extra time. It may begin 5 minutes before the guarantee ends.
+- A patron at the front waits out the warning on the plainest computer that will do, even after a
+  failure. Someone behind them may get another kind meanwhile.
 - A warning is withdrawn when nobody needs that computer any longer, as when a plainer one can be
   warned instead. The next starts from 5 minutes, as does one that the computer stops showing. Of two
   on the same kind of computer, the one that would end later is withdrawn, unless it has stalled.
@@ -74,11 +54,26 @@ SPEC.md leaves these open. Each has the answer that the program gives today.
   next check-in from any computer takes its call back, be it a paused one or the silent one itself.
   Until then the patron's PIN still works there. They wait again as after a pause, and their next call
   has the full 5 minutes. The computer isn't paused, and may call them again as soon as it checks in.
+- A computer's failure is dated from its last check-in, however much later a librarian pauses it.
+- A patron whose computer fails in extra time still goes to the front, with no guaranteed minutes. Their
+  next session is all extra time, so it lasts at least one warning.
+- A missed call costs the ticket, along with any minutes owed after a failure.
+- Wrong PINs aren't limited, since a stranger could then lock out the patron who was called. So someone
+  with a computer's key could try them all, and take a turn at that computer.
 - A short stay is 15 minutes on any computer, and extends like any other session.
+- Anyone who can reach the service may join. It has no list of library cards and keeps nothing personal,
+  so one person can take two tickets. One address can fill the line in 17 minutes, and each false ticket
+  can end someone's extra time and hold a computer for 5 minutes.
 - Nobody can join if no computer, paused or not, suits them. Those who are already waiting stay in the
   line if the last such computer is removed.
 - A wait runs from joining, or from a pause or a call taken back, to the next call. It's reported under
   what the patron needs.
+- Nothing happens at closing time. Tickets that are left wait until they're called or removed, and a
+  computer should finish its session before it's switched off.
+- The server's clock is trusted, so it should be adjusted gradually. A step forward of under a minute
+  comes off patrons' minutes and warnings, and one of over 2 minutes takes back every call. After a small
+  step back, librarians see computers as out of touch for that long. Any step back delays the taking back
+  of a dead computer's call by as much.
 - An ended ticket can be looked up for an hour.
 - There may be 1,000 computers and 2,000 waiting patrons, though one whose computer fails always gets
   back in. An address may join or leave 120 times a minute.

@@ -5,7 +5,7 @@ until someone waiting needs that kind of machine.
 
 A machine is `short_stay`, `ordinary`, `scanner`, `accessible` or `accessible_scanner`, and a patron
 asks for the plainest of those that will do. A short stay is guaranteed 15 minutes, and any other 60.
-Extra time ends after a 5-minute warning. NOTES.md has the finer rules and the open questions.
+Extra time ends after a 5-minute warning. NOTES.md has the finer rules.
 
 ## Running it
 
@@ -16,6 +16,9 @@ Extra time ends after a 5-minute warning. NOTES.md has the finer rules and the o
 `LIBRARIAN_TOKENS` is `name:token` pairs, separated by commas. The service listens on `HOST` and
 `PORT` (127.0.0.1:8080), and keeps its data in the folder `DATA` (data/). If it's called by a domain
 name, put that in `HOSTS`.
+
+The service logs to standard error, and every check-in adds a line of about 120 bytes. That's about 1 MB
+a day for each machine that stays on, so the log needs rotating.
 
 ```sh
 field() { python3 -c "import json, sys; print(json.load(sys.stdin)['$1'])"; }
