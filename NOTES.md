@@ -58,6 +58,9 @@ None.
 - A patron whose computer fails in extra time still goes to the front, with no guaranteed minutes. Their
   next session is all extra time, so it lasts at least one warning.
 - A missed call costs the ticket, along with any minutes owed after a failure.
+- A computer's `missed_calls` starts at 0, as it does in data saved before it was counted. Nothing changes
+  it but a missed call, a session's start or a resume: not a pause, a restart, a ticket given up or a call
+  taken back. It has no effect on who is called where.
 - Wrong PINs aren't limited, since a stranger could then lock out the patron who was called. So someone
   with a computer's key could try them all, and take a turn at that computer.
 - A short stay is 15 minutes on any computer, and extends like any other session.

@@ -49,9 +49,9 @@ shown that ticket.
 | | `POST /machine/start` `{pin}` | Starts the session of the patron that it's calling |
 | | `POST /machine/finish` `{number}` | Logs that patron out |
 | Librarian | `POST /machines` `{name, kind}` | Adds a machine, and shows its `key` once |
-| | `GET /machines` | Shows each machine's screen, and whether it's in touch |
+| | `GET /machines` | Shows each machine's screen, whether it's in touch, and its `missed_calls` |
 | | `POST /machines/:name/pause` | Takes it out of use, and sends its patron to the front |
-| | `POST /machines/:name/resume` | Puts it back in use |
+| | `POST /machines/:name/resume` | Puts it back in use, and clears its `missed_calls` |
 | | `DELETE /machines/:name` | Pauses and removes it, and revokes its key |
 | | `GET /line` | Lists the waiting tickets from the front |
 | | `DELETE /line/:number` | Removes a waiting ticket |
@@ -62,6 +62,11 @@ A machine should check in about every 10 seconds, and at once when it puts up a 
 that is no longer `session` or `warning`, and never by a countdown of its own. Its requests are safe to
 send again, and any `idempotency-key` on them is ignored. If it goes over two minutes without checking
 in while it's calling someone, the call is taken back and they go to the front of the line.
+
+The service can't tell a broken keyboard from a patron who has gone home, so a missed call always costs
+the ticket. A machine that checks in but takes no PIN ends a ticket every 5 minutes until it's paused.
+Librarians can spot one by its `missed_calls`, the number of tickets in a row that ended there as
+`missed_call`. That goes back to 0 when a session starts there, or when it's resumed, paused or not.
 
 ## What's proved
 
@@ -126,5 +131,6 @@ those that can be warned, are each shared among as many patrons as they could be
 front; that joining, leaving, logging out and
 removing a machine or a ticket are accepted; signing in, and who may read each route; that only its patron
 can give up a ticket; that today's replies to others don't depend on a ticket's id or PIN
-(src/access.tests, where a new route has to be added); the replies and the report of waits; and recovery
+(src/access.tests, where a new route has to be added); the count of missed calls, and that no call depends on it;
+the replies and the report of waits; and recovery
 from crashes and disk faults.

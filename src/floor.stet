@@ -46,9 +46,8 @@ pub fn resume(edit state: State, name: Str) {
     succeeds and state.machines.row(name)?.is_paused == false
   }
 
-  if not state.machines.update(name, machine => { machine.is_paused = false }) {
-    fail error.not_found()
-  }
+  machine = error.found(state.machines.get(name))
+  state.machines.put(name, Machine { ..machine, is_paused: false, missed_calls: 0 })
 }
 
 pub fn remove_machine(edit state: State, name: Str, now: Moment) {
@@ -144,8 +143,10 @@ pub fn check_in(edit state: State, name: Str, shows_warning: Bool, now: Moment) 
     match visit.stage {
       :seated(session) =>
         return review_session(edit state, id, visit, session, machine.kind, shows_warning, now)
-      :called(call) if call.time_left() == 0s =>
+      :called(call) if call.time_left() == 0s => {
         state.visits.put(id, visit.ended(:missed_call, now))
+        state.machines.put(name, Machine { ..machine, missed_calls: machine.missed_calls + 1 })
+      }
       else => return
     }
   }
@@ -240,7 +241,7 @@ pub fn start_session(edit state: State, name: Str, pin: Str, now: Moment) {
     }
   }
 
-  _ = record_contact(edit state, name, now)
+  machine = record_contact(edit state, name, now)
   (id, visit) = state.occupant(name)
     else fail error.conflict("This machine isn't calling anyone.", code: "not_calling")
   if pin != visit.pin {
@@ -249,6 +250,7 @@ pub fn start_session(edit state: State, name: Str, pin: Str, now: Moment) {
 
   if visit.stage is :called(_) {
     state.visits.put(id, Visit { ..visit, stage: :seated(Session { machine: name }) })
+    state.machines.put(name, Machine { ..machine, missed_calls: 0 })
   }
 }
 

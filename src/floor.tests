@@ -279,6 +279,14 @@ table Gap    | length: Duration {
 type Watch {
   day: Day,
   heard_at: Map<Text, Moment> = Map(),  // by machine
+  missed: Map<Text, Int> = Map(),       // by machine
+}
+
+fn Watch.open(kinds: [Kind], crowd: [Kind]) -> Watch {
+  var watch = Watch { day: Day.open(kinds) }
+  for needs in crowd { watch.play(:join(needs)) }
+  for desk in 0..kinds.size { watch.hear_from("{desk}") }
+  watch
 }
 
 fn Watch.play(edit self, incident: Incident) {
@@ -287,12 +295,16 @@ fn Watch.play(edit self, incident: Incident) {
     :turn_up(desk) => if screens.screen(@day.state, "{desk}") is :calling(_) {
       start_session(edit @day.state, "{desk}", "pin", @day.now)
       @heard_at["{desk}"] = @day.now
+      @missed["{desk}"] = 0
     }
     :log_out(desk) => if seated_number(screens.screen(@day.state, "{desk}")) is some(number) {
       finish_session(edit @day.state, "{desk}", number, @day.now)
     }
     :pause(desk) => @day.play(:pause(desk))
-    :resume(desk) => @day.play(:resume(desk))
+    :resume(desk) => {
+      @day.play(:resume(desk))
+      @missed["{desk}"] = 0
+    }
     :pass(spell) => for _ in 0..spell.rounds {
       @day.now += spell.gap.length
       for desk, is_awake in spell.awake {
@@ -307,6 +319,10 @@ fn Watch.hear_from(edit self, name: Str) {
   check_in(edit @day.state, name, shows_warning: true, @day.now)
   for (id, was) in before {
     visit = @day.state.visits.get(id) else panic("a check-in forgets no visit")
+    if visit != was and visit.stage is :ended(ending) and ending.reason is :missed_call {
+      @missed.increment(name)
+    }
+
     match was.stage {
       :called(call) if @silence_of(call.machine) > 2m => {
         front = Visit { ..was, stage: :waiting(Place { since: @day.now, is_displaced: true }) }
@@ -333,10 +349,28 @@ test "whichever machines go silent, their calls are taken back, and nobody else 
   crowd: [Kind; 6],
   incidents: Incidents,
 ) {
-  var watch = Watch { day: Day.open(kinds) }
-  for needs in crowd { watch.play(:join(needs)) }
-  for desk in 0..4 { watch.hear_from("{desk}") }
+  var watch = Watch.open(kinds, crowd)
   for incident in incidents { watch.play(incident) }
+}
+
+test "each machine counts its own run of missed calls, and nobody's visit depends on that" (
+  kinds: [Kind; 4],
+  crowd: [Kind; 6],
+  incidents: Incidents,
+) {
+  // This is the same library, except that its first machine starts with a long run.
+  var watch = Watch.open(kinds, crowd), twin = Watch.open(kinds, crowd)
+  expect twin.day.state.machines.update("0", machine => { machine.missed_calls = 100 })
+
+  five_minutes = Incident.pass(Spell { awake: [true; 4], gap: :slow, rounds: 5 })
+  for incident in [five_minutes] + incidents {
+    watch.play(incident)
+    twin.play(incident)
+    expect twin.day.state.visits.all().to_list() == watch.day.state.visits.all().to_list()
+    for (name, machine) in watch.day.state.machines.all().to_list() {
+      expect machine.missed_calls == (watch.missed.get(name) else 0)
+    }
+  }
 }
 
 test "a full line refuses a new patron, but not one whose machine has failed" {

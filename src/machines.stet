@@ -20,6 +20,8 @@ pub data Machine {
   key_hash: Text,
   last_contact: Moment? = none,
   is_paused: Bool = false,
+  // Tickets in a row that ended here as missed calls. A run of them may mean a broken keyboard.
+  missed_calls: Int = 0,
 }
 
 pub fn Machine.is_in_touch(self, now: Moment) -> Bool {

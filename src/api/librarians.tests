@@ -1,6 +1,6 @@
 import tasks
 import server/scenarios { anonymous, becomes_true, kill, move_clock, start, stored_rows, wait }
-import ./scenes { install, join, librarian, run_for, with_server }
+import ./scenes { install, join, librarian, missed_calls, run_for, with_server }
 
 with scenarios
 
@@ -94,6 +94,37 @@ test "librarians see what each machine is doing, and which have gone quiet" {
     expect listed.json_at("machines.0.is_in_touch") == "true"
     wait(61s)
     expect librarian().get("/machines").json_at("machines.0.is_in_touch") == "false"
+  })
+}
+
+test "a run of missed calls is counted, outlasts a restart, and ends when a session starts" {
+  with_server(() => {
+    pc = install("pc", :ordinary)
+    (_, _, cy) = (join(:ordinary), join(:ordinary), join(:ordinary))
+    expect missed_calls() == [0]
+    run_for(10m, [pc], interval: 10s)
+    expect pc.is_calling(cy) and missed_calls() == [2]
+
+    kill()
+    start([])
+    expect pc.type_pin("guess").status() == 403 and missed_calls() == [2]
+    expect pc.type_pin(cy.pin).status() == 200 and missed_calls() == [0]
+  })
+}
+
+test "a resume clears a machine's missed calls, but a pause or a ticket given up doesn't" {
+  with_server(() => {
+    pc = install("pc", :ordinary)
+    (_, bo) = (join(:ordinary), join(:ordinary))
+    run_for(5m, [pc], interval: 10s)
+    expect pc.is_calling(bo) and bo.leave().status() == 204
+    expect pc.shows() == "free" and missed_calls() == [1]
+
+    if each(true, false) {
+      expect librarian().post("/machines/pc/pause", "").status() == 204 and missed_calls() == [1]
+    }
+
+    expect librarian().post("/machines/pc/resume", "").status() == 204 and missed_calls() == [0]
   })
 }
 

@@ -54,6 +54,12 @@ pub fn Terminal.seat(self, needs: Kind) -> Patron {
   patron
 }
 
+// Each machine's count, in the order of their names.
+pub fn missed_calls() -> List<Int> {
+  listed = librarian().get("/machines")
+  List.filled_by(listed.int_at("machines.size"), at => listed.int_at("machines.{at}.missed_calls"))
+}
+
 // Lets time pass while these machines check in.
 pub fn run_for(length: Duration, terminals: [Terminal], interval: Duration = 30s) {
   for round in 0..=length / interval {

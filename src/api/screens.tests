@@ -1,6 +1,6 @@
 import tasks
 import server/scenarios { anonymous, move_clock, power_loss, start, stored_rows, wait }
-import ./scenes { install, join, librarian, run_for, with_server }
+import ./scenes { install, join, librarian, missed_calls, run_for, with_server }
 
 with scenarios
 
@@ -252,7 +252,7 @@ test "a patron who was called to a machine that goes silent is called to another
     wait(11s)
     expect b.is_calling(ann) and ann.time_to_arrive() == 5m
     expect b.type_pin(ann.pin).int_at("guaranteed_seconds_left") == 3600
-    expect a.shows() == "free"
+    expect a.shows() == "free" and missed_calls() == [0, 0]
   })
 }
 
