@@ -134,3 +134,6 @@ can give up a ticket; that today's replies to others don't depend on a ticket's 
 (src/access.tests, where a new route has to be added); the count of missed calls, and that no call depends on it;
 the replies and the report of waits; and recovery
 from crashes and disk faults.
+
+test/full_library.py runs the built service at its limits. slow/dead_calls.py takes back a call from each
+of 1,000 machines at once, and needs over two minutes, so it's run by hand.
