@@ -4,11 +4,13 @@
 None.
 
 ## Rules that must always hold
-1. Nobody loses their guaranteed minutes.
-2. Extra time ends only after a full warning.
-3. A session is ended early only for someone who can use that machine.
+1. Nobody loses their guaranteed minutes. Closing never takes away any that a patron was guaranteed on
+   sitting down.
+2. Extra time ends only after a full warning. Closing ends no session at a working computer without one.
+3. A session is ended only for someone who can use that computer, or by a closure that has begun.
 4. A patron whose computer fails goes to the front with exactly their unused minutes. They stay there
-   while they wait, and nothing but a failure puts anyone there.
+   while they wait, and nothing but a failure puts anyone there. A closure ends their visit only if
+   they have no guaranteed minutes left.
 5. Nobody is sent to a computer that is paused, is taken, or lacks what they need.
 6. Scarce equipment goes to someone who doesn't need it only when every plainer free computer that
    they could use is needed too.
@@ -16,12 +18,15 @@ None.
    could use it only when there's another for them.
 8. A patron who is called has the full time to sit down.
 9. A ticket's needs, number and PIN never change, nor does a computer's kind. An ended ticket stays ended.
-10. Only a librarian manages computers or removes a ticket, and a computer speaks only for itself.
+10. Only a librarian manages computers, sets closures or removes a ticket, and a computer speaks only
+    for itself.
 11. A ticket's id and PIN are shown only to whoever took it, or already has its id or the
     idempotency key that it was taken with.
 12. A call is taken back only from a computer that was paused, was removed or has been silent for over
     two minutes, and its patron then goes to the front with exactly the minutes they had.
-13. Nobody who has sat down loses their seat or any minutes because their computer is silent.
+13. Nobody who has sat down loses any minutes because their computer is silent. They lose their seat
+    only if it's silent for over two minutes of a closure.
+14. Nobody joins or is called while the library is closed.
 
 ## Other rules
 - A short stay is guaranteed 15 minutes, and any other 60. A warning lasts 5 minutes, and a patron who
@@ -49,7 +54,8 @@ None.
   patron gets whichever finishes first, and the other warning is withdrawn. The same goes for any later
   warning in a session that has stalled.
 - A computer that's silent for over a minute is left out of the matching, and that time doesn't count
-  against its patron's minutes, warning or call. One who has sat down stays until a librarian pauses it.
+  against its patron's minutes, warning or call. While the library is open, one who has sat down stays
+  until a librarian pauses it.
 - Once a calling computer has been silent for over 2 minutes, even through the service's outage, the
   next check-in from any computer takes its call back, be it a paused one or the silent one itself.
   Until then the patron's PIN still works there. They wait again as after a pause, and their next call
@@ -71,8 +77,20 @@ None.
   line if the last such computer is removed.
 - A wait runs from joining, or from a pause or a call taken back, to the next call. It's reported under
   what the patron needs.
-- Nothing happens at closing time. Tickets that are left wait until they're called or removed, and a
-  computer should finish its session before it's switched off.
+- Last call is 15 minutes before a closure. From then until reopening nobody can join, and waiting
+  tickets end as `closed`, unless they're displaced. Cancelling the closure doesn't bring them back.
+- A first session is guaranteed no more than the time until closing. A later one has exactly the unused
+  minutes. A patron who was displaced before they sat down still has their first session to come.
+- From 5 minutes before a closure until reopening, every session in its last 5 guaranteed minutes or in
+  extra time is warned. It ends once the library is closed, and its guarantee and warning are both over.
+- A call made before closing runs its course, and is a missed call as usual if the patron doesn't come.
+- While the library is closed, a displaced patron who has used up their guarantee ends as `closed`. Any
+  other keeps their place, even one who hasn't sat down yet and so is shown 0 guaranteed seconds.
+- Once the library reopens, a wait that began earlier counts from the reopening, as does its `since` in
+  `GET /line`. Cancelling a closure that has begun reopens the library at that moment.
+- Closures that are already over are ignored, but still have to be in order, and count toward the 400.
+- A closure that's sent after its start counts from its `from`, so a session whose computer has been
+  silent for over 2 minutes since then fails at once. Whatever was due under the old list still happens.
 - The server's clock is trusted, so it should be adjusted gradually. A step forward of under a minute
   comes off patrons' minutes and warnings, and one of over 2 minutes takes back every call. After a small
   step back, librarians see computers as out of touch for that long. Any step back delays the taking back
