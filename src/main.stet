@@ -9,6 +9,7 @@ import server/http
 import server/jobs
 import server/saved_state
 import ./access
+import ./api/closures
 import ./api/librarians
 import ./api/patrons
 import ./api/screens
@@ -16,6 +17,7 @@ import ./floor
 import ./state { database }
 
 fn add_routes(edit router: http.Router<Text>) {
+  closures.add_routes(edit router)
   librarians.add_routes(edit router)
   patrons.add_routes(edit router)
   screens.add_routes(edit router)

@@ -166,6 +166,11 @@ pub fn respects_roles(before: State, after: State, actor: Actor) -> Bool {
   })
 }
 
+pub fn keeps_closures(before: State, after: State, actor: Actor, now: Moment) -> Bool {
+  (was, closures) = (before.hours.closures[..], after.hours.closures[..])
+  actor is :librarian or closures == was or closures == was.filter(closure => now < closure.until)
+}
+
 fn owed(visit: Visit) -> Duration {
   match visit.stage {
     :waiting(_) | :called(_) => visit.guaranteed

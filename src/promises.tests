@@ -1,4 +1,5 @@
 // These break each promise on purpose. No route does, so nothing else would notice a weakened one.
+import ./hours { Closure }
 import ./kinds { Kind }
 import ./machines { Machine }
 import ./visits { Call, EndReason, Ending, Place, Session, Stage, Warning }
@@ -271,4 +272,18 @@ test "only a librarian adds, pauses, resumes or removes a machine, and only the 
   expect respects_roles(other, open, actor) == (actor is :librarian)
   expect respects_roles(open, library(now, []), actor) == (actor == :machine("pc"))
   expect not respects_roles(State {}, library(now, []), actor)
+}
+
+// Adds a closure, whose times are given from now.
+fn with_closure(take state: State, from: Duration, until: Duration = 16h) -> State {
+  state.hours.closures.push(Closure { from: now + from, until: now + until })
+  state
+}
+
+test "only a librarian adds a closure, or drops one that isn't over" {
+  (actor, until) = (any_actor(), each(0s, 1ms))
+  closed = with_closure(State {}, from: -1h, until)
+  expect keeps_closures(closed, closed, actor, now)
+  expect keeps_closures(State {}, closed, actor, now) == (actor is :librarian)
+  expect keeps_closures(closed, State {}, actor, now) == (actor is :librarian or until == 0s)
 }

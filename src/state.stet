@@ -4,6 +4,7 @@ import server/saved_state { Tx }
 import server/store
 import ./access
 import ./fairness
+import ./hours { Hours }
 import ./machines { Machine, MachineIndexes }
 import ./promises
 import ./turns
@@ -18,6 +19,7 @@ pub type State {
   pub last_number: Int = 0,
   pub waits: store.Table<Int, Wait, store.InMemory, WaitIndexes> = store.Table(),
   pub last_wait: Int = 0,
+  pub hours: Hours = Hours {},
 }
 
 pub State is store.Tables
@@ -146,10 +148,14 @@ pub State is saved_state.Stored {
     )
     proved require kept_records
 
-    // A proof doesn't know who a route's caller is, so this one is only tested at each change.
+    // A proof doesn't know who a route's caller is, so these two are only tested at each change.
     tx.guard_rule(
       "only the right caller ends a visit, or speaks for a machine",
       promises.respects_roles(before, after, access.actor(tx)),
+    )
+    tx.guard_rule(
+      "only a librarian sets or cancels a closure",
+      promises.keeps_closures(before, after, access.actor(tx), tx.now),
     )
 
     // This is about every row, so it's proved without also being tested at each change.
