@@ -1,5 +1,6 @@
 // What patrons, machines and librarians can do. Each action is one change to the State.
 import error
+import ./closing
 import ./dispatch
 import ./fairness
 import ./kinds { Kind }
@@ -60,6 +61,11 @@ pub fn join(edit state: State, id: Str, needs: Kind, pin: Str, now: Moment) {
     state.visits.row(id) is some(visit) and visit.needs == needs and visit.pin == pin
   }
 
+  closing.catch_up(edit state, now)
+  if state.hours.is_past_last_call(now) {
+    fail error.conflict("The library is closed, or about to close.", code: "closed")
+  }
+
   if not state.machines.all().values().any(machine => machine.kind.suits(needs)) {
     fail error.conflict("No machine here has what you need.", code: "no_suitable_machine")
   }
@@ -103,7 +109,8 @@ pub fn check_in(edit state: State, name: Str, shows_warning: Bool, now: Moment) 
   // The promises ask for no warning if the patron logged out, so this must never say that they did.
   claim every id: Text {
     if state.visits.row(id)?.stage is some(:ended(ending)) {
-      ending.reason is :time_up | :missed_call or state.visits.row(id) == (old state).visits.row(id)
+      ending.reason is :time_up | :missed_call | :closed
+        or state.visits.row(id) == (old state).visits.row(id)
     }
   }
 
@@ -134,6 +141,8 @@ pub fn check_in(edit state: State, name: Str, shows_warning: Bool, now: Moment) 
   claim if state.machines.row(name) is some(machine) and not machine.is_paused {
     (any id: Text { state.is_at(id, name) }) or fairness.is_spare(state, machine.kind, now)
   }
+
+  closing.catch_up(edit state, now)
 
   // This comes before the contact is recorded, since the silence may have been this machine's own.
   take_back_dead_calls(edit state, now)

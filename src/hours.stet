@@ -1,6 +1,9 @@
 // When the library is closed.
 import json { Json }
 
+// How long before closing the line stops taking patrons.
+const last_call = 15m
+
 // It's closed from `from` up to, but not including, `until`.
 pub data Closure { from: Moment, until: Moment }
 pub Closure is Json
@@ -14,7 +17,19 @@ fn is_schedule(closures: [Closure]) -> Bool {
     and every at in 1..closures.size { closures[at - 1].until < closures[at].from }
 }
 
+// A closure that's over stays here until the service has caught up with it.
 pub data Hours { closures: List<Closure> = [] }
+
+pub fn Hours.is_past_last_call(self, now: Moment) -> Bool { @closes_within(last_call, now) }
+
+fn Hours.closes_within(self, notice: Duration, now: Moment) -> Bool {
+  @closures.any(closure => closure.from - notice <= now < closure.until)
+}
+
+// The closures whose last call has come, including any that are over.
+pub fn Hours.due(self, now: Moment) -> List<Closure> {
+  @closures.filter(closure => closure.from - last_call <= now)
+}
 
 pub fn not_over(closures: [Closure], now: Moment) -> List<Closure> {
   closures.filter(closure => now < closure.until)

@@ -4,15 +4,18 @@
 import cores
 import settings
 import system
+import tasks
 import server/config
 import server/http
 import server/jobs
+import server/rules
 import server/saved_state
 import ./access
 import ./api/closures
 import ./api/librarians
 import ./api/patrons
 import ./api/screens
+import ./closing
 import ./floor
 import ./state { database }
 
@@ -22,8 +25,21 @@ fn add_routes(edit router: http.Router<Text>) {
   patrons.add_routes(edit router)
   screens.add_routes(edit router)
   router.health("/healthz", () => true)
+  router.background(keep_up_with_closures)
   router.background(forget_ended_visits)
   router.background(forget_old_waits)
+}
+
+// This polls, since the time at which a visit falls due isn't in its row: it depends on the
+// closures.
+fn keep_up_with_closures() {
+  loop {
+    if not database.state().hours.due(Clock.now()).is_empty() {
+      database.change(rules.no_caller(), (state, tx) => closing.catch_up(edit state, tx.now))
+    }
+
+    if tasks.sleep(1s) is not :woke { return }
+  }
 }
 
 fn forget_ended_visits() {

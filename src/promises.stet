@@ -4,7 +4,7 @@ import ./access { Actor }
 import ./state { State }
 import ./visits { Session, Visit }
 
-pub fn keeps_minutes(before: State, after: State) -> Bool {
+pub fn keeps_minutes(before: State, after: State, now: Moment) -> Bool {
   after.visits.all_changes(before.visits, (_, old_visit, new_visit) => {
     visit = new_visit else return old_visit?.stage is none | some(:ended(_))
     was = old_visit else return owed(visit) == if visit.needs is :short_stay { 15m } else { 60m }
@@ -16,6 +16,7 @@ pub fn keeps_minutes(before: State, after: State) -> Bool {
       :finished | :time_up => was.stage is :seated(_)
       :removed => was.stage is :waiting(_)
       :missed_call => was.stage is :called(_)
+      :closed => has_missed_last_call(before, was, now)
     }
   })
 }
@@ -162,6 +163,7 @@ pub fn respects_roles(before: State, after: State, actor: Actor) -> Bool {
       :left => actor is :anonymous
       :removed => actor is :librarian
       :finished | :missed_call | :time_up => actor is :machine(name) and machine_of(was) == name
+      :closed => true  // The closure decides this, whoever's request finds that it's due.
     }
   })
 }
@@ -216,6 +218,13 @@ fn has_dead_call(state: State, visit: Visit?, now: Moment) -> Bool {
 // One change may take back a dead call and make the next, which is then judged as any new call is.
 fn is_called_again(before: State, was: Visit?, visit: Visit?, now: Moment) -> Bool {
   has_dead_call(before, was, now) and visit?.stage is some(:called(_))
+}
+
+// Whether the patron is waiting, other than after a failure, and a last call has come.
+fn has_missed_last_call(state: State, visit: Visit, now: Moment) -> Bool {
+  visit.stage is :waiting(place)
+    and not place.is_displaced
+    and state.hours.closures.any(closure => closure.from - 15m <= now)
 }
 
 fn is_in_service(state: State, name: Str) -> Bool { state.machines.get(name)?.is_paused == false }

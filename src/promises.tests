@@ -30,11 +30,11 @@ fn library(last_contact: Moment?, patrons: [Visit], is_paused: Bool = false) -> 
 
 test "minutes can't be overcharged, cut short, dropped or never given" {
   before = library(earlier, [patron(seated(59m))])
-  expect keeps_minutes(before, library(now, [patron(seated(59m + 10s))]))
-  expect not keeps_minutes(before, library(now, [patron(seated(59m + 11s))]))
-  expect not keeps_minutes(before, library(now, [patron(cut_off())]))
-  expect not keeps_minutes(before, library(now, []))
-  expect not keeps_minutes(library(now, []), library(now, [patron(waiting(), 15m)]))
+  expect keeps_minutes(before, library(now, [patron(seated(59m + 10s))]), now)
+  expect not keeps_minutes(before, library(now, [patron(seated(59m + 11s))]), now)
+  expect not keeps_minutes(before, library(now, [patron(cut_off())]), now)
+  expect not keeps_minutes(before, library(now, []), now)
+  expect not keeps_minutes(library(now, []), library(now, [patron(waiting(), 15m)]), now)
 }
 
 test "a warning can't be skipped, cut short or hurried" {
@@ -49,7 +49,7 @@ test "a warning can't be skipped, cut short or hurried" {
 test "a patron who is unseated from a working machine is cut off, wherever they're put" {
   before = library(now, [patron(seated(23m))])
   after = library(now, [patron(each(waiting(), waiting(is_displaced: true), called()), 37m)])
-  expect not keeps_minutes(before, after)
+  expect not keeps_minutes(before, after, now)
   expect not warns_in_full(before, after)
   expect not ends_only_for_someone(before, after, now)
 }
@@ -61,14 +61,18 @@ test "a patron who leaves, logs out or has their machine paused isn't cut off" {
     library(now, [patron(ended(:finished))]),
     library(now, [patron(waiting(is_displaced: true), 37m)], is_paused: true),
   )
-  expect keeps_minutes(before, after)
+  expect keeps_minutes(before, after, now)
   expect warns_in_full(before, after)
   expect ends_only_for_someone(before, after, now)
 }
 
 test "a patron who hasn't sat down can't be logged out, or have their time run out" {
   before = library(now, [patron(each(waiting(), called()), 0s)])
-  expect not keeps_minutes(before, library(now, [patron(ended(each(:finished, :time_up)), 0s)]))
+  expect not keeps_minutes(
+    before,
+    library(now, [patron(ended(each(:finished, :time_up)), 0s)]),
+    now,
+  )
 }
 
 test "a call can't be hurried, or missed early" {
@@ -172,14 +176,14 @@ test "silence takes back a call only after two minutes, to the front and with th
   front = waiting(is_displaced: true)
   expect keeps_places(before, silent_for(silence, [patron(front, 40m)]), now) == (silence > 2m)
   expect not keeps_places(before, silent_for(silence, [patron(waiting(), 40m)]), now)
-  expect not keeps_minutes(before, silent_for(silence, [patron(each(front, called(1s)), 39m)]))
+  expect not keeps_minutes(before, silent_for(silence, [patron(each(front, called(1s)), 39m)]), now)
 }
 
 test "silence can't cost a patron their seat or any of their minutes" {
   before = silent_for(1h, [patron(seated(20m))])
   moved = silent_for(1h, [patron(waiting(is_displaced: true), 40m)])
-  expect not keeps_places(before, moved, now) and not keeps_minutes(before, moved)
-  expect not keeps_minutes(before, library(now, [patron(seated(20m + 1s))]))
+  expect not keeps_places(before, moved, now) and not keeps_minutes(before, moved, now)
+  expect not keeps_minutes(before, library(now, [patron(seated(20m + 1s))]), now)
 }
 
 test "a call can start again only after two minutes of silence, and then it can't be missed" {
@@ -286,4 +290,11 @@ test "only a librarian adds a closure, or drops one that isn't over" {
   expect keeps_closures(closed, closed, actor, now)
   expect keeps_closures(State {}, closed, actor, now) == (actor is :librarian)
   expect keeps_closures(closed, State {}, actor, now) == (actor is :librarian or until == 0s)
+}
+
+test "last call ends a ticket only once it has come, and not one that's displaced or called" {
+  (stage, from) = (each(waiting(), waiting(is_displaced: true), called()), each(15m, 15m + 1ms))
+  before = with_closure(library(now, [patron(stage)]), from)
+  expect keeps_minutes(before, library(now, [patron(ended(:closed))]), now)
+    == (stage == waiting() and from == 15m)
 }

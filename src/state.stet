@@ -90,8 +90,10 @@ pub State is saved_state.Stored {
   }
 
   fn rules(before: State, after: State, edit tx: Tx) {
-    kept_minutes =
-      tx.keeps_rule("nobody loses their guaranteed minutes", promises.keeps_minutes(before, after))
+    kept_minutes = tx.keeps_rule(
+      "nobody loses their guaranteed minutes",
+      promises.keeps_minutes(before, after, tx.now),
+    )
     proved require kept_minutes
 
     kept_warnings = tx.keeps_rule(

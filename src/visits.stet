@@ -77,7 +77,7 @@ pub table next_warning(warning: Warning, is_wanted: Bool, is_shown: Bool) -> War
 
 pub data Ending { reason: EndReason, at: Moment }
 
-pub type EndReason = left | removed | missed_call | finished | time_up
+pub type EndReason = left | removed | missed_call | finished | time_up | closed
 pub EndReason is Json
 
 // The guaranteed time that the patron hasn't had yet.

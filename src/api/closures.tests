@@ -38,6 +38,33 @@ fn with_closure(scene: fn()) {
   })
 }
 
+// The machines check in on the minute and every 10 seconds after, and at once with a new warning.
+fn run_until(time_of_day: Duration, terminals: [Terminal]) {
+  while clock() < time_of_day {
+    wait((clock() + 1ms).round_up(10s) - clock())
+    for terminal in terminals {
+      if is_new_warning(terminal.check_in()) { _ = terminal.check_in() }
+    }
+  }
+}
+
+fn is_new_warning(screen: Reply) -> Bool {
+  screen.text_at("show") == "warning" and screen.json_at("seconds_left") == "300"
+}
+
+fn pause(name: Str) {
+  expect librarian().post("/machines/{name}/pause", "").status() == 204
+}
+
+fn is_closed_out(patron: Patron) -> Bool {
+  patron.ticket().json_at("status") == `{"is":"ended","reason":"closed"}`
+}
+
+fn is_join_refused() -> Bool {
+  reply = anonymous().post("/tickets", `{"needs":"ordinary"}`)
+  reply.status() == 409 and reply.text_at("error") == "closed"
+}
+
 fn nights(count: Size) -> List<Closure> {
   List.filled_by(count, day => closure(17h + 24h * day, morning + 24h * day))
 }
@@ -78,5 +105,54 @@ test "a list replaces the last one, without the closures that are over" {
     announce([closure(1h, 2h), closure(8h, 10h)])
     skip_to(0s)
     expect listed() == [closure(8h, 10h)]
+  })
+}
+
+test "last call refuses joins and empties the line, which withdraws its warning" {
+  with_closure(() => {
+    a = install("a", :ordinary)
+    skip_to(15h)
+    _ = a.seat(:ordinary)
+    run_until(16h + 42m, [a])
+    bo = join(:ordinary)
+    expect a.shows() == "warning"
+
+    run_until(16h + 44m + 50s, [a])
+    wait(9s)
+    cy = join(:ordinary)
+    skip_to(16h + 45m)
+    expect is_join_refused()
+    run_until(16h + 45m + 30s, [a])
+    expect is_closed_out(bo) and is_closed_out(cy) and a.shows() == "session"
+  })
+}
+
+test "last call ends waiting tickets though no machine checks in, and spares the displaced" {
+  with_closure(() => {
+    (ann, bo) = (install("a", :ordinary).seat(:ordinary), join(:ordinary))
+    pause("a")
+    skip_to(16h + 44m + 50s)
+    wait(9s)
+    expect bo.position() == 2
+    wait(16s)
+    expect is_closed_out(bo) and ann.position() == 1
+  })
+}
+
+test "a closure that was missed altogether ends the old tickets first, and no new one" {
+  with_closure(() => {
+    a = install("a", :ordinary)
+    ann = join(:ordinary)
+    skip_to(morning)
+    match each("check in", "replace the list", "join") {
+      "check in" => expect a.shows() == "free"
+      "replace the list" => announce([])
+      else => {}
+    }
+
+    bo = join(:ordinary)
+    expect is_closed_out(ann)
+    wait(15s)
+    expect a.is_calling(bo)
   })
 }
