@@ -160,7 +160,7 @@ pub fn check_in(edit state: State, name: Str, shows_warning: Bool, now: Moment) 
     }
   }
 
-  call_next(edit state, name, machine.kind, now)
+  if not state.hours.is_closed(now) { call_next(edit state, name, machine.kind, now) }
 }
 
 // A dead machine's call would never run out. A patron who has sat down may still be working, so
@@ -229,7 +229,8 @@ fn review_session(
       and any next: Text { fairness.is_next(old state, session.machine, next, now) }
   }
 
-  next = dispatch.next_for_busy(state, session.machine, kind, now)
+  is_closed = state.hours.is_closed(now)
+  next = if is_closed { none } else { dispatch.next_for_busy(state, session.machine, kind, now) }
   warning = visits.next_warning(session.warning, next is not none, shows_warning)
   if next is some((next_id, next_visit)) and visit.unused() == 0s and warning.time_left() == 0s {
     // The call comes first, since it's judged by the sessions as they were when it was chosen.

@@ -63,11 +63,11 @@ fn Day.visit_desk(edit self, desk: Int) {
   was_warned = @shown[desk] is :warning(_)
   @warned_for[desk] = if was_warned { @warned_for[desk] + tick } else { 0s }
   check_in(edit @state, "{desk}", was_warned, @now)
-  if screens.screen(@state, "{desk}") is :calling(_) {
+  if screens.screen(@state, "{desk}", @now) is :calling(_) {
     start_session(edit @state, "{desk}", "pin", @now)
   }
 
-  @shown[desk] = screens.screen(@state, "{desk}")
+  @shown[desk] = screens.screen(@state, "{desk}", @now)
 
   if was_seated is some(number) {
     owed = max(@owed_to(number) - tick, 0s)
@@ -86,7 +86,7 @@ fn seated_number(screen: Screen) -> Int? {
   match screen {
     :session(session) => session.number
     :warning(warned) => warned.number
-    :free | :paused | :calling(_) => none
+    :free | :closed | :paused | :calling(_) => none
   }
 }
 
@@ -159,7 +159,7 @@ test "however check-ins are timed, one session is warned for each patron, longes
 // Checks in, and again at once to report any warning that went up.
 fn Day.gets_warning(edit self, desk: Int) -> Bool {
   for _ in 0..2 { check_in(edit @state, "{desk}", shows_warning: true, @now) }
-  screens.screen(@state, "{desk}") is :warning(_)
+  screens.screen(@state, "{desk}", @now) is :warning(_)
 }
 
 type StartTick = Int where 0 <= it < 20
@@ -292,12 +292,13 @@ fn Watch.open(kinds: [Kind], crowd: [Kind]) -> Watch {
 fn Watch.play(edit self, incident: Incident) {
   match incident {
     :join(needs) => @day.play(:join(needs))
-    :turn_up(desk) => if screens.screen(@day.state, "{desk}") is :calling(_) {
+    :turn_up(desk) => if screens.screen(@day.state, "{desk}", @day.now) is :calling(_) {
       start_session(edit @day.state, "{desk}", "pin", @day.now)
       @heard_at["{desk}"] = @day.now
       @missed["{desk}"] = 0
     }
-    :log_out(desk) => if seated_number(screens.screen(@day.state, "{desk}")) is some(number) {
+    :log_out(desk) => if seated_number(screens.screen(@day.state, "{desk}", @day.now))
+        is some(number) {
       finish_session(edit @day.state, "{desk}", number, @day.now)
     }
     :pause(desk) => @day.play(:pause(desk))

@@ -17,9 +17,14 @@ fn is_schedule(closures: [Closure]) -> Bool {
     and every at in 1..closures.size { closures[at - 1].until < closures[at].from }
 }
 
-// A closure that's over stays here until the service has caught up with it.
-pub data Hours { closures: List<Closure> = [] }
+pub data Hours {
+  // One that's over stays here until the service has caught up with it.
+  closures: List<Closure> = [],
+  // The end of the last closure that's no longer in the list.
+  reopened_at: Moment? = none,
+}
 
+pub fn Hours.is_closed(self, now: Moment) -> Bool { @closes_within(0s, now) }
 pub fn Hours.is_past_last_call(self, now: Moment) -> Bool { @closes_within(last_call, now) }
 
 fn Hours.closes_within(self, notice: Duration, now: Moment) -> Bool {
@@ -29,6 +34,17 @@ fn Hours.closes_within(self, notice: Duration, now: Moment) -> Bool {
 // The closures whose last call has come, including any that are over.
 pub fn Hours.due(self, now: Moment) -> List<Closure> {
   @closures.filter(closure => closure.from - last_call <= now)
+}
+
+pub fn Hours.last_reopening(self, now: Moment) -> Moment? {
+  @closures.last_where(closure => closure.until <= now)?.until else @reopened_at
+}
+
+// Cancelling a closure that has begun reopens the library.
+pub fn Hours.with_closures(self, closures: [Closure], now: Moment) -> Hours {
+  var next = Hours { closures: not_over(closures, now), reopened_at: @last_reopening(now) }
+  if @is_closed(now) and not next.is_closed(now) { next.reopened_at = now }
+  next
 }
 
 pub fn not_over(closures: [Closure], now: Moment) -> List<Closure> {

@@ -16,7 +16,7 @@ pub fn keeps_minutes(before: State, after: State, now: Moment) -> Bool {
       :finished | :time_up => was.stage is :seated(_)
       :removed => was.stage is :waiting(_)
       :missed_call => was.stage is :called(_)
-      :closed => has_missed_last_call(before, was, now)
+      :closed => is_closed_out(before, was, now)
     }
   })
 }
@@ -127,6 +127,17 @@ pub fn places_well(before: State, after: State, now: Moment) -> Bool {
   })
 }
 
+// Nobody joins or is called during a closure, or is called after one that should have ended their
+// visit.
+pub fn keeps_hours(before: State, after: State, now: Moment) -> Bool {
+  after.visits.all_changes(before.visits, (_, old_visit, visit) => {
+    was = old_visit else return not is_closed(before, now)
+    is_called = machine_of(was) is none or is_called_again(before, was, visit, now)
+    if machine_of(visit) is none or not is_called { return true }
+    not is_closed(before, now) and not is_closed_out(before, was, now)
+  })
+}
+
 // The other promises rest on these facts, so a change could get around them by rewriting one. A
 // ticket starts in the line with a higher number than any before it, and is never reopened.
 pub fn keeps_records(before: State, after: State) -> Bool {
@@ -220,11 +231,21 @@ fn is_called_again(before: State, was: Visit?, visit: Visit?, now: Moment) -> Bo
   has_dead_call(before, was, now) and visit?.stage is some(:called(_))
 }
 
-// Whether the patron is waiting, other than after a failure, and a last call has come.
-fn has_missed_last_call(state: State, visit: Visit, now: Moment) -> Bool {
-  visit.stage is :waiting(place)
-    and not place.is_displaced
-    and state.hours.closures.any(closure => closure.from - 15m <= now)
+// Whether a closure, even one that's over by now, ends this visit with no need of a warning.
+fn is_closed_out(state: State, visit: Visit, now: Moment) -> Bool {
+  match visit.stage {
+    :waiting(place) if place.is_displaced => owed(visit) == 0s and has_closed_by(state, now)
+    :waiting(_) => state.hours.closures.any(closure => closure.from - 15m <= now)
+    :called(_) | :seated(_) | :ended(_) => false
+  }
+}
+
+fn has_closed_by(state: State, now: Moment) -> Bool {
+  state.hours.closures.any(closure => closure.from <= now)
+}
+
+fn is_closed(state: State, now: Moment) -> Bool {
+  state.hours.closures.any(closure => closure.from <= now < closure.until)
 }
 
 fn is_in_service(state: State, name: Str) -> Bool { state.machines.get(name)?.is_paused == false }

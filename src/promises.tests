@@ -298,3 +298,28 @@ test "last call ends a ticket only once it has come, and not one that's displace
   expect keeps_minutes(before, library(now, [patron(ended(:closed))]), now)
     == (stage == waiting() and from == 15m)
 }
+
+test "a closure ends a displaced patron's visit only once it has begun, and if they're owed nothing" {
+  (owed_time, from) = (each(0s, 1ms), each(0s, 1ms))
+  before = with_closure(library(now, [patron(waiting(is_displaced: true), owed_time)]), from)
+  expect keeps_minutes(before, library(now, [patron(ended(:closed))]), now)
+    == (owed_time == 0s and from == 0s)
+}
+
+test "nobody can join or be called from a closure's first moment to its last" {
+  (from, until, is_open) =
+    each((1ms, 1h, true), (0s, 1h, false), (-1h, 1ms, false), (-1h, 0s, true))
+  (before, stage) = each(
+    (library(now, []), waiting()),
+    (library(now, [patron(waiting(is_displaced: true))]), called()),
+    (silent_for(3m, [patron(called(10s))]), called()),
+  )
+  after = library(now, [patron(stage)])
+  expect keeps_hours(with_closure(before, from, until), after, now) == is_open
+}
+
+test "a ticket that last night's closure should have ended can't be called" {
+  was = each(patron(waiting()), patron(waiting(is_displaced: true), 0s))
+  before = with_closure(library(now, [was]), from: -16h, until: 0s)
+  expect not keeps_hours(before, library(now, [Visit { ..was, stage: called() }]), now)
+}

@@ -144,6 +144,12 @@ pub State is saved_state.Stored {
     )
     proved require kept_placements
 
+    kept_hours = tx.keeps_rule(
+      "nobody joins or is called while the library is closed",
+      promises.keeps_hours(before, after, tx.now),
+    )
+    proved require kept_hours
+
     kept_records = tx.keeps_rule(
       "a ticket's details and a machine's kind are never rewritten",
       promises.keeps_records(before, after),

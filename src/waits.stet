@@ -20,12 +20,22 @@ pub WaitIndexes is store.Indexes<Int, Wait> {
 
 pub fn record(edit state: State, visit: Visit, now: Moment) {
   state.last_wait += 1
-  wait = Wait { needs: visit.needs, length: time_waited(visit, now), ended_at: now }
+  wait = Wait { needs: visit.needs, length: time_waited(state, visit, now), ended_at: now }
   state.waits.insert(state.last_wait, wait)
 }
 
+// A wait that runs through a closure counts from the reopening, unless the clock has since been set
+// back to before that.
+pub fn start(state: State, visit: Visit, now: Moment) -> Moment {
+  since = visit.place().since
+  reopening = state.hours.last_reopening(now) else return since
+  if since < reopening <= now { reopening } else { since }
+}
+
 // If the clock was set back during a wait, its length is unknown, but can't be negative.
-fn time_waited(visit: Visit, now: Moment) -> Span { max(now - visit.place().since, 0s) }
+fn time_waited(state: State, visit: Visit, now: Moment) -> Span {
+  max(now - start(state, visit, now), 0s)
+}
 
 pub data KindReport is Json {
   needs: Kind,
@@ -45,7 +55,7 @@ pub fn report(state: State, now: Moment) -> List<KindReport> {
     needs,
     working_machines: working.count(machine => machine.kind.suits(needs)),
     waiting_now: summarize(
-      line.filter(visit => visit.needs == needs).map(visit => time_waited(visit, now))
+      line.filter(visit => visit.needs == needs).map(visit => time_waited(state, visit, now))
     ),
     called_in_last_day: summarize(
       recent.filter(wait => wait.needs == needs).map(wait => wait.length)

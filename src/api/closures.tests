@@ -1,7 +1,7 @@
 import time
 import server/scenarios { Reply, TestClient, anonymous, checkpoint, kill, move_clock, start, wait }
 import ../hours { Closure }
-import ./scenes { Patron, Terminal, install, join, librarian, with_server }
+import ./scenes { Patron, Terminal, install, join, librarian, missed_calls, with_server }
 
 with scenarios
 
@@ -63,6 +63,11 @@ fn is_closed_out(patron: Patron) -> Bool {
 fn is_join_refused() -> Bool {
   reply = anonymous().post("/tickets", `{"needs":"ordinary"}`)
   reply.status() == 409 and reply.text_at("error") == "closed"
+}
+
+// Of the patrons who need an ordinary machine.
+fn longest_wait(summary: Str) -> Duration {
+  json.decode<time.Seconds>(librarian().get("/waits").json_at("waits.1.{summary}.longest_seconds"))
 }
 
 fn nights(count: Size) -> List<Closure> {
@@ -154,5 +159,57 @@ test "a closure that was missed altogether ends the old tickets first, and no ne
     expect is_closed_out(ann)
     wait(15s)
     expect a.is_calling(bo)
+  })
+}
+
+test "a closed library calls nobody, and a displaced patron's wait counts from the reopening" {
+  with_closure(() => {
+    (a, b) = (install("a", :ordinary), install("b", :ordinary))
+    ann = a.seat(:ordinary)
+    pause("a")
+    skip_to(17h)
+    expect [a.shows(), b.shows()] == ["paused", "closed"]
+    expect librarian().get("/machines").text_at("machines.1.screen.show") == "closed"
+
+    // Sending the same closure again doesn't reopen the library, but cancelling it does.
+    announce([night()])
+    expect b.shows() == "closed" and longest_wait("waiting_now") > 7h
+    reopening = each(20h, morning)
+    skip_to(reopening)
+    if reopening < morning { announce([]) }
+    skip_to(reopening + 3m + 500ms)
+    since = json.decode<Moment>(librarian().get("/line").json_at("line.0.since"))
+    expect (since - at(reopening)).seconds() == 0 and longest_wait("waiting_now").seconds() == 180
+    expect b.is_calling(ann) and longest_wait("called_in_last_day").seconds() == 180
+  })
+}
+
+test "a patron who was displaced in extra time keeps their place only until closing" {
+  with_closure(() => {
+    a = install("a", :ordinary)
+    skip_to(16h + 30m)
+    ann = a.seat(:short_stay)
+    run_until(16h + 46m, [a])
+    pause("a")
+    skip_to(17h - 20s)
+    wait(19s)
+    expect ann.position() == 1
+    wait(16s)
+    expect is_closed_out(ann) and missed_calls() == [0]
+  })
+}
+
+test "a call that's made just before closing keeps its full time, and no other follows it" {
+  with_closure(() => {
+    (a, b, c) = (install("a", :ordinary), install("b", :ordinary), install("c", :ordinary))
+    (ann, bo) = (a.seat(:ordinary), b.seat(:ordinary))
+    for name in ["a", "b"] { pause(name) }
+    skip_to(16h + 59m)
+    expect c.is_calling(ann)
+    run_until(17h + 3m + 50s, [c])
+    expect c.is_calling(ann)
+    run_until(17h + 4m + 10s, [c])
+    expect ann.ticket().text_at("status.reason") == "missed_call"
+    expect c.shows() == "closed" and bo.position() == 1
   })
 }

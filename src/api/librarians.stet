@@ -35,7 +35,7 @@ fn list_machines(_: Librarian, request: Request) -> MachineList {
       kind: machine.kind,
       is_in_touch: machine.is_in_touch(now),
       missed_calls: machine.missed_calls,
-      screen: screens.screen(state, name),
+      screen: screens.screen(state, name, now),
     }),
   })
 }
@@ -75,15 +75,13 @@ data Line is Json { line: List<Waiting> }
 data Waiting { number: Int, needs: Kind, since: Moment, is_displaced: Bool }
 
 fn show_line(_: Librarian, request: Request) -> Line {
-  database.read(request, state => Line {
-    line: state.line().map(((_, visit)) => {
-      place = visit.place()
-      Waiting {
-        number: visit.number,
-        needs: visit.needs,
-        since: place.since,
-        is_displaced: place.is_displaced,
-      }
+  (saved, now) = snapshot()
+  saved_state.read(request, saved, state => Line {
+    line: state.line().map(((_, visit)) => Waiting {
+      number: visit.number,
+      needs: visit.needs,
+      since: waits.start(state, visit, now),
+      is_displaced: visit.is_displaced(),
     }),
   })
 }

@@ -15,14 +15,14 @@ pub fn add_routes(edit router: http.Router<Text>) {
   router.write("POST /machine/finish", finish_session)
 }
 
-pub type Screen = free | paused | calling(Calling) | session(InSession) | warning(Warned)
+pub type Screen = free | closed | paused | calling(Calling) | session(InSession) | warning(Warned)
 pub Screen is Json { tag = :member("show") }
 
 pub data Calling { number: Int, seconds_to_arrive: time.Seconds }
 pub data InSession { number: Int, guaranteed_seconds_left: time.Seconds }
 pub data Warned { number: Int, seconds_left: time.Seconds }
 
-pub fn screen(state: State, name: Str) -> Screen {
+pub fn screen(state: State, name: Str, now: Moment) -> Screen {
   // Any other screen would log the patron out, or keep their warning from them.
   claim every id: Text {
     if state.machines.row(name)?.is_paused == false
@@ -34,7 +34,8 @@ pub fn screen(state: State, name: Str) -> Screen {
   }
 
   if error.found(state.machines.get(name)).is_paused { return :paused }
-  (_, visit) = state.occupant(name) else return :free
+  (_, visit) = state.occupant(name)
+    else return if state.hours.is_closed(now) { :closed } else { :free }
   match visit.stage {
     :called(call) => :calling(Calling { number: visit.number, seconds_to_arrive: call.time_left() })
     :seated(session) if session.warning is not :unwarned =>
@@ -50,7 +51,7 @@ data CheckIn is Json { shows_warning: Bool }
 fn check_in(machine: AsMachine, request: Request, sent: CheckIn) -> Response {
   database.write(request, machine.author(), (state, tx) => {
     floor.check_in(edit state, machine.name, sent.shows_warning, tx.now)
-    http.json_of(200, screen(state, machine.name))
+    http.json_of(200, screen(state, machine.name, tx.now))
   })
 }
 
@@ -59,7 +60,7 @@ data Start is Json { pin: Text }
 fn start_session(machine: AsMachine, request: Request, start: Start) -> Response {
   database.write(request, machine.author(), (state, tx) => {
     floor.start_session(edit state, machine.name, start.pin, tx.now)
-    http.json_of(200, screen(state, machine.name))
+    http.json_of(200, screen(state, machine.name, tx.now))
   })
 }
 
@@ -68,6 +69,6 @@ data Finish is Json { number: Int }
 fn finish_session(machine: AsMachine, request: Request, finish: Finish) -> Response {
   database.write(request, machine.author(), (state, tx) => {
     floor.finish_session(edit state, machine.name, finish.number, tx.now)
-    http.json_of(200, screen(state, machine.name))
+    http.json_of(200, screen(state, machine.name, tx.now))
   })
 }
