@@ -259,7 +259,8 @@ pub fn start_session(edit state: State, name: Str, pin: Str, now: Moment) {
   }
 
   if visit.stage is :called(_) {
-    state.visits.put(id, Visit { ..visit, stage: :seated(Session { machine: name }) })
+    guaranteed = visit.guarantee_now(state.hours, now)
+    state.visits.put(id, Visit { ..visit, guaranteed, stage: :seated(Session { machine: name }) })
     state.machines.put(name, Machine { ..machine, missed_calls: 0 })
   }
 }

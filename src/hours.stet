@@ -1,5 +1,6 @@
 // When the library is closed.
 import json { Json }
+import ./visits { Span }
 
 // How long before closing the line stops taking patrons.
 const last_call = 15m
@@ -29,6 +30,16 @@ pub fn Hours.is_past_last_call(self, now: Moment) -> Bool { @closes_within(last_
 
 fn Hours.closes_within(self, notice: Duration, now: Moment) -> Bool {
   @closures.any(closure => closure.from - notice <= now < closure.until)
+}
+
+// As much of this time as there is before closing.
+pub fn Hours.cut_at_closing(self, time: Span, now: Moment) -> Span {
+  var left = time
+  for closure in @closures {
+    if now < closure.until { left = min(left, max(closure.from - now, 0s)) }
+  }
+
+  left
 }
 
 // The closures whose last call has come, including any that are over.

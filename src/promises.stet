@@ -7,7 +7,11 @@ import ./visits { Session, Visit }
 pub fn keeps_minutes(before: State, after: State, now: Moment) -> Bool {
   after.visits.all_changes(before.visits, (_, old_visit, new_visit) => {
     visit = new_visit else return old_visit?.stage is none | some(:ended(_))
-    was = old_visit else return owed(visit) == if visit.needs is :short_stay { 15m } else { 60m }
+    was = old_visit else return owed(visit) == usual_time(visit)
+    if is_yet_to_sit(was) and visit.stage is :seated(_) {
+      return is_first_guarantee(before, owed(visit), usual_time(was), now)
+    }
+
     still_owed = max(owed(was) - time_seated(before, after, was), 0s)
     if is_cut_off(after, was, visit) and still_owed > 0s { return false }
     :ended(ending) = visit.stage else return owed(visit) == still_owed
@@ -149,11 +153,14 @@ pub fn keeps_records(before: State, after: State) -> Bool {
     visit = new_visit else return true
     was = old_visit
       else return visit.stage is :waiting(_)
+        and not visit.has_lost_seat
         and before.last_number < visit.number <= after.last_number
+    loses_seat = was.stage is :seated(_) and visit.stage is :waiting(_) | :called(_)
     was.stage is not :ended(_)
       and visit.needs == was.needs
       and visit.number == was.number
       and visit.pin == was.pin
+      and visit.has_lost_seat == (was.has_lost_seat or loses_seat)
   })
 
   are_kinds_kept and are_tickets_kept and after.last_number >= before.last_number
@@ -182,6 +189,22 @@ pub fn respects_roles(before: State, after: State, actor: Actor) -> Bool {
 pub fn keeps_closures(before: State, after: State, actor: Actor, now: Moment) -> Bool {
   (was, closures) = (before.hours.closures[..], after.hours.closures[..])
   actor is :librarian or closures == was or closures == was.filter(closure => now < closure.until)
+}
+
+fn usual_time(visit: Visit) -> Duration {
+  if visit.needs is :short_stay { 15m } else { 60m }
+}
+
+fn is_yet_to_sit(visit: Visit) -> Bool {
+  visit.stage is not :seated(_) and not visit.has_lost_seat and owed(visit) == usual_time(visit)
+}
+
+// A first session is guaranteed the usual time or the time until closing, whichever is less.
+fn is_first_guarantee(state: State, given: Duration, usual: Duration, now: Moment) -> Bool {
+  if is_closed(state, now) { return given == 0s }
+  closures = state.hours.closures
+  (given == usual or (0s < given < usual and closures.any(closure => closure.from - now == given)))
+    and not closures.any(closure => 0s < closure.from - now < given)
 }
 
 fn owed(visit: Visit) -> Duration {

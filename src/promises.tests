@@ -323,3 +323,30 @@ test "a ticket that last night's closure should have ended can't be called" {
   before = with_closure(library(now, [was]), from: -16h, until: 0s)
   expect not keeps_hours(before, library(now, [Visit { ..was, stage: called() }]), now)
 }
+
+test "a first session has to be guaranteed just the usual time, or just the time until closing" {
+  (from, right) = each((2h, 60m), (28m, 28m), (0s, 0s), (-1h, 0s))
+  given = each(0s, 27m, 28m, 29m, 60m, 2h)
+  before = with_closure(library(now, [patron(called())]), from)
+  expect keeps_minutes(before, library(now, [patron(seated(0s), given)]), now) == (given == right)
+}
+
+test "closing can't shorten a session that's running, or one that makes up for a failure" {
+  was = each(patron(seated(0s)), patron(called(), 40m), Visit {
+    ..patron(called()),
+    has_lost_seat: true,
+  })
+
+  before = with_closure(library(now, [was]), from: 28m)
+  sitting = Visit { ..was, stage: seated(0s) }
+  expect keeps_minutes(before, library(now, [sitting]), now)
+  expect not keeps_minutes(before, library(now, [Visit { ..sitting, guaranteed: 28m }]), now)
+}
+
+test "a lost seat has to be recorded, and can't be made up or forgotten" {
+  (stage, had_lost_seat) = each((seated(0s), false), (called(), false), (called(), true))
+  has_lost_seat = each(true, false)
+  before = library(now, [Visit { ..patron(stage), has_lost_seat: had_lost_seat }])
+  after = library(now, [Visit { ..patron(waiting(is_displaced: true)), has_lost_seat }])
+  expect keeps_records(before, after) == (has_lost_seat == (had_lost_seat or stage == seated(0s)))
+}

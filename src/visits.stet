@@ -1,6 +1,7 @@
 // A patron's visit, from taking a ticket to leaving.
 import json { Json }
 import server/store
+import ./hours { Hours }
 import ./kinds { Kind }
 
 // How long a machine waits for the patron that it has called.
@@ -27,6 +28,7 @@ pub data Visit {
   needs: Kind,
   guaranteed: Span,  // of the session that's running, or else of the next
   stage: Stage,
+  has_lost_seat: Bool = false,  // A session of theirs has failed, and not just a call.
 }
 
 pub type Stage = waiting(Place) | called(Call) | seated(Session) | ended(Ending)
@@ -89,6 +91,16 @@ pub fn Visit.unused(self) -> Span {
   }
 }
 
+// The guaranteed time that the patron has left, or would have if they sat down now. Closing
+// shortens only a first session.
+pub fn Visit.guarantee_now(self, hours: Hours, now: Moment) -> Span {
+  // Older data lacks `has_lost_seat`, but there any missing minutes show that they've sat down.
+  is_yet_to_sit = @stage is :waiting(_) | :called(_)
+    and not @has_lost_seat
+    and @guaranteed == guaranteed_time(@needs)
+  if is_yet_to_sit { hours.cut_at_closing(@guaranteed, now) } else { @unused() }
+}
+
 // A warning may run during the last guaranteed minutes, so that the line waits no longer than
 // those.
 pub fn Visit.may_be_warned(self) -> Bool { @unused() <= warning_time }
@@ -110,7 +122,12 @@ pub fn Visit.ended(self, reason: EndReason, now: Moment) -> Visit {
 }
 
 pub fn Visit.displaced(self, now: Moment) -> Visit {
-  Visit { ..self, guaranteed: @unused(), stage: :waiting(Place { since: now, is_displaced: true }) }
+  Visit {
+    ..self,
+    guaranteed: @unused(),
+    stage: :waiting(Place { since: now, is_displaced: true }),
+    has_lost_seat: @has_lost_seat or @stage is :seated(_),
+  }
 }
 
 pub fn Visit.place(self) -> Place {

@@ -213,3 +213,46 @@ test "a call that's made just before closing keeps its full time, and no other f
     expect c.shows() == "closed" and bo.position() == 1
   })
 }
+
+test "until a patron sits down, their ticket shows the time that there is before closing" {
+  with_closure(() => {
+    a = install("a", :ordinary)
+    skip_to(16h + 30m)
+    (ann, bo) = (join(:ordinary), join(:short_stay))
+    expect ann.unused().round_up(1s) == 30m and bo.unused() == 15m
+    run_until(16h + 32m, [a])
+    expect ann.unused().round_up(1s) == 28m and a.type_pin(ann.pin).status() == 200
+
+    // Once she has, no other list changes her minutes.
+    given = ann.unused()
+    announce(if each(true, false) { [] } else { [closure(16h + 40m, morning)] })
+    expect given.round_up(1s) == 28m and ann.unused() == given
+  })
+}
+
+test "a call that was taken back isn't a first session, but one that fails at once is" {
+  with_closure(() => {
+    (a, b) = (install("a", :ordinary), install("b", :ordinary))
+    (ann, sits_down) = (join(:ordinary), each(true, false))
+    expect a.is_calling(ann)
+    if sits_down { _ = a.type_pin(ann.pin) }
+    pause("a")
+    skip_to(16h + 59m)
+    run_until(17h + 1m, [b])
+    expect b.type_pin(ann.pin).int_at("guaranteed_seconds_left") == if sits_down { 3600 } else { 0 }
+  })
+}
+
+test "a displaced patron who has yet to sit down keeps their place overnight, and gets a whole hour" {
+  with_closure(() => {
+    (a, b) = (install("a", :ordinary), install("b", :ordinary))
+    skip_to(16h + 44m)
+    ann = join(:ordinary)
+    expect a.is_calling(ann)
+    pause("a")
+    skip_to(18h)
+    expect b.shows() == "closed" and ann.position() == 1 and ann.unused() == 0s
+    skip_to(morning)
+    expect b.is_calling(ann) and b.type_pin(ann.pin).int_at("guaranteed_seconds_left") == 3600
+  })
+}

@@ -38,7 +38,7 @@ data Called { machine: Text, seconds_to_arrive: time.Seconds }
 data Seated { machine: Text }
 data Ended { reason: EndReason }
 
-fn ticket(state: State, id: Str) -> Ticket {
+fn ticket(state: State, id: Str, now: Moment) -> Ticket {
   visit = error.found(state.visits.get(id))
   status: Status = match visit.stage {
     :waiting(_) => :waiting(Waiting { position: position(state, id) })
@@ -52,7 +52,7 @@ fn ticket(state: State, id: Str) -> Ticket {
     number: visit.number,
     pin: visit.pin,
     needs: visit.needs,
-    guaranteed_seconds_left: visit.unused(),
+    guaranteed_seconds_left: visit.guarantee_now(state.hours, now),
     status,
   }
 }
@@ -71,12 +71,13 @@ fn take_ticket(_: Anyone<TicketChanges>, request: Request, new: NewTicket) -> Re
     id = tx.new_id()
     pin = Random.below(1_000_000).zero_pad(6)
     floor.join(edit state, id, new.needs, pin, tx.now)
-    http.json_of(201, ticket(state, id))
+    http.json_of(201, ticket(state, id, tx.now))
   })
 }
 
 fn show(_: Anyone, request: Request, id: Str) -> Ticket {
-  database.read(request, state => ticket(state, id))
+  now = Clock.now()
+  database.read(request, state => ticket(state, id, now))
 }
 
 fn leave(_: Anyone<TicketChanges>, request: Request, id: Str) -> Response {
