@@ -209,7 +209,7 @@ fn call_next(edit state: State, name: Str, kind: Kind, now: Moment) {
   proof turns.call_keeps_turns(old state, state, name, id, is_handover: false, now)
 }
 
-// Extends a session, warns its patron, or ends it and calls the one that it was ended for.
+// Extends a session, warns its patron, or ends it, for closing or for a patron whom it then calls.
 fn review_session(
   edit state: State,
   id: Str,
@@ -231,8 +231,12 @@ fn review_session(
 
   is_closed = state.hours.is_closed(now)
   next = if is_closed { none } else { dispatch.next_for_busy(state, session.machine, kind, now) }
-  warning = visits.next_warning(session.warning, next is not none, shows_warning)
-  if next is some((next_id, next_visit)) and visit.unused() == 0s and warning.time_left() == 0s {
+  is_wanted = next is not none or (state.hours.is_closing(now) and visit.may_be_warned())
+  warning = visits.next_warning(session.warning, is_wanted, shows_warning)
+  may_end = visit.unused() == 0s and warning.time_left() == 0s
+  if may_end and is_closed {
+    state.visits.put(id, visit.ended(:closed, now))
+  } else if may_end and next is some((next_id, next_visit)) {
     // The call comes first, since it's judged by the sessions as they were when it was chosen.
     call_patron(edit state, next_id, next_visit, session.machine, now)
     state.visits.put(id, visit.ended(:time_up, now))

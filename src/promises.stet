@@ -20,7 +20,7 @@ pub fn keeps_minutes(before: State, after: State, now: Moment) -> Bool {
       :finished | :time_up => was.stage is :seated(_)
       :removed => was.stage is :waiting(_)
       :missed_call => was.stage is :called(_)
-      :closed => is_closed_out(before, was, now)
+      :closed => is_cut_off(after, was, visit) or is_closed_out(before, was, now)
     }
   })
 }
@@ -70,6 +70,10 @@ pub fn counts_real_time(before: State, after: State, now: Moment) -> Bool {
 pub fn ends_only_for_someone(before: State, after: State, now: Moment) -> Bool {
   after.visits.all_changes(before.visits, (_, was, visit) => {
     if not is_cut_off(after, was, visit) { return true }
+    if visit?.stage is some(:ended(ending)) and ending.reason is :closed {
+      return is_closed(before, now)
+    }
+
     name = machine_of(was) else return false
     machine = before.machines.get(name) else return false
     (id, _) = after.occupant(name) else return false

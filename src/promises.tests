@@ -350,3 +350,13 @@ test "a lost seat has to be recorded, and can't be made up or forgotten" {
   after = library(now, [Visit { ..patron(waiting(is_displaced: true)), has_lost_seat }])
   expect keeps_records(before, after) == (has_lost_seat == (had_lost_seat or stage == seated(0s)))
 }
+
+test "closing can end a session only while closed, after its minutes and a full warning" {
+  (used, shown) = (each(60m - 10s, 60m - 11s), each(290s, 289s))
+  (from, until) = each((0s, 1h), (1ms, 1h), (-1h, 0s))
+  before = with_closure(library(earlier, [patron(seated(used, :shown_for(shown)))]), from, until)
+  after = library(now, [patron(ended(:closed))])
+  expect keeps_minutes(before, after, now) == (used == 60m - 10s)
+  expect warns_in_full(before, after) == (shown == 290s)
+  expect ends_only_for_someone(before, after, now) == (from == 0s)
+}

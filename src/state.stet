@@ -115,7 +115,7 @@ pub State is saved_state.Stored {
     proved require kept_time
 
     kept_handovers = tx.keeps_rule(
-      "a session is ended only for someone who can use its machine",
+      "a session is ended only for someone who can use its machine, or by a closure",
       promises.ends_only_for_someone(before, after, tx.now),
     )
     proved require kept_handovers

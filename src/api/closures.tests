@@ -1,6 +1,7 @@
 import time
 import server/scenarios { Reply, TestClient, anonymous, checkpoint, kill, move_clock, start, wait }
 import ../hours { Closure }
+import ./screens { Screen }
 import ./scenes { Patron, Terminal, install, join, librarian, missed_calls, with_server }
 
 with scenarios
@@ -52,12 +53,28 @@ fn is_new_warning(screen: Reply) -> Bool {
   screen.text_at("show") == "warning" and screen.json_at("seconds_left") == "300"
 }
 
+// Requests take a moment, so this gives the screen's count to the nearest second.
+fn screen_of(terminal: Terminal) -> Text {
+  match json.decode<Screen>(terminal.check_in().body) {
+    :session(session) => "session {(session.guaranteed_seconds_left + 500ms).seconds()}"
+    :warning(warned) => "{warned.reason.name} warning {(warned.seconds_left + 500ms).seconds()}"
+    :free | :closed | :paused | :calling(_) => "no session"
+  }
+}
+
 fn pause(name: Str) {
   expect librarian().post("/machines/{name}/pause", "").status() == 204
 }
 
 fn is_closed_out(patron: Patron) -> Bool {
   patron.ticket().json_at("status") == `{"is":"ended","reason":"closed"}`
+}
+
+fn expect_closed_out_at(time_of_day: Duration, patron: Patron, terminal: Terminal) {
+  run_until(time_of_day - 10s, [terminal])
+  expect patron.status() == "seated"
+  run_until(time_of_day + 10s, [terminal])
+  expect is_closed_out(patron) and terminal.shows() == "closed"
 }
 
 fn is_join_refused() -> Bool {
@@ -120,7 +137,7 @@ test "last call refuses joins and empties the line, which withdraws its warning"
     _ = a.seat(:ordinary)
     run_until(16h + 42m, [a])
     bo = join(:ordinary)
-    expect a.shows() == "warning"
+    expect screen_of(a) == "line warning 300"
 
     run_until(16h + 44m + 50s, [a])
     wait(9s)
@@ -129,6 +146,8 @@ test "last call refuses joins and empties the line, which withdraws its warning"
     expect is_join_refused()
     run_until(16h + 45m + 30s, [a])
     expect is_closed_out(bo) and is_closed_out(cy) and a.shows() == "session"
+    run_until(16h + 55m, [a])
+    expect screen_of(a) == "closing warning 300"
   })
 }
 
@@ -254,5 +273,151 @@ test "a displaced patron who has yet to sit down keeps their place overnight, an
     expect b.shows() == "closed" and ann.position() == 1 and ann.unused() == 0s
     skip_to(morning)
     expect b.is_calling(ann) and b.type_pin(ann.pin).int_at("guaranteed_seconds_left") == 3600
+  })
+}
+
+// A patron sat down at 16:32, and it's now 16:55.
+fn with_closing_warning(scene: fn(Terminal, Patron)) {
+  with_closure(() => {
+    a = install("a", :ordinary)
+    skip_to(16h + 30m)
+    ann = join(:ordinary)
+    run_until(16h + 32m, [a])
+    expect a.type_pin(ann.pin).status() == 200 and screen_of(a) == "session 1680"
+    run_until(16h + 54m + 50s, [a])
+    expect screen_of(a) == "session 310"
+    run_until(16h + 55m, [a])
+    expect screen_of(a) == "closing warning 300"
+    scene(a, ann)
+  })
+}
+
+test "a session is warned five minutes before closing, and the morning starts afresh" {
+  with_closing_warning((a, ann) => {
+    expect a.check_in().text_at("reason") == "closing"
+    expect_closed_out_at(17h, ann, a)
+    skip_to(morning)
+    expect a.shows() == "free" and missed_calls() == [0]
+    bo = join(:ordinary)
+    expect bo.number == 2 and bo.unused() == 60m
+  })
+}
+
+test "cancelling the closure withdraws its warning, and gives back no minutes" {
+  with_closing_warning((a, _) => {
+    run_until(16h + 57m, [a])
+    wait(5s)
+    announce([])
+    run_until(16h + 57m + 10s, [a])
+    expect screen_of(a) == "session 170"
+    run_until(17h + 10m, [a])
+    expect screen_of(a) == "session 0" and join(:ordinary).position() == 1
+  })
+}
+
+test "if the library reopens first, a closing warning goes on only if the line needs the machine" {
+  with_server(() => {
+    (a, is_needed) = (install("a", :ordinary), each(true, false))
+    skip_to(16h + 40m)
+    _ = a.seat(:short_stay)
+    run_until(16h + 58m, [a])
+    announce([closure(17h, 17h + 55s)])
+    expect screen_of(a) == "closing warning 300" and screen_of(a) == "closing warning 300"
+    run_until(17h + 50s, [a])
+    wait(10s)
+    if is_needed { _ = join(:ordinary) }
+    expect screen_of(a) == if is_needed { "line warning 120" } else { "session 0" }
+  })
+}
+
+test "a warning that's running keeps its count, and once it's complete it waits for closing" {
+  with_server(() => {
+    a = install("a", :ordinary)
+    skip_to(16h + 30m)
+    ann = a.seat(:short_stay)
+    run_until(16h + 52m + 50s, [a])
+    _ = join(:ordinary)
+    run_until(16h + 56m, [a])
+    announce([night()])
+    expect screen_of(a) == "closing warning 120"
+    expect_closed_out_at(17h, ann, a)
+  })
+}
+
+test "a closing warning that isn't on the screen ends no session" {
+  with_closing_warning((a, ann) => {
+    run_until(16h + 59m + 50s, [a])
+    wait(20s)
+    expect a.report(shows_warning: false).int_at("seconds_left") == 300
+    expect screen_of(a) == "closing warning 300"
+    expect_closed_out_at(17h + 5m + 10s, ann, a)
+  })
+}
+
+test "a patron who sat down before the closure was sent has their whole hour" {
+  with_server(() => {
+    a = install("a", :ordinary)
+    skip_to(16h + 20m)
+    ann = a.seat(:ordinary)
+    run_until(16h + 30m, [a])
+    announce([night()])
+    run_until(17h, [a])
+    expect screen_of(a) == "session 1200"
+    run_until(17h + 15m, [a])
+    expect screen_of(a) == "closing warning 300"
+    expect_closed_out_at(17h + 20m, ann, a)
+  })
+}
+
+// A patron sat down at 16:30, and their machine has just been paused at 16:50.
+fn with_ten_minutes_owed(scene: fn(Terminal, Patron)) {
+  with_closure(() => {
+    a = install("a", :ordinary)
+    skip_to(16h + 30m)
+    ann = a.seat(:ordinary)
+    expect screen_of(a) == "session 1800"
+    run_until(16h + 50m, [a])
+    pause("a")
+    scene(a, ann)
+  })
+}
+
+test "a session after a failure has exactly the unused minutes, even past closing" {
+  with_ten_minutes_owed((_, ann) => {
+    b = install("b", :ordinary)
+    expect b.is_calling(ann)
+    run_until(16h + 53m, [b])
+    expect b.type_pin(ann.pin).status() == 200 and screen_of(b) == "session 600"
+    run_until(16h + 57m + 50s, [b])
+    expect screen_of(b) == "session 310"
+    run_until(16h + 58m, [b])
+    expect screen_of(b) == "closing warning 300"
+    expect_closed_out_at(17h + 3m, ann, b)
+  })
+}
+
+test "a patron who isn't served again before closing has their minutes in the morning" {
+  with_ten_minutes_owed((a, ann) => {
+    skip_to(17h + 30m)
+    expect librarian().post("/machines/a/resume", "").status() == 204
+    while clock() < morning {
+      expect a.shows() == "closed" and ann.position() == 1
+      skip_to(min(clock() + 1h, morning))
+    }
+
+    expect a.is_calling(ann) and longest_wait("called_in_last_day").seconds() == 0
+    expect a.type_pin(ann.pin).status() == 200 and screen_of(a) == "session 600"
+  })
+}
+
+test "after last call, extra time still ends for a displaced patron" {
+  with_closure(() => {
+    (a, b) = (install("a", :ordinary), install("b", :ordinary))
+    skip_to(16h + 30m)
+    (ann, bo) = (a.seat(:ordinary), b.seat(:short_stay))
+    run_until(16h + 52m, [a, b])
+    pause("a")
+    run_until(16h + 57m + 20s, [b])
+    expect b.is_calling(ann) and bo.ticket().text_at("status.reason") == "time_up"
   })
 }

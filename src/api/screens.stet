@@ -20,7 +20,8 @@ pub Screen is Json { tag = :member("show") }
 
 pub data Calling { number: Int, seconds_to_arrive: time.Seconds }
 pub data InSession { number: Int, guaranteed_seconds_left: time.Seconds }
-pub data Warned { number: Int, seconds_left: time.Seconds }
+pub data Warned { number: Int, seconds_left: time.Seconds, reason: WarningReason }
+pub type WarningReason = line | closing
 
 pub fn screen(state: State, name: Str, now: Moment) -> Screen {
   // Any other screen would log the patron out, or keep their warning from them.
@@ -38,8 +39,11 @@ pub fn screen(state: State, name: Str, now: Moment) -> Screen {
     else return if state.hours.is_closed(now) { :closed } else { :free }
   match visit.stage {
     :called(call) => :calling(Calling { number: visit.number, seconds_to_arrive: call.time_left() })
-    :seated(session) if session.warning is not :unwarned =>
-      :warning(Warned { number: visit.number, seconds_left: session.warning.time_left() })
+    :seated(session) if session.warning is not :unwarned => :warning(Warned {
+      number: visit.number,
+      seconds_left: session.warning.time_left(),
+      reason: if state.hours.is_closing(now) { :closing } else { :line },
+    })
     :seated(_) =>
       :session(InSession { number: visit.number, guaranteed_seconds_left: visit.unused() })
     :waiting(_) | :ended(_) => panic("a machine's occupant is at that machine")
