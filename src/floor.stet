@@ -34,6 +34,7 @@ pub fn pause(edit state: State, name: Str, now: Moment) {
     succeeds and state.machines.row(name)?.is_paused == true
   }
 
+  closing.catch_up(edit state, now)
   if not state.machines.update(name, machine => { machine.is_paused = true }) {
     fail error.not_found()
   }
@@ -142,9 +143,8 @@ pub fn check_in(edit state: State, name: Str, shows_warning: Bool, now: Moment) 
     (any id: Text { state.is_at(id, name) }) or fairness.is_spare(state, machine.kind, now)
   }
 
+  // These come before the contact is recorded, since the silence may have been this machine's own.
   closing.catch_up(edit state, now)
-
-  // This comes before the contact is recorded, since the silence may have been this machine's own.
   take_back_dead_calls(edit state, now)
   machine = record_contact(edit state, name, now)
   if machine.is_paused { return }
@@ -164,7 +164,7 @@ pub fn check_in(edit state: State, name: Str, shows_warning: Bool, now: Moment) 
 }
 
 // A dead machine's call would never run out. A patron who has sat down may still be working, so
-// moving them is left to a librarian.
+// while the library is open, moving them is left to a librarian.
 fn take_back_dead_calls(edit state: State, now: Moment) {
   claim every id: Text {
     state.visits.row(id)
@@ -255,6 +255,7 @@ pub fn start_session(edit state: State, name: Str, pin: Str, now: Moment) {
     }
   }
 
+  closing.catch_up(edit state, now)
   machine = record_contact(edit state, name, now)
   (id, visit) = state.occupant(name)
     else fail error.conflict("This machine isn't calling anyone.", code: "not_calling")

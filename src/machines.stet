@@ -1,5 +1,6 @@
 // The library's computers.
 import server/store
+import ./hours { Closure }
 import ./kinds { Kind }
 import ./visits { Span }
 
@@ -14,6 +15,9 @@ const max_silence = 60s
 
 // One that says nothing for longer than this can't keep a patron waiting on its call.
 const max_silence_in_call = 2m
+
+// One that says nothing for longer than this while the library is closed has lost its session.
+const max_silence_in_closure = 2m
 
 pub data Machine {
   kind: Kind,
@@ -32,6 +36,11 @@ pub fn Machine.is_working(self, now: Moment) -> Bool { not @is_paused and @is_in
 
 pub fn Machine.seems_dead(self, now: Moment) -> Bool {
   @last_contact is some(last) and now - last > max_silence_in_call
+}
+
+pub fn Machine.seems_switched_off(self, closure: Closure, now: Moment) -> Bool {
+  @last_contact is some(last)
+    and min(now, closure.until) - max(last, closure.from) > max_silence_in_closure
 }
 
 // How long the machine is known to have worked since it was last heard from. A patron is charged

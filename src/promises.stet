@@ -13,23 +13,23 @@ pub fn keeps_minutes(before: State, after: State, now: Moment) -> Bool {
     }
 
     still_owed = max(owed(was) - time_seated(before, after, was), 0s)
-    if is_cut_off(after, was, visit) and still_owed > 0s { return false }
+    if is_cut_off(before, after, was, visit, now) and still_owed > 0s { return false }
     :ended(ending) = visit.stage else return owed(visit) == still_owed
     match ending.reason {
       :left => true
       :finished | :time_up => was.stage is :seated(_)
       :removed => was.stage is :waiting(_)
       :missed_call => was.stage is :called(_)
-      :closed => is_cut_off(after, was, visit) or is_closed_out(before, was, now)
+      :closed => is_cut_off(before, after, was, visit, now) or is_closed_out(before, was, now)
     }
   })
 }
 
-pub fn warns_in_full(before: State, after: State) -> Bool {
+pub fn warns_in_full(before: State, after: State, now: Moment) -> Bool {
   after.visits.all_changes(before.visits, (_, was, visit) => {
     elapsed = time_seated(before, after, was)
     shown = if time_warned(was) is some(earlier) { earlier + elapsed } else { 0s }
-    if is_cut_off(after, was, visit) { return shown >= 5m }
+    if is_cut_off(before, after, was, visit, now) { return shown >= 5m }
     time_warned(visit) is none or time_warned(visit) == shown
   })
 }
@@ -69,7 +69,7 @@ pub fn counts_real_time(before: State, after: State, now: Moment) -> Bool {
 
 pub fn ends_only_for_someone(before: State, after: State, now: Moment) -> Bool {
   after.visits.all_changes(before.visits, (_, was, visit) => {
-    if not is_cut_off(after, was, visit) { return true }
+    if not is_cut_off(before, after, was, visit, now) { return true }
     if visit?.stage is some(:ended(ending)) and ending.reason is :closed {
       return is_closed(before, now)
     }
@@ -98,11 +98,15 @@ pub fn stalls_only_when_behind(before: State, after: State, now: Moment) -> Bool
   })
 }
 
-pub fn makes_up_for_faults(before: State, after: State) -> Bool {
+pub fn makes_up_for_faults(before: State, after: State, now: Moment) -> Bool {
   after.machines.all_changes(before.machines, (name, old_machine, machine) => {
     if old_machine?.is_paused == true or machine?.is_paused == false { return true }
     (id, was) = before.occupant(name) else return true
     visit = after.visits.get(id) else return false
+    if visit.stage is :ended(ending) and ending.reason is :closed {
+      return is_closed_out(before, was, now)
+    }
+
     visit.stage is :waiting(place) and place.is_displaced and owed(visit) == owed(was)
   })
 }
@@ -117,7 +121,8 @@ pub fn keeps_places(before: State, after: State, now: Moment) -> Bool {
       some(:waiting(earlier)) => place == earlier
       some(:called(call)) => place.is_displaced
         and (not is_in_service(after, call.machine) or has_dead_call(before, was, now))
-      some(:seated(session)) => place.is_displaced != is_in_service(after, session.machine)
+      some(:seated(session)) => place.is_displaced
+        == (not is_in_service(after, session.machine) or has_dead_session(before, was, now))
       some(:ended(_)) => false
     }
   })
@@ -237,13 +242,16 @@ fn time_warned(visit: Visit?) -> Duration? {
 }
 
 // Whether a patron loses their seat in this change, other than by their own choice or a fault.
-fn is_cut_off(after: State, was: Visit?, visit: Visit?) -> Bool {
+fn is_cut_off(before: State, after: State, was: Visit?, visit: Visit?, now: Moment) -> Bool {
   some(:seated(session)) = was?.stage else return false
+  is_dead = has_dead_session(before, was, now)
   match visit?.stage {
     some(:seated(next)) => next.machine != session.machine
-    some(:waiting(_)) => is_in_service(after, session.machine)
+    some(:waiting(_)) => is_in_service(after, session.machine) and not is_dead
+    some(:called(_)) => not is_dead
+    some(:ended(ending)) if ending.reason is :closed => not is_dead
     some(:ended(ending)) => ending.reason is not :left | :finished
-    some(:called(_)) | none => true
+    none => true
   }
 }
 
@@ -253,9 +261,18 @@ fn has_dead_call(state: State, visit: Visit?, now: Moment) -> Bool {
   state.machines.get(call.machine)?.last_contact is some(last) and now - last > 2m
 }
 
-// One change may take back a dead call and make the next, which is then judged as any new call is.
+// Whether the patron is seated at a machine that has been silent for over two minutes of a closure.
+fn has_dead_session(state: State, visit: Visit?, now: Moment) -> Bool {
+  some(:seated(session)) = visit?.stage else return false
+  last = state.machines.get(session.machine)?.last_contact else return false
+  state.hours.closures.any(closure => min(now, closure.until) - max(last, closure.from) > 2m)
+}
+
+// One change may give up on a dead call or session and make the next call, which is then judged as
+// any new call is.
 fn is_called_again(before: State, was: Visit?, visit: Visit?, now: Moment) -> Bool {
-  has_dead_call(before, was, now) and visit?.stage is some(:called(_))
+  (has_dead_call(before, was, now) or has_dead_session(before, was, now))
+    and visit?.stage is some(:called(_))
 }
 
 // Whether a closure, even one that's over by now, ends this visit with no need of a warning.
@@ -263,7 +280,8 @@ fn is_closed_out(state: State, visit: Visit, now: Moment) -> Bool {
   match visit.stage {
     :waiting(place) if place.is_displaced => owed(visit) == 0s and has_closed_by(state, now)
     :waiting(_) => state.hours.closures.any(closure => closure.from - 15m <= now)
-    :called(_) | :seated(_) | :ended(_) => false
+    :seated(_) => owed(visit) == 0s and has_dead_session(state, visit, now)
+    :called(_) | :ended(_) => false
   }
 }
 

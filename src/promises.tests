@@ -39,18 +39,18 @@ test "minutes can't be overcharged, cut short, dropped or never given" {
 
 test "a warning can't be skipped, cut short or hurried" {
   over = library(now, [patron(cut_off())])
-  expect warns_in_full(library(earlier, [patron(seated(2h, :shown_for(290s)))]), over)
+  expect warns_in_full(library(earlier, [patron(seated(2h, :shown_for(290s)))]), over, now)
 
   before = library(earlier, [patron(seated(2h, each(:unwarned, :requested, :shown_for(289s))))])
-  expect not warns_in_full(before, over)
-  expect not warns_in_full(before, library(now, [patron(seated(2h, :shown_for(300s)))]))
+  expect not warns_in_full(before, over, now)
+  expect not warns_in_full(before, library(now, [patron(seated(2h, :shown_for(300s)))]), now)
 }
 
 test "a patron who is unseated from a working machine is cut off, wherever they're put" {
   before = library(now, [patron(seated(23m))])
   after = library(now, [patron(each(waiting(), waiting(is_displaced: true), called()), 37m)])
   expect not keeps_minutes(before, after, now)
-  expect not warns_in_full(before, after)
+  expect not warns_in_full(before, after, now)
   expect not ends_only_for_someone(before, after, now)
 }
 
@@ -62,7 +62,7 @@ test "a patron who leaves, logs out or has their machine paused isn't cut off" {
     library(now, [patron(waiting(is_displaced: true), 37m)], is_paused: true),
   )
   expect keeps_minutes(before, after, now)
-  expect warns_in_full(before, after)
+  expect warns_in_full(before, after, now)
   expect ends_only_for_someone(before, after, now)
 }
 
@@ -142,10 +142,10 @@ test "a session can't stall early, have its warning backdated, or lose its stall
 test "a paused machine's patron can't be left there, sent to the back or given other minutes" {
   before = library(now, [patron(seated(23m))])
   front = waiting(is_displaced: true)
-  expect makes_up_for_faults(before, library(now, [patron(front, 37m)], is_paused: true))
+  expect makes_up_for_faults(before, library(now, [patron(front, 37m)], is_paused: true), now)
 
   wrong = each(patron(seated(23m)), patron(waiting(), 37m), patron(front, 36m), patron(front, 60m))
-  expect not makes_up_for_faults(before, library(now, [wrong], is_paused: true))
+  expect not makes_up_for_faults(before, library(now, [wrong], is_paused: true), now)
 }
 
 test "a waiting patron can't lose the front of the line, or be given it" {
@@ -357,6 +357,32 @@ test "closing can end a session only while closed, after its minutes and a full 
   before = with_closure(library(earlier, [patron(seated(used, :shown_for(shown)))]), from, until)
   after = library(now, [patron(ended(:closed))])
   expect keeps_minutes(before, after, now) == (used == 60m - 10s)
-  expect warns_in_full(before, after) == (shown == 290s)
+  expect warns_in_full(before, after, now) == (shown == 290s)
   expect ends_only_for_someone(before, after, now) == (from == 0s)
+}
+
+test "silence moves a seated patron only after two minutes of a closure, with all their minutes" {
+  (silence, from, until, is_dead) = each(
+    (2m + 1ms, -1h, 1h, true),
+    (2m, -1h, 1h, false),
+    (1h, -2m, 1h, false),
+    (1h, -30m, -28m, false),
+    (1h, -30m, -28m + 1ms, true),
+  )
+  before = with_closure(silent_for(silence, [patron(seated(20m))]), from, until)
+  front = waiting(is_displaced: true)
+  moved = silent_for(silence, [patron(front, 40m)])
+  expect keeps_places(before, moved, now) == is_dead
+    and keeps_minutes(before, moved, now) == is_dead
+  expect warns_in_full(before, silent_for(silence, [patron(ended(:closed))]), now) == is_dead
+  for wrong in [patron(front, 39m), patron(called(), 39m), patron(ended(:closed))] {
+    expect not keeps_minutes(before, silent_for(silence, [wrong]), now)
+  }
+}
+
+test "a paused machine's patron can end as closed only if their session was dead and used up" {
+  (silence, used) = (each(2m, 3m), each(59m, 60m))
+  before = with_closure(silent_for(silence, [patron(seated(used))]), from: -1h)
+  after = library(now - silence, [patron(ended(:closed))], is_paused: true)
+  expect makes_up_for_faults(before, after, now) == (silence == 3m and used == 60m)
 }

@@ -98,7 +98,7 @@ pub State is saved_state.Stored {
 
     kept_warnings = tx.keeps_rule(
       "extra time ends only after a full warning",
-      promises.warns_in_full(before, after),
+      promises.warns_in_full(before, after, tx.now),
     )
     proved require kept_warnings
 
@@ -128,7 +128,7 @@ pub State is saved_state.Stored {
 
     kept_faults = tx.keeps_rule(
       "a failed machine's patron goes to the front with their unused minutes",
-      promises.makes_up_for_faults(before, after),
+      promises.makes_up_for_faults(before, after, tx.now),
     )
     proved require kept_faults
 

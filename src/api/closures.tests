@@ -1,3 +1,4 @@
+import tasks
 import time
 import server/scenarios { Reply, TestClient, anonymous, checkpoint, kill, move_clock, start, wait }
 import ../hours { Closure }
@@ -419,5 +420,82 @@ test "after last call, extra time still ends for a displaced patron" {
     pause("a")
     run_until(16h + 57m + 20s, [b])
     expect b.is_calling(ann) and bo.ticket().text_at("status.reason") == "time_up"
+  })
+}
+
+test "a session fails once its machine has been silent for over two minutes of the closure" {
+  with_server(() => {
+    a = install("a", :ordinary)
+    skip_to(16h + 50m)
+    ann = a.seat(:ordinary)
+    announce([night()])
+    switched_off = each(16h + 52m, 17h + 1m)
+    run_until(switched_off, [a])
+    unused = ann.unused()
+
+    wait(max(switched_off, 17h) + 119s - clock())
+    expect ann.status() == "seated"
+    wait(16s)
+    expect ann.position() == 1 and ann.unused() == unused and a.shows() == "closed"
+  })
+}
+
+// The first patron is in extra time, the second has 20 minutes left, and the third is waiting.
+fn with_three_patrons_at_16_40(scene: fn([Terminal], [Patron])) {
+  with_closure(() => {
+    (a, b) = (install("a", :ordinary), install("b", :ordinary))
+    skip_to(15h)
+    ann = a.seat(:ordinary)
+    run_until(16h + 30m, [a])
+    bo = b.seat(:ordinary)
+    run_until(16h + 39m, [a, b])
+    cy = join(:ordinary)
+    run_until(16h + 40m, [a, b])
+    scene([a, b], [ann, bo, cy])
+  })
+}
+
+test "a service that was down for the whole closure catches up before it calls anyone" {
+  with_three_patrons_at_16_40((machines, patrons) => {
+    kill()
+    skip_to(morning + 5m)
+    start([])
+    expect machines[0].is_calling(patrons[1]) and patrons[1].unused().round_up(1s) == 20m
+    expect machines[1].shows() == "free" and missed_calls() == [0, 0]
+    expect is_closed_out(patrons[0]) and is_closed_out(patrons[2])
+    expect librarian().get("/line").int_at("line.size") == 0
+    expect longest_wait("called_in_last_day").seconds() == 300
+  })
+}
+
+test "no request that gets in before the background job can hide a night's silence" {
+  with_three_patrons_at_16_40((machines, patrons) => {
+    skip_to(morning + 5m)
+    match each("check in", "type the PIN", "pause") {
+      "check in" => expect machines[1].is_calling(patrons[1])
+      "type the PIN" => expect machines[0].type_pin(patrons[0].pin).status() == 409
+      else => pause("a")
+    }
+
+    expect machines[1].is_calling(patrons[1]) and is_closed_out(patrons[0])
+  })
+}
+
+test "whatever fails, machines and a new patron who all arrive at opening find a clean line" {
+  with_closure(() => {
+    (a, b) = (install("a", :ordinary), install("b", :ordinary))
+    (ann, bo) = (a.seat(:ordinary), join(:ordinary))
+    kiosk = anonymous().with_header("idempotency-key", "once")
+    body = `{"needs":"ordinary"}`
+    skip_to(morning)
+    _ = simulate(
+      () => tasks.all(
+        () => tasks.map([a, b], each => each.check_in()),
+        () => kiosk.post("/tickets", body),
+      )
+    )
+    expect kiosk.post("/tickets", body).int_at("number") == 3
+    expect [a, b].map(each => each.check_in().int_at("number")).sorted() == [1, 3]
+    expect ann.unused() == 60m and is_closed_out(bo)
   })
 }
