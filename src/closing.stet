@@ -1,4 +1,5 @@
 // Closing the library, and opening it again.
+import ./fairness
 import ./hours { Closure, Closures }
 import ./state { State }
 import ./visits { Visit }
@@ -11,15 +12,53 @@ pub fn set_closures(edit state: State, closures: Closures, now: Moment) {
 // Does whatever closing has made due, even if the closure is over by now. A background job calls
 // this, but may be late, so an action that depends on it calls it first.
 pub fn catch_up(edit state: State, now: Moment) {
-  due = state.hours.due(now)
-  if due.is_empty() { return }
-  waiting = state.visits.all_by(it => it.line).to_list()
-  at_machines = state.visits.all_by(it => it.machine).to_list()
-  for (id, visit) in waiting + at_machines {
-    if outcome(state, visit, due, now) is some(next) { state.visits.put(id, next) }
+  claim every id: Text { is_settled(old state, id, state.visits.row(id), now) }
+  claim fairness.is_caught_up(state, now)
+
+  // It drops only the closures that are over.
+  claim every closure in state.hours.closures { (old state).hours.closures.has(closure) }
+  claim every closure in (old state).hours.closures {
+    if now < closure.until { state.hours.closures.has(closure) }
   }
 
+  due = state.hours.due(now)
+  if due.is_empty() { return }
+  settle_visits(edit state, due, now)
   state.hours = state.hours.with_closures(state.hours.closures, now)
+}
+
+// Catching up has to leave this in place of the stored visit.
+spec fn is_settled(state: State, id: Str, visit: Visit?, now: Moment) -> Bool {
+  was = state.visits.row(id)
+  if fairness.is_closed_out(state, id, now) { return visit == was?.ended(:closed, now) }
+  if not fairness.has_dead_session(state, id, now) { return visit == was }
+  visit?.stage is some(:waiting(place)) and visit == was?.displaced(place.since)
+}
+
+fn settle_visits(edit state: State, due: [Closure], now: Moment) {
+  proved require due == state.hours.due(now) and not due.is_empty()
+  claim every id: Text { is_settled(old state, id, state.visits.row(id), now) }
+
+  waiting = state.visits.all_by(it => it.line).to_list()
+  current = waiting + state.visits.all_by(it => it.machine).to_list()
+  prove every id: Text {
+    if state.visits.row(id)?.stage is some(:waiting(_)) | some(:seated(_)) {
+      any entry in current { entry.0 == id }
+    }
+  }
+
+  for at, (id, visit) in current {
+    invariant every other: Text {
+      if (any done in 0..at { current[done].0 == other }) {
+        is_settled(old state, other, state.visits.row(other), now)
+      } else {
+        state.visits.row(other) == (old state).visits.row(other)
+      }
+    }
+
+    prove (old state).visits.row(id) == visit
+    if outcome(state, visit, due, now) is some(next) { state.visits.put(id, next) }
+  }
 }
 
 // What these closures do to a visit, if anything.

@@ -4,7 +4,7 @@ import ./kinds { Kind }
 import ./machines { Machine }
 import ./plans
 import ./state { State }
-import ./visits { Visit }
+import ./visits { Session, Visit }
 
 // This patron is the one that this machine should call.
 pub spec fn is_next(state: State, name: Str, id: Str, now: Moment) -> Bool {
@@ -101,6 +101,45 @@ pub spec fn has_dead_call(state: State, id: Str, now: Moment) -> Bool {
     and state.machines.row(call.machine)?.last_contact is some(last)
     and now - last > 2m
 }
+
+// The patron is seated at a machine that has been silent for over two minutes of a closure.
+pub spec fn has_dead_session(state: State, id: Str, now: Moment) -> Bool {
+  state.visits.row(id)?.stage is some(:seated(session))
+    and state.machines.row(session.machine)?.last_contact is some(last)
+    and any closure in state.hours.closures {
+      min(now, closure.until) - max(last, closure.from) > 2m
+    }
+}
+
+// A closure, even one that's over by now, ends this visit with no need of a warning.
+pub spec fn is_closed_out(state: State, id: Str, now: Moment) -> Bool {
+  visit = state.visits.row(id) else return false
+  match visit.stage {
+    :waiting(place) if place.is_displaced => visit.guaranteed == 0s
+      and any closure in state.hours.closures { closure.from <= now }
+    :waiting(_) => any closure in state.hours.closures { closure.from - 15m <= now }
+    :seated(session) => session.used >= visit.guaranteed and has_dead_session(state, id, now)
+    :called(_) | :ended(_) => false
+  }
+}
+
+// The guarantee is used up, and the warning is complete.
+pub spec fn may_end(visit: Visit, session: Session) -> Bool {
+  session.used >= visit.guaranteed and session.warning is :shown_for(time) and time >= 5m
+}
+
+pub spec fn is_caught_up(state: State, now: Moment) -> Bool {
+  every id: Text {
+    not is_closed_out(state, id, now) and not has_dead_session(state, id, now)
+  }
+}
+
+// The library is closed, or will be within this time.
+pub spec fn closes_within(state: State, time: Duration, now: Moment) -> Bool {
+  any closure in state.hours.closures { closure.from - time <= now < closure.until }
+}
+
+pub spec fn is_closed(state: State, now: Moment) -> Bool { closes_within(state, 0s, now) }
 
 spec fn is_in_touch(machine: Machine, now: Moment) -> Bool {
   machine.last_contact is some(last) and 0s <= now - last <= 1m

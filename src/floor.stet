@@ -1,4 +1,6 @@
 // What patrons, machines and librarians can do. Each action is one change to the State.
+part proofs/floor
+
 import error
 import ./closing
 import ./dispatch
@@ -120,6 +122,7 @@ pub fn check_in(edit state: State, name: Str, shows_warning: Bool, now: Moment) 
     if (old state).machines.row(name)?.is_paused == false
         and (old state).visits.row(id)?.stage is some(:seated(was))
         and was.machine == name
+        and not fairness.has_dead_session(old state, id, now)
         and (was.warning is :unwarned or not shows_warning) {
       state.visits.row(id)?.stage is some(:seated(session)) and session.warning is not :shown_for(_)
     }
@@ -138,14 +141,43 @@ pub fn check_in(edit state: State, name: Str, shows_warning: Bool, now: Moment) 
     }
   }
 
-  // It's left with nobody only if there's another free machine for everyone who could use it.
-  claim if state.machines.row(name) is some(machine) and not machine.is_paused {
+  // While the library is open, it's left with nobody only if there's another free machine for
+  // everyone who could use it.
+  claim if state.machines.row(name) is some(machine)
+      and not machine.is_paused
+      and not fairness.is_closed(old state, now) {
     (any id: Text { state.is_at(id, name) }) or fairness.is_spare(state, machine.kind, now)
   }
 
   // These come before the contact is recorded, since the silence may have been this machine's own.
   closing.catch_up(edit state, now)
   take_back_dead_calls(edit state, now)
+  spec swept = state
+  answer_machine(edit state, name, shows_warning, now)
+  proof turns.displacing_keeps_turns(old state, swept, state, now)
+}
+
+fn answer_machine(edit state: State, name: Str, shows_warning: Bool, now: Moment) {
+  proved require every id: Text {
+    not fairness.has_dead_call(state, id, now) and not fairness.has_dead_session(state, id, now)
+  }
+
+  claim succeeds == (old state).machines.has(name)
+  claim every id: Text { is_answered(old state, state, id, name, shows_warning, now) }
+  claim state.machines.differs_only_at((old state).machines, name)
+  claim match ((old state).machines.row(name), state.machines.row(name)) {
+    (some(was), some(machine)) => machine
+      == Machine { ..was, last_contact: now, missed_calls: machine.missed_calls }
+    (was, machine) => machine == was
+  }
+
+  claim turns.are_kept(old state, state, now)
+  claim if state.machines.row(name) is some(machine)
+      and not machine.is_paused
+      and not fairness.is_closed(old state, now) {
+    (any id: Text { state.is_at(id, name) }) or fairness.is_spare(state, machine.kind, now)
+  }
+
   machine = record_contact(edit state, name, now)
   if machine.is_paused { return }
   if state.occupant(name) is some((id, visit)) {
@@ -221,12 +253,15 @@ fn review_session(
 ) {
   proved require state.machines.row(session.machine)?.kind == kind
   proved require state.visits.row(id) == visit and visit.stage == :seated(session)
+  proved require not fairness.has_dead_session(state, id, now)
   claim turns.are_kept(old state, state, now)
 
-  // A warning stands only while someone needs the machine, and counts only while it's shown.
+  // A warning stands only while someone needs the machine or the library is closing, and counts
+  // only while it's shown.
   claim if state.visits.row(id)?.stage is some(:seated(kept)) and kept.warning is not :unwarned {
     (shows_warning or kept.warning is :requested)
-      and any next: Text { fairness.is_next(old state, session.machine, next, now) }
+      and ((fairness.closes_within(state, 5m, now) and visit.guaranteed - session.used <= 5m)
+        or any next: Text { fairness.is_next(old state, session.machine, next, now) })
   }
 
   is_closed = state.hours.is_closed(now)
@@ -249,7 +284,9 @@ fn review_session(
 // The patron who was called sits down, and only now do their minutes begin.
 pub fn start_session(edit state: State, name: Str, pin: Str, now: Moment) {
   claim every id: Text {
-    if (old state).machines.has(name) and (old state).is_at(id, name) {
+    if (old state).machines.has(name)
+        and (old state).is_at(id, name)
+        and not fairness.has_dead_session(old state, id, now) {
       succeeds == ((old state).visits.row(id)?.pin == pin)
         and (fails or state.visits.row(id)?.stage is some(:seated(_)))
     }

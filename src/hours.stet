@@ -6,15 +6,14 @@ import ./visits { Span }
 const last_call = 15m
 
 // It's closed from `from` up to, but not including, `until`.
-pub data Closure { from: Moment, until: Moment }
+pub data Closure { from: Moment, until: Moment } where from < until, "must end after it starts"
 pub Closure is Json
 
 pub type Closures = List<Closure>
-  where is_schedule(it), "must be at most 400, each ending after it starts and before the next does"
+  where is_schedule(it), "must be at most 400, each starting after the one before has ended"
 
 fn is_schedule(closures: [Closure]) -> Bool {
   closures.size <= 400
-    and closures.all(closure => closure.from < closure.until)
     and every at in 1..closures.size { closures[at - 1].until < closures[at].from }
 }
 
@@ -35,12 +34,16 @@ fn Hours.closes_within(self, notice: Duration, now: Moment) -> Bool {
 
 // As much of this time as there is before closing.
 pub fn Hours.cut_at_closing(self, time: Span, now: Moment) -> Span {
-  var left = time
-  for closure in @closures {
-    if now < closure.until { left = min(left, max(closure.from - now, 0s)) }
+  claim result <= time and every closure in @closures {
+    if now < closure.until { result <= max(closure.from - now, 0s) }
   }
 
-  left
+  claim result == time or any closure in @closures {
+    now < closure.until and result == max(closure.from - now, 0s)
+  }
+
+  next = not_over(@closures, now).map(closure => closure.from).min() else return time
+  min(time, max(next - now, 0s))
 }
 
 // The closures whose last call has come, including any that are over.

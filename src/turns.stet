@@ -2,7 +2,7 @@
 // without the matching's plans, so it doesn't share a mistake in those. Only proofs use it.
 part proofs/turns
 
-import ./fairness { is_ahead, is_free, has_dead_call, has_stalled, is_warnable }
+import ./fairness { is_ahead, is_free, has_dead_call, has_dead_session, has_stalled, is_warnable }
 import ./kinds { Kind }
 import ./plans
 import ./state { State }
@@ -14,16 +14,17 @@ pub spec fn are_kept(before: State, after: State, now: Moment) -> Bool {
     every name: Text {
       if in_line(before, after, id, now) is some(patron) and after.is_at(id, name) {
         after.machines.row(name) is some(machine)
-          and wrongs_nobody(after, machine.kind, id, patron, has_session(before, name), now)
+          and wrongs_nobody(after, machine.kind, id, patron, has_session(before, name, now), now)
       }
     }
   }
 }
 
-// A patron whose dead call is replaced by a live one passes through the front of the line.
+// A patron whose dead call or session is replaced by a live call passes through the front of the
+// line.
 spec fn in_line(before: State, after: State, id: Str, now: Moment) -> Visit? {
   visit = try before.visits.row(id)
-  is_called_again = has_dead_call(before, id, now)
+  is_called_again = (has_dead_call(before, id, now) or has_dead_session(before, id, now))
     and after.visits.row(id)?.stage is some(:called(_))
     and not has_dead_call(after, id, now)
   if not is_called_again { return waiting(before, id) }
@@ -110,8 +111,10 @@ spec fn waiting(state: State, id: Str) -> Visit? {
   if visit.stage is :waiting(_) { visit } else { none }
 }
 
-spec fn has_session(state: State, name: Str) -> Bool {
+spec fn has_session(state: State, name: Str, now: Moment) -> Bool {
   any id: Text {
-    state.visits.row(id)?.stage is some(:seated(session)) and session.machine == name
+    state.visits.row(id)?.stage is some(:seated(session))
+      and session.machine == name
+      and not has_dead_session(state, id, now)
   }
 }

@@ -109,13 +109,16 @@ test "only a librarian sets closures, and a bad list changes nothing" {
   with_closure(() => {
     expect send_as(anonymous(), []) == 401 and send_as(install("a", :ordinary).client, []) == 403
     bad_lists: List<List<Closure>> = [
-      [closure(17h, 17h)],
-      [closure(2h, 1h)],
       [closure(17h, 18h), closure(18h, 19h)],
       [closure(20h, 21h), closure(17h, 18h)],
       nights(401),
     ]
     for closures in bad_lists { expect send_as(librarian(), closures) == 400 }
+    for (from, until) in [(17h, 17h), (2h, 1h)] {
+      backwards = json.object().put("from", at(from)).put("until", at(until)).finish()
+      expect librarian().put("/closures", `{"closures":[` + backwards + "]}").status() == 400
+    }
+
     expect librarian().put("/closures", `{}`).status() == 400
     expect listed() == [night()]
   })

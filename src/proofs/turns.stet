@@ -87,7 +87,7 @@ pub proof fn call_keeps_turns(
   require before.machines.row(name) is some(machine)
     and waiting(before, id) is some(patron)
     and wrongs_nobody(before, machine.kind, id, patron, is_handover, now)
-  require is_handover == has_session(before, name) and after.is_at(id, name)
+  require is_handover == has_session(before, name, now) and after.is_at(id, name)
   require identical(after.machines, before.machines)
   require every other: Text {
     other == id
@@ -112,6 +112,27 @@ pub proof fn call_keeps_turns(
   if before.machines.row(name) is some(machine) and waiting(before, id) is some(patron) {
     prove wrongs_nobody(after, machine.kind, id, patron, is_handover, now)
   }
+}
+
+// Sending the patrons of dead calls and sessions to the front first doesn't change how a call is
+// judged.
+pub proof fn displacing_keeps_turns(before: State, swept: State, after: State, now: Moment) {
+  require are_kept(swept, after, now)
+  require every id: Text {
+    if in_line(before, after, id, now) is some(patron)
+        and after.visits.row(id)?.stage is some(:called(_)) | some(:seated(_)) {
+      waiting(swept, id) is some(visit)
+        and visit.needs == patron.needs
+        and visit.number == patron.number
+        and visit.is_displaced() == patron.is_displaced()
+    }
+  }
+
+  require every name: Text {
+    has_session(before, name, now) == has_session(swept, name, now)
+  }
+
+  claim are_kept(before, after, now)
 }
 
 proof fn free_kinds_match_the_machines(state: State, now: Moment) {
