@@ -128,6 +128,19 @@ pub spec fn may_end(visit: Visit, session: Session) -> Bool {
   session.used >= visit.guaranteed and session.warning is :shown_for(time) and time >= 5m
 }
 
+// If closing could warn this machine's session then it has, and closing can't yet end it.
+pub spec fn is_winding_down(state: State, name: Str, now: Moment) -> Bool {
+  every id: Text {
+    if state.visits.row(id) is some(visit)
+        and visit.stage is :seated(session)
+        and session.machine == name {
+      needs_warning = closes_within(state, 5m, now) and visit.guaranteed - session.used <= 5m
+      not (needs_warning and session.warning is :unwarned)
+        and not (is_closed(state, now) and may_end(visit, session))
+    }
+  }
+}
+
 pub spec fn is_caught_up(state: State, now: Moment) -> Bool {
   every id: Text {
     not is_closed_out(state, id, now) and not has_dead_session(state, id, now)

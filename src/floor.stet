@@ -64,6 +64,10 @@ pub fn join(edit state: State, id: Str, needs: Kind, pin: Str, now: Moment) {
     state.visits.row(id) is some(visit) and visit.needs == needs and visit.pin == pin
   }
 
+  claim if succeeds {
+    not fairness.closes_within(old state, 15m, now) and fairness.is_caught_up(state, now)
+  }
+
   closing.catch_up(edit state, now)
   if state.hours.is_past_last_call(now) {
     fail error.conflict("The library is closed, or about to close.", code: "closed")
@@ -104,7 +108,8 @@ pub fn forget(edit state: State, id: Str) {
 }
 
 // A machine asks what to do next. The service calls, warns and ends only here, and only at the
-// machine that's asking, so nothing happens to a patron while their machine can't tell them.
+// machine that's asking, so nothing happens to a patron while their machine can't tell them. The
+// exception is what `closing.catch_up` does.
 pub fn check_in(edit state: State, name: Str, shows_warning: Bool, now: Moment) {
   claim succeeds == (old state).machines.has(name)
   claim turns.are_kept(old state, state, now)
@@ -149,6 +154,24 @@ pub fn check_in(edit state: State, name: Str, shows_warning: Bool, now: Moment) 
     (any id: Text { state.is_at(id, name) }) or fairness.is_spare(state, machine.kind, now)
   }
 
+  // Whatever a closure has made due is done, even if the service missed all of it.
+  claim every id: Text {
+    stage = state.visits.row(id)?.stage
+    if succeeds and fairness.is_closed_out(old state, id, now) {
+      stage is some(:ended(ending)) and ending.reason is :closed
+    } else if succeeds and fairness.has_dead_session(old state, id, now) {
+      (stage is some(:waiting(place)) and place.is_displaced)
+        or stage == :called(Call { machine: name, held_for: 0s })
+    } else {
+      true
+    }
+  }
+
+  // Its own session is warned for closing as soon as it can be, and ended as soon as it can be.
+  claim if state.machines.row(name)?.is_paused == false {
+    fairness.is_winding_down(state, name, now)
+  }
+
   // These come before the contact is recorded, since the silence may have been this machine's own.
   closing.catch_up(edit state, now)
   take_back_dead_calls(edit state, now)
@@ -176,6 +199,10 @@ fn answer_machine(edit state: State, name: Str, shows_warning: Bool, now: Moment
       and not machine.is_paused
       and not fairness.is_closed(old state, now) {
     (any id: Text { state.is_at(id, name) }) or fairness.is_spare(state, machine.kind, now)
+  }
+
+  claim if state.machines.row(name)?.is_paused == false {
+    fairness.is_winding_down(state, name, now)
   }
 
   machine = record_contact(edit state, name, now)
