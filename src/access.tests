@@ -18,7 +18,9 @@ fn own_ticket(patron: TestClient) -> Reply {
 
 fn look_around(pc: Terminal, bo: Patron, shown: Str) {
   expect pc.shows() == shown and bo.status() == "waiting"
-  for path in ["/line", "/machines", "/waits"] { expect librarian().get(path).status() == 200 }
+  for path in ["/closures", "/line", "/machines", "/waits"] {
+    expect librarian().get(path).status() == 200
+  }
 }
 
 test "nobody else can tell what a ticket's id or PIN is, at any stage of its visit" {

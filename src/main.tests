@@ -1,9 +1,12 @@
+import json
 import server/access_test { Customer }
 import server/request_search
 import server/scenarios
 import ./api/scenes { install, join, librarian, run_for, with_server }
+import ./hours { Closure }
 
-// Takes one patron through a whole session, and leaves another under a warning.
+// Takes one patron through a whole session, and leaves another under a warning, with a last call
+// soon to come.
 fn set_up_library(name: Str) -> Customer {
   quick = install("pc-{name.lower_ascii()}", :short_stay)
   _ = quick.log_out(quick.seat(:short_stay))
@@ -13,6 +16,9 @@ fn set_up_library(name: Str) -> Customer {
   _ = quick.check_in()
   _ = waiting.leave()
   _ = librarian().delete("/line/{join(:short_stay).number}")
+  from = Moment.from_ms(scenarios.checkpoint().at) + 30m
+  closures: List<Closure> = [Closure { from, until: from + 1h }]
+  _ = librarian().put("/closures", json.object().put("closures", closures).finish())
   Customer { people: [librarian(), quick.client] }
 }
 

@@ -502,3 +502,12 @@ test "whatever fails, machines and a new patron who all arrive at opening find a
     expect ann.unused() == 60m and is_closed_out(bo)
   })
 }
+
+test "a closure may reach as far as a date can" {
+  with_server(() => {
+    a = install("a", :ordinary)
+    body = `{"closures":[{"from":"0000-01-01T00:00:00.000Z","until":"9999-12-31T23:59:59.999Z"}]}`
+    expect librarian().put("/closures", body).status() == 204
+    expect anonymous().get("/closures").body == body and a.shows() == "closed" and is_join_refused()
+  })
+}
