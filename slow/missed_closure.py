@@ -1,0 +1,28 @@
+#!/usr/bin/env python3
+"""Keeps a full library's server down through a whole closure, so that every session fails at once.
+
+Run it in an empty folder, with the built server's path in PROGRAM and a free port in PORT.
+"""
+import sys
+import time
+from pathlib import Path
+
+sys.path.insert(0, str(Path(__file__).resolve().parent.parent / "test"))
+from full_closing import close_daily, fill, line
+from full_library import MACHINES, check_in, server, together
+
+
+def main():
+    with server():
+        machines = fill()
+        close_daily(starts_in=0, lasts=125)
+
+    time.sleep(126)
+    with server():
+        [first] = together("first check-in", check_in, machines[:1])
+        assert first["show"] == "calling", first
+        assert [ticket["is_displaced"] for ticket in line()] == [True] * (MACHINES - 1)
+
+
+if __name__ == "__main__":
+    main()
