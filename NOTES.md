@@ -1,7 +1,10 @@
 # Notes
 
 ## Open questions
-None.
+- Should a closure end a used-up ticket that was only *called* during it? Say that a patron with no
+  guaranteed minutes left is called at 16:58, and no computer checks in from 17:00 until the morning. Their
+  call is only taken back after reopening, so by rule 12 they go to the front, and may hold a computer for
+  one call. Had any computer checked in overnight, they would have ended as `closed`.
 
 ## Rules that must always hold
 1. Nobody loses their guaranteed minutes. Closing never takes away any that a patron was guaranteed on
@@ -88,13 +91,15 @@ None.
   other keeps their place, even one who hasn't sat down yet and so is shown 0 guaranteed seconds.
 - Once the library reopens, a wait that began earlier counts from the reopening, as does its `since` in
   `GET /line`. Cancelling a closure that has begun reopens the library at that moment.
+- Data saved before there were closures doesn't say who has sat down. A ticket there that's waiting or
+  called counts as having done so if any of its minutes are used.
 - Closures that are already over are ignored, but still have to be in order, and count toward the 400.
 - A closure that's sent after its start counts from its `from`, so a session whose computer has been
   silent for over 2 minutes since then fails at once. Whatever was due under the old list still happens.
 - The server's clock is trusted, so it should be adjusted gradually. A step forward of under a minute
   comes off patrons' minutes and warnings, and one of over 2 minutes takes back every call. After a small
   step back, librarians see computers as out of touch for that long. Any step back delays the taking back
-  of a dead computer's call by as much.
+  of a dead computer's call by as much. A step past the end of a closure drops it from the list for good.
 - An ended ticket can be looked up for an hour.
 - There may be 1,000 computers and 2,000 waiting patrons, though one whose computer fails always gets
   back in. An address may join or leave 120 times a minute.

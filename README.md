@@ -45,6 +45,7 @@ shown that ticket.
 | Patron | `POST /tickets` `{needs}` | Joins. The ticket has a secret `id`, a `number` and a `pin` |
 | | `GET /tickets/:id` | Shows their position, their machine, or why their visit ended |
 | | `DELETE /tickets/:id` | Gives up their place or their session |
+| | `GET /closures` | Lists the closures that aren't over |
 | Machine | `POST /machine/check-in` `{shows_warning}` | Asks what to show, and claims the next patron if it can |
 | | `POST /machine/start` `{pin}` | Starts the session of the patron that it's calling |
 | | `POST /machine/finish` `{number}` | Logs that patron out |
@@ -56,17 +57,45 @@ shown that ticket.
 | | `GET /line` | Lists the waiting tickets from the front |
 | | `DELETE /line/:number` | Removes a waiting ticket |
 | | `GET /waits` | For each kind: working machines, and the count, average and longest of the current waits and the last day's |
+| | `PUT /closures` `{closures}` | Replaces the list of times when the library is closed |
 
 A machine should check in about every 10 seconds, and at once when it puts up a warning. Each reply's
-`show` is `free`, `paused`, `calling`, `session` or `warning`. The machine logs its patron out when
-that is no longer `session` or `warning`, and never by a countdown of its own. Its requests are safe to
-send again, and any `idempotency-key` on them is ignored. If it goes over two minutes without checking
-in while it's calling someone, the call is taken back and they go to the front of the line.
+`show` is `free`, `closed`, `paused`, `calling`, `session` or `warning`, and a warning's `reason` is
+`line` or `closing`. The machine logs its patron out when `show` is no longer `session` or `warning`, and
+never by a countdown of its own. Its requests are safe to send again, and any `idempotency-key` on them
+is ignored. If it goes over two minutes without checking in while it's calling someone, the call is taken
+back and they go to the front of the line.
 
 The service can't tell a broken keyboard from a patron who has gone home, so a missed call always costs
 the ticket. A machine that checks in but takes no PIN ends a ticket every 5 minutes until it's paused.
 Librarians can spot one by its `missed_calls`, the number of tickets in a row that ended there as
 `missed_call`. That goes back to 0 when a session starts there, or when it's resumed, paused or not.
+
+## Closing
+
+Send every closure that's to come, and any that's under way, since each list replaces the last. It takes
+up to 400, in order and with a gap between each and the next:
+
+    {"closures": [{"from": "2027-01-08T17:00:00.000Z", "until": "2027-01-09T09:00:00.000Z"}]}
+
+| When | What happens |
+|-|-|
+| In the last hour | A first session is guaranteed no more than the time until closing |
+| 15 minutes before | Joining gets 409 `closed`. Waiting tickets end as `closed`, unless their machine failed |
+| 5 minutes before | Every session with at most 5 guaranteed minutes left is warned |
+| While closed | Nobody is called. A session ends as `closed` once its guarantee and its warning are over |
+| At reopening | Those who kept their place are called first, and have the usual 5 minutes to sit down |
+
+**A session can run past closing** if:
+- its patron sat down before the closure was sent or moved earlier. They keep their minutes.
+- it makes up for a failed machine. It has all of the unused minutes.
+- it began in the last 5 minutes, or after closing on an earlier call. It still gets a whole warning.
+- its machine hid the warning, or was out of touch for over a minute. That time isn't counted.
+
+**To send that patron home, pause their machine.** That saves their remaining minutes, and a place at
+the front, for reopening. Resume the machine afterwards. Switching it off saves them too, after two
+minutes of the closure, and needs no resume. A patron with no guaranteed minutes left ends as `closed`
+instead, and one who logs out gives up the rest.
 
 ## What's proved
 
@@ -75,9 +104,16 @@ library and the server's clock, and say nothing of how a reply is sent or of wha
 
 Of every route and background job, and also checked at every change (src/promises.stet):
 - A patron loses their seat only when their guaranteed minutes are used up and five minutes of warning
-  have been counted, unless they leave or log out, or their machine is paused or removed.
-- Their machine then goes at once to a patron who was waiting, or whose call has just been taken back,
-  and whose needs it already met.
+  have been counted, unless they leave or log out, or their machine is paused, removed or silent for
+  over two minutes of a closure.
+- Either the library is then closed, or their machine goes at once to a patron who was waiting, or whose
+  call or session has just failed, and whose needs it already met.
+- A first session is guaranteed the usual time or the time until closing, whichever is less, and nothing
+  if it starts while closed. A later one has exactly the unused minutes, whatever the closures are.
+- A closure ends a ticket without a warning only if it's waiting after last call and isn't displaced, or
+  if the closure has begun, it's owed no minutes, and it's displaced or its machine has been silent as
+  above. Any other patron whom that silence moves keeps exactly their minutes, at the front or on a new call.
+- Nobody joins or is called while the library is closed.
 - A session counts as stalled only once a warning has fallen over two minutes behind.
 - A call is missed only after five minutes. It's taken back only from a machine that's paused, removed
   or silent for over two minutes. Its patron keeps exactly their minutes, and either waits again at the
@@ -86,7 +122,8 @@ Of every route and background job, and also checked at every change (src/promise
   not by a gap of over a minute.
 - The patron of a machine that's paused or removed waits again with exactly their unused minutes,
   ahead of everyone whose machine hasn't failed. They keep that place for as long as they wait, and
-  it's given only to them and to those whose calls are taken back.
+  it's given only to them and to those whose calls or sessions went silent. The exception is a silent
+  session with no minutes left, which the closure may end first.
 - Nobody is called to a machine that's paused or lacks what they need.
 - A ticket starts in the line, with a higher number than any before it. Its needs, number and PIN never
   change, it's never reopened, and a machine's kind never changes.
@@ -104,13 +141,20 @@ check-in, which makes all of today's calls (src/floor.stet, in the terms of src/
 src/plans.stet). They go by the whole stored line, and by exactly the machines that are free or can be
 warned:
 - A free machine takes a patron only if every plainer one that they could use is needed too.
-- It passes over a patron who could use it, or stays free, only if there's another free machine for them.
-- A session is warned or ended only if the free machines leave out someone who could use its machine,
-  and every plainer machine that suits them and can be warned is needed too, or has stalled.
+- It passes over a patron who could use it, or stays free while the library is open, only if there's
+  another free machine for them.
+- Apart from closing, a session is warned or ended only if the free machines leave out someone who could
+  use its machine, and every plainer machine that suits them and can be warned is needed too, or has
+  stalled.
 - A session is warned only in its last five guaranteed minutes or later. A check-in that doesn't
-  report a warning that it was asked for ends no session, and leaves none of the warning counted.
+  report a warning that it was asked for ends no session, and leaves none of the warning counted,
+  unless the session had already failed by its silence in a closure.
 - A check-in leaves nobody called to a machine that has been silent for over two minutes. Each such
   patron starts a new wait at the front, or is called afresh by the machine that's asking.
+- From five minutes before closing until reopening, a check-in leaves its machine's session warned if it
+  has at most five guaranteed minutes left. While closed, it ends one whose guarantee and warning are over.
+- A check-in, like a join that's accepted, first ends every ticket and fails every session that the stored
+  closures have made due, even those closures that are over. No join is accepted from last call.
 - A check-in never records that a patron left or logged out.
 
 Of the actions in src/floor.stet, once a route has let the caller in: a known machine is never refused a
@@ -120,20 +164,23 @@ warning if they have one, and otherwise their session, unless it's paused (src/a
 
 **Only checked at run time:**
 - At every change, no machine has two patrons.
-- At every change, only a librarian adds, pauses, resumes or removes a machine, or removes a ticket.
-  Only a machine itself checks in, logs its patron out or times them out. A visit ends as `left` only
-  in a change that has no signed-in caller.
+- At every change, only a librarian adds, pauses, resumes or removes a machine, removes a ticket, or adds
+  or cancels a closure. Only a machine itself checks in, logs its patron out or times them out. A visit
+  ends as `left` only in a change that has no signed-in caller.
+- A list of closures that's sent has at most 400, in order.
 - Whenever the line is read, nobody is in it twice.
 
-**Only tested:** that a session is warned and ended when it should be, and whose ends first; that a warning
-stays where it is; that the line keeps moving, even past faulty machines; that the free machines, and then
-those that can be warned, are each shared among as many patrons as they could be, and those nearest the
-front; that joining, leaving, logging out and
-removing a machine or a ticket are accepted; signing in, and who may read each route; that only its patron
-can give up a ticket; that today's replies to others don't depend on a ticket's id or PIN
-(src/access.tests, where a new route has to be added); the count of missed calls, and that no call depends on it;
-the replies and the report of waits; and recovery
-from crashes and disk faults.
+**Only tested:** that a session is warned and ended when it should be, and whose ends first; that a
+warning stays where it is; that the line keeps moving, even past faulty machines; that the free machines,
+and then those that can be warned, are each shared among as many patrons as they could be, and those
+nearest the front; that joining, leaving, logging out and removing a machine or a ticket are accepted;
+signing in, and who may read each route; that only its patron can give up a ticket; that today's replies
+to others don't depend on a ticket's id or PIN (src/access.tests, where a new route has to be added); the
+count of missed calls, and that no call depends on it; that what closing makes due is done within 15
+seconds with no requests; that a list of closures is stored as sent; the `closed` screen and a warning's
+`reason`; the replies and the report of waits, which count from a reopening; and recovery from crashes
+and disk faults.
 
-test/full_library.py runs the built service at its limits. slow/dead_calls.py takes back a call from each
-of 1,000 machines at once, and needs over two minutes, so it's run by hand.
+test/full_library.py and test/full_closing.py run the built service at its limits. slow/dead_calls.py takes
+back a call from each of 1,000 machines at once, and slow/missed_closure.py fails a session on each. Those
+two need over two minutes, so they're run by hand.
