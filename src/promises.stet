@@ -177,7 +177,7 @@ pub fn keeps_records(before: State, after: State) -> Bool {
 
 // The other promises let off a patron who leaves and a machine that's paused, and trust a contact.
 // So each of those has to come from the right kind of caller.
-pub fn respects_roles(before: State, after: State, actor: Actor) -> Bool {
+pub fn respects_roles(before: State, after: State, actor: Actor, now: Moment) -> Bool {
   are_machines_allowed = after.machines.all_changes(before.machines, (name, was, machine) => {
     is_managed = machine?.is_paused != was?.is_paused or machine?.key_hash != was?.key_hash
     is_heard_from = machine is not none and machine?.last_contact != was?.last_contact
@@ -189,8 +189,10 @@ pub fn respects_roles(before: State, after: State, actor: Actor) -> Bool {
     match ending.reason {
       :left => actor is :anonymous
       :removed => actor is :librarian
-      :finished | :missed_call | :time_up => actor is :machine(name) and machine_of(was) == name
-      :closed => true  // The closure decides this, whoever's request finds that it's due.
+      // The closure decides this, whoever's request finds that it's due.
+      :closed if was is some(earlier) and is_closed_out(before, earlier, now) => true
+      :finished | :missed_call | :time_up | :closed =>
+        actor is :machine(name) and machine_of(was) == name
     }
   })
 }

@@ -263,19 +263,20 @@ test "each way of ending a visit is open to one caller" {
     (:finished, :machine("pc")),
     (:missed_call, :machine("pc")),
     (:time_up, :machine("pc")),
+    (:closed, :machine("pc")),
   )
   actor = any_actor()
   (before, after) = (library(now, [patron(seated(0s))]), library(now, [patron(ended(reason))]))
-  expect respects_roles(before, after, actor) == (actor == allowed)
+  expect respects_roles(before, after, actor, now) == (actor == allowed)
 }
 
 test "only a librarian adds, pauses, resumes or removes a machine, and only the machine checks in" {
   actor = any_actor()
   (open, other) = (library(none, []), each(State {}, library(none, [], is_paused: true)))
-  expect respects_roles(open, other, actor) == (actor is :librarian)
-  expect respects_roles(other, open, actor) == (actor is :librarian)
-  expect respects_roles(open, library(now, []), actor) == (actor == :machine("pc"))
-  expect not respects_roles(State {}, library(now, []), actor)
+  expect respects_roles(open, other, actor, now) == (actor is :librarian)
+  expect respects_roles(other, open, actor, now) == (actor is :librarian)
+  expect respects_roles(open, library(now, []), actor, now) == (actor == :machine("pc"))
+  expect not respects_roles(State {}, library(now, []), actor, now)
 }
 
 // Adds a closure, whose times are given from now.

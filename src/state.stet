@@ -159,7 +159,7 @@ pub State is saved_state.Stored {
     // A proof doesn't know who a route's caller is, so these two are only tested at each change.
     tx.guard_rule(
       "only the right caller ends a visit, or speaks for a machine",
-      promises.respects_roles(before, after, access.actor(tx)),
+      promises.respects_roles(before, after, access.actor(tx), tx.now),
     )
     tx.guard_rule(
       "only a librarian sets or cancels a closure",
