@@ -1,10 +1,9 @@
 # Notes
 
 ## Open questions
-- Should a closure end a used-up ticket that was only *called* during it? Say that a patron with no
-  guaranteed minutes left is called at 16:58, and no computer checks in from 17:00 until the morning. Their
-  call is only taken back after reopening, so by rule 12 they go to the front, and may hold a computer for
-  one call. Had any computer checked in overnight, they would have ended as `closed`.
+- Should a ticket that's moved up pass a patron whose computer failed? It's to go "as far up the line as it
+  can go", but rule 4 keeps the front for those patrons, so today it stops just behind them. That's so even
+  if one of them has been moved up too, and has a higher number.
 
 ## Rules that must always hold
 1. Nobody loses their guaranteed minutes. Closing never takes away any that a patron was guaranteed on
@@ -21,8 +20,8 @@
    could use it only when there's another for them.
 8. A patron who is called has the full time to sit down.
 9. A ticket's needs, number and PIN never change, nor does a computer's kind. An ended ticket stays ended.
-10. Only a librarian manages computers, sets closures or removes a ticket, and a computer speaks only
-    for itself.
+10. Only a librarian manages computers, sets closures, or removes or moves up a ticket, and a computer
+    speaks only for itself.
 11. A ticket's id and PIN are shown only to whoever took it, or already has its id or the
     idempotency key that it was taken with.
 12. A call is taken back only from a computer that was paused, was removed or has been silent for over
@@ -30,13 +29,18 @@
 13. Nobody who has sat down loses any minutes because their computer is silent. They lose their seat
     only if it's silent for over two minutes of a closure.
 14. Nobody joins or is called while the library is closed.
+15. Moving a ticket up changes nobody's minutes, and leaves the other tickets in the same order among
+    themselves.
 
 ## Other rules
 - A short stay is guaranteed 15 minutes, and any other 60. A warning lasts 5 minutes, and a patron who
   is called has 5 minutes to sit down.
-- The line has patrons whose computer failed first, then those who need equipment, then the rest.
-  Each group is in order of ticket number. So while only equipped computers work, a stream of patrons
-  who need them keeps the rest waiting.
+- The line has patrons whose computer failed first, then those who were moved up, then those who need
+  equipment, then the rest. Each group is in order of ticket number. So while only equipped computers
+  work, a stream of patrons who need them keeps the rest waiting.
+- A patron whose computer failed can be moved up too, and passes the others at the front who haven't been.
+- A ticket is moved up only until it's called. If that call or its session fails, the patron goes to the
+  front like any other, and isn't moved up.
 - The last scanner or accessible computer isn't kept empty. It goes to a patron who doesn't need it when
   nobody ahead does and nothing plainer is free, even if a plainer one is in extra time. Someone who
   needs it and comes later waits out that patron's guaranteed minutes.
@@ -89,6 +93,8 @@
 - A call made before closing runs its course, and is a missed call as usual if the patron doesn't come.
 - While the library is closed, a displaced patron who has used up their guarantee ends as `closed`. Any
   other keeps their place, even one who hasn't sat down yet and so is shown 0 guaranteed seconds.
+- If a call made before closing is only taken back after reopening, its patron goes to the front, even
+  with no guaranteed minutes left.
 - Once the library reopens, a wait that began earlier counts from the reopening, as does its `since` in
   `GET /line`. Cancelling a closure that has begun reopens the library at that moment.
 - Data saved before there were closures doesn't say who has sat down. A ticket there that's waiting or
