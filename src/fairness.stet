@@ -57,8 +57,15 @@ pub spec fn is_ahead(patron: Visit, other: Visit) -> Bool {
 }
 
 spec fn rank(patron: Visit) -> Int {
-  if patron.stage is :waiting(place) and place.is_displaced { return 0 }
-  if patron.needs is :scanner | :accessible | :accessible_scanner { 1 } else { 2 }
+  if patron.stage is :waiting(place) {
+    if place.is_displaced {
+      return if place.is_moved_up { 0 } else { 1 }
+    }
+
+    if place.is_moved_up { return 2 }
+  }
+
+  if patron.needs is :scanner | :accessible | :accessible_scanner { 3 } else { 4 }
 }
 
 pub spec fn is_free(state: State, name: Str, now: Moment) -> Bool {

@@ -97,9 +97,18 @@ pub fn leave(edit state: State, id: Str, now: Moment) {
 }
 
 pub fn remove_from_line(edit state: State, number: Int, now: Moment) {
-  line = state.line()
-  (id, visit) = line.first_where(((_, each)) => each.number == number) else fail error.not_found()
+  (id, visit) = find_waiting(state, number)
   state.visits.put(id, visit.ended(:removed, now))
+}
+
+pub fn move_up(edit state: State, number: Int) {
+  (id, visit) = find_waiting(state, number)
+  state.visits.put(id, visit.moved_up())
+}
+
+fn find_waiting(state: State, number: Int) -> (Text, Visit) {
+  line = state.line()
+  line.first_where(((_, each)) => each.number == number) else fail error.not_found()
 }
 
 pub fn forget(edit state: State, id: Str) {

@@ -2,7 +2,7 @@
 // own times and sums, so that a slip in the actions or their helpers isn't repeated here.
 import ./access { Actor }
 import ./state { State }
-import ./visits { Session, Visit }
+import ./visits { Place, Session, Visit }
 
 pub fn keeps_minutes(before: State, after: State, now: Moment) -> Bool {
   after.visits.all_changes(before.visits, (_, old_visit, new_visit) => {
@@ -111,14 +111,16 @@ pub fn makes_up_for_faults(before: State, after: State, now: Moment) -> Bool {
   })
 }
 
-// A patron keeps their place for as long as they wait, and only a fault puts one at the front.
-// Nothing else takes a call back either, since that would cost a displaced patron their place.
+// A patron keeps their place for as long as they wait, except that they may be moved up, and only a
+// fault puts one at the front. Nothing else takes a call back either, since that would cost a
+// displaced patron their place.
 pub fn keeps_places(before: State, after: State, now: Moment) -> Bool {
   after.visits.all_changes(before.visits, (_, was, visit) => {
     some(:waiting(place)) = visit?.stage else return true
     match was?.stage {
       none => not place.is_displaced
-      some(:waiting(earlier)) => place == earlier
+      some(:waiting(earlier)) =>
+        place == earlier or place == (Place { ..earlier, is_moved_up: true })
       some(:called(call)) => place.is_displaced
         and (not is_in_service(after, call.machine) or has_dead_call(before, was, now))
       some(:seated(session)) => place.is_displaced

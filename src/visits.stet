@@ -33,8 +33,9 @@ pub data Visit {
 
 pub type Stage = waiting(Place) | called(Call) | seated(Session) | ended(Ending)
 
-// A patron is displaced if they're waiting again because their machine failed.
-pub data Place { since: Moment, is_displaced: Bool = false }
+// A patron is displaced if they're waiting again because their machine failed. A librarian may move
+// them up, which lasts only for this wait.
+pub data Place { since: Moment, is_displaced: Bool = false, is_moved_up: Bool = false }
 
 pub data Call { machine: Text, held_for: Span = 0s }
 
@@ -130,17 +131,27 @@ pub fn Visit.displaced(self, now: Moment) -> Visit {
   }
 }
 
+pub fn Visit.moved_up(self) -> Visit {
+  Visit { ..self, stage: :waiting(Place { ..@place(), is_moved_up: true }) }
+}
+
 pub fn Visit.place(self) -> Place {
   :waiting(place) = @stage else panic("only a waiting patron has a place in the line")
   place
 }
 
 pub fn Visit.is_displaced(self) -> Bool { @stage is :waiting(place) and place.is_displaced }
+pub fn Visit.is_moved_up(self) -> Bool { @stage is :waiting(place) and place.is_moved_up }
 
-// Displaced patrons come first. Next are those who need equipment, since fewer machines will do for
-// them. That costs the others nothing on the machines that have none.
-fn priority(place: Place, needs: Kind) -> Int {
-  if place.is_displaced { 0 } else if needs is :short_stay | :ordinary { 2 } else { 1 }
+// Displaced patrons come first, whoever else is moved up. Those who need equipment come before the
+// rest, since fewer machines will do for them. That costs the rest nothing on the machines that
+// have none.
+table priority(is_displaced: Bool, is_moved_up: Bool, needs: Kind) -> Int {
+  true  | true  | _                        => 0
+  true  | false | _                        => 1
+  false | true  | _                        => 2
+  false | false | :scanner or :accessible or :accessible_scanner => 3
+  false | false | :short_stay or :ordinary => 4
 }
 
 pub data VisitIndexes {
@@ -153,7 +164,8 @@ pub data VisitIndexes {
 pub VisitIndexes is store.Indexes<Text, Visit> {
   fn add_keys(edit self, _id: Text, visit: Visit) {
     match visit.stage {
-      :waiting(place) => @line.add((priority(place, visit.needs), visit.number))
+      :waiting(place) =>
+        @line.add((priority(place.is_displaced, place.is_moved_up, visit.needs), visit.number))
       :called(call) => {
         @machine.add_unique(call.machine)
         @called.add(visit.number)

@@ -21,6 +21,7 @@ pub fn add_routes(edit router: http.Router<Text>) {
   router.write("POST /machines/:name/resume", resume)
   router.read("GET /line", show_line)
   router.write("DELETE /line/:number", remove_from_line)
+  router.write("POST /line/:number/move-up", move_up)
   router.read("GET /waits", show_waits)
 }
 
@@ -72,7 +73,7 @@ fn resume(librarian: Librarian, request: Request, name: Str) -> Response {
 }
 
 data Line is Json { line: List<Waiting> }
-data Waiting { number: Int, needs: Kind, since: Moment, is_displaced: Bool }
+data Waiting { number: Int, needs: Kind, since: Moment, is_displaced: Bool, is_moved_up: Bool }
 
 fn show_line(_: Librarian, request: Request) -> Line {
   (saved, now) = snapshot()
@@ -82,6 +83,7 @@ fn show_line(_: Librarian, request: Request) -> Line {
       needs: visit.needs,
       since: waits.start(state, visit, now),
       is_displaced: visit.is_displaced(),
+      is_moved_up: visit.is_moved_up(),
     }),
   })
 }
@@ -89,6 +91,13 @@ fn show_line(_: Librarian, request: Request) -> Line {
 fn remove_from_line(librarian: Librarian, request: Request, number: Int) -> Response {
   database.write(request, librarian, (state, tx) => {
     floor.remove_from_line(edit state, number, tx.now)
+    http.empty(204)
+  })
+}
+
+fn move_up(librarian: Librarian, request: Request, number: Int) -> Response {
+  database.write(request, librarian, (state, _) => {
+    floor.move_up(edit state, number)
     http.empty(204)
   })
 }

@@ -1,6 +1,6 @@
 import tasks
 import server/scenarios { anonymous, becomes_true, kill, move_clock, start, stored_rows, wait }
-import ./scenes { install, join, librarian, missed_calls, run_for, with_server }
+import ./scenes { install, join, librarian, missed_calls, run_for, send_move_up, with_server }
 
 with scenarios
 
@@ -177,6 +177,7 @@ test "neither a patron nor a machine can use a librarian's routes" {
       ("POST", "/machines/pc/resume"),
       ("GET", "/line"),
       ("DELETE", "/line/1"),
+      ("POST", "/line/1/move-up"),
       ("GET", "/waits"),
     ]
     for (method, path) in routes {
@@ -196,5 +197,96 @@ test "a patron whose machine fails doesn't lose the equipment that they need to 
     for name in ["pc", "scan"] { _ = librarian().post("/machines/{name}/pause", "") }
     for _ in 0..2 { _ = join(:accessible) }
     expect spare_scan.is_calling(bo) and spare_desk.is_calling(ann)
+  })
+}
+
+fn listed() -> List<Waiting> { json.decode<Line>(librarian().get("/line").body).line }
+fn line_numbers() -> List<Int> { listed().map(entry => entry.number) }
+
+fn moved_up_numbers() -> List<Int> {
+  listed().filter(entry => entry.is_moved_up).map(entry => entry.number)
+}
+
+test "a ticket that's moved up is first, even after a restart, and has its usual minutes" {
+  with_server(() => {
+    a = install("a", :ordinary)
+    (ann, bo, cy) = (join(:ordinary), join(:ordinary), join(:ordinary))
+    expect send_move_up(3).status() == 204
+    if each(false, true) {
+      kill()
+      start([])
+    }
+
+    expect line_numbers() == [3, 1, 2] and moved_up_numbers() == [3]
+    expect librarian().get("/line").json_at("line.1.is_moved_up") == "false"
+    expect [cy.position(), ann.position(), bo.position()] == [1, 2, 3]
+    expect a.is_calling(cy) and a.type_pin(cy.pin).int_at("guaranteed_seconds_left") == 3600
+  })
+}
+
+test "tickets that are moved up are in order of number, and moving one again changes nothing" {
+  with_server(() => {
+    _ = install("a", :ordinary)
+    for _ in 0..4 { _ = join(:ordinary) }
+    expect send_move_up(4).status() == 204 and line_numbers() == [4, 1, 2, 3]
+    expect send_move_up(2).status() == 204 and line_numbers() == [2, 4, 1, 3]
+    expect send_move_up(3).status() == 204 and line_numbers() == [2, 3, 4, 1]
+
+    before = listed()
+    expect send_move_up(4).status() == 204 and listed() == before
+  })
+}
+
+test "a ticket that's moved up passes a patron who needs equipment, even for the only scanner" {
+  with_server(() => {
+    s = install("s", :scanner)
+    (_, _, cy) = (join(:ordinary), join(:scanner), join(:short_stay))
+    expect line_numbers() == [2, 1, 3]
+    expect send_move_up(3).status() == 204 and line_numbers() == [3, 2, 1]
+    expect s.is_calling(cy) and s.type_pin(cy.pin).int_at("guaranteed_seconds_left") == 900
+  })
+}
+
+test "a ticket that's moved up leaves the scanner alone while a plainer machine is free" {
+  with_server(() => {
+    (a, s) = (install("a", :ordinary), install("s", :scanner))
+    expect a.shows() == "free"
+    (ann, bo, cy) = (join(:ordinary), join(:scanner), join(:short_stay))
+    expect send_move_up(3).status() == 204
+    expect s.is_calling(bo) and a.is_calling(cy) and ann.position() == 1
+  })
+}
+
+test "a ticket is moved up only by a librarian, and only while it's waiting" {
+  with_server(() => {
+    a = install("a", :ordinary)
+    patrons = List.filled_by(4, _ => join(:ordinary))
+    expect a.is_calling(patrons[0]) and patrons[1].leave().status() == 204
+    expect anonymous().post("/line/4/move-up", "").status() == 401
+    expect a.client.post("/line/4/move-up", "").status() == 403
+    for number in [1, 2, 99] { expect send_move_up(number).status() == 404 }
+    expect a.type_pin(patrons[0].pin).status() == 200 and send_move_up(1).status() == 404
+    expect line_numbers() == [3, 4] and moved_up_numbers().is_empty()
+  })
+}
+
+test "a ticket that's moved up stays behind a patron whose machine fails, before or after" {
+  with_server(() => {
+    (_, quick) = (install("a", :ordinary), install("quick", :short_stay))
+    (_, _, _) = (join(:ordinary), join(:ordinary), quick.seat(:short_stay))
+    paths: List<Text> = ["/machines/quick/pause", "/line/2/move-up"]
+    for path in each(paths, paths.reversed()) { expect librarian().post(path, "").status() == 204 }
+    expect line_numbers() == [3, 2, 1] and moved_up_numbers() == [2]
+    expect send_move_up(3).status() == 204 and moved_up_numbers() == [3, 2]
+    expect install("b", :ordinary).check_in().int_at("number") == 3
+  })
+}
+
+test "a patron whose machine failed can be moved up past the others at the front" {
+  with_server(() => {
+    for name in ["a", "b"] { _ = install(name, :ordinary).seat(:ordinary) }
+    for name in ["a", "b"] { _ = librarian().post("/machines/{name}/pause", "") }
+    expect send_move_up(2).status() == 204 and line_numbers() == [2, 1]
+    expect listed().all(entry => entry.is_displaced)
   })
 }

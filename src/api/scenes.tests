@@ -60,6 +60,8 @@ pub fn missed_calls() -> List<Int> {
   List.filled_by(listed.int_at("machines.size"), at => listed.int_at("machines.{at}.missed_calls"))
 }
 
+pub fn send_move_up(number: Int) -> Reply { librarian().post("/line/{number}/move-up", "") }
+
 // Lets time pass while these machines check in.
 pub fn run_for(length: Duration, terminals: [Terminal], interval: Duration = 30s) {
   for round in 0..=length / interval {
