@@ -1,6 +1,6 @@
 import server/scenarios { Reply, TestClient, anonymous, wait }
 import server/two_worlds
-import ./api/scenes { Patron, Terminal, install, join, librarian, with_server }
+import ./api/scenes { Patron, Terminal, install, join, librarian, send_move_up, with_server }
 
 with scenarios
 
@@ -43,6 +43,8 @@ test "nobody else can tell what a ticket's id or PIN is, at any stage of its vis
     expect pc.type_pin(ticket.text_at("pin")).status() == 200
     look_around(pc, bo, shown: "session")
     expect librarian().post("/machines/pc/pause", "").status() == 204
+    look_around(pc, bo, shown: "paused")
+    expect send_move_up(ticket.int_at("number")).status() == 204
     look_around(pc, bo, shown: "paused")
     expect librarian().delete("/line/{ticket.int_at("number")}").status() == 204
     look_around(pc, bo, shown: "paused")

@@ -7,7 +7,17 @@ const tick = 30s
 
 type Desk = Int where 0 <= it < 4
 type Ticks = Int where 1 <= it <= 130
-type Event = join(Kind) | give_up | log_out(Desk) | pause(Desk) | resume(Desk) | pass(Ticks)
+type Position = Int where 0 <= it < 6
+
+type Event =
+  | join(Kind)
+  | give_up
+  | move_up(Position)
+  | log_out(Desk)
+  | pause(Desk)
+  | resume(Desk)
+  | pass(Ticks)
+
 type Events = List<Event> where it.size <= 40
 
 type Day {
@@ -40,6 +50,9 @@ fn Day.play(edit self, event: Event) {
       @owed[number] = if needs is :short_stay { 15m } else { 60m }
     }
     :give_up => if @state.line().first() is some((id, _)) { leave(edit @state, id, @now) }
+    :move_up(at) => if @state.line().get(at) is some((_, visit)) {
+      move_up(edit @state, visit.number)
+    }
     :log_out(desk) => if seated_number(@shown[desk]) is some(number) {
       finish_session(edit @state, "{desk}", number, @now)
       @shown[desk] = :free
@@ -187,10 +200,12 @@ test "while nobody gives up, a warning is withdrawn only for a plainer machine" 
   others: [Kind; 2],
   starts: [StartTick; 4],
   crowd: Crowd,
+  moved: Position?,
 ) {
   kinds: List<Kind> = [:scanner, :accessible, others[0], others[1]]
   var day = Day.staggered(kinds, starts)
   for needs in crowd { day.play(:join(needs)) }
+  if moved is some(at) { day.play(:move_up(at)) }
   for _ in 0..40 {
     before = copy day.shown
     day.advance()
@@ -258,6 +273,7 @@ fn expect_sound_desk_serves(kinds: [Kind], starts: [StartTick], habits: [Habit],
 // Machines check in only when they're awake, and patrons sit down only when they turn up.
 type Incident =
   | join(Kind)
+  | move_up(Position)
   | turn_up(Desk)
   | log_out(Desk)
   | pause(Desk)
@@ -292,6 +308,7 @@ fn Watch.open(kinds: [Kind], crowd: [Kind]) -> Watch {
 fn Watch.play(edit self, incident: Incident) {
   match incident {
     :join(needs) => @day.play(:join(needs))
+    :move_up(at) => @day.play(:move_up(at))
     :turn_up(desk) => if screens.screen(@day.state, "{desk}", @day.now) is :calling(_) {
       start_session(edit @day.state, "{desk}", "pin", @day.now)
       @heard_at["{desk}"] = @day.now

@@ -2,7 +2,7 @@ import json
 import server/access_test { Customer }
 import server/request_search
 import server/scenarios
-import ./api/scenes { install, join, librarian, run_for, with_server }
+import ./api/scenes { install, join, librarian, run_for, send_move_up, with_server }
 import ./hours { Closure }
 
 // Takes one patron through a whole session, and leaves another under a warning, with a last call
@@ -13,6 +13,7 @@ fn set_up_library(name: Str) -> Customer {
   _ = quick.seat(:short_stay)
   run_for(10m, [quick])
   waiting = join(:short_stay)
+  _ = send_move_up(waiting.number)
   _ = quick.check_in()
   _ = waiting.leave()
   _ = librarian().delete("/line/{join(:short_stay).number}")

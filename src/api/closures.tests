@@ -3,7 +3,9 @@ import time
 import server/scenarios { Reply, TestClient, anonymous, checkpoint, kill, move_clock, start, wait }
 import ../hours { Closure }
 import ./screens { Screen }
-import ./scenes { Patron, Terminal, install, join, librarian, missed_calls, with_server }
+import ./scenes {
+  Patron, Terminal, install, join, librarian, missed_calls, send_move_up, with_server,
+}
 
 with scenarios
 
@@ -512,5 +514,36 @@ test "a closure may reach as far as a date can" {
     body = `{"closures":[{"from":"0000-01-01T00:00:00.000Z","until":"9999-12-31T23:59:59.999Z"}]}`
     expect librarian().put("/closures", body).status() == 204
     expect anonymous().get("/closures").body == body and a.shows() == "closed" and is_join_refused()
+  })
+}
+
+test "moving a ticket up doesn't change when its wait began" {
+  with_server(() => {
+    a = install("a", :ordinary)
+    skip_to(10h)
+    _ = join(:ordinary)
+    skip_to(10h + 5m)
+    bo = join(:ordinary)
+    since = librarian().get("/line").text_at("line.1.since")
+    expect since.starts_with("2027-03-01T10:05:00")
+
+    skip_to(10h + 20m)
+    expect send_move_up(2).status() == 204
+    expect librarian().get("/line").text_at("line.0.since") == since
+    skip_to(10h + 30m)
+    expect a.is_calling(bo) and (longest_wait("called_in_last_day") + 500ms).seconds() == 1500
+  })
+}
+
+test "a ticket that's moved up has its minutes cut at closing, and ends at last call, as usual" {
+  with_closure(() => {
+    _ = install("a", :ordinary)
+    skip_to(16h + 30m)
+    (ann, bo) = (join(:ordinary), join(:ordinary))
+    skip_to(16h + 40m)
+    expect send_move_up(2).status() == 204
+    expect bo.position() == 1 and bo.unused().round_up(1s) == 1200s
+    wait(16h + 45m + 15s - clock())
+    expect is_closed_out(ann) and is_closed_out(bo) and send_move_up(2).status() == 404
   })
 }

@@ -290,3 +290,28 @@ test "a patron whose machine failed can be moved up past the others at the front
     expect listed().all(entry => entry.is_displaced)
   })
 }
+
+test "a ticket is no longer moved up once it's been called, even if its machine then fails" {
+  with_server(() => {
+    (a, b) = (install("a", :ordinary), install("b", :ordinary))
+    (_, bo) = (a.seat(:ordinary), join(:ordinary))
+    expect send_move_up(2).status() == 204 and b.is_calling(bo)
+    if each(false, true) { expect b.type_pin(bo.pin).status() == 200 }
+    for name in ["a", "b"] { _ = librarian().post("/machines/{name}/pause", "") }
+    expect line_numbers() == [1, 2] and moved_up_numbers().is_empty()
+  })
+}
+
+test "when two tickets are moved up as a machine checks in, one patron is called and no move is lost" {
+  with_server(() => {
+    a = install("a", :ordinary)
+    for _ in 0..4 { _ = join(:ordinary) }
+    (moves, screen) = simulate(
+      only: [],
+      () => tasks.all(() => tasks.map([4, 3], number => send_move_up(number)), () => a.check_in()),
+    )
+    expect moves.all(reply => reply.status() == 204)
+    called = screen.int_at("number")
+    expect called != 2 and line_numbers() == [3, 4, 1, 2].filter(number => number != called)
+  })
+}
