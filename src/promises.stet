@@ -130,6 +130,18 @@ pub fn keeps_places(before: State, after: State, now: Moment) -> Bool {
   })
 }
 
+// A wait never begins moved up, and the change that moves one up does nothing else to any ticket.
+// So everyone keeps their minutes, and the others keep their order.
+pub fn moves_up_alone(before: State, after: State) -> Bool {
+  after.visits.all_changes(before.visits, (id, old_visit, visit) => {
+    if not gets_moved_up(old_visit, visit) { return true }
+    was = old_visit else return false
+    :waiting(place) = was.stage else return false
+    visit == (Visit { ..was, stage: :waiting(Place { ..place, is_moved_up: true }) })
+      and after.visits.all_changes(before.visits, (changed, _, _) => changed == id)
+  })
+}
+
 pub fn places_well(before: State, after: State, now: Moment) -> Bool {
   after.visits.all_changes(before.visits, (_, was, visit) => {
     name = machine_of(visit) else return true
@@ -177,8 +189,8 @@ pub fn keeps_records(before: State, after: State) -> Bool {
   are_kinds_kept and are_tickets_kept and after.last_number >= before.last_number
 }
 
-// The other promises let off a patron who leaves and a machine that's paused, and trust a contact.
-// So each of those has to come from the right kind of caller.
+// The other promises let off a patron who leaves, a ticket that's moved up and a machine that's
+// paused, and trust a contact. So each of those has to come from the right kind of caller.
 pub fn respects_roles(before: State, after: State, actor: Actor, now: Moment) -> Bool {
   are_machines_allowed = after.machines.all_changes(before.machines, (name, was, machine) => {
     is_managed = machine?.is_paused != was?.is_paused or machine?.key_hash != was?.key_hash
@@ -187,6 +199,7 @@ pub fn respects_roles(before: State, after: State, actor: Actor, now: Moment) ->
   })
 
   are_machines_allowed and after.visits.all_changes(before.visits, (_, was, visit) => {
+    if gets_moved_up(was, visit) { return actor is :librarian }
     some(:ended(ending)) = visit?.stage else return true
     match ending.reason {
       :left => actor is :anonymous
@@ -202,6 +215,12 @@ pub fn respects_roles(before: State, after: State, actor: Actor, now: Moment) ->
 pub fn keeps_closures(before: State, after: State, actor: Actor, now: Moment) -> Bool {
   (was, closures) = (before.hours.closures[..], after.hours.closures[..])
   actor is :librarian or closures == was or closures == was.filter(closure => now < closure.until)
+}
+
+fn gets_moved_up(was: Visit?, visit: Visit?) -> Bool {
+  visit?.stage is some(:waiting(place))
+    and place.is_moved_up
+    and not (was?.stage is some(:waiting(earlier)) and earlier.is_moved_up)
 }
 
 fn usual_time(visit: Visit) -> Duration {

@@ -387,3 +387,38 @@ test "a paused machine's patron can end as closed only if their session was dead
   after = library(now - silence, [patron(ended(:closed))], is_paused: true)
   expect makes_up_for_faults(before, after, now) == (silence == 3m and used == 60m)
 }
+
+fn moved_up(is_displaced: Bool = false, since: Moment = earlier) -> Stage {
+  :waiting(Place { since, is_displaced, is_moved_up: true })
+}
+
+test "only a librarian moves a ticket up" {
+  (actor, is_displaced) = (any_actor(), each(true, false))
+  before = library(now, [patron(waiting(is_displaced))])
+  after = library(now, [patron(moved_up(is_displaced))])
+  expect respects_roles(before, after, actor, now) == (actor is :librarian)
+}
+
+test "moving a ticket up can't put it at the front, restart its wait, or be undone" {
+  (before, after) = (library(now, [patron(waiting())]), library(now, [patron(moved_up())]))
+  expect keeps_places(before, after, now) and not keeps_places(after, before, now)
+
+  wrong = each(moved_up(is_displaced: true), moved_up(since: now))
+  expect not keeps_places(before, library(now, [patron(wrong)]), now)
+}
+
+test "moving a ticket up can't change its minutes, or touch another ticket" {
+  (plain, moved) = (patron(waiting()), patron(moved_up()))
+  before = library(now, [plain, plain])
+  expect moves_up_alone(before, library(now, [moved, plain]))
+  expect not moves_up_alone(before, library(now, [patron(moved_up(), 59m), plain]))
+
+  other = each(moved, patron(waiting(), 59m), patron(ended(:removed)))
+  expect not moves_up_alone(before, library(now, [moved, other]))
+}
+
+test "a new ticket, or one that's back in the line, can't already be moved up" {
+  before =
+    each(library(now, []), library(now, [patron(called())]), library(now, [patron(seated(0s))]))
+  expect not moves_up_alone(before, library(now, [patron(moved_up(each(true, false)))]))
+}

@@ -138,6 +138,12 @@ pub State is saved_state.Stored {
     )
     proved require kept_places
 
+    kept_moves = tx.keeps_rule(
+      "moving a ticket up changes nothing else about it, and no other ticket",
+      promises.moves_up_alone(before, after),
+    )
+    proved require kept_moves
+
     kept_placements = tx.keeps_rule(
       "nobody is sent to a machine that is paused or won't do",
       promises.places_well(before, after, tx.now),
@@ -158,7 +164,7 @@ pub State is saved_state.Stored {
 
     // A proof doesn't know who a route's caller is, so these two are only tested at each change.
     tx.guard_rule(
-      "only the right caller ends a visit, or speaks for a machine",
+      "only the right caller ends a visit, moves one up, or speaks for a machine",
       promises.respects_roles(before, after, access.actor(tx), tx.now),
     )
     tx.guard_rule(
