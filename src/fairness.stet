@@ -52,6 +52,26 @@ pub spec fn is_line(state: State, line: [(Text, Visit)]) -> Bool {
   }
 }
 
+pub spec fn waiting(state: State, id: Str) -> Visit? {
+  visit = try state.visits.row(id)
+  if visit.stage is :waiting(_) { visit } else { none }
+}
+
+pub spec fn waits_ahead(state: State, id: Str, other: Str) -> Bool {
+  waiting(state, id) is some(first)
+    and waiting(state, other) is some(second)
+    and is_ahead(first, second)
+}
+
+pub spec fn is_as_far_up_as_allowed(state: State, patron: Visit) -> Bool {
+  every id: Text {
+    if waiting(state, id) is some(other) and is_ahead(other, patron) {
+      other.stage is :waiting(place)
+        and (place.is_displaced or (place.is_moved_up and other.number < patron.number))
+    }
+  }
+}
+
 pub spec fn is_ahead(patron: Visit, other: Visit) -> Bool {
   rank(patron) < rank(other) or (rank(patron) == rank(other) and patron.number < other.number)
 }

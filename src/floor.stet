@@ -102,6 +102,28 @@ pub fn remove_from_line(edit state: State, number: Int, now: Moment) {
 }
 
 pub fn move_up(edit state: State, number: Int) {
+  claim succeeds == any id: Text { fairness.waiting(old state, id)?.number == number }
+
+  // Only displaced patrons, and earlier tickets that were moved up too, are left ahead of it.
+  claim fails or any id: Text {
+    fairness.waiting(state, id) is some(moved)
+      and moved.number == number
+      and fairness.is_as_far_up_as_allowed(state, moved)
+  }
+
+  // Nobody loses minutes, or is passed by any other ticket.
+  claim every id: Text {
+    state.visits.row(id)?.unused() == (old state).visits.row(id)?.unused()
+  }
+
+  claim every id: Text {
+    every other: Text {
+      if fairness.waits_ahead(old state, id, other) and state.visits.row(other)?.number != number {
+        fairness.waits_ahead(state, id, other)
+      }
+    }
+  }
+
   (id, visit) = find_waiting(state, number)
   state.visits.put(id, visit.moved_up())
 }

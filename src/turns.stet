@@ -2,7 +2,9 @@
 // without the matching's plans, so it doesn't share a mistake in those. Only proofs use it.
 part proofs/turns
 
-import ./fairness { is_ahead, is_free, has_dead_call, has_dead_session, has_stalled, is_warnable }
+import ./fairness {
+  is_ahead, is_free, has_dead_call, has_dead_session, has_stalled, is_warnable, waiting,
+}
 import ./kinds { Kind }
 import ./plans
 import ./state { State }
@@ -104,11 +106,6 @@ spec fn suits_another(state: State, kind: Kind, id: Str) -> Bool {
   any other: Text {
     other != id and waiting(state, other) is some(visit) and kind.suits(visit.needs)
   }
-}
-
-spec fn waiting(state: State, id: Str) -> Visit? {
-  visit = try state.visits.row(id)
-  if visit.stage is :waiting(_) { visit } else { none }
 }
 
 spec fn has_session(state: State, name: Str, now: Moment) -> Bool {

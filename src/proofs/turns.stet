@@ -125,6 +125,7 @@ pub proof fn displacing_keeps_turns(before: State, swept: State, after: State, n
         and visit.needs == patron.needs
         and visit.number == patron.number
         and visit.is_displaced() == patron.is_displaced()
+        and visit.is_moved_up() == patron.is_moved_up()
     }
   }
 
