@@ -8,8 +8,8 @@ import time
 from pathlib import Path
 
 sys.path.insert(0, str(Path(__file__).resolve().parent.parent / "test"))
-from full_closing import close_daily, fill, line
-from full_library import MACHINES, check_in, server, together
+from full_closing import close_daily, fill
+from full_library import MACHINES, check_in, line, server, together
 
 
 def main():

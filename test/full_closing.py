@@ -3,7 +3,7 @@
 import time
 from datetime import datetime, timedelta, timezone
 
-from full_library import LIBRARIAN, MACHINES, WAITING, call, check_in, install, join, server, together
+from full_library import LIBRARIAN, MACHINES, WAITING, call, check_in, install, join, line, server, together
 
 CLOSURES = 400
 
@@ -34,10 +34,6 @@ def fill():
     together("calls and starts", seat, machines)
     together("joins that fill the line again", join, range(WAITING, WAITING + MACHINES))
     return machines
-
-
-def line():
-    return call("GET", "/line", token=LIBRARIAN)["line"]
 
 
 def main():

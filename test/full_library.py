@@ -70,13 +70,26 @@ def check_in(machine):
     return call("POST", "/machine/check-in", {"shows_warning": False}, machine["key"])
 
 
+def line():
+    return call("GET", "/line", token=LIBRARIAN)["line"]
+
+
+def move_up(number):
+    call("POST", f"/line/{number}/move-up", token=LIBRARIAN, status=204)
+
+
 def main():
     with server():
         machines = together("new machines", install, range(MACHINES))
         assert install(MACHINES, 409)["error"] == "too_many_machines"
         tickets = {ticket["number"]: ticket for ticket in together("joins", join, range(WAITING))}
         assert join(WAITING, 409)["error"] == "line_full"
-        assert len(call("GET", "/line", token=LIBRARIAN)["line"]) == WAITING
+        numbers = [entry["number"] for entry in line()]
+        assert len(numbers) == WAITING
+
+        passed, moved = numbers[: WAITING // 4], numbers[WAITING // 4 :]
+        together("moves up", move_up, reversed(moved))
+        assert [entry["number"] for entry in line()] == sorted(moved) + passed
 
         def seat(machine):
             ticket = tickets[check_in(machine)["number"]]
@@ -84,8 +97,10 @@ def main():
 
         assert len(set(together("calls and starts", seat, machines))) == MACHINES
         last_seen = together("check-ins", check_in, machines)[0]
+        last_line = line()
 
     with server():
+        assert line() == last_line and last_line[0]["is_moved_up"]
         listed = call("GET", "/machines", token=LIBRARIAN)["machines"]
         assert [machine["screen"]["show"] for machine in listed] == ["session"] * MACHINES
 
