@@ -54,7 +54,8 @@ shown that ticket.
 | | `POST /machines/:name/pause` | Takes it out of use, and sends its patron to the front |
 | | `POST /machines/:name/resume` | Puts it back in use, and clears its `missed_calls` |
 | | `DELETE /machines/:name` | Pauses and removes it, and revokes its key |
-| | `GET /line` | Lists the waiting tickets from the front |
+| | `GET /line` | Lists the waiting tickets from the front, each with `is_displaced` and `is_moved_up` |
+| | `POST /line/:number/move-up` | Moves a waiting ticket up the line |
 | | `DELETE /line/:number` | Removes a waiting ticket |
 | | `GET /waits` | For each kind: working machines, and the count, average and longest of the current waits and the last day's |
 | | `PUT /closures` `{closures}` | Replaces the list of times when the library is closed |
@@ -70,6 +71,26 @@ The service can't tell a broken keyboard from a patron who has gone home, so a m
 the ticket. A machine that checks in but takes no PIN ends a ticket every 5 minutes until it's paused.
 Librarians can spot one by its `missed_calls`, the number of tickets in a row that ended there as
 `missed_call`. That goes back to 0 when a session starts there, or when it's resumed, paused or not.
+
+## Moving a ticket up
+
+To help a patron who can't wait, or who missed their call and has taken a new ticket, send its number:
+
+    curl -X POST 127.0.0.1:8080/line/17/move-up --oauth2-bearer $TOKEN
+
+The answer is 204, or 404 if that ticket isn't waiting. Moving it up again changes nothing. The line is
+in this order, and by ticket number within each group:
+
+1. Patrons whose machine failed, with any of them who were moved up first.
+2. Other tickets that were moved up.
+3. Patrons who need equipment.
+4. Everyone else.
+
+Calls and warnings follow that order. So a moved-up patron may get the last scanner ahead of someone who
+needs it, if nothing plainer is free. They still wait out other patrons' guaranteed minutes and warnings.
+
+A move lasts until the ticket is called, and can't be undone. It doesn't change the ticket's minutes,
+when its wait began, or what last call does to it.
 
 ## Closing
 
@@ -121,9 +142,11 @@ Of every route and background job, and also checked at every change (src/promise
 - Minutes, warnings and calls are counted down only by the time between their machine's requests, and
   not by a gap of over a minute.
 - The patron of a machine that's paused or removed waits again with exactly their unused minutes,
-  ahead of everyone whose machine hasn't failed. They keep that place for as long as they wait, and
-  it's given only to them and to those whose calls or sessions went silent. The exception is a silent
-  session with no minutes left, which the closure may end first.
+  ahead of everyone whose machine hasn't failed. They stay ahead of those for as long as they wait, and
+  the front is given only to them and to those whose calls or sessions went silent. The exception is a
+  silent session with no minutes left, which the closure may end first.
+- Moving a ticket up changes nothing else about it, and no other ticket. It stays moved up for the rest
+  of that wait, and no longer.
 - Nobody is called to a machine that's paused or lacks what they need.
 - A ticket starts in the line, with a higher number than any before it. Its needs, number and PIN never
   change, it's never reopened, and a machine's kind never changes.
@@ -162,11 +185,15 @@ check-in, a pause or a resume, a new name is accepted up to the limit, and a cal
 their session, as no other does. The screen that's worked out for a seated patron's machine is their
 warning if they have one, and otherwise their session, unless it's paused (src/api/screens.stet).
 
+Moving up is accepted for every waiting ticket, and for no other. It leaves nobody ahead of that ticket but
+patrons whose machine failed, and moved-up tickets with lower numbers. Everyone keeps their minutes, and
+no other ticket passes anyone.
+
 **Only checked at run time:**
 - At every change, no machine has two patrons.
-- At every change, only a librarian adds, pauses, resumes or removes a machine, removes a ticket, or adds
-  or cancels a closure. Only a machine itself checks in, logs its patron out or times them out. A visit
-  ends as `left` only in a change that has no signed-in caller.
+- At every change, only a librarian adds, pauses, resumes or removes a machine, removes or moves up a
+  ticket, or adds or cancels a closure. Only a machine itself checks in, logs its patron out or times them
+  out. A visit ends as `left` only in a change that has no signed-in caller.
 - A list of closures that's sent has at most 400, in order.
 - Whenever the line is read, nobody is in it twice.
 
