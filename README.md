@@ -121,73 +121,79 @@ instead, and one who logs out gives up the rest.
 ## What's proved
 
 The proofs are about the stored data, and about requests that don't panic. They trust the store's
-library and the server's clock, and say nothing of how a reply is sent or of what a machine really shows.
+library and the server's clock. They don't cover how a request is read or a reply is sent, or what a
+machine really shows. So a broken machine that still checks in uses up its patron's minutes until it's paused.
 
-Of every route and background job, and also checked at every change (src/promises.stet):
+In these rules:
+- A machine is *free* if it has no patron, isn't paused and was heard from in the last minute.
+- A call *fails* when its machine is paused, removed or silent for over two minutes. So does a session,
+  but there only silence during a closure counts. The patron who then waits again is *displaced*.
+- A session has *stalled* if a warning on it fell behind, because its machine hid it or was silent.
+
+**Proved of every route and background job** (src/promises.stet, whose rules are also checked at every change):
 - A patron loses their seat only when their guaranteed minutes are used up and five minutes of warning
-  have been counted, unless they leave or log out, or their machine is paused, removed or silent for
-  over two minutes of a closure.
-- Either the library is then closed, or their machine goes at once to a patron who was waiting, or whose
-  call or session has just failed, and whose needs it already met.
+  have been counted, unless they leave or log out, or their session fails.
+- When a session is ended that way, either the library is closed, or the machine goes at once to a
+  waiting patron who can use it.
 - A first session is guaranteed the usual time or the time until closing, whichever is less, and nothing
   if it starts while closed. A later one has exactly the unused minutes, whatever the closures are.
-- A closure ends a ticket without a warning only if it's waiting after last call and isn't displaced, or
-  if the closure has begun, it's owed no minutes, and it's displaced or its machine has been silent as
-  above. Any other patron whom that silence moves keeps exactly their minutes, at the front or on a new call.
-- Nobody joins or is called while the library is closed.
-- A session counts as stalled only once a warning has fallen over two minutes behind.
-- A call is missed only after five minutes. It's taken back only from a machine that's paused, removed
-  or silent for over two minutes. Its patron keeps exactly their minutes, and either waits again at the
-  front or is given a whole new call.
 - Minutes, warnings and calls are counted down only by the time between their machine's requests, and
   not by a gap of over a minute.
-- The patron of a machine that's paused or removed waits again with exactly their unused minutes,
-  ahead of everyone whose machine hasn't failed. They stay ahead of those for as long as they wait, and
-  the front is given only to them and to those whose calls or sessions went silent. The exception is a
-  silent session with no minutes left, which the closure may end first.
+- A call is missed only after five minutes. That ends the ticket, along with any minutes that it's owed.
+- A call is taken back only if it fails.
+- Pausing or removing a machine displaces its patron, unless closing was already due to end their visit.
+- A displaced patron has exactly their unused minutes, and is ahead of everyone who isn't displaced for as
+  long as they wait. Only a failure displaces anyone. Being ahead doesn't always mean being called first,
+  as the rules on passing over say below.
+- Closing ends a ticket without a warning in just two cases. One is a waiting ticket that isn't displaced,
+  from 15 minutes before closing. The other is a patron with no guaranteed minutes left, once the closure
+  has begun, who is displaced or whose session has failed.
+- Nobody joins or is called while the library is closed.
+- Nobody is called to a machine that's paused or lacks what they need.
+- A session counts as stalled only once a warning has fallen over two minutes behind.
 - Moving a ticket up changes nothing else about it, and no other ticket. It stays moved up for the rest
   of that wait, and no longer.
-- Nobody is called to a machine that's paused or lacks what they need.
 - A ticket starts in the line, with a higher number than any before it. Its needs, number and PIN never
   change, it's never reopened, and a machine's kind never changes.
 
-Of every route and background job, with no check at run time (src/turns.stet):
+**Proved of every call of a patron** (src/turns.stet):
 - Patrons with the same needs are called in the line's order.
 - A machine passes over a patron who could use it only if another that suits them is free. One whose
   session has just been ended may also pass over them if another that suits them can be warned, and
-  hasn't stalled.
-- No machine is taken while a plainer one that would do is free and suits nobody else in the line. Nor
-  is a session ended while any such machine is free.
+  hasn't stalled. So a displaced or moved-up patron may wait out a warning while someone behind them is called.
+- Nobody is called to a machine while a plainer one that would do is free and suits nobody else in the line.
+- No session is ended for a patron while a machine that would do for them is free and suits nobody else
+  in the line.
 
-The last two don't count how many patrons need that other machine. These do, and are proved of the
-check-in, which makes all of today's calls (src/floor.stet, in the terms of src/fairness.stet and
-src/plans.stet). They go by the whole stored line, and by exactly the machines that are free or can be
-warned:
-- A free machine takes a patron only if every plainer one that they could use is needed too.
+**Proved of a check-in,** which makes all of today's calls and warnings (src/floor.stet, in the terms
+of src/fairness.stet and src/plans.stet). The first three go further than the rules above, since they
+share the machines among the whole line, one to a patron:
+- A free machine takes a patron only if every plainer free one that they could use is needed too.
 - It passes over a patron who could use it, or stays free while the library is open, only if there's
   another free machine for them.
 - Apart from closing, a session is warned or ended only if the free machines leave out someone who could
-  use its machine, and every plainer machine that suits them and can be warned is needed too, or has
+  use its machine. Every plainer machine that suits them and can be warned must be needed too, or have
   stalled.
-- A session is warned only in its last five guaranteed minutes or later. A check-in that doesn't
-  report a warning that it was asked for ends no session, and leaves none of the warning counted,
-  unless the session had already failed by its silence in a closure.
-- A check-in leaves nobody called to a machine that has been silent for over two minutes. Each such
-  patron starts a new wait at the front, or is called afresh by the machine that's asking.
-- From five minutes before closing until reopening, a check-in leaves its machine's session warned if it
-  has at most five guaranteed minutes left. While closed, it ends one whose guarantee and warning are over.
-- A check-in, like a join that's accepted, first ends every ticket and fails every session that the stored
-  closures have made due, even those closures that are over. No join is accepted from last call.
+- A session is warned only in its last five guaranteed minutes or later.
+- If a machine doesn't report a warning that it was asked to show, its session goes on, and none of the
+  warning counts. The exception is a session that had already failed.
+- Every call from a machine that has been silent for over two minutes is taken back. Its patron is
+  displaced, or gets a whole new call from the machine that's asking.
+- From five minutes before closing until reopening, the machine's session is warned if it has at most five
+  guaranteed minutes left. While closed, it's ended once its guarantee and its warning are over.
+- Whatever closing has made due is done first, even if that closure is over by now. The same goes for a join.
 - A check-in never records that a patron left or logged out.
 
-Of the actions in src/floor.stet, once a route has let the caller in: a known machine is never refused a
-check-in, a pause or a resume, a new name is accepted up to the limit, and a called patron's PIN starts
-their session, as no other does. The screen that's worked out for a seated patron's machine is their
-warning if they have one, and otherwise their session, unless it's paused (src/api/screens.stet).
-
-Moving up is accepted for every waiting ticket, and for no other. It leaves nobody ahead of that ticket but
-patrons whose machine failed, and moved-up tickets with lower numbers. Everyone keeps their minutes, and
-no other ticket passes anyone.
+**Proved of other actions** (src/floor.stet and src/api/screens.stet). That each route passes on what was
+sent is only tested, and a change can still be refused if it can't be saved, as on a full disk:
+- A known machine is never refused a check-in, a pause or a resume. A new name is accepted up to the limit.
+- No join is accepted from 15 minutes before closing until reopening.
+- A called patron's PIN starts their session, and no other PIN does.
+- A seated patron's screen is their warning if they have one, and otherwise their session, unless the
+  machine is paused.
+- Any waiting ticket can be moved up, and no other. That leaves nobody ahead of it but displaced patrons,
+  and moved-up tickets with lower numbers. Everyone keeps their minutes, and no other ticket passes anyone.
+  It doesn't follow that the ticket is called any sooner, and it can be called a few minutes later.
 
 **Only checked at run time:**
 - At every change, no machine has two patrons.
@@ -197,16 +203,22 @@ no other ticket passes anyone.
 - A list of closures that's sent has at most 400, in order.
 - Whenever the line is read, nobody is in it twice.
 
-**Only tested:** that a session is warned and ended when it should be, and whose ends first; that a
-warning stays where it is; that the line keeps moving, even past faulty machines; that the free machines,
-and then those that can be warned, are each shared among as many patrons as they could be, and those
-nearest the front; that joining, leaving, logging out and removing a machine or a ticket are accepted;
-signing in, and who may read each route; that only its patron can give up a ticket; that today's replies
-to others don't depend on a ticket's id or PIN (src/access.tests, where a new route has to be added); the
-count of missed calls, and that no call depends on it; that what closing makes due is done within 15
-seconds with no requests; that a list of closures is stored as sent; the `closed` screen and a warning's
-`reason`; the replies and the report of waits, which count from a reopening; and recovery from crashes
-and disk faults.
+**Only tested:**
+- That a session is warned and ended for the line when it should be, whose ends first, and that a warning
+  stays where it is.
+- That the line keeps moving, even past faulty machines.
+- That the free machines, and then those that can be warned, are each shared among as many patrons as they
+  could be, and those nearest the front.
+- That joining, leaving, logging out and removing a machine or a ticket are accepted.
+- Signing in, who may read each route, and that only its patron can give up a ticket.
+- That replies to others don't depend on a ticket's id or PIN (src/access.tests, where a new route has to
+  be added).
+- The count of missed calls, and that no call depends on it.
+- That a list of closures is stored as sent, and that what it makes due is done within 15 seconds with no
+  requests.
+- The replies, including positions, the times on a screen, the `closed` screen and a warning's `reason`.
+- The report of waits, which count from a reopening.
+- Recovery from crashes and disk faults.
 
 test/full_library.py and test/full_closing.py run the built service at its limits. slow/dead_calls.py takes
 back a call from each of 1,000 machines at once, and slow/missed_closure.py fails a session on each. Those
