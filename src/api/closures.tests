@@ -1,18 +1,14 @@
 import tasks
 import time
-import server/scenarios { Reply, TestClient, anonymous, checkpoint, kill, move_clock, start, wait }
+import server/scenarios { TestClient, anonymous, kill, start, wait }
 import ../hours { Closure }
 import ./screens { Screen }
 import ./scenes {
-  Patron, Terminal, install, join, librarian, missed_calls, send_move_up, with_server,
+  Patron, Terminal, at, clock, install, join, librarian, missed_calls, pause, run_until,
+  send_move_up, skip_to, with_server,
 }
 
 with scenarios
-
-// A time on the scene's first day, or from 24h on the next.
-fn at(time_of_day: Duration) -> Moment {
-  (time.parse("2027-03-01T00:00:00Z") else panic("it's a valid time")) + time_of_day
-}
 
 const morning = 24h + 9h
 
@@ -21,8 +17,6 @@ fn closure(from: Duration, until: Duration) -> Closure {
 }
 
 fn night() -> Closure { closure(17h, morning) }
-fn clock() -> Duration { Moment.from_ms(checkpoint().at) - at(0s) }
-fn skip_to(time_of_day: Duration) { move_clock(time_of_day - clock()) }
 
 fn send_as(client: TestClient, closures: List<Closure>) -> Int {
   client.put("/closures", json.object().put("closures", closures).finish()).status()
@@ -42,20 +36,6 @@ fn with_closure(scene: fn()) {
   })
 }
 
-// The machines check in on the minute and every 10 seconds after, and at once with a new warning.
-fn run_until(time_of_day: Duration, terminals: [Terminal]) {
-  while clock() < time_of_day {
-    wait((clock() + 1ms).round_up(10s) - clock())
-    for terminal in terminals {
-      if is_new_warning(terminal.check_in()) { _ = terminal.check_in() }
-    }
-  }
-}
-
-fn is_new_warning(screen: Reply) -> Bool {
-  screen.text_at("show") == "warning" and screen.json_at("seconds_left") == "300"
-}
-
 // Requests take a moment, so this gives the screen's count to the nearest second.
 fn screen_of(terminal: Terminal) -> Text {
   match json.decode<Screen>(terminal.check_in().body) {
@@ -63,10 +43,6 @@ fn screen_of(terminal: Terminal) -> Text {
     :warning(warned) => "{warned.reason.name} warning {(warned.seconds_left + 500ms).seconds()}"
     :free | :closed | :paused | :calling(_) => "no session"
   }
-}
-
-fn pause(name: Str) {
-  expect librarian().post("/machines/{name}/pause", "").status() == 204
 }
 
 fn is_closed_out(patron: Patron) -> Bool {

@@ -1,7 +1,7 @@
 // Helpers for the tests that run the real server on a simulated network, disk and clock.
 import json
 import time
-import server/scenarios { Reply, TestClient, anonymous, as_user, wait }
+import server/scenarios { Reply, TestClient, anonymous, as_user, checkpoint, move_clock, wait }
 import ../kinds { Kind }
 import ../main
 
@@ -60,6 +60,10 @@ pub fn missed_calls() -> List<Int> {
   List.filled_by(listed.int_at("machines.size"), at => listed.int_at("machines.{at}.missed_calls"))
 }
 
+pub fn pause(name: Str) {
+  expect librarian().post("/machines/{name}/pause", "").status() == 204
+}
+
 pub fn send_move_up(number: Int) -> Reply { librarian().post("/line/{number}/move-up", "") }
 
 // Lets time pass while these machines check in.
@@ -68,6 +72,28 @@ pub fn run_for(length: Duration, terminals: [Terminal], interval: Duration = 30s
     if round > 0 { wait(interval) }
     for terminal in terminals { expect terminal.check_in().status() == 200 }
   }
+}
+
+// A time on the scene's first day, or from 24h on the next.
+pub fn at(time_of_day: Duration) -> Moment {
+  (time.parse("2027-03-01T00:00:00Z") else panic("it's a valid time")) + time_of_day
+}
+
+pub fn clock() -> Duration { Moment.from_ms(checkpoint().at) - at(0s) }
+pub fn skip_to(time_of_day: Duration) { move_clock(time_of_day - clock()) }
+
+// The machines check in on the minute and every 10 seconds after, and at once with a new warning.
+pub fn run_until(time_of_day: Duration, terminals: [Terminal]) {
+  while clock() < time_of_day {
+    wait((clock() + 1ms).round_up(10s) - clock())
+    for terminal in terminals {
+      if is_new_warning(terminal.check_in()) { _ = terminal.check_in() }
+    }
+  }
+}
+
+fn is_new_warning(screen: Reply) -> Bool {
+  screen.text_at("show") == "warning" and screen.json_at("seconds_left") == "300"
 }
 
 pub data Patron { id: Text, number: Int, pin: Text }
