@@ -523,3 +523,42 @@ test "a ticket that's moved up has its minutes cut at closing, and ends at last 
     expect is_closed_out(ann) and is_closed_out(bo) and send_move_up(2).status() == 404
   })
 }
+
+// A patron sat down at `a` at 16:40, before the closure was sent, and `b` is empty. Both have just
+// checked in at this time, and then `a` was paused.
+fn with_patron_sent_home(time_of_day: Duration, scene: fn(Terminal, Patron)) {
+  with_server(() => {
+    (a, b) = (install("a", :ordinary), install("b", :ordinary))
+    skip_to(16h + 40m)
+    ann = a.seat(:ordinary)
+    announce([night()])
+    run_until(time_of_day, [a, b])
+    pause("a")
+    scene(b, ann)
+  })
+}
+
+test "a patron who is sent home just before closing has their minutes in the morning" {
+  (paused_at, seconds) = each((16h + 58m, 2520), (16h + 54m + 50s, 2710))
+  with_patron_sent_home(paused_at, (b, ann) => {
+    run_until(16h + 59m + 50s, [b])
+    expect b.shows() == "free"
+    run_until(17h, [b])
+    expect b.shows() == "closed"
+    run_until(17h + 4m, [b])
+    expect ann.position() == 1 and (ann.unused() + 500ms).seconds() == seconds
+
+    skip_to(morning)
+    expect b.is_calling(ann) and b.type_pin(ann.pin).status() == 200
+    expect screen_of(b) == "session {seconds}"
+  })
+}
+
+test "a patron whose machine is paused any sooner is called elsewhere, and can still sit down" {
+  with_patron_sent_home(16h + 54m + 40s, (b, ann) => {
+    run_until(16h + 54m + 50s, [b])
+    expect b.is_calling(ann)
+    run_until(16h + 57m, [b])
+    expect b.type_pin(ann.pin).status() == 200 and screen_of(b) == "session 2720"
+  })
+}
