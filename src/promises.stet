@@ -154,14 +154,14 @@ pub fn places_well(before: State, after: State, now: Moment) -> Bool {
   })
 }
 
-// Nobody joins or is called during a closure, or is called after one that should have ended their
-// visit.
+// Nobody joins during a closure. Nobody is called from five minutes before one, when they may have
+// been sent home, or after one that should have ended their visit.
 pub fn keeps_hours(before: State, after: State, now: Moment) -> Bool {
   after.visits.all_changes(before.visits, (_, old_visit, visit) => {
     was = old_visit else return not is_closed(before, now)
     is_called = machine_of(was) is none or is_called_again(before, was, visit, now)
     if machine_of(visit) is none or not is_called { return true }
-    not is_closed(before, now) and not is_closed_out(before, was, now)
+    not closes_within(before, 5m, now) and not is_closed_out(before, was, now)
   })
 }
 
@@ -312,8 +312,10 @@ fn has_closed_by(state: State, now: Moment) -> Bool {
   state.hours.closures.any(closure => closure.from <= now)
 }
 
-fn is_closed(state: State, now: Moment) -> Bool {
-  state.hours.closures.any(closure => closure.from <= now < closure.until)
+fn is_closed(state: State, now: Moment) -> Bool { closes_within(state, 0s, now) }
+
+fn closes_within(state: State, time: Duration, now: Moment) -> Bool {
+  state.hours.closures.any(closure => closure.from - time <= now < closure.until)
 }
 
 fn is_in_service(state: State, name: Str) -> Bool { state.machines.get(name)?.is_paused == false }

@@ -307,13 +307,18 @@ test "a closure ends a displaced patron's visit only once it has begun, and if t
     == (owed_time == 0s and from == 0s)
 }
 
-test "nobody can join or be called from a closure's first moment to its last" {
-  (from, until, is_open) =
-    each((1ms, 1h, true), (0s, 1h, false), (-1h, 1ms, false), (-1h, 0s, true))
-  (before, stage) = each(
-    (library(now, []), waiting()),
-    (library(now, [patron(waiting(is_displaced: true))]), called()),
-    (silent_for(3m, [patron(called(10s))]), called()),
+test "nobody can join during a closure, or be called from five minutes before it until it's over" {
+  (before, stage, notice) = each(
+    (library(now, []), waiting(), 0s),
+    (library(now, [patron(waiting(is_displaced: true))]), called(), 5m),
+    (silent_for(3m, [patron(called(10s))]), called(), 5m),
+  )
+  (from, until, is_open) = each(
+    (notice + 1ms, 1h, true),
+    (notice, 1h, false),
+    (0s, 1h, false),
+    (-1h, 1ms, false),
+    (-1h, 0s, true),
   )
   after = library(now, [patron(stage)])
   expect keeps_hours(with_closure(before, from, until), after, now) == is_open

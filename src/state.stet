@@ -151,7 +151,7 @@ pub State is saved_state.Stored {
     proved require kept_placements
 
     kept_hours = tx.keeps_rule(
-      "nobody joins or is called while the library is closed",
+      "nobody joins while the library is closed, or is called from five minutes before",
       promises.keeps_hours(before, after, tx.now),
     )
     proved require kept_hours
