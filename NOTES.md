@@ -1,9 +1,7 @@
 # Notes
 
 ## Open questions
-- Should a ticket that's moved up pass a patron whose computer failed? It's to go "as far up the line as it
-  can go", but rule 4 keeps the front for those patrons, so today it stops just behind them. That's so even
-  if one of them has been moved up too, and has a higher number.
+None.
 
 ## Rules that must always hold
 1. Nobody loses their guaranteed minutes. Closing never takes away any that a patron was guaranteed on
@@ -28,7 +26,8 @@
     two minutes, and its patron then goes to the front with exactly the minutes they had.
 13. Nobody who has sat down loses any minutes because their computer is silent. They lose their seat
     only if it's silent for over two minutes of a closure.
-14. Nobody joins or is called while the library is closed.
+14. Nobody joins while the library is closed. Nobody is called from five minutes before closing until
+    reopening.
 15. Moving a ticket up changes nobody's minutes, and leaves the other tickets in the same order among
     themselves.
 
@@ -90,7 +89,10 @@
   minutes. A patron who was displaced before they sat down still has their first session to come.
 - From 5 minutes before a closure until reopening, every session in its last 5 guaranteed minutes or in
   extra time is warned. It ends once the library is closed, and its guarantee and warning are both over.
-- A call made before closing runs its course, and is a missed call as usual if the patron doesn't come.
+- A call made over 5 minutes before closing, or before the closure was sent, runs its course. It's a missed
+  call as usual if the patron doesn't come.
+- A warning for the line that would end in the last 5 minutes frees its computer for nobody. The session goes
+  on until closing.
 - While the library is closed, a displaced patron who has used up their guarantee ends as `closed`. Any
   other keeps their place, even one who hasn't sat down yet and so is shown 0 guaranteed seconds.
 - If a call made before closing is only taken back after reopening, its patron goes to the front, even

@@ -103,8 +103,8 @@ up to 400, in order and with a gap between each and the next:
 |-|-|
 | In the last hour | A first session is guaranteed no more than the time until closing |
 | 15 minutes before | Joining gets 409 `closed`. Waiting tickets end as `closed`, unless their machine failed |
-| 5 minutes before | Every session with at most 5 guaranteed minutes left is warned |
-| While closed | Nobody is called. A session ends as `closed` once its guarantee and its warning are over |
+| 5 minutes before | Nobody is called from now until reopening. Every session with at most 5 guaranteed minutes left is warned |
+| While closed | An empty machine shows `closed`, and no longer `free`. A session ends as `closed` once its guarantee and its warning are over |
 | At reopening | Those who kept their place are called first, and have the usual 5 minutes to sit down |
 
 **A session can run past closing** if:
@@ -113,10 +113,18 @@ up to 400, in order and with a gap between each and the next:
 - it began in the last 5 minutes, or after closing on an earlier call. It still gets a whole warning.
 - its machine hid the warning, or was out of touch for over a minute. That time isn't counted.
 
-**To send that patron home, pause their machine.** That saves their remaining minutes, and a place at
-the front, for reopening. Resume the machine afterwards. Switching it off saves them too, after two
-minutes of the closure, and needs no resume. A patron with no guaranteed minutes left ends as `closed`
-instead, and one who logs out gives up the rest.
+**To send that patron home, pause their machine, no sooner than 5 minutes before closing.** That saves
+their remaining minutes, and a place at the front, for reopening. Pausing any sooner may get them called to
+another machine, and if they've gone, the missed call costs them those minutes. Resume the machine
+afterwards. A patron with no guaranteed minutes left ends as `closed` instead, and one who logs out gives up
+the rest.
+
+**Switch machines off only once they show `closed`.** A session fails when its machine is silent for over two
+minutes of a closure. If its patron has any guaranteed time left, even seconds, they keep the front
+overnight, and a machine spends 5 minutes calling them in the morning.
+
+**The service's own outage during a closure counts as the machines' silence.** So one of over two minutes
+logs out everyone who is still seated, with no warning. They keep any guaranteed minutes, and the front.
 
 ## What's proved
 
@@ -148,7 +156,7 @@ In these rules:
 - Closing ends a ticket without a warning in just two cases. One is a waiting ticket that isn't displaced,
   from 15 minutes before closing. The other is a patron with no guaranteed minutes left, once the closure
   has begun, who is displaced or whose session has failed.
-- Nobody joins or is called while the library is closed.
+- Nobody joins while the library is closed, or is called from five minutes before closing until reopening.
 - Nobody is called to a machine that's paused or lacks what they need.
 - A session counts as stalled only once a warning has fallen over two minutes behind.
 - Moving a ticket up changes nothing else about it, and no other ticket. It stays moved up for the rest
@@ -169,8 +177,8 @@ In these rules:
 of src/fairness.stet and src/plans.stet). The first three go further than the rules above, since they
 share the machines among the whole line, one to a patron:
 - A free machine takes a patron only if every plainer free one that they could use is needed too.
-- It passes over a patron who could use it, or stays free while the library is open, only if there's
-  another free machine for them.
+- It passes over a patron who could use it, or stays free, only if there's another free machine for them.
+  That doesn't hold from five minutes before closing until reopening.
 - Apart from closing, a session is warned or ended only if the free machines leave out someone who could
   use its machine. Every plainer machine that suits them and can be warned must be needed too, or have
   stalled.

@@ -177,11 +177,11 @@ pub fn check_in(edit state: State, name: Str, shows_warning: Bool, now: Moment) 
     }
   }
 
-  // While the library is open, it's left with nobody only if there's another free machine for
-  // everyone who could use it.
+  // Until five minutes before closing, it's left with nobody only if there's another free machine
+  // for everyone who could use it.
   claim if state.machines.row(name) is some(machine)
       and not machine.is_paused
-      and not fairness.is_closed(old state, now) {
+      and not fairness.closes_within(old state, 5m, now) {
     (any id: Text { state.is_at(id, name) }) or fairness.is_spare(state, machine.kind, now)
   }
 
@@ -228,7 +228,7 @@ fn answer_machine(edit state: State, name: Str, shows_warning: Bool, now: Moment
   claim turns.are_kept(old state, state, now)
   claim if state.machines.row(name) is some(machine)
       and not machine.is_paused
-      and not fairness.is_closed(old state, now) {
+      and not fairness.closes_within(old state, 5m, now) {
     (any id: Text { state.is_at(id, name) }) or fairness.is_spare(state, machine.kind, now)
   }
 
@@ -250,7 +250,7 @@ fn answer_machine(edit state: State, name: Str, shows_warning: Bool, now: Moment
     }
   }
 
-  if not state.hours.is_closed(now) { call_next(edit state, name, machine.kind, now) }
+  if not state.hours.is_closing(now) { call_next(edit state, name, machine.kind, now) }
 }
 
 // A dead machine's call would never run out. A patron who has sat down may still be working, so
@@ -322,12 +322,12 @@ fn review_session(
         or any next: Text { fairness.is_next(old state, session.machine, next, now) })
   }
 
-  is_closed = state.hours.is_closed(now)
-  next = if is_closed { none } else { dispatch.next_for_busy(state, session.machine, kind, now) }
-  is_wanted = next is not none or (state.hours.is_closing(now) and visit.may_be_warned())
+  is_closing = state.hours.is_closing(now)
+  next = if is_closing { none } else { dispatch.next_for_busy(state, session.machine, kind, now) }
+  is_wanted = next is not none or (is_closing and visit.may_be_warned())
   warning = visits.next_warning(session.warning, is_wanted, shows_warning)
   may_end = visit.unused() == 0s and warning.time_left() == 0s
-  if may_end and is_closed {
+  if may_end and state.hours.is_closed(now) {
     state.visits.put(id, visit.ended(:closed, now))
   } else if may_end and next is some((next_id, next_visit)) {
     // The call comes first, since it's judged by the sessions as they were when it was chosen.

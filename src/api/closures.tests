@@ -200,13 +200,14 @@ test "a patron who was displaced in extra time keeps their place only until clos
   })
 }
 
-test "a call that's made just before closing keeps its full time, and no other follows it" {
-  with_closure(() => {
+test "a call that's under way at closing keeps its full time, and no other follows it" {
+  with_server(() => {
     (a, b, c) = (install("a", :ordinary), install("b", :ordinary), install("c", :ordinary))
     (ann, bo) = (a.seat(:ordinary), b.seat(:ordinary))
     for name in ["a", "b"] { pause(name) }
     skip_to(16h + 59m)
     expect c.is_calling(ann)
+    announce([night()])
     run_until(17h + 3m + 50s, [c])
     expect c.is_calling(ann)
     run_until(17h + 4m + 10s, [c])
@@ -232,13 +233,15 @@ test "until a patron sits down, their ticket shows the time that there is before
 }
 
 test "a call that was taken back isn't a first session, but one that fails at once is" {
-  with_closure(() => {
+  with_server(() => {
     (a, b) = (install("a", :ordinary), install("b", :ordinary))
     (ann, sits_down) = (join(:ordinary), each(true, false))
     expect a.is_calling(ann)
     if sits_down { _ = a.type_pin(ann.pin) }
     pause("a")
     skip_to(16h + 59m)
+    expect b.is_calling(ann)
+    announce([night()])
     run_until(17h + 1m, [b])
     expect b.type_pin(ann.pin).int_at("guaranteed_seconds_left") == if sits_down { 3600 } else { 0 }
   })
@@ -392,15 +395,21 @@ test "a patron who isn't served again before closing has their minutes in the mo
   })
 }
 
-test "after last call, extra time still ends for a displaced patron" {
+test "after last call, extra time ends for a displaced patron until five minutes before closing" {
   with_closure(() => {
     (a, b) = (install("a", :ordinary), install("b", :ordinary))
     skip_to(16h + 30m)
     (ann, bo) = (a.seat(:ordinary), b.seat(:short_stay))
-    run_until(16h + 52m, [a, b])
+    is_in_time = each(true, false)
+    run_until(if is_in_time { 16h + 49m } else { 16h + 52m }, [a, b])
     pause("a")
-    run_until(16h + 57m + 20s, [b])
-    expect b.is_calling(ann) and bo.ticket().text_at("status.reason") == "time_up"
+    if is_in_time {
+      run_until(16h + 54m + 20s, [b])
+      expect b.is_calling(ann) and bo.ticket().text_at("status.reason") == "time_up"
+    } else {
+      expect_closed_out_at(17h, bo, b)
+      expect ann.position() == 1
+    }
   })
 }
 

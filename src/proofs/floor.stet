@@ -20,7 +20,7 @@ spec fn is_answered(
   match was.stage {
     :waiting(_) => visit == was
       or (visit.stage == :called(Call { machine: name })
-        and not is_closed
+        and not fairness.closes_within(before, 5m, now)
         and not machine.is_paused
         and machine.kind.suits(was.needs))
     :called(call) if call.machine == name => {
