@@ -60,6 +60,9 @@ pub fn missed_calls() -> List<Int> {
   List.filled_by(listed.int_at("machines.size"), at => listed.int_at("machines.{at}.missed_calls"))
 }
 
+// Of those that would do for an ordinary ticket.
+pub fn working_machines() -> Int { librarian().get("/waits").int_at("waits.1.working_machines") }
+
 pub fn pause(name: Str) {
   expect librarian().post("/machines/{name}/pause", "").status() == 204
 }

@@ -1,6 +1,9 @@
 import tasks
 import server/scenarios { anonymous, move_clock, power_loss, start, stored_rows, wait }
-import ./scenes { install, join, librarian, missed_calls, run_for, send_move_up, with_server }
+import ./scenes {
+  clock, install, join, librarian, missed_calls, run_for, run_until, send_move_up, skip_to,
+  with_server, working_machines,
+}
 
 with scenarios
 
@@ -353,5 +356,46 @@ test "a session is warned for a patron who is left without a machine when anothe
     expect quick.shows() == "session"
     expect send_move_up(cy.number).status() == 204
     expect quick.shows() == "warning" and pc.is_calling(cy)
+  })
+}
+
+test "a machine that only resends a log-out is out of touch, and keeps nobody from a free one" {
+  with_server(() => {
+    (a, s) = (install("a", :ordinary), install("s", :scanner))
+    skip_to(10h)
+    ann = a.seat(:ordinary)
+    run_until(10h + 5m, [a, s])
+    expect a.log_out(ann).status() == 200
+    wait(5s)
+    bo = join(:ordinary)
+    for round in 1..=7 {
+      run_until(10h + 5m + 10s * round, [s])
+      expect a.log_out(ann).status() == 200
+    }
+
+    expect bo.ticket().text_at("status.machine") == "s" and working_machines() == 1
+    expect librarian().get("/machines").json_at("machines.0.is_in_touch") == "false"
+  })
+}
+
+test "a machine that only resends a start uses no minutes, and keeps nobody from extra time" {
+  with_server(() => {
+    (a, b) = (install("a", :short_stay), install("b", :short_stay))
+    skip_to(10h)
+    ann = a.seat(:short_stay)
+    skip_to(10h + 2s)
+    _ = b.seat(:short_stay)
+    for round in 1..=91 {
+      // The extra 100 ms is for the time that sitting down took.
+      wait(10h + 10s * round + 100ms - clock())
+      expect a.type_pin(ann.pin).status() == 200
+      if round == 6 { _ = join(:short_stay) }
+      wait(2s)
+      _ = b.check_in()
+      if round == 60 { expect b.shows() == "warning" }
+    }
+
+    expect b.check_in().int_at("number") == 3 and b.shows() == "calling"
+    expect ann.status() == "seated" and ann.unused() == 900s
   })
 }
