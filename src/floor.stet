@@ -350,6 +350,13 @@ pub fn start_session(edit state: State, name: Str, pin: Str, now: Moment) {
     }
   }
 
+  claim if succeeds {
+    identical(state.machines, (old state).machines) or any id: Text {
+      (old state).visits.row(id)?.stage is some(:called(_))
+        and state.visits.row(id)?.stage == :seated(Session { machine: name })
+    }
+  }
+
   closing.catch_up(edit state, now)
   machine = record_contact(edit state, name, now)
   (id, visit) = state.occupant(name)
@@ -367,6 +374,11 @@ pub fn start_session(edit state: State, name: Str, pin: Str, now: Moment) {
 
 // The patron logs out. This takes their number so that a late request can't end the next session.
 pub fn finish_session(edit state: State, name: Str, number: Int, now: Moment) {
+  claim if succeeds {
+    identical(state, old state)
+      or any id: Text { (old state).is_at(id, name) and not state.is_at(id, name) }
+  }
+
   _ = record_contact(edit state, name, now)
   (id, visit) = state.occupant(name) else return
   if visit.number != number or visit.stage is not :seated(_) {

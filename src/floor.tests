@@ -391,6 +391,43 @@ test "each machine counts its own run of missed calls, and nobody's visit depend
   }
 }
 
+// Sends each start and finish that can't start or end a session here. As in the service, one that's
+// refused changes nothing.
+fn Day.send_stray_requests(edit self, name: Str) {
+  screen = screens.screen(@state, name, @now)
+  for pin in ["pin", "guess"] {
+    if pin == "pin" and screen is :calling(_) { continue }
+    @attempt((state, now) => start_session(edit state, name, pin, now))
+  }
+
+  for number in 0..=@state.last_number {
+    if number == seated_number(screen) { continue }
+    @attempt((state, now) => finish_session(edit state, name, number, now))
+  }
+}
+
+fn Day.attempt(edit self, action: fn(edit State, Moment) fails error.Error) {
+  var state = copy @state
+  action(edit state, @now) catch error.Error { status: 403 | 409, .. } { return }
+  @state = state
+}
+
+test "requests that start or end no session make no difference to any patron or machine" (
+  kinds: [Kind; 4],
+  crowd: [Kind; 6],
+  incidents: Incidents,
+) {
+  // This is the same library, except that its machines keep sending such requests.
+  var watch = Watch.open(kinds, crowd), twin = Watch.open(kinds, crowd)
+  for incident in incidents {
+    watch.play(incident)
+    twin.play(incident)
+    for desk in 0..4 { twin.day.send_stray_requests("{desk}") }
+    expect twin.day.state.visits.all().to_list() == watch.day.state.visits.all().to_list()
+    expect twin.day.state.machines.all().to_list() == watch.day.state.machines.all().to_list()
+  }
+}
+
 test "a full line refuses a new patron, but not one whose machine has failed" {
   var day = Day.open([:ordinary])
   day.play(:join(:ordinary))
