@@ -64,7 +64,8 @@ A machine should check in about every 10 seconds, and at once when it puts up a 
 `show` is `free`, `closed`, `paused`, `calling`, `session` or `warning`, and a warning's `reason` is
 `line` or `closing`. The machine logs its patron out when `show` is no longer `session` or `warning`, and
 never by a countdown of its own. Its requests are safe to send again, and any `idempotency-key` on them
-is ignored. If it goes over two minutes without checking in while it's calling someone, the call is taken
+is ignored. A `start` or `finish` that starts or ends no session doesn't count as hearing from the machine,
+for any rule or report, so it has to go on checking in. If it goes over two minutes without checking in while it's calling someone, the call is taken
 back and they go to the front of the line.
 
 The service can't tell a broken keyboard from a patron who has gone home, so a missed call always costs
@@ -197,6 +198,7 @@ sent is only tested, and a change can still be refused if it can't be saved, as 
 - A known machine is never refused a check-in, a pause or a resume. A new name is accepted up to the limit.
 - No join is accepted from 15 minutes before closing until reopening.
 - A called patron's PIN starts their session, and no other PIN does.
+- A `start` or `finish` that's accepted, but starts or ends no session, doesn't count as hearing from the machine.
 - A seated patron's screen is their warning if they have one, and otherwise their session, unless the
   machine is paused.
 - Any waiting ticket can be moved up, and no other. That leaves nobody ahead of it but displaced patrons,

@@ -358,7 +358,6 @@ pub fn start_session(edit state: State, name: Str, pin: Str, now: Moment) {
   }
 
   closing.catch_up(edit state, now)
-  machine = record_contact(edit state, name, now)
   (id, visit) = state.occupant(name)
     else fail error.conflict("This machine isn't calling anyone.", code: "not_calling")
   if pin != visit.pin {
@@ -366,6 +365,7 @@ pub fn start_session(edit state: State, name: Str, pin: Str, now: Moment) {
   }
 
   if visit.stage is :called(_) {
+    machine = record_contact(edit state, name, now)
     guaranteed = visit.guarantee_now(state.hours, now)
     state.visits.put(id, Visit { ..visit, guaranteed, stage: :seated(Session { machine: name }) })
     state.machines.put(name, Machine { ..machine, missed_calls: 0 })
@@ -379,15 +379,17 @@ pub fn finish_session(edit state: State, name: Str, number: Int, now: Moment) {
       or any id: Text { (old state).is_at(id, name) and not state.is_at(id, name) }
   }
 
-  _ = record_contact(edit state, name, now)
   (id, visit) = state.occupant(name) else return
   if visit.number != number or visit.stage is not :seated(_) {
     fail error.conflict("That ticket has no session on this machine.", code: "not_in_session")
   }
 
+  _ = record_contact(edit state, name, now)
   state.visits.put(id, visit.ended(:finished, now))
 }
 
+// The line waits for a machine that's in touch. So this is only for a check-in, or for the start or
+// end of a session: a machine that sends nothing but repeats calls and warns nobody.
 fn record_contact(edit state: State, name: Str, now: Moment) -> Machine {
   var machine = error.found(state.machines.get(name))
   if state.occupant(name) is some((id, _)) {
