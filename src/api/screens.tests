@@ -399,3 +399,26 @@ test "a machine that only resends a start uses no minutes, and keeps nobody from
     expect ann.status() == "seated" and ann.unused() == 900s
   })
 }
+
+test "a call is taken back once its machine's silences add up to over two minutes" {
+  with_server(() => {
+    (a, b) = (install("a", :ordinary), install("b", :ordinary))
+    skip_to(10h)
+    ann = join(:ordinary)
+    expect a.is_calling(ann)
+    run_until(10h + 90s, [b])
+    wait(100ms)
+    expect a.is_calling(ann)
+    if each(false, true) {
+      power_loss()
+      start([])
+    }
+
+    run_until(10h + 150s, [b])
+    expect ann.ticket().text_at("status.machine") == "a"
+    run_until(10h + 160s, [b])
+    expect ann.ticket().text_at("status.machine") == "b" and ann.time_to_arrive() == 300s
+    run_until(10h + 3m, [b])
+    expect a.shows() == "free" and ann.unused() == 60m
+  })
+}
