@@ -287,6 +287,7 @@ type RoundCount = Int where 1 <= it <= 12
 table Gap    | length: Duration {
   usual      | 10s
   slow       | 1m
+  too_slow   | 1m + 1ms
   at_limit   | 2m
   over_limit | 2m + 1ms
 }
@@ -296,6 +297,7 @@ type Watch {
   day: Day,
   heard_at: Map<Text, Moment> = Map(),  // by machine
   missed: Map<Text, Int> = Map(),       // by machine
+  lapses: Map<Text, Duration> = Map(),  // by machine: the silences that have ended, in its call
 }
 
 fn Watch.open(kinds: [Kind], crowd: [Kind]) -> Watch {
@@ -342,7 +344,7 @@ fn Watch.hear_from(edit self, name: Str) {
     }
 
     match was.stage {
-      :called(call) if @silence_of(call.machine) > 2m => {
+      :called(call) if @silence_in_call(call.machine) > 2m => {
         front = Visit { ..was, stage: :waiting(Place { since: @day.now, is_displaced: true }) }
         expect visit == front or visit == Visit { ..was, stage: :called(Call { machine: name }) }
       }
@@ -355,7 +357,20 @@ fn Watch.hear_from(edit self, name: Str) {
     }
   }
 
+  keeps_call = before.any(
+    ((id, was)) => was.stage is :called(call)
+      and call.machine == name
+      and @silence_in_call(name) <= 2m
+      and @day.state.visits.get(id)?.stage is some(:called(_))
+  )
+  @lapses[name] = if keeps_call { @silence_in_call(name) } else { 0s }
   @heard_at[name] = @day.now
+}
+
+// Silences of over a minute add up, each in full, including one that's still under way.
+fn Watch.silence_in_call(self, name: Str) -> Duration {
+  silence = @silence_of(name)
+  (@lapses.get(name) else 0s) + if silence > 1m { silence } else { 0s }
 }
 
 fn Watch.silence_of(self, name: Str) -> Duration {
@@ -369,6 +384,28 @@ test "whichever machines go silent, their calls are taken back, and nobody else 
 ) {
   var watch = Watch.open(kinds, crowd)
   for incident in incidents { watch.play(incident) }
+}
+
+// The gaps between a machine's check-ins, in tens of seconds, over and over.
+type Tens = Int where 1 <= it <= 30
+type Pace = List<Tens> where 1 <= it.size <= 6
+
+fn checks_in_at(pace: [Tens], tens: Int) -> Bool {
+  List.filled_by(pace.size, count => pace[..count].sum(gap => gap)).has(tens % pace.sum(gap => gap))
+}
+
+// That's five minutes to arrive, two of silence, and one before the next gap counts as silence.
+test "however its machine's check-ins are spaced, no call lasts over eight minutes" (pace: Pace) {
+  var day = Day.open([:ordinary, :short_stay])
+  day.play(:join(:ordinary))
+  for tens in 0..=8m / 10s {
+    if checks_in_at(pace, tens) { check_in(edit day.state, "0", shows_warning: false, day.now) }
+    check_in(edit day.state, "1", shows_warning: false, day.now)
+    if day.state.occupant("0") is none or day.state.waits.size() > 1 { return }
+    day.now += 10s
+  }
+
+  expect day.state.occupant("0") is none
 }
 
 test "each machine counts its own run of missed calls, and nobody's visit depends on that" (
