@@ -23,7 +23,7 @@ None.
 11. A ticket's id and PIN are shown only to whoever took it, or already has its id or the
     idempotency key that it was taken with.
 12. A call is taken back only from a computer that was paused, was removed or has been silent for over
-    two minutes, and its patron then goes to the front with exactly the minutes they had.
+    two minutes of that call, and its patron then goes to the front with exactly the minutes they had.
 13. Nobody who has sat down loses any minutes because their computer is silent. They lose their seat
     only if it's silent for over two minutes of a closure.
 14. Nobody joins while the library is closed. Nobody is called from five minutes before closing until
@@ -62,8 +62,8 @@ None.
 - A computer that's silent for over a minute is left out of the matching, and that time doesn't count
   against its patron's minutes, warning or call. While the library is open, one who has sat down stays
   until a librarian pauses it.
-- Once a calling computer has been silent for over 2 minutes, even through the service's outage, the
-  next check-in from any computer takes its call back, be it a paused one or the silent one itself.
+- Once a call's silences add up to over 2 minutes, even through the service's outage, the next check-in
+  from any computer takes it back, be it a paused one or the silent one itself.
   Until then the patron's PIN still works there. They wait again as after a pause, and their next call
   has the full 5 minutes. The computer isn't paused, and may call them again as soon as it checks in.
 - A computer's failure is dated from its last check-in, however much later a librarian pauses it.

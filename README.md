@@ -65,8 +65,11 @@ A machine should check in about every 10 seconds, and at once when it puts up a 
 `line` or `closing`. The machine logs its patron out when `show` is no longer `session` or `warning`, and
 never by a countdown of its own. Its requests are safe to send again, and any `idempotency-key` on them
 is ignored. A `start` or `finish` that starts or ends no session doesn't count as hearing from the machine,
-for any rule or report, so it has to go on checking in. If it goes over two minutes without checking in while it's calling someone, the call is taken
-back and they go to the front of the line.
+for any rule or report, so it has to go on checking in.
+
+While a machine is calling someone, its silences of over a minute add up, each in full, including one that's
+still under way. Once they total over two minutes, the call is taken back, and the patron goes to the front
+of the line.
 
 The service can't tell a broken keyboard from a patron who has gone home, so a missed call always costs
 the ticket. A machine that checks in but takes no PIN ends a ticket every 5 minutes until it's paused.
@@ -135,8 +138,9 @@ machine really shows. So a broken machine that still checks in uses up its patro
 
 In these rules:
 - A machine is *free* if it has no patron, isn't paused and was heard from in the last minute.
-- A call *fails* when its machine is paused, removed or silent for over two minutes. So does a session,
-  but there only silence during a closure counts. The patron who then waits again is *displaced*.
+- A call *fails* when its machine is paused or removed, or when its gaps of over a minute add up to over two
+  minutes. A session fails when its machine is paused, removed, or silent for over two minutes on end during
+  a closure. The patron who then waits again is *displaced*.
 - A session has *stalled* if a warning on it fell behind, because its machine hid it or was silent.
 
 **Proved of every route and background job** (src/promises.stet, whose rules are also checked at every change):
@@ -186,7 +190,7 @@ share the machines among the whole line, one to a patron:
 - A session is warned only in its last five guaranteed minutes or later.
 - If a machine doesn't report a warning that it was asked to show, its session goes on, and none of the
   warning counts. The exception is a session that had already failed.
-- Every call from a machine that has been silent for over two minutes is taken back. Its patron is
+- Every call whose silences add up to over two minutes is taken back. Its patron is
   displaced, or gets a whole new call from the machine that's asking.
 - From five minutes before closing until reopening, the machine's session is warned if it has at most five
   guaranteed minutes left. While closed, it's ended once its guarantee and its warning are over.
@@ -216,7 +220,7 @@ sent is only tested, and a change can still be refused if it can't be saved, as 
 **Only tested:**
 - That a session is warned and ended for the line when it should be, whose ends first, and that a warning
   stays where it is.
-- That the line keeps moving, even past faulty machines.
+- That the line keeps moving, even past faulty machines, and that a call lasts at most 8 minutes.
 - That the free machines, and then those that can be warned, are each shared among as many patrons as they
   could be, and those nearest the front.
 - That joining, leaving, logging out and removing a machine or a ticket are accepted.

@@ -122,11 +122,15 @@ pub spec fn is_candidate(state: State, name: Str, asking: Str, now: Moment) -> B
   is_warnable(state, name, now) and (name == asking or not has_stalled(state, name))
 }
 
-// The patron is called to a machine that hasn't been heard from for over two minutes.
+// The patron is called to a machine that has been silent for over two minutes of the call.
 pub spec fn has_dead_call(state: State, id: Str, now: Moment) -> Bool {
   state.visits.row(id)?.stage is some(:called(call))
-    and state.machines.row(call.machine)?.last_contact is some(last)
-    and now - last > 2m
+    and state.machines.row(call.machine) is some(machine)
+    and call.silent_for + silence(machine, now) > 2m
+}
+
+spec fn silence(machine: Machine, now: Moment) -> Duration {
+  if machine.last_contact is some(last) and now - last > 1m { now - last } else { 0s }
 }
 
 // The patron is seated at a machine that has been silent for over two minutes of a closure.

@@ -283,7 +283,8 @@ fn take_back_dead_calls(edit state: State, now: Moment) {
             }
     }
 
-    if visit.stage is :called(call) and state.machines.get(call.machine)?.seems_dead(now) == true {
+    if visit.stage is :called(call)
+        and state.machines.get(call.machine)?.has_failed(call, now) == true {
       state.visits.put(id, visit.displaced(now))
     }
   }
@@ -393,7 +394,10 @@ pub fn finish_session(edit state: State, name: Str, number: Int, now: Moment) {
 fn record_contact(edit state: State, name: Str, now: Moment) -> Machine {
   var machine = error.found(state.machines.get(name))
   if state.occupant(name) is some((id, _)) {
-    _ = state.visits.update(id, visit => visit.spend(machine.time_worked(now)))
+    _ = state.visits.update(
+      id,
+      visit => visit.spend(machine.time_worked(now), machine.time_silent(now)),
+    )
   }
 
   machine.last_contact = now

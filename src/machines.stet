@@ -2,7 +2,7 @@
 import server/store
 import ./hours { Closure }
 import ./kinds { Kind }
-import ./visits { Span }
+import ./visits { Call, Span }
 
 pub type MachineName = Text where is_machine_name(it), "must be 1 to 40 of a-z, 0-9 and -"
 
@@ -13,7 +13,7 @@ fn is_machine_name(name: Str) -> Bool {
 // A machine that says nothing for longer than this may be off or broken.
 const max_silence = 60s
 
-// One that says nothing for longer than this can't keep a patron waiting on its call.
+// One whose silences add up to more than this can't keep a patron waiting on its call.
 const max_silence_in_call = 2m
 
 // One that says nothing for longer than this while the library is closed has lost its session.
@@ -34,8 +34,8 @@ pub fn Machine.is_in_touch(self, now: Moment) -> Bool {
 
 pub fn Machine.is_working(self, now: Moment) -> Bool { not @is_paused and @is_in_touch(now) }
 
-pub fn Machine.seems_dead(self, now: Moment) -> Bool {
-  @last_contact is some(last) and now - last > max_silence_in_call
+pub fn Machine.has_failed(self, call: Call, now: Moment) -> Bool {
+  call.silent_for + @time_silent(now) > max_silence_in_call
 }
 
 pub fn Machine.seems_switched_off(self, closure: Closure, now: Moment) -> Bool {
@@ -48,6 +48,11 @@ pub fn Machine.seems_switched_off(self, closure: Closure, now: Moment) -> Bool {
 // unless it's put forward by so little that the machine still seems to be in touch.
 pub fn Machine.time_worked(self, now: Moment) -> Span {
   if @last_contact is some(last) and @is_in_touch(now) { now - last } else { 0s }
+}
+
+// The whole of the gap since it was last heard from, once that's too long to count as work.
+pub fn Machine.time_silent(self, now: Moment) -> Span {
+  if @last_contact is some(last) and now - last > max_silence { now - last } else { 0s }
 }
 
 pub data MachineIndexes { key_hash: store.Index<Text> }

@@ -51,7 +51,21 @@ pub fn holds_calls(before: State, after: State, now: Moment) -> Bool {
   })
 }
 
-// The three above measure time between a machine's contacts. So each contact has to be recorded
+// Silence gets a call taken back, so a call is charged with just the silences that it has had.
+pub fn adds_up_silences(before: State, after: State, now: Moment) -> Bool {
+  after.visits.all_changes(before.visits, (_, was, visit) => {
+    some(:called(call)) = visit?.stage else return true
+    if was?.stage is some(:called(earlier)) and not has_dead_call(before, was, now) {
+      from = before.machines.get(earlier.machine)?.last_contact
+      to = after.machines.get(earlier.machine)?.last_contact
+      return call.silent_for == earlier.silent_for + silence(from, to)
+    }
+
+    call.silent_for == 0s
+  })
+}
+
+// The four above measure time between a machine's contacts. So each contact has to be recorded
 // when it happens, and a call, a session or a warning has to begin at one.
 pub fn counts_real_time(before: State, after: State, now: Moment) -> Bool {
   are_contacts_true = after.machines.all_changes(before.machines, (_, was, machine) => {
@@ -259,6 +273,12 @@ fn time_worked(before: State, after: State, name: Str) -> Duration {
   if 0s <= to - from <= 1m { to - from } else { 0s }
 }
 
+// A gap of over a minute is silence, in full.
+fn silence(from: Moment?, to: Moment?) -> Duration {
+  gap = (to else return 0s) - (from else return 0s)
+  if gap > 1m { gap } else { 0s }
+}
+
 fn time_warned(visit: Visit?) -> Duration? {
   some(:seated(session)) = visit?.stage else return none
   if session.warning is :shown_for(time) { time } else { none }
@@ -278,10 +298,11 @@ fn is_cut_off(before: State, after: State, was: Visit?, visit: Visit?, now: Mome
   }
 }
 
-// Whether the patron is called to a machine that hasn't been heard from for over two minutes.
+// Whether the patron is called to a machine that has been silent for over two minutes of the call.
 fn has_dead_call(state: State, visit: Visit?, now: Moment) -> Bool {
   some(:called(call)) = visit?.stage else return false
-  state.machines.get(call.machine)?.last_contact is some(last) and now - last > 2m
+  machine = state.machines.get(call.machine) else return false
+  call.silent_for + silence(machine.last_contact, now) > 2m
 }
 
 // Whether the patron is seated at a machine that has been silent for over two minutes of a closure.

@@ -179,6 +179,28 @@ test "silence takes back a call only after two minutes, to the front and with th
   expect not keeps_minutes(before, silent_for(silence, [patron(each(front, called(1s)), 39m)]), now)
 }
 
+fn called_through(silent_for: Duration) -> Stage { :called(Call { machine: "pc", silent_for }) }
+
+test "an earlier silence takes a call back only with another of over a minute" {
+  silence = each(1m, 1m + 1ms)
+  before = silent_for(silence, [patron(called_through(90s))])
+  after = silent_for(silence, [patron(waiting(is_displaced: true))])
+  expect keeps_places(before, after, now) == (silence > 1m)
+}
+
+test "a call's silence can't be made up, cut short, or carried over to the next call" {
+  (stage, silence, right) = each(
+    (called(10s), 1m, 0s),
+    (called(10s), 90s, 90s),
+    (called_through(90s), 10s, 90s),
+    (called_through(90s), 70s, 0s),
+    (waiting(), 90s, 0s),
+  )
+  charged = each(0s, 30s, 1m, 90s, 160s)
+  after = library(now, [patron(:called(Call { machine: "pc", held_for: 1s, silent_for: charged }))])
+  expect adds_up_silences(silent_for(silence, [patron(stage)]), after, now) == (charged == right)
+}
+
 test "silence can't cost a patron their seat or any of their minutes" {
   before = silent_for(1h, [patron(seated(20m))])
   moved = silent_for(1h, [patron(waiting(is_displaced: true), 40m)])

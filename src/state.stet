@@ -108,6 +108,12 @@ pub State is saved_state.Stored {
     )
     proved require kept_calls
 
+    kept_silences = tx.keeps_rule(
+      "a call's silences are added up exactly",
+      promises.adds_up_silences(before, after, tx.now),
+    )
+    proved require kept_silences
+
     kept_time = tx.keeps_rule(
       "time is counted only as it passes",
       promises.counts_real_time(before, after, tx.now),

@@ -37,7 +37,8 @@ pub type Stage = waiting(Place) | called(Call) | seated(Session) | ended(Ending)
 // them up, which lasts only for this wait.
 pub data Place { since: Moment, is_displaced: Bool = false, is_moved_up: Bool = false }
 
-pub data Call { machine: Text, held_for: Span = 0s }
+// The time up to the machine's last contact is either held for the patron, or lost to silence.
+pub data Call { machine: Text, held_for: Span = 0s, silent_for: Span = 0s }
 
 pub fn Call.time_left(self) -> Span { max(arrival_time - @held_for, 0s) }
 
@@ -106,10 +107,13 @@ pub fn Visit.guarantee_now(self, hours: Hours, now: Moment) -> Span {
 // those.
 pub fn Visit.may_be_warned(self) -> Bool { @unused() <= warning_time }
 
-// Counts time for which the patron's machine was working.
-pub fn Visit.spend(edit self, time: Span) {
+// Counts time for which the patron's machine was working, and time for which it was silent.
+pub fn Visit.spend(edit self, time: Span, silence: Span) {
   match edit @stage {
-    :called(call) => call.held_for += time
+    :called(call) => {
+      call.held_for += time
+      call.silent_for += silence
+    }
     :seated(session) => {
       session.used += time
       if session.warning is :shown_for(shown) { session.warning = :shown_for(shown + time) }

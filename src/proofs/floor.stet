@@ -25,7 +25,8 @@ spec fn is_answered(
         and machine.kind.suits(was.needs))
     :called(call) if call.machine == name => {
       held_for = call.held_for + worked
-      visit.stage == :called(Call { ..call, held_for })
+      silent_for = call.silent_for + machine.time_silent(now)
+      visit.stage == :called(Call { ..call, held_for, silent_for })
         or (visit == was.ended(:missed_call, now) and held_for >= 5m)
     }
     :seated(earlier) if earlier.machine == name => {
