@@ -398,14 +398,16 @@ fn checks_in_at(pace: [Tens], tens: Int) -> Bool {
 test "however its machine's check-ins are spaced, no call lasts over eight minutes" (pace: Pace) {
   var day = Day.open([:ordinary, :short_stay])
   day.play(:join(:ordinary))
-  for tens in 0..=8m / 10s {
+  var tens = 0
+
+  // Each call records a wait, so the first is over if there's a second.
+  while tens == 0 or (day.state.occupant("0") is not none and day.state.waits.size() == 1) {
+    expect 10s * tens <= 8m
     if checks_in_at(pace, tens) { check_in(edit day.state, "0", shows_warning: false, day.now) }
     check_in(edit day.state, "1", shows_warning: false, day.now)
-    if day.state.occupant("0") is none or day.state.waits.size() > 1 { return }
     day.now += 10s
+    tens += 1
   }
-
-  expect day.state.occupant("0") is none
 }
 
 test "each machine counts its own run of missed calls, and nobody's visit depends on that" (
