@@ -1,8 +1,8 @@
 import tasks
 import server/scenarios { anonymous, move_clock, power_loss, start, stored_rows, wait }
 import ./scenes {
-  clock, install, join, librarian, missed_calls, run_for, run_until, send_move_up, skip_to,
-  with_server, working_machines,
+  are_set_aside, clock, install, join, librarian, missed_calls, pause, run_for, run_until,
+  send_move_up, skip_to, with_server, working_machines,
 }
 
 with scenarios
@@ -419,6 +419,86 @@ test "a call is taken back once its machine's silences add up to over two minute
     run_until(10h + 160s, [b])
     expect ann.ticket().text_at("status.machine") == "b" and ann.time_to_arrive() == 300s
     run_until(10h + 3m, [b])
-    expect a.shows() == "free" and ann.unused() == 60m
+    expect a.shows() == "free" and ann.unused() == 60m and are_set_aside() == [false, false]
+  })
+}
+
+test "a machine that keeps rebooting is set aside, and its patron gets a sound one" {
+  with_server(() => {
+    (a, b) = (install("a", :ordinary), install("b", :ordinary))
+    skip_to(10h)
+    _ = b.seat(:ordinary)
+    run_until(11h + 10m, [b])
+    bo = join(:ordinary)
+    for called_at in [11h + 10m, 11h + 14m] {
+      run_until(called_at, [b])
+      expect a.is_calling(bo) and b.shows() == "session"
+      run_until(called_at + 2m, [b])
+      expect bo.status() == "called" and are_set_aside() == [false, false]
+      run_until(called_at + 2m + 10s, [b])
+      expect bo.position() == 1 and b.shows() == "warning"
+    }
+
+    expect are_set_aside() == [true, false] and missed_calls() == [0, 0]
+    power_loss()
+    start([])
+    run_until(11h + 18m, [b])
+    expect a.shows() == "free" and are_set_aside() == [true, false]
+    expect bo.position() == 1 and working_machines() == 1
+
+    // A third warning would have to start from five minutes.
+    run_until(11h + 21m + 20s, [b])
+    expect bo.ticket().text_at("status.machine") == "b" and bo.unused() == 60m
+  })
+}
+
+// The only machine called a patron at 10:00 and at 10:03, and has just checked in again at 10:06.
+fn with_machine_set_aside(scene: fn(scenes.Terminal, scenes.Patron)) {
+  with_server(() => {
+    a = install("a", :ordinary)
+    ann = join(:ordinary)
+    for called_at in [10h, 10h + 3m] {
+      skip_to(called_at)
+      expect a.is_calling(ann)
+      power_loss()
+      start([])
+    }
+
+    skip_to(10h + 6m)
+    expect a.shows() == "free" and are_set_aside() == [true]
+    scene(a, ann)
+  })
+}
+
+test "a machine that's set aside is trusted again after ten steady minutes" {
+  with_machine_set_aside((a, ann) => {
+    run_until(10h + 10m, [a])
+    power_loss()
+    start([])
+    has_gap = each(false, true)
+    if has_gap { skip_to(10h + 11m) }
+    back_at = if has_gap { 10h + 21m + 10s } else { 10h + 16m }
+    run_until(back_at - 10s, [a])
+    expect a.shows() == "free" and are_set_aside() == [true] and working_machines() == 0
+
+    // The extra 100 ms is for the time that the first check-in took.
+    wait(back_at + 100ms - clock())
+    expect a.is_calling(ann) and are_set_aside() == [false] and working_machines() == 1
+  })
+}
+
+test "a machine that's set aside is trusted again when it's resumed, and not when it's paused" {
+  with_machine_set_aside((a, ann) => {
+    run_until(10h + 8m, [a])
+    if each(false, true) {
+      pause("a")
+      expect a.shows() == "paused" and are_set_aside() == [true]
+    }
+
+    wait(5s)
+    expect librarian().post("/machines/a/resume", "").status() == 204
+    expect are_set_aside() == [false] and ann.position() == 1
+    run_until(10h + 8m + 10s, [a])
+    expect ann.status() == "called"
   })
 }
