@@ -410,6 +410,40 @@ test "however its machine's check-ins are spaced, no call lasts over eight minut
   }
 }
 
+// A machine that's steady for five minutes costs the ticket, as a broken keyboard does. Each of the
+// others may have two calls of eight minutes, with a warning wasted before each.
+test "however some empty machines come and go, they can't keep a patron from a sound one" (
+  kinds: [Kind; 4],
+  paces: [Pace; 3],
+  starts: [Tens; 3],
+) {
+  sound = paces.size
+  var day = Day.open(kinds)
+  day.play(:join(:short_stay))
+  for _ in 0..20m / tick {
+    day.now += tick
+    day.visit_desk(sound)
+  }
+
+  day.play(:join(:short_stay))
+  var tens = 0
+  while day.state.visits.get("2")?.stage is some(:waiting(_)) | some(:called(_)) {
+    expect 10s * tens <= (8m + 5m) * 2 * paces.size + 6m
+    for desk, pace in paces {
+      if checks_in_at(pace, tens + starts[desk]) {
+        check_in(edit day.state, "{desk}", shows_warning: false, day.now)
+      }
+    }
+
+    _ = day.gets_warning(sound)
+    if day.state.occupant("{sound}")?.0 == "2" { return }
+    day.now += 10s
+    tens += 1
+  }
+
+  expect day.state.visits.get("2")?.stage is some(:ended(ending)) and ending.reason is :missed_call
+}
+
 test "each machine counts its own run of missed calls, and nobody's visit depends on that" (
   kinds: [Kind; 4],
   crowd: [Kind; 6],
