@@ -11,7 +11,7 @@ None.
 4. A patron whose computer fails goes to the front with exactly their unused minutes. They stay there
    while they wait, and nothing but a failure puts anyone there. A closure ends their visit only if
    they have no guaranteed minutes left.
-5. Nobody is sent to a computer that is paused, is taken, or lacks what they need.
+5. Nobody is sent to a computer that is paused, is set aside, is taken, or lacks what they need.
 6. Scarce equipment goes to someone who doesn't need it only when every plainer free computer that
    they could use is needed too.
 7. Patrons with the same needs are called in the line's order, and a computer passes over someone who
@@ -65,7 +65,11 @@ None.
 - Once a call's silences add up to over 2 minutes, even through the service's outage, the next check-in
   from any computer takes it back, be it a paused one or the silent one itself.
   Until then the patron's PIN still works there. They wait again as after a pause, and their next call
-  has the full 5 minutes. The computer isn't paused, and may call them again as soon as it checks in.
+  has the full 5 minutes. Unless that sets it aside, the computer may call them again as soon as it checks in.
+- Only calls that a check-in takes back count toward setting a computer aside, and not one that a pause
+  takes first. A missed call or a pause doesn't clear the count.
+- The ten steady minutes begin at a computer's first check-in after it's set aside. Check-ins count while
+  it's paused or the library is closed. The one that completes the ten minutes may call a patron.
 - A computer's failure is dated from its last check-in, however much later a librarian pauses it.
 - A patron whose computer fails in extra time still goes to the front, with no guaranteed minutes. Their
   next session is all extra time, so it lasts at least one warning.
@@ -79,7 +83,8 @@ None.
 - Anyone who can reach the service may join. It has no list of library cards and keeps nothing personal,
   so one person can take two tickets. One address can fill the line in 17 minutes, and each false ticket
   can end someone's extra time and hold a computer for 5 minutes.
-- Nobody can join if no computer, paused or not, suits them. Those who are already waiting stay in the
+- Nobody can join if no computer suits them, counting those that are paused or set aside.
+  Those who are already waiting stay in the
   line if the last such computer is removed.
 - A wait runs from joining, or from a pause or a call taken back, to the next call. It's reported under
   what the patron needs.

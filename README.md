@@ -50,9 +50,9 @@ shown that ticket.
 | | `POST /machine/start` `{pin}` | Starts the session of the patron that it's calling |
 | | `POST /machine/finish` `{number}` | Logs that patron out |
 | Librarian | `POST /machines` `{name, kind}` | Adds a machine, and shows its `key` once |
-| | `GET /machines` | Shows each machine's screen, whether it's in touch, and its `missed_calls` |
+| | `GET /machines` | Shows each machine's screen, `is_in_touch`, `is_set_aside` and `missed_calls` |
 | | `POST /machines/:name/pause` | Takes it out of use, and sends its patron to the front |
-| | `POST /machines/:name/resume` | Puts it back in use, and clears its `missed_calls` |
+| | `POST /machines/:name/resume` | Puts it back in use, even if it's set aside, and clears its `missed_calls` |
 | | `DELETE /machines/:name` | Pauses and removes it, and revokes its key |
 | | `GET /line` | Lists the waiting tickets from the front, each with `is_displaced` and `is_moved_up` |
 | | `POST /line/:number/move-up` | Moves a waiting ticket up the line |
@@ -70,6 +70,14 @@ for any rule or report, so it has to go on checking in.
 While a machine is calling someone, its silences of over a minute add up, each in full, including one that's
 still under way. Once they total over two minutes, the call is taken back, and the patron goes to the front
 of the line.
+
+A machine is **set aside** once two of its calls are taken back for silence, with no session started there
+between them. Like a paused one, it calls nobody and isn't counted as free or working, though it shows `free`
+or `closed`. That lasts until it has since checked in for ten minutes with no gap of over a minute, or is
+resumed. Coming back, or any resume, starts the count afresh. This has limits:
+- A machine is trusted again after ten steady minutes, even if it's still faulty, and can then lose two more calls.
+- Until then it's unused even if no other machine will do. Resume it if you know that it's sound.
+- The service's own outage counts as silence, so two of those can set a sound machine aside.
 
 The service can't tell a broken keyboard from a patron who has gone home, so a missed call always costs
 the ticket. A machine that checks in but takes no PIN ends a ticket every 5 minutes until it's paused.
@@ -137,7 +145,7 @@ library and the server's clock. They don't cover how a request is read or a repl
 machine really shows. So a broken machine that still checks in uses up its patron's minutes until it's paused.
 
 In these rules:
-- A machine is *free* if it has no patron, isn't paused and was heard from in the last minute.
+- A machine is *free* if it has no patron, isn't paused or set aside, and was heard from in the last minute.
 - A call *fails* when its machine is paused or removed, or when its gaps of over a minute add up to over two
   minutes. A session fails when its machine is paused, removed, or silent for over two minutes on end during
   a closure. The patron who then waits again is *displaced*.
@@ -162,7 +170,7 @@ In these rules:
   from 15 minutes before closing. The other is a patron with no guaranteed minutes left, once the closure
   has begun, who is displaced or whose session has failed.
 - Nobody joins while the library is closed, or is called from five minutes before closing until reopening.
-- Nobody is called to a machine that's paused or lacks what they need.
+- Nobody is called to a machine that's paused, is set aside or lacks what they need.
 - A session counts as stalled only once a warning has fallen over two minutes behind.
 - Moving a ticket up changes nothing else about it, and no other ticket. It stays moved up for the rest
   of that wait, and no longer.

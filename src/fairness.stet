@@ -92,6 +92,7 @@ pub spec fn is_free(state: State, name: Str, now: Moment) -> Bool {
   opaque
   machine = state.machines.row(name) else return false
   not machine.is_paused
+    and machine.standing is not :set_aside(_)
     and is_in_touch(machine, now)
     and every id: Text { not state.is_at(id, name) }
 }
@@ -127,6 +128,10 @@ pub spec fn has_dead_call(state: State, id: Str, now: Moment) -> Bool {
   state.visits.row(id)?.stage is some(:called(call))
     and state.machines.row(call.machine) is some(machine)
     and call.silent_for + silence(machine, now) > 2m
+}
+
+pub spec fn loses_call(state: State, name: Str, id: Str, now: Moment) -> Bool {
+  state.is_at(id, name) and has_dead_call(state, id, now)
 }
 
 spec fn silence(machine: Machine, now: Moment) -> Duration {

@@ -47,11 +47,18 @@ pub fn pause(edit state: State, name: Str, now: Moment) {
 
 pub fn resume(edit state: State, name: Str) {
   claim if (old state).machines.has(name) {
-    succeeds and state.machines.row(name)?.is_paused == false
+    succeeds
+      and state.machines.row(name)?.is_paused == false
+      and state.machines.row(name)?.standing == :trusted
   }
 
   machine = error.found(state.machines.get(name))
-  state.machines.put(name, Machine { ..machine, is_paused: false, missed_calls: 0 })
+  state.machines.put(name, Machine {
+    ..machine,
+    is_paused: false,
+    missed_calls: 0,
+    standing: :trusted,
+  })
 }
 
 pub fn remove_machine(edit state: State, name: Str, now: Moment) {
@@ -181,6 +188,7 @@ pub fn check_in(edit state: State, name: Str, shows_warning: Bool, now: Moment) 
   // for everyone who could use it.
   claim if state.machines.row(name) is some(machine)
       and not machine.is_paused
+      and machine.standing is not :set_aside(_)
       and not fairness.closes_within(old state, 5m, now) {
     (any id: Text { state.is_at(id, name) }) or fairness.is_spare(state, machine.kind, now)
   }
@@ -221,13 +229,14 @@ fn answer_machine(edit state: State, name: Str, shows_warning: Bool, now: Moment
   claim state.machines.differs_only_at((old state).machines, name)
   claim match ((old state).machines.row(name), state.machines.row(name)) {
     (some(was), some(machine)) => machine
-      == Machine { ..was, last_contact: now, missed_calls: machine.missed_calls }
+      == Machine { ..was.after_contact(now), missed_calls: machine.missed_calls }
     (was, machine) => machine == was
   }
 
   claim turns.are_kept(old state, state, now)
   claim if state.machines.row(name) is some(machine)
       and not machine.is_paused
+      and machine.standing is not :set_aside(_)
       and not fairness.closes_within(old state, 5m, now) {
     (any id: Text { state.is_at(id, name) }) or fairness.is_spare(state, machine.kind, now)
   }
@@ -241,7 +250,7 @@ fn answer_machine(edit state: State, name: Str, shows_warning: Bool, now: Moment
   if state.occupant(name) is some((id, visit)) {
     match visit.stage {
       :seated(session) =>
-        return review_session(edit state, id, visit, session, machine.kind, shows_warning, now)
+        return review_session(edit state, id, visit, session, machine, shows_warning, now)
       :called(call) if call.time_left() == 0s => {
         state.visits.put(id, visit.ended(:missed_call, now))
         state.machines.put(name, Machine { ..machine, missed_calls: machine.missed_calls + 1 })
@@ -250,7 +259,11 @@ fn answer_machine(edit state: State, name: Str, shows_warning: Bool, now: Moment
     }
   }
 
-  if not state.hours.is_closing(now) { call_next(edit state, name, machine.kind, now) }
+  if may_call(state, machine, now) { call_next(edit state, name, machine.kind, now) }
+}
+
+fn may_call(state: State, machine: Machine, now: Moment) -> Bool {
+  not machine.is_set_aside() and not state.hours.is_closing(now)
 }
 
 // A dead machine's call would never run out. A patron who has sat down may still be working, so
@@ -265,6 +278,17 @@ fn take_back_dead_calls(edit state: State, now: Moment) {
       }
   }
 
+  claim every name: Text {
+    state.machines.row(name)
+      == if (any id: Text { fairness.loses_call(old state, name, id, now) }) {
+        (old state).machines.row(name)?.after_lost_call()
+      } else {
+        (old state).machines.row(name)
+      }
+  }
+
+  // A proof doesn't know that the walk gives each call only once, so machines are read from a copy.
+  machines = copy state.machines
   calls = state.visits.all_by(it => it.called).to_list()
   prove every id: Text {
     if fairness.has_dead_call(state, id, now) {
@@ -283,9 +307,19 @@ fn take_back_dead_calls(edit state: State, now: Moment) {
             }
     }
 
-    if visit.stage is :called(call)
-        and state.machines.get(call.machine)?.has_failed(call, now) == true {
+    invariant every name: Text {
+      state.machines.row(name)
+        == if (any done in 0..at { fairness.loses_call(old state, name, calls[done].0, now) }) {
+          machines.row(name)?.after_lost_call()
+        } else {
+          machines.row(name)
+        }
+    }
+
+    :called(call) = visit.stage else continue
+    if machines.get(call.machine) is some(machine) and machine.has_failed(call, now) {
       state.visits.put(id, visit.displaced(now))
+      state.machines.put(call.machine, machine.after_lost_call())
     }
   }
 }
@@ -306,11 +340,11 @@ fn review_session(
   id: Str,
   visit: Visit,
   session: Session,
-  kind: Kind,
+  machine: Machine,
   shows_warning: Bool,
   now: Moment,
 ) {
-  proved require state.machines.row(session.machine)?.kind == kind
+  proved require state.machines.row(session.machine) == machine
   proved require state.visits.row(id) == visit and visit.stage == :seated(session)
   proved require not fairness.has_dead_session(state, id, now)
   claim turns.are_kept(old state, state, now)
@@ -323,9 +357,13 @@ fn review_session(
         or any next: Text { fairness.is_next(old state, session.machine, next, now) })
   }
 
-  is_closing = state.hours.is_closing(now)
-  next = if is_closing { none } else { dispatch.next_for_busy(state, session.machine, kind, now) }
-  is_wanted = next is not none or (is_closing and visit.may_be_warned())
+  next = if may_call(state, machine, now) {
+    dispatch.next_for_busy(state, session.machine, machine.kind, now)
+  } else {
+    none
+  }
+
+  is_wanted = next is not none or (state.hours.is_closing(now) and visit.may_be_warned())
   warning = visits.next_warning(session.warning, is_wanted, shows_warning)
   may_end = visit.unused() == 0s and warning.time_left() == 0s
   if may_end and state.hours.is_closed(now) {
@@ -369,7 +407,7 @@ pub fn start_session(edit state: State, name: Str, pin: Str, now: Moment) {
     machine = record_contact(edit state, name, now)
     guaranteed = visit.guarantee_now(state.hours, now)
     state.visits.put(id, Visit { ..visit, guaranteed, stage: :seated(Session { machine: name }) })
-    state.machines.put(name, Machine { ..machine, missed_calls: 0 })
+    state.machines.put(name, Machine { ..machine, missed_calls: 0, standing: :trusted })
   }
 }
 
@@ -392,7 +430,7 @@ pub fn finish_session(edit state: State, name: Str, number: Int, now: Moment) {
 // The line waits for a machine that's in touch. So this is only for a check-in, or for the start or
 // end of a session: a machine that sends nothing but repeats calls and warns nobody.
 fn record_contact(edit state: State, name: Str, now: Moment) -> Machine {
-  var machine = error.found(state.machines.get(name))
+  machine = error.found(state.machines.get(name))
   if state.occupant(name) is some((id, _)) {
     _ = state.visits.update(
       id,
@@ -400,9 +438,9 @@ fn record_contact(edit state: State, name: Str, now: Moment) -> Machine {
     )
   }
 
-  machine.last_contact = now
-  state.machines.put(name, machine)
-  machine
+  heard = machine.after_contact(now)
+  state.machines.put(name, heard)
+  heard
 }
 
 fn call_patron(edit state: State, id: Str, visit: Visit, name: Str, now: Moment) {

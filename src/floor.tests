@@ -296,8 +296,10 @@ table Gap    | length: Duration {
 type Watch {
   day: Day,
   heard_at: Map<Text, Moment> = Map(),  // by machine
-  missed: Map<Text, Int> = Map(),       // by machine
+  missed: Map<Text, Int> = Map(),  // by machine
   lapses: Map<Text, Duration> = Map(),  // by machine: the silences that have ended, in its call
+  lost: Map<Text, Int> = Map(),  // by machine: the calls that were taken back for silence
+  steady_since: Map<Text, Moment> = Map(),  // by machine: its first check-in after a gap
 }
 
 fn Watch.open(kinds: [Kind], crowd: [Kind]) -> Watch {
@@ -315,15 +317,18 @@ fn Watch.play(edit self, incident: Incident) {
       start_session(edit @day.state, "{desk}", "pin", @day.now)
       @heard_at["{desk}"] = @day.now
       @missed["{desk}"] = 0
+      @lost["{desk}"] = 0
     }
     :log_out(desk) => if seated_number(screens.screen(@day.state, "{desk}", @day.now))
         is some(number) {
       finish_session(edit @day.state, "{desk}", number, @day.now)
+      @heard_at["{desk}"] = @day.now
     }
     :pause(desk) => @day.play(:pause(desk))
     :resume(desk) => {
       @day.play(:resume(desk))
       @missed["{desk}"] = 0
+      @lost["{desk}"] = 0
     }
     :pass(spell) => for _ in 0..spell.rounds {
       @day.now += spell.gap.length
@@ -345,6 +350,7 @@ fn Watch.hear_from(edit self, name: Str) {
 
     match was.stage {
       :called(call) if @silence_in_call(call.machine) > 2m => {
+        @lost.increment(call.machine)
         front = Visit { ..was, stage: :waiting(Place { since: @day.now, is_displaced: true }) }
         expect visit == front or visit == Visit { ..was, stage: :called(Call { machine: name }) }
       }
@@ -364,8 +370,15 @@ fn Watch.hear_from(edit self, name: Str) {
       and @day.state.visits.get(id)?.stage is some(:called(_))
   )
   @lapses[name] = if keeps_call { @silence_in_call(name) } else { 0s }
+  if not @heard_at.has(name) or @silence_of(name) > 1m { @steady_since[name] = @day.now }
+  if @is_set_aside(name) and @day.now - (@steady_since.get(name) else @day.now) >= 10m {
+    @lost[name] = 0
+  }
+
   @heard_at[name] = @day.now
 }
+
+fn Watch.is_set_aside(self, name: Str) -> Bool { (@lost.get(name) else 0) >= 2 }
 
 // Silences of over a minute add up, each in full, including one that's still under way.
 fn Watch.silence_in_call(self, name: Str) -> Duration {
@@ -442,6 +455,24 @@ test "however some empty machines come and go, they can't keep a patron from a s
   }
 
   expect day.state.visits.get("2")?.stage is some(:ended(ending)) and ending.reason is :missed_call
+}
+
+test "a machine is set aside from its second lost call until it's resumed or steady for ten minutes" (
+  kinds: [Kind; 4],
+  crowd: [Kind; 6],
+  incidents: Incidents,
+) {
+  var watch = Watch.open(kinds, crowd)
+  outage = Incident.pass(Spell { awake: [true; 4], gap: :over_limit, rounds: 1 })
+  for incident in [outage] + incidents {
+    watch.play(incident)
+    for (name, machine) in watch.day.state.machines.all().to_list() {
+      expect machine.is_set_aside() == watch.is_set_aside(name)
+      if machine.is_set_aside() {
+        expect screens.screen(watch.day.state, name, watch.day.now) is :free | :paused
+      }
+    }
+  }
 }
 
 test "each machine counts its own run of missed calls, and nobody's visit depends on that" (

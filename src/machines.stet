@@ -19,6 +19,13 @@ const max_silence_in_call = 2m
 // One that says nothing for longer than this while the library is closed has lost its session.
 const max_silence_in_closure = 2m
 
+// How long one that's set aside has to stay in touch before it's trusted again.
+const probation = 10m
+
+// A machine loses a call when that's taken back for silence. One that keeps doing so would keep a
+// patron from the sound ones, so the second sets it aside.
+pub type Standing = trusted | lost_a_call | set_aside(steady_for: Span)
+
 pub data Machine {
   kind: Kind,
   key_hash: Text,
@@ -26,13 +33,29 @@ pub data Machine {
   is_paused: Bool = false,
   // Tickets in a row that ended here as missed calls. A run of them may mean a broken keyboard.
   missed_calls: Int = 0,
+  standing: Standing = :trusted,
 }
 
 pub fn Machine.is_in_touch(self, now: Moment) -> Bool {
   @last_contact is some(last) and last <= now and now - last <= max_silence
 }
 
-pub fn Machine.is_working(self, now: Moment) -> Bool { not @is_paused and @is_in_touch(now) }
+pub fn Machine.is_set_aside(self) -> Bool { @standing is :set_aside(_) }
+
+pub fn Machine.is_working(self, now: Moment) -> Bool {
+  not @is_paused and not @is_set_aside() and @is_in_touch(now)
+}
+
+pub fn Machine.after_lost_call(self) -> Machine {
+  Machine { ..self, standing: if @standing is :trusted { :lost_a_call } else { :set_aside(0s) } }
+}
+
+pub fn Machine.after_contact(self, now: Moment) -> Machine {
+  :set_aside(earlier) = @standing else return Machine { ..self, last_contact: now }
+  steady_for = if @time_silent(now) > 0s { 0s } else { earlier + @time_worked(now) }
+  standing: Standing = if steady_for < probation { :set_aside(steady_for) } else { :trusted }
+  Machine { ..self, last_contact: now, standing }
+}
 
 pub fn Machine.has_failed(self, call: Call, now: Moment) -> Bool {
   call.silent_for + @time_silent(now) > max_silence_in_call

@@ -164,7 +164,10 @@ pub fn places_well(before: State, after: State, now: Moment) -> Bool {
     }
 
     machine = after.machines.get(name) else return false
-    not machine.is_paused and visit is some(patron) and machine.kind.suits(patron.needs)
+    not machine.is_paused
+      and machine.standing is not :set_aside(_)
+      and visit is some(patron)
+      and machine.kind.suits(patron.needs)
   })
 }
 

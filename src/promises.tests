@@ -1,7 +1,7 @@
 // These break each promise on purpose. No route does, so nothing else would notice a weakened one.
 import ./hours { Closure }
 import ./kinds { Kind }
-import ./machines { Machine }
+import ./machines { Machine, Standing }
 import ./visits { Call, EndReason, Ending, Place, Session, Stage, Warning }
 
 const earlier = Moment.epoch()
@@ -250,6 +250,18 @@ test "a patron can't be called to a paused or unsuitable machine" {
   expect places_well(before, library(now, [patron(called())]), now)
   expect not places_well(before, library(now, [patron(called())], is_paused: true), now)
   expect not places_well(before, library(now, [patron(called(), needs: :accessible)]), now)
+}
+
+fn with_standing(take state: State, standing: Standing) -> State {
+  expect state.machines.update("pc", machine => { machine.standing = standing })
+  state
+}
+
+test "a patron can't be called to a machine that's set aside" {
+  before = each(library(now, [patron(waiting())]), silent_for(3m, [patron(called(10s))]))
+  after = library(now, [patron(called())])
+  expect places_well(before, with_standing(copy after, :lost_a_call), now)
+  expect not places_well(before, with_standing(after, :set_aside(9m)), now)
 }
 
 test "a ticket can't be given other needs, another number or another PIN, or be reopened" {

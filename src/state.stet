@@ -151,7 +151,7 @@ pub State is saved_state.Stored {
     proved require kept_moves
 
     kept_placements = tx.keeps_rule(
-      "nobody is sent to a machine that is paused or won't do",
+      "nobody is sent to a machine that is paused, is set aside or won't do",
       promises.places_well(before, after, tx.now),
     )
     proved require kept_placements

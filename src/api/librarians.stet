@@ -26,7 +26,15 @@ pub fn add_routes(edit router: http.Router<Text>) {
 }
 
 data MachineList is Json { machines: List<MachineStatus> }
-data MachineStatus { name: Text, kind: Kind, is_in_touch: Bool, missed_calls: Int, screen: Screen }
+
+data MachineStatus {
+  name: Text,
+  kind: Kind,
+  is_in_touch: Bool,
+  is_set_aside: Bool,
+  missed_calls: Int,
+  screen: Screen,
+}
 
 fn list_machines(_: Librarian, request: Request) -> MachineList {
   (saved, now) = snapshot()
@@ -35,6 +43,7 @@ fn list_machines(_: Librarian, request: Request) -> MachineList {
       name,
       kind: machine.kind,
       is_in_touch: machine.is_in_touch(now),
+      is_set_aside: machine.is_set_aside(),
       missed_calls: machine.missed_calls,
       screen: screens.screen(state, name, now),
     }),

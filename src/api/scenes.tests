@@ -69,7 +69,10 @@ pub fn pause(name: Str) {
 
 pub fn are_set_aside() -> List<Bool> {
   listed = librarian().get("/machines")
-  List.filled_by(listed.int_at("machines.size"), at => listed.json_at("machines.{at}.is_set_aside") == "true")
+  List.filled_by(
+    listed.int_at("machines.size"),
+    at => listed.json_at("machines.{at}.is_set_aside") == "true",
+  )
 }
 
 pub fn send_move_up(number: Int) -> Reply { librarian().post("/line/{number}/move-up", "") }

@@ -22,6 +22,7 @@ spec fn is_answered(
       or (visit.stage == :called(Call { machine: name })
         and not fairness.closes_within(before, 5m, now)
         and not machine.is_paused
+        and not machine.after_contact(now).is_set_aside()
         and machine.kind.suits(was.needs))
     :called(call) if call.machine == name => {
       held_for = call.held_for + worked
