@@ -171,6 +171,10 @@ In these rules:
   has begun, who is displaced or whose session has failed.
 - Nobody joins while the library is closed, or is called from five minutes before closing until reopening.
 - Nobody is called to a machine that's paused, is set aside or lacks what they need.
+- A machine is set aside when, and only when, a second call of its own is taken back for silence. The count
+  starts afresh when a session starts there, or it comes back. It comes back when it has been heard from for
+  ten minutes with no gap of over a minute. The only other way for it to come back, or for its count to be
+  cleared, is a change in which it isn't heard from, as a resume is.
 - A session counts as stalled only once a warning has fallen over two minutes behind.
 - Moving a ticket up changes nothing else about it, and no other ticket. It stays moved up for the rest
   of that wait, and no longer.
@@ -207,7 +211,8 @@ share the machines among the whole line, one to a patron:
 
 **Proved of other actions** (src/floor.stet and src/api/screens.stet). That each route passes on what was
 sent is only tested, and a change can still be refused if it can't be saved, as on a full disk:
-- A known machine is never refused a check-in, a pause or a resume. A new name is accepted up to the limit.
+- A known machine is never refused a check-in, a pause or a resume, and a resume leaves it trusted with
+  nothing counted. A new name is accepted up to the limit.
 - No join is accepted from 15 minutes before closing until reopening.
 - A called patron's PIN starts their session, and no other PIN does.
 - A `start` or `finish` that's accepted, but starts or ends no session, doesn't count as hearing from the machine.
@@ -219,7 +224,7 @@ sent is only tested, and a change can still be refused if it can't be saved, as 
 
 **Only checked at run time:**
 - At every change, no machine has two patrons.
-- At every change, only a librarian adds, pauses, resumes or removes a machine, removes or moves up a
+- At every change, only a librarian adds, pauses, resumes or removes a machine, brings one back early, removes or moves up a
   ticket, or adds or cancels a closure. Only a machine itself checks in, logs its patron out or times them
   out. A visit ends as `left` only in a change that has no signed-in caller.
 - A list of closures that's sent has at most 400, in order.

@@ -7,6 +7,7 @@ import ./dispatch
 import ./fairness
 import ./kinds { Kind }
 import ./machines { Machine, MachineName }
+import ./promises
 import ./state { State }
 import ./turns
 import ./visits { Call, Place, Session, Visit }
@@ -209,6 +210,11 @@ pub fn check_in(edit state: State, name: Str, shows_warning: Bool, now: Moment) 
   // Its own session is warned for closing as soon as it can be, and ended as soon as it can be.
   claim if state.machines.row(name)?.is_paused == false {
     fairness.is_winding_down(state, name, now)
+  }
+
+  // Each call that's taken back counts against its machine, and this one may be trusted again.
+  claim every other: Text {
+    if succeeds { promises.is_judged(old state, state, other, now) }
   }
 
   // These come before the contact is recorded, since the silence may have been this machine's own.

@@ -171,6 +171,47 @@ pub fn places_well(before: State, after: State, now: Moment) -> Bool {
   })
 }
 
+// An unsteady machine that isn't set aside keeps patrons from the sound ones, and a sound one that
+// is goes unused. So its standing has to follow its lost calls and its check-ins.
+pub fn judges_machines(before: State, after: State, now: Moment) -> Bool {
+  after.machines.all_changes(before.machines, (name, _, _) => is_judged(before, after, name, now))
+    and after.visits.all_changes(before.visits, (_, was, _) => {
+      some(:called(call)) = was?.stage else return true
+      is_judged(before, after, call.machine, now)
+    })
+}
+
+pub fn is_judged(before: State, after: State, name: Str, now: Moment) -> Bool {
+  machine = after.machines.get(name) else return true
+  was = before.machines.get(name) else return machine.standing is :trusted
+  if before.occupant(name) is some((id, called)) and called.stage is :called(_) {
+    visit = after.visits.get(id)
+    if visit?.stage is some(:seated(_)) { return machine.standing is :trusted }
+    if has_dead_call(before, called, now)
+        and visit?.stage is some(:waiting(_)) | some(:called(_))
+        and not has_dead_call(after, visit, now) {
+      // A call that a pause takes back doesn't count.
+      if machine.is_paused and machine.standing == was.standing { return true }
+      if was.standing is :trusted { return machine.standing is :lost_a_call }
+      return machine.standing is :set_aside(time) and time <= time_worked(before, after, name)
+    }
+  }
+
+  // With no contact, it can only be resumed.
+  if machine.last_contact == was.last_contact {
+    return machine.standing == was.standing or machine.standing is :trusted
+  }
+
+  :set_aside(earlier) = was.standing else return machine.standing == was.standing
+  is_steady = silence(was.last_contact, machine.last_contact) == 0s
+  steady_for = if is_steady { earlier + time_worked(before, after, name) } else { 0s }
+  if machine.standing is :set_aside(time) {
+    time == steady_for and time < 10m
+  } else {
+    machine.standing is :trusted and steady_for >= 10m
+  }
+}
+
 // Nobody joins during a closure. Nobody is called from five minutes before one, when they may have
 // been sent home, or after one that should have ended their visit.
 pub fn keeps_hours(before: State, after: State, now: Moment) -> Bool {
@@ -212,7 +253,10 @@ pub fn respects_roles(before: State, after: State, actor: Actor, now: Moment) ->
   are_machines_allowed = after.machines.all_changes(before.machines, (name, was, machine) => {
     is_managed = machine?.is_paused != was?.is_paused or machine?.key_hash != was?.key_hash
     is_heard_from = machine is not none and machine?.last_contact != was?.last_contact
-    (not is_managed or actor is :librarian) and (not is_heard_from or actor == :machine(name))
+    is_resumed =
+      not is_heard_from and was?.standing is some(:set_aside(_)) and machine?.standing == :trusted
+    (not (is_managed or is_resumed) or actor is :librarian)
+      and (not is_heard_from or actor == :machine(name))
   })
 
   are_machines_allowed and after.visits.all_changes(before.visits, (_, was, visit) => {

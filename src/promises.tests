@@ -264,6 +264,41 @@ test "a patron can't be called to a machine that's set aside" {
   expect not places_well(before, with_standing(after, :set_aside(9m)), now)
 }
 
+fn any_standing() -> Standing { each(Standing.trusted, :lost_a_call, :set_aside(0s)) }
+
+test "a lost call has to be counted once, and only the second sets a machine aside" {
+  (was, right) = each((Standing.trusted, Standing.lost_a_call), (:lost_a_call, :set_aside(0s)))
+  (standing, front) = (any_standing(), patron(waiting(is_displaced: true)))
+  before = with_standing(silent_for(3m, [patron(called(10s))]), was)
+  after = each(silent_for(3m, [front]), library(now, [patron(called())]))
+  expect judges_machines(before, with_standing(after, standing), now) == (standing == right)
+}
+
+test "a session's start clears a lost call, and a missed call neither clears nor adds one" {
+  (stage, right) = each((seated(0s), Standing.trusted), (ended(:missed_call), Standing.lost_a_call))
+  standing = any_standing()
+  before = with_standing(library(earlier, [patron(called(5m))]), :lost_a_call)
+  after = with_standing(library(now, [patron(stage)]), standing)
+  expect judges_machines(before, after, now) == (standing == right)
+}
+
+test "a machine is trusted again after just ten minutes with no gap of over a minute" {
+  (steady_for, gap, right) = each(
+    (9m, 1m, Standing.trusted),
+    (9m, 59s, Standing.set_aside(9m + 59s)),
+    (9m, 1m + 1ms, Standing.set_aside(0s)),
+  )
+  standing = each(any_standing(), :set_aside(9m), :set_aside(9m + 59s), :set_aside(10m))
+  before = with_standing(silent_for(gap, []), :set_aside(steady_for))
+  expect judges_machines(before, with_standing(library(now, []), standing), now)
+    == (standing == right)
+}
+
+test "only a librarian brings a machine back any sooner" {
+  (actor, before) = (any_actor(), with_standing(library(now, []), :set_aside(9m)))
+  expect respects_roles(before, library(now, []), actor, now) == (actor is :librarian)
+}
+
 test "a ticket can't be given other needs, another number or another PIN, or be reopened" {
   before = library(now, [patron(waiting())])
   visit = patron(each(waiting(), called()))

@@ -156,6 +156,12 @@ pub State is saved_state.Stored {
     )
     proved require kept_placements
 
+    kept_standings = tx.keeps_rule(
+      "a machine is set aside from its second lost call until it's resumed or steady",
+      promises.judges_machines(before, after, tx.now),
+    )
+    proved require kept_standings
+
     kept_hours = tx.keeps_rule(
       "nobody joins while the library is closed, or is called from five minutes before",
       promises.keeps_hours(before, after, tx.now),
