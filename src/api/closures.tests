@@ -2,6 +2,7 @@ import tasks
 import time
 import server/scenarios { TestClient, anonymous, kill, start, wait }
 import ../hours { Closure }
+import ../waits { Summary }
 import ./screens { Screen }
 import ./scenes {
   Patron, Terminal, at, clock, install, join, librarian, missed_calls, pause, run_until,
@@ -569,5 +570,60 @@ test "a patron whose machine is paused any sooner is called elsewhere, and can s
     expect b.is_calling(ann)
     run_until(16h + 57m, [b])
     expect b.type_pin(ann.pin).status() == 200 and screen_of(b) == "session 2720"
+  })
+}
+
+// The only machine is a scanner, where a patron sat down at 15:50. Three more joined at 15:51, of
+// whom one gave up at 16:01 and one was removed at 16:11. It's now 16:40.
+fn with_one_left_waiting(scene: fn(Terminal)) {
+  with_closure(() => {
+    s = install("s", :scanner)
+    skip_to(15h + 50m)
+    _ = s.seat(:scanner)
+    run_until(15h + 51m, [s])
+    (bo, cy, _) = (join(:scanner), join(:scanner), join(:scanner))
+    run_until(16h + 1m, [s])
+    for _ in 0..2 { expect bo.leave().status() == 204 }
+    run_until(16h + 11m, [s])
+    expect librarian().delete("/line/{cy.number}").status() == 204
+    run_until(16h + 40m, [s])
+    scene(s)
+  })
+}
+
+// The count, and the average and longest to the nearest second, for patrons who need a scanner.
+fn never_called() -> (Int, Int?, Int?) {
+  sent = librarian().get("/waits").json_at("waits.2.never_called_in_last_day")
+  summary = json.decode<Summary>(sent)
+  (
+    summary.count,
+    summary.average_seconds.map(length => (length + 500ms).seconds()),
+    summary.longest_seconds.map(length => (length + 500ms).seconds()),
+  )
+}
+
+test "the report has those who gave up, were removed or met last call, for a day" {
+  with_one_left_waiting(s => {
+    run_until(16h + 46m, [s])
+    expect never_called() == (3, some(1680), some(3240))
+    kill()
+    start([])
+    expect never_called() == (3, some(1680), some(3240))
+    expect librarian().get("/waits").int_at("waits.2.called_in_last_day.count") == 1
+
+    skip_to(24h + 16h + 12m)
+    expect never_called() == (1, some(3240), some(3240))
+    skip_to(24h + 16h + 46m)
+    expect never_called() == (0, none, none)
+  })
+}
+
+test "a wait that the service ends late is timed only until closing" {
+  with_one_left_waiting(s => {
+    kill()
+    skip_to(morning + 5m)
+    start([])
+    _ = s.check_in()
+    expect never_called() == (3, some(1980), some(4140))
   })
 }
