@@ -87,7 +87,9 @@ None.
   Those who are already waiting stay in the
   line if the last such computer is removed.
 - A wait runs from joining, or from a pause or a call taken back, to the next call. It's reported under
-  what the patron needs.
+  what the patron needs. A displaced patron's wait that ends with no call isn't reported.
+- A ticket that was never called is in the report for 24 hours from when it ended, even if the service was
+  down and ended it late. If it joined after the `from` of a closure that was sent late, its wait is 0.
 - Last call is 15 minutes before a closure. From then until reopening nobody can join, and waiting
   tickets end as `closed`, unless they're displaced. Cancelling the closure doesn't bring them back.
 - A first session is guaranteed no more than the time until closing. A later one has exactly the unused

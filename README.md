@@ -57,8 +57,12 @@ shown that ticket.
 | | `GET /line` | Lists the waiting tickets from the front, each with `is_displaced` and `is_moved_up` |
 | | `POST /line/:number/move-up` | Moves a waiting ticket up the line |
 | | `DELETE /line/:number` | Removes a waiting ticket |
-| | `GET /waits` | For each kind: working machines, and the count, average and longest of the current waits and the last day's |
+| | `GET /waits` | For each kind: `working_machines`, `waiting_now`, `called_in_last_day` and `never_called_in_last_day` |
 | | `PUT /closures` `{closures}` | Replaces the list of times when the library is closed |
+
+`GET /waits` gives the count, average and longest of each sort of wait. `never_called_in_last_day` covers
+tickets that were given up, removed or ended by last call without ever being called. Each is timed from
+joining to its end, but never past closing.
 
 A machine should check in about every 10 seconds, and at once when it puts up a warning. Each reply's
 `show` is `free`, `closed`, `paused`, `calling`, `session` or `warning`, and a warning's `reason` is
@@ -244,7 +248,7 @@ sent is only tested, and a change can still be refused if it can't be saved, as 
 - That a list of closures is stored as sent, and that what it makes due is done within 15 seconds with no
   requests.
 - The replies, including positions, the times on a screen, the `closed` screen and a warning's `reason`.
-- The report of waits, which count from a reopening.
+- The report of waits, which count from a reopening, and that it has every ticket that was never called.
 - Recovery from crashes and disk faults.
 
 test/full_library.py and test/full_closing.py run the built service at its limits. slow/dead_calls.py takes

@@ -3,6 +3,7 @@ import ./fairness
 import ./hours { Closure, Closures }
 import ./state { State }
 import ./visits { Visit }
+import ./waits
 
 pub fn set_closures(edit state: State, closures: Closures, now: Moment) {
   catch_up(edit state, now)
@@ -57,7 +58,9 @@ fn settle_visits(edit state: State, due: [Closure], now: Moment) {
     }
 
     prove (old state).visits.row(id) == visit
-    if outcome(state, visit, due, now) is some(next) { state.visits.put(id, next) }
+    next = outcome(state, visit, due, now) else continue
+    waits.record_if_never_called(edit state, visit, now)
+    state.visits.put(id, next)
   }
 }
 

@@ -81,6 +81,10 @@ fn fates(state: State) -> List<(Duration, visits.EndReason?)> {
     )
 }
 
+fn waits_of(state: State, was_called: Bool) -> List<waits.Wait> {
+  state.waits.all().values().filter(wait => wait.was_called == was_called)
+}
+
 test "catching up late gives the same screens, minutes, endings and waits as keeping up" (
   plan: Plan,
   events: Events,
@@ -105,5 +109,11 @@ test "catching up late gives the same screens, minutes, endings and waits as kee
   for event in [Event.join(:ordinary), :announce(plan)] + events { twins.play(event) }
   twins.act((state, now) => catch_up(edit state, now))
   expect fates(twins.prompt) == fates(twins.late)
-  expect twins.prompt.waits.all().values() == twins.late.waits.all().values()
+  expect waits_of(twins.prompt, was_called: true) == waits_of(twins.late, was_called: true)
+
+  // A ticket that last call ends late has waited longer, but only until closing.
+  (prompt, late) =
+    (waits_of(twins.prompt, was_called: false), waits_of(twins.late, was_called: false))
+  expect prompt.map(wait => wait.needs) == late.map(wait => wait.needs)
+  for at, wait in prompt { expect wait.length <= late[at].length <= wait.length + 15m }
 }

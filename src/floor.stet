@@ -101,11 +101,14 @@ pub fn join(edit state: State, id: Str, needs: Kind, pin: Str, now: Moment) {
 
 pub fn leave(edit state: State, id: Str, now: Moment) {
   visit = error.found(state.visits.get(id))
-  if visit.stage is not :ended(_) { state.visits.put(id, visit.ended(:left, now)) }
+  if visit.stage is :ended(_) { return }
+  waits.record_if_never_called(edit state, visit, now)
+  state.visits.put(id, visit.ended(:left, now))
 }
 
 pub fn remove_from_line(edit state: State, number: Int, now: Moment) {
   (id, visit) = find_waiting(state, number)
+  waits.record_if_never_called(edit state, visit, now)
   state.visits.put(id, visit.ended(:removed, now))
 }
 
@@ -452,6 +455,6 @@ fn record_contact(edit state: State, name: Str, now: Moment) -> Machine {
 fn call_patron(edit state: State, id: Str, visit: Visit, name: Str, now: Moment) {
   proved require fairness.is_next(state, name, id, now)
 
-  waits.record(edit state, visit, now)
+  waits.record_call(edit state, visit, now)
   state.visits.put(id, Visit { ..visit, stage: :called(Call { machine: name }) })
 }

@@ -8,9 +8,9 @@ import ./visits { Span, Visit }
 
 const report_period = 24h
 
-// A wait that ended with a call. A displaced patron has one for each time that they were in the
-// line.
-pub data Wait { needs: Kind, length: Span, ended_at: Moment }
+// A wait that ended with a call, or that of a ticket that was never called. A displaced patron has
+// one for each call.
+pub data Wait { needs: Kind, length: Span, ended_at: Moment, was_called: Bool = true }
 
 pub data WaitIndexes { forgotten: store.Due }
 
@@ -18,9 +18,22 @@ pub WaitIndexes is store.Indexes<Int, Wait> {
   fn add_keys(edit self, _id: Int, wait: Wait) { @forgotten.add(wait.ended_at + report_period) }
 }
 
-pub fn record(edit state: State, visit: Visit, now: Moment) {
+pub fn record_call(edit state: State, visit: Visit, now: Moment) {
+  length = time_waited(state, visit, now)
+  record(edit state, Wait { needs: visit.needs, length, ended_at: now })
+}
+
+// For a visit that's about to end. Anyone who isn't waiting, or is displaced, has been called.
+pub fn record_if_never_called(edit state: State, visit: Visit, now: Moment) {
+  if visit.stage is :waiting(place) and not place.is_displaced {
+    // A closure stays in the list until it has ended these tickets, even if it's over.
+    length = state.hours.cut_at_closing(max(now - place.since, 0s), place.since)
+    record(edit state, Wait { needs: visit.needs, length, ended_at: now, was_called: false })
+  }
+}
+
+fn record(edit state: State, wait: Wait) {
   state.last_wait += 1
-  wait = Wait { needs: visit.needs, length: time_waited(state, visit, now), ended_at: now }
   state.waits.insert(state.last_wait, wait)
 }
 
@@ -42,6 +55,7 @@ pub data KindReport is Json {
   working_machines: Int,  // of any kind that will do
   waiting_now: Summary,
   called_in_last_day: Summary,
+  never_called_in_last_day: Summary,
 }
 
 pub data Summary { count: Int, average_seconds: time.Seconds?, longest_seconds: time.Seconds? }
@@ -58,7 +72,10 @@ pub fn report(state: State, now: Moment) -> List<KindReport> {
       line.filter(visit => visit.needs == needs).map(visit => time_waited(state, visit, now))
     ),
     called_in_last_day: summarize(
-      recent.filter(wait => wait.needs == needs).map(wait => wait.length)
+      recent.filter(wait => wait.needs == needs and wait.was_called).map(wait => wait.length)
+    ),
+    never_called_in_last_day: summarize(
+      recent.filter(wait => wait.needs == needs and not wait.was_called).map(wait => wait.length)
     ),
   })
 }

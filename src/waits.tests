@@ -94,9 +94,17 @@ test "however a ticket ends, the report has its wait as never called unless it h
       }
     }
 
-    sent = json.parse(json.encode(report(state, now)[Int(needs)]))
-    expect (sent.at("never_called_in_last_day").at("count").opt_int() else 0) == lengths.size
-    expect lengths.is_empty()
-      or sent.at("never_called_in_last_day").decode<Summary>() == summarize(lengths)
+    expect report(state, now)[Int(needs)].never_called_in_last_day == summarize(lengths)
   }
+}
+
+test "a wait that began after a late closure's start, or before the clock was set back, is no time" {
+  var state = State {}
+  floor.add_machine(edit state, "pc", :ordinary, "key")
+  floor.join(edit state, "ann", :ordinary, "1", opening + 10m)
+  now = each(opening + 20m, opening)
+  closing.set_closures(edit state, [Closure { from: opening, until: opening + 1h }], now)
+  closing.catch_up(edit state, now)
+  expect report(state, now)[Int(Kind.ordinary)].never_called_in_last_day
+    == Summary { count: 1, average_seconds: 0s, longest_seconds: 0s }
 }
