@@ -17,10 +17,16 @@ fn set_up_library(name: Str) -> Customer {
   _ = quick.check_in()
   _ = waiting.leave()
   _ = librarian().delete("/line/{join(:short_stay).number}")
+
+  // The search can't guess a PIN, so this gives it one that will start a session when it's
+  // replayed.
+  (pc, next) = (install("other-{name.lower_ascii()}", :ordinary), join(:ordinary))
+  _ = pc.type_pin(next.pin)
+  _ = pc.check_in()
   from = Moment.from_ms(scenarios.checkpoint().at) + 30m
   closures: List<Closure> = [Closure { from, until: from + 1h }]
   _ = librarian().put("/closures", json.object().put("closures", closures).finish())
-  Customer { people: [librarian(), quick.client] }
+  Customer { people: [librarian(), quick.client, pc.client] }
 }
 
 test "no sequence of requests breaks a rule, panics or gets a 500" (seed: request_search.Seed)
