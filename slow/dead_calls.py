@@ -1,5 +1,6 @@
 #!/usr/bin/env python3
 """Has every machine of a full library call a patron, and then keeps the server down for two minutes.
+It does that twice, which sets every machine aside.
 
 Run it in an empty folder, with the built server's path in PROGRAM and a free port in PORT.
 """
@@ -33,6 +34,17 @@ def main():
         assert all(screen["seconds_to_arrive"] == 300 for screen in screens)
         listed = call("GET", "/machines", token=LIBRARIAN)["machines"]
         assert [machine["missed_calls"] for machine in listed] == [0] * MACHINES
+        assert not any(machine["is_set_aside"] for machine in listed)
+
+    time.sleep(121)
+    with server():
+        screens = together("check-in that sets every machine aside", check_in, machines[:1])
+        screens += together("check-ins while set aside", check_in, machines[1:])
+        assert screens == [{"show": "free"}] * MACHINES
+        listed = call("GET", "/machines", token=LIBRARIAN)["machines"]
+        assert all(machine["is_set_aside"] for machine in listed)
+        waits = call("GET", "/waits", token=LIBRARIAN)["waits"]
+        assert not any(kind["working_machines"] for kind in waits)
 
 
 if __name__ == "__main__":

@@ -50,6 +50,10 @@ def main():
             assert time.monotonic() - began < 15
             time.sleep(0.1)
 
+        waits = call("GET", "/waits", token=LIBRARIAN)["waits"]
+        assert sum(kind["never_called_in_last_day"]["count"] for kind in waits) == WAITING
+        assert sum(kind["called_in_last_day"]["count"] for kind in waits) == MACHINES
+
         assert join(0, 409)["error"] == "closed"
         screens = together("check-ins while closed", check_in, machines)
         assert [screen["show"] for screen in screens] == ["session"] * MACHINES
