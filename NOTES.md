@@ -63,9 +63,9 @@ None.
   against its patron's minutes, warning or call. While the library is open, one who has sat down stays
   until a librarian pauses it.
 - Once a call's silences add up to over 2 minutes, even through the service's outage, the next check-in
-  from any computer takes it back, be it a paused one or the silent one itself.
-  Until then the patron's PIN still works there. They wait again as after a pause, and their next call
-  has the full 5 minutes. Unless that sets it aside, the computer may call them again as soon as it checks in.
+  from any computer takes it back, be it a paused one or the silent one itself. Until then the patron's
+  PIN still works there. They wait again as after a pause, and their next call has the full 5 minutes.
+  Unless that sets the computer aside, it may call them again as soon as it checks in.
 - Only calls that a check-in takes back count toward setting a computer aside, and not one that a pause
   takes first. A missed call or a pause doesn't clear the count.
 - The ten steady minutes begin at a computer's first check-in after it's set aside. Check-ins count while
@@ -83,9 +83,8 @@ None.
 - Anyone who can reach the service may join. It has no list of library cards and keeps nothing personal,
   so one person can take two tickets. One address can fill the line in 17 minutes, and each false ticket
   can end someone's extra time and hold a computer for 5 minutes.
-- Nobody can join if no computer suits them, counting those that are paused or set aside.
-  Those who are already waiting stay in the
-  line if the last such computer is removed.
+- Nobody can join if no computer suits them, counting those that are paused or set aside. Those who are
+  already waiting stay in the line if the last such computer is removed.
 - A wait runs from joining, or from a pause or a call taken back, to the next call. It's reported under
   what the patron needs. A displaced patron's wait that ends with no call isn't reported.
 - A ticket that was never called is in the report for 24 hours from when it ended, even if the service was

@@ -77,9 +77,10 @@ of the line.
 
 A machine is **set aside** once two of its calls are taken back for silence, with no session started there
 between them. Like a paused one, it calls nobody and isn't counted as free or working, though it shows `free`
-or `closed`. That lasts until it has since checked in for ten minutes with no gap of over a minute, or is
-resumed. Coming back, or any resume, starts the count afresh. This has limits:
-- A machine is trusted again after ten steady minutes, even if it's still faulty, and can then lose two more calls.
+or `closed` unless it's paused too. That lasts until it has since checked in for ten minutes with no gap of
+over a minute, or is resumed. Coming back, or any resume, starts the count afresh. This has limits:
+- A machine is trusted again after ten steady minutes, even if it's still faulty, and can then lose two more
+  calls. So several such machines could still take turns to keep a patron waiting.
 - Until then it's unused even if no other machine will do. Resume it if you know that it's sound.
 - The service's own outage counts as silence, so two of those can set a sound machine aside.
 
@@ -198,16 +199,16 @@ In these rules:
 of src/fairness.stet and src/plans.stet). The first three go further than the rules above, since they
 share the machines among the whole line, one to a patron:
 - A free machine takes a patron only if every plainer free one that they could use is needed too.
-- It passes over a patron who could use it, or stays free, only if there's another free machine for them.
-  That doesn't hold from five minutes before closing until reopening.
+- It passes over a patron who could use it, or stays free while calls are allowed, only if there's
+  another free machine for them.
 - Apart from closing, a session is warned or ended only if the free machines leave out someone who could
   use its machine. Every plainer machine that suits them and can be warned must be needed too, or have
   stalled.
 - A session is warned only in its last five guaranteed minutes or later.
 - If a machine doesn't report a warning that it was asked to show, its session goes on, and none of the
   warning counts. The exception is a session that had already failed.
-- Every call whose silences add up to over two minutes is taken back. Its patron is
-  displaced, or gets a whole new call from the machine that's asking.
+- Every call whose silences add up to over two minutes is taken back. Its patron is displaced, or gets a
+  whole new call from the machine that's asking.
 - From five minutes before closing until reopening, the machine's session is warned if it has at most five
   guaranteed minutes left. While closed, it's ended once its guarantee and its warning are over.
 - Whatever closing has made due is done first, even if that closure is over by now. The same goes for a join.
@@ -228,16 +229,17 @@ sent is only tested, and a change can still be refused if it can't be saved, as 
 
 **Only checked at run time:**
 - At every change, no machine has two patrons.
-- At every change, only a librarian adds, pauses, resumes or removes a machine, brings one back early, removes or moves up a
-  ticket, or adds or cancels a closure. Only a machine itself checks in, logs its patron out or times them
-  out. A visit ends as `left` only in a change that has no signed-in caller.
+- At every change, only a librarian adds, pauses, resumes or removes a machine, ends its time set aside early,
+  removes or moves up a ticket, or adds or cancels a closure. Only a machine itself checks in, logs its
+  patron out or times them out. A visit ends as `left` only in a change that has no signed-in caller.
 - A list of closures that's sent has at most 400, in order.
 - Whenever the line is read, nobody is in it twice.
 
 **Only tested:**
 - That a session is warned and ended for the line when it should be, whose ends first, and that a warning
   stays where it is.
-- That the line keeps moving, even past faulty machines, and that a call lasts at most 8 minutes.
+- That the line keeps moving, even past faulty machines, and that a call is over in 8 minutes while any
+  machine keeps checking in.
 - That the free machines, and then those that can be warned, are each shared among as many patrons as they
   could be, and those nearest the front.
 - That joining, leaving, logging out and removing a machine or a ticket are accepted.
@@ -252,5 +254,5 @@ sent is only tested, and a change can still be refused if it can't be saved, as 
 - Recovery from crashes and disk faults.
 
 test/full_library.py and test/full_closing.py run the built service at its limits. slow/dead_calls.py takes
-back a call from each of 1,000 machines at once, and slow/missed_closure.py fails a session on each. Those
+back two calls from each of 1,000 machines, and slow/missed_closure.py fails a session on each. Those
 two need over two minutes, so they're run by hand.

@@ -188,8 +188,8 @@ pub fn check_in(edit state: State, name: Str, shows_warning: Bool, now: Moment) 
     }
   }
 
-  // Until five minutes before closing, it's left with nobody only if there's another free machine
-  // for everyone who could use it.
+  // While it may call, it's left with nobody only if there's another free machine for everyone who
+  // could use it.
   claim if state.machines.row(name) is some(machine)
       and not machine.is_paused
       and machine.standing is not :set_aside(_)
