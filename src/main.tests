@@ -29,6 +29,10 @@ fn set_up_library(name: Str) -> Customer {
   Customer { people: [librarian(), quick.client, pc.client] }
 }
 
+test "the health check needs no sign-in" with scenarios {
+  with_server(() => { expect scenarios.anonymous().get("/healthz").status() == 200 })
+}
+
 test "no sequence of requests breaks a rule, panics or gets a 500" (seed: request_search.Seed)
     with scenarios {
   request_search.run(with_server, seed, set_up_library)

@@ -1,29 +1,19 @@
 import tasks
 import time
-import server/scenarios { TestClient, anonymous, kill, start, wait }
+import server/scenarios { anonymous, kill, start, wait }
 import ../hours { Closure }
 import ../waits { Summary }
 import ./screens { Screen }
 import ./scenes {
-  Patron, Terminal, at, clock, install, join, librarian, missed_calls, pause, run_until,
-  send_move_up, skip_to, with_server,
+  Patron, Terminal, announce, at, clock, closure, send_closures, install, join, librarian,
+  missed_calls, pause, run_until, send_move_up, skip_to, with_server,
 }
 
 with scenarios
 
 const morning = 24h + 9h
 
-fn closure(from: Duration, until: Duration) -> Closure {
-  Closure { from: at(from), until: at(until) }
-}
-
 fn night() -> Closure { closure(17h, morning) }
-
-fn send_as(client: TestClient, closures: List<Closure>) -> Int {
-  client.put("/closures", json.object().put("closures", closures).finish()).status()
-}
-
-fn announce(closures: List<Closure>) { expect send_as(librarian(), closures) == 204 }
 
 fn listed() -> List<Closure> {
   json.decode<ClosureList>(anonymous().get("/closures").body).closures
@@ -86,13 +76,14 @@ test "anyone can see a closure until it's over, even after a restart" {
 
 test "only a librarian sets closures, and a bad list changes nothing" {
   with_closure(() => {
-    expect send_as(anonymous(), []) == 401 and send_as(install("a", :ordinary).client, []) == 403
+    expect send_closures(anonymous(), []) == 401
+      and send_closures(install("a", :ordinary).client, []) == 403
     bad_lists: List<List<Closure>> = [
       [closure(17h, 18h), closure(18h, 19h)],
       [closure(20h, 21h), closure(17h, 18h)],
       nights(401),
     ]
-    for closures in bad_lists { expect send_as(librarian(), closures) == 400 }
+    for closures in bad_lists { expect send_closures(librarian(), closures) == 400 }
     for (from, until) in [(17h, 17h), (2h, 1h)] {
       backwards = json.object().put("from", at(from)).put("until", at(until)).finish()
       expect librarian().put("/closures", `{"closures":[` + backwards + "]}").status() == 400
@@ -625,5 +616,24 @@ test "a wait that the service ends late is timed only until closing" {
     start([])
     _ = s.check_in()
     expect never_called() == (3, some(1980), some(4140))
+  })
+}
+
+test "a displaced patron's wait that ends with no call isn't reported" {
+  with_server(() => {
+    a = install("a", :ordinary)
+    skip_to(10h)
+    ann = join(:ordinary)
+    skip_to(10h + 1m)
+    expect a.is_calling(ann) and a.type_pin(ann.pin).status() == 200
+    run_until(10h + 5m, [a])
+    pause("a")
+    skip_to(10h + 20m)
+    expect ann.leave().status() == 204
+
+    counts = ["called_in_last_day", "never_called_in_last_day", "waiting_now"].map(
+      summary => librarian().get("/waits").int_at("waits.1.{summary}.count")
+    )
+    expect counts == [1, 0, 0] and (longest_wait("called_in_last_day") + 500ms).seconds() == 60
   })
 }

@@ -23,6 +23,14 @@ test "a machine needs a librarian, a plain name and a known kind" {
   })
 }
 
+test "a machine's name has at most 40 letters" {
+  with_server(() => {
+    (letters, status) = each((40, 201), (41, 400))
+    body = json.object().put("name", "a".repeat(letters)).put("kind", "ordinary").finish()
+    expect librarian().post("/machines", body).status() == status
+  })
+}
+
 test "a patron whose machine dies goes to the front with the minutes that they had then" {
   with_server(() => {
     (pc, scan) = (install("pc", :ordinary), install("scan", :scanner))

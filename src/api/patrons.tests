@@ -1,6 +1,6 @@
 import tasks
 import server/scenarios { anonymous, wait }
-import ./scenes { install, join, with_server }
+import ./scenes { install, join, librarian, pause, with_server }
 
 with scenarios
 
@@ -19,6 +19,19 @@ test "nobody joins to wait for equipment that the library doesn't have" {
     _ = install("scan", :scanner)
     refused = anonymous().post("/tickets", `{"needs":"accessible"}`)
     expect refused.status() == 409 and refused.text_at("error") == "no_suitable_machine"
+  })
+}
+
+test "a patron may join for a paused machine, and stays in the line once it's removed" {
+  with_server(() => {
+    _ = install("s", :scanner)
+    pause("s")
+    ann = join(:scanner)
+    expect librarian().delete("/machines/s").status() == 204 and ann.position() == 1
+
+    refused = anonymous().post("/tickets", `{"needs":"scanner"}`)
+    expect refused.status() == 409 and refused.text_at("error") == "no_suitable_machine"
+    expect install("t", :scanner).is_calling(ann)
   })
 }
 

@@ -2,6 +2,7 @@
 import json
 import time
 import server/scenarios { Reply, TestClient, anonymous, as_user, checkpoint, move_clock, wait }
+import ../hours { Closure }
 import ../kinds { Kind }
 import ../main
 
@@ -92,6 +93,16 @@ pub fn at(time_of_day: Duration) -> Moment {
 
 pub fn clock() -> Duration { Moment.from_ms(checkpoint().at) - at(0s) }
 pub fn skip_to(time_of_day: Duration) { move_clock(time_of_day - clock()) }
+
+pub fn closure(from: Duration, until: Duration) -> Closure {
+  Closure { from: at(from), until: at(until) }
+}
+
+pub fn send_closures(client: TestClient, closures: List<Closure>) -> Int {
+  client.put("/closures", json.object().put("closures", closures).finish()).status()
+}
+
+pub fn announce(closures: List<Closure>) { expect send_closures(librarian(), closures) == 204 }
 
 // The machines check in on the minute and every 10 seconds after, and at once with a new warning.
 pub fn run_until(time_of_day: Duration, terminals: [Terminal]) {

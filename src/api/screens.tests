@@ -1,8 +1,8 @@
 import tasks
 import server/scenarios { anonymous, move_clock, power_loss, start, stored_rows, wait }
 import ./scenes {
-  are_set_aside, clock, install, join, librarian, missed_calls, pause, run_for, run_until,
-  send_move_up, skip_to, with_server, working_machines,
+  announce, are_set_aside, clock, closure, install, join, librarian, missed_calls, pause, run_for,
+  run_until, send_move_up, skip_to, with_server, working_machines,
 }
 
 with scenarios
@@ -452,6 +452,62 @@ test "a machine that keeps rebooting is set aside, and its patron gets a sound o
   })
 }
 
+test "a silent machine's call still takes its PIN until some machine checks in" {
+  with_server(() => {
+    a = install("a", :ordinary)
+    skip_to(10h)
+    ann = join(:ordinary)
+    expect a.is_calling(ann)
+    skip_to(10h + 4m)
+    expect a.type_pin(ann.pin).int_at("guaranteed_seconds_left") == 3600
+  })
+}
+
+// The only machine called a patron at 10:00, lost that call, and has just called again at 10:03.
+fn with_one_call_lost(scene: fn(scenes.Terminal, scenes.Patron)) {
+  with_server(() => {
+    a = install("a", :ordinary)
+    ann = join(:ordinary)
+    for called_at in [10h, 10h + 3m] {
+      skip_to(called_at)
+      expect a.is_calling(ann)
+    }
+
+    scene(a, ann)
+  })
+}
+
+test "a silent machine's call doesn't count against it if a pause takes the call back first" {
+  with_one_call_lost((a, ann) => {
+    skip_to(10h + 6m)
+    checks_in_first = each(false, true)
+    if checks_in_first { _ = a.check_in() }
+    pause("a")
+    expect a.shows() == "paused" and are_set_aside() == [checks_in_first]
+    expect ann.position() == 1 and ann.unused() == 3600s
+  })
+}
+
+test "a missed call between two lost ones doesn't keep a machine from being set aside" {
+  with_one_call_lost((a, ann) => {
+    bo = join(:ordinary)
+    while ann.status() == "called" { run_until(clock() + 1ms, [a]) }
+    expect ann.ticket().text_at("status.reason") == "missed_call" and bo.status() == "called"
+    wait(3m)
+    expect a.shows() == "free" and are_set_aside() == [true] and missed_calls() == [1]
+  })
+}
+
+test "a session between two lost calls keeps a machine from being set aside" {
+  with_one_call_lost((a, ann) => {
+    bo = join(:ordinary)
+    expect a.type_pin(ann.pin).status() == 200 and a.log_out(ann).status() == 200
+    expect a.is_calling(bo)
+    wait(3m)
+    expect a.is_calling(bo) and are_set_aside() == [false] and missed_calls() == [0]
+  })
+}
+
 // The only machine called a patron at 10:00 and at 10:03, and has just checked in again at 10:06.
 fn with_machine_set_aside(scene: fn(scenes.Terminal, scenes.Patron)) {
   with_server(() => {
@@ -500,5 +556,17 @@ test "a machine that's set aside is trusted again when it's resumed, and not whe
     expect are_set_aside() == [false] and ann.position() == 1
     run_until(10h + 8m + 10s, [a])
     expect ann.status() == "called"
+  })
+}
+
+test "a machine's ten steady minutes run while it's paused or the library is closed" {
+  with_machine_set_aside((a, ann) => {
+    run_until(10h + 7m, [a])
+    shown = each("paused", "closed")
+    if shown == "paused" { pause("a") } else { announce([closure(10h + 10m, 10h + 30m)]) }
+    run_until(10h + 15m + 50s, [a])
+    expect are_set_aside() == [true]
+    run_until(10h + 16m + 10s, [a])
+    expect are_set_aside() == [false] and a.shows() == shown and ann.position() == 1
   })
 }
