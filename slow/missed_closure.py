@@ -8,13 +8,12 @@ import time
 from pathlib import Path
 
 sys.path.insert(0, str(Path(__file__).resolve().parent.parent / "test"))
-from full_closing import close_daily, fill
-from full_library import MACHINES, check_in, line, server, together
+from helpers import MACHINES, check_in, close_daily, fill_library, line, server, together
 
 
 def main():
     with server():
-        machines = fill()
+        machines = fill_library()
         close_daily(starts_in=0, lasts=125)
 
     time.sleep(126)
