@@ -9,6 +9,7 @@ import ./kinds { Kind }
 import ./machines { Machine, MachineName }
 import ./promises
 import ./state { State }
+import ./times
 import ./turns
 import ./visits { Call, Place, Session, Visit }
 import ./waits

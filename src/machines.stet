@@ -2,7 +2,8 @@
 import server/store
 import ./hours { Closure }
 import ./kinds { Kind }
-import ./visits { Call, Span }
+import ./times { Span }
+import ./visits { Call }
 
 pub type MachineName = Text where is_machine_name(it), "must be 1 to 40 of a-z, 0-9 and -"
 

@@ -3,11 +3,10 @@ import json { Json }
 import server/store
 import ./hours { Hours }
 import ./kinds { Kind }
+import ./times { Span, warning_time }
 
 // How long a machine waits for the patron that it has called.
 const arrival_time = 5m
-
-pub const warning_time = 5m
 
 // How far a warning may fall behind before the line stops waiting for it.
 const max_warning_delay = 2m
@@ -19,8 +18,6 @@ pub table guaranteed_time(needs: Kind) -> Duration {
   :short_stay => 15m
   :ordinary or :scanner or :accessible or :accessible_scanner => 60m
 }
-
-pub type Span = Duration where it >= 0s
 
 pub data Visit {
   number: Int,  // Shown on screens. It counts up in the order that patrons join.

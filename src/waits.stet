@@ -4,7 +4,8 @@ import time
 import server/store
 import ./kinds { Kind }
 import ./state { State }
-import ./visits { Span, Visit }
+import ./times { Span }
+import ./visits { Visit }
 
 const report_period = 24h
 

@@ -51,7 +51,7 @@ spec fn is_answered(
   }
 }
 
-spec fn after_working(session: Session, time: visits.Span) -> Session {
+spec fn after_working(session: Session, time: times.Span) -> Session {
   Session {
     ..session,
     used: session.used + time,
