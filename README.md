@@ -253,6 +253,6 @@ sent is only tested, and a change can still be refused if it can't be saved, as 
 - The report of waits, which count from a reopening, and that it has every ticket that was never called.
 - Recovery from crashes and disk faults.
 
-test/full_library.py and test/full_closing.py run the built service at its limits. slow/dead_calls.py takes
+test/full_library.py and test/full_closing.py run the built service at its limits. slow/lost_calls.py takes
 back two calls from each of 1,000 machines, and slow/missed_closure.py fails a session on each. Those
 two need over two minutes, so they're run by hand.

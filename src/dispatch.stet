@@ -42,7 +42,7 @@ pub fn next_for_busy(state: State, name: Str, kind: Kind, now: Moment) -> (Text,
   line = state.line()
   needs = line.map(((_, visit)) => visit.needs)
   busy = sessions.map(each => each.kind)
-  warned = sessions.filter(each => not each.is_unwarned).map(each => each.kind)
+  warned = sessions.filter(each => each.is_warned).map(each => each.kind)
   at = try matching.next_for_busy(kind, ahead, needs, free_kinds(state, now), busy, warned)
   proof turns.fair_handover_wrongs_nobody(state, line, name, kind, at, now)
   line[at]
@@ -70,8 +70,8 @@ fn free_kinds(state: State, now: Moment) -> List<Kind> {
 data Candidate {
   machine: Text,
   kind: Kind,
-  is_stalled: Bool,
-  is_unwarned: Bool,
+  is_warned: Bool,
+  is_warning_stalled: Bool,  // Unlike `Session.has_stalled`, this ends with the warning.
   warning_ends: Moment,
   extra_time_from: Moment,
 }
@@ -79,9 +79,10 @@ data Candidate {
 // A warning stays where it is once it's been given, and the next goes to whoever has had the most
 // extra time. A stalled one is the last to be withdrawn, so hiding it doesn't get rid of it.
 fn in_order_of_ending(sessions: [Candidate]) -> List<Candidate> {
-  sessions.sorted_by(
-    each => (not each.is_stalled, each.is_unwarned, each.warning_ends, each.extra_time_from)
-  )
+  sessions.sorted_by(each => {
+    urgency = if each.is_warning_stalled { 2 } else if each.is_warned { 1 } else { 0 }
+    (-urgency, each.warning_ends, each.extra_time_from)
+  })
 }
 
 // The sessions that could end for the line. One whose warning has stalled is counted only by its
@@ -104,12 +105,13 @@ fn candidates(state: State, asking: Str, now: Moment) -> List<Candidate> {
     last_contact = machine.last_contact else continue
     if session.has_stalled and name != asking { continue }
     if machine.is_in_touch(now) and visit.may_be_warned() {
+      is_warned = session.warning is not :unwarned
       counted_until = if session.warning is :shown_for(_) { last_contact } else { now }
       found.push(Candidate {
         machine: session.machine,
         kind: machine.kind,
-        is_stalled: session.has_stalled and session.warning is not :unwarned,
-        is_unwarned: session.warning is :unwarned,
+        is_warned,
+        is_warning_stalled: is_warned and session.has_stalled,
         warning_ends: counted_until + session.warning.time_left(),
         extra_time_from: last_contact + (visit.guaranteed - session.used),
       })

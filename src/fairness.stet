@@ -124,14 +124,14 @@ pub spec fn is_candidate(state: State, name: Str, asking: Str, now: Moment) -> B
 }
 
 // The patron is called to a machine that has been silent for over two minutes of the call.
-pub spec fn has_dead_call(state: State, id: Str, now: Moment) -> Bool {
+pub spec fn has_lost_call(state: State, id: Str, now: Moment) -> Bool {
   state.visits.row(id)?.stage is some(:called(call))
     and state.machines.row(call.machine) is some(machine)
     and call.silent_for + silence(machine, now) > 2m
 }
 
-pub spec fn loses_call(state: State, name: Str, id: Str, now: Moment) -> Bool {
-  state.is_at(id, name) and has_dead_call(state, id, now)
+pub spec fn has_lost_call_at(state: State, name: Str, id: Str, now: Moment) -> Bool {
+  state.is_at(id, name) and has_lost_call(state, id, now)
 }
 
 spec fn silence(machine: Machine, now: Moment) -> Duration {

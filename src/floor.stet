@@ -178,12 +178,12 @@ pub fn check_in(edit state: State, name: Str, shows_warning: Bool, now: Moment) 
 
   // Nobody is left waiting on a call from any machine that has gone silent.
   claim every id: Text {
-    if succeeds { not fairness.has_dead_call(state, id, now) }
+    if succeeds { not fairness.has_lost_call(state, id, now) }
   }
 
   // Such a patron waits again at the front, unless this machine gives them a whole new call.
   claim every id: Text {
-    if succeeds and fairness.has_dead_call(old state, id, now) {
+    if succeeds and fairness.has_lost_call(old state, id, now) {
       state.visits.row(id)?.stage == :waiting(Place { since: now, is_displaced: true })
         or state.visits.row(id)?.stage == :called(Call { machine: name, held_for: 0s })
     }
@@ -223,7 +223,7 @@ pub fn check_in(edit state: State, name: Str, shows_warning: Bool, now: Moment) 
 
   // These come before the contact is recorded, since the silence may have been this machine's own.
   closing.catch_up(edit state, now)
-  take_back_dead_calls(edit state, now)
+  take_back_lost_calls(edit state, now)
   spec swept = state
   answer_machine(edit state, name, shows_warning, now)
   proof turns.displacing_keeps_turns(old state, swept, state, now)
@@ -231,7 +231,7 @@ pub fn check_in(edit state: State, name: Str, shows_warning: Bool, now: Moment) 
 
 fn answer_machine(edit state: State, name: Str, shows_warning: Bool, now: Moment) {
   proved require every id: Text {
-    not fairness.has_dead_call(state, id, now) and not fairness.has_dead_session(state, id, now)
+    not fairness.has_lost_call(state, id, now) and not fairness.has_dead_session(state, id, now)
   }
 
   claim succeeds == (old state).machines.has(name)
@@ -273,15 +273,15 @@ fn answer_machine(edit state: State, name: Str, shows_warning: Bool, now: Moment
 }
 
 fn may_call(state: State, machine: Machine, now: Moment) -> Bool {
-  not machine.is_set_aside() and not state.hours.is_closing(now)
+  not machine.is_set_aside() and not state.hours.is_closing_or_closed(now)
 }
 
-// A dead machine's call would never run out. A patron who has sat down may still be working, so
+// A silent machine's call would never run out. A patron who has sat down may still be working, so
 // while the library is open, moving them is left to a librarian.
-fn take_back_dead_calls(edit state: State, now: Moment) {
+fn take_back_lost_calls(edit state: State, now: Moment) {
   claim every id: Text {
     state.visits.row(id)
-      == if fairness.has_dead_call(old state, id, now) {
+      == if fairness.has_lost_call(old state, id, now) {
         (old state).visits.row(id)?.displaced(now)
       } else {
         (old state).visits.row(id)
@@ -290,7 +290,7 @@ fn take_back_dead_calls(edit state: State, now: Moment) {
 
   claim every name: Text {
     state.machines.row(name)
-      == if (any id: Text { fairness.loses_call(old state, name, id, now) }) {
+      == if (any id: Text { fairness.has_lost_call_at(old state, name, id, now) }) {
         (old state).machines.row(name)?.after_lost_call()
       } else {
         (old state).machines.row(name)
@@ -301,7 +301,7 @@ fn take_back_dead_calls(edit state: State, now: Moment) {
   machines = copy state.machines
   calls = state.visits.all_by(it => it.called).to_list()
   prove every id: Text {
-    if fairness.has_dead_call(state, id, now) {
+    if fairness.has_lost_call(state, id, now) {
       any call in calls { call.0 == id }
     }
   }
@@ -309,7 +309,7 @@ fn take_back_dead_calls(edit state: State, now: Moment) {
   for at, (id, visit) in calls {
     invariant every other: Text {
       state.visits.row(other)
-        == if fairness.has_dead_call(old state, other, now)
+        == if fairness.has_lost_call(old state, other, now)
             and (any done in 0..at { calls[done].0 == other }) {
               (old state).visits.row(other)?.displaced(now)
             } else {
@@ -319,7 +319,9 @@ fn take_back_dead_calls(edit state: State, now: Moment) {
 
     invariant every name: Text {
       state.machines.row(name)
-        == if (any done in 0..at { fairness.loses_call(old state, name, calls[done].0, now) }) {
+        == if (any done in 0..at {
+          fairness.has_lost_call_at(old state, name, calls[done].0, now)
+        }) {
           machines.row(name)?.after_lost_call()
         } else {
           machines.row(name)
@@ -327,7 +329,7 @@ fn take_back_dead_calls(edit state: State, now: Moment) {
     }
 
     :called(call) = visit.stage else continue
-    if machines.get(call.machine) is some(machine) and machine.has_failed(call, now) {
+    if machines.get(call.machine) is some(machine) and call.is_lost(machine.time_silent(now)) {
       state.visits.put(id, visit.displaced(now))
       state.machines.put(call.machine, machine.after_lost_call())
     }
@@ -373,7 +375,7 @@ fn review_session(
     none
   }
 
-  is_wanted = next is not none or (state.hours.is_closing(now) and visit.may_be_warned())
+  is_wanted = next is not none or (state.hours.is_closing_or_closed(now) and visit.may_be_warned())
   warning = visits.next_warning(session.warning, is_wanted, shows_warning)
   may_end = visit.unused() == 0s and warning.time_left() == 0s
   if may_end and state.hours.is_closed(now) {
@@ -444,7 +446,7 @@ fn record_contact(edit state: State, name: Str, now: Moment) -> Machine {
   if state.occupant(name) is some((id, _)) {
     _ = state.visits.update(
       id,
-      visit => visit.spend(machine.time_worked(now), machine.time_silent(now)),
+      visit => visit.count_time(machine.time_worked(now), machine.time_silent(now)),
     )
   }
 

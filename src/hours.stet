@@ -27,7 +27,7 @@ pub data Hours {
 pub fn Hours.is_closed(self, now: Moment) -> Bool { @closes_within(0s, now) }
 
 // Sessions are warned from this point, and nobody is called, so a patron can safely be sent home.
-pub fn Hours.is_closing(self, now: Moment) -> Bool { @closes_within(warning_time, now) }
+pub fn Hours.is_closing_or_closed(self, now: Moment) -> Bool { @closes_within(warning_time, now) }
 
 pub fn Hours.is_past_last_call(self, now: Moment) -> Bool { @closes_within(last_call, now) }
 

@@ -3,7 +3,6 @@ import server/store
 import ./hours { Closure }
 import ./kinds { Kind }
 import ./times { Span }
-import ./visits { Call }
 
 pub type MachineName = Text where is_machine_name(it), "must be 1 to 40 of a-z, 0-9 and -"
 
@@ -14,17 +13,14 @@ fn is_machine_name(name: Str) -> Bool {
 // A machine that says nothing for longer than this may be off or broken.
 const max_silence = 60s
 
-// One whose silences add up to more than this can't keep a patron waiting on its call.
-const max_silence_in_call = 2m
-
 // One that says nothing for longer than this while the library is closed has lost its session.
 const max_silence_in_closure = 2m
 
 // How long one that's set aside has to stay in touch before it's trusted again.
 const probation = 10m
 
-// A machine loses a call when that's taken back for silence. One that keeps doing so would keep a
-// patron from the sound ones, so the second sets it aside.
+// A machine that keeps losing calls to silence would keep a patron from the sound ones, so the
+// second that's taken back sets it aside.
 pub type Standing = trusted | lost_a_call | set_aside(steady_for: Span)
 
 pub data Machine {
@@ -56,10 +52,6 @@ pub fn Machine.after_contact(self, now: Moment) -> Machine {
   steady_for = if @time_silent(now) > 0s { 0s } else { earlier + @time_worked(now) }
   standing: Standing = if steady_for < probation { :set_aside(steady_for) } else { :trusted }
   Machine { ..self, last_contact: now, standing }
-}
-
-pub fn Machine.has_failed(self, call: Call, now: Moment) -> Bool {
-  call.silent_for + @time_silent(now) > max_silence_in_call
 }
 
 pub fn Machine.seems_switched_off(self, closure: Closure, now: Moment) -> Bool {

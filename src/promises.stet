@@ -37,7 +37,7 @@ pub fn warns_in_full(before: State, after: State, now: Moment) -> Bool {
 // A missed call costs a patron all of their minutes, so they get the whole time to answer it.
 pub fn holds_calls(before: State, after: State, now: Moment) -> Bool {
   after.visits.all_changes(before.visits, (_, was, visit) => {
-    held = if was?.stage is some(:called(call)) and not has_dead_call(before, was, now) {
+    held = if was?.stage is some(:called(call)) and not has_lost_call(before, was, now) {
       call.held_for + time_worked(before, after, call.machine)
     } else {
       0s
@@ -55,7 +55,7 @@ pub fn holds_calls(before: State, after: State, now: Moment) -> Bool {
 pub fn adds_up_silences(before: State, after: State, now: Moment) -> Bool {
   after.visits.all_changes(before.visits, (_, was, visit) => {
     some(:called(call)) = visit?.stage else return true
-    if was?.stage is some(:called(earlier)) and not has_dead_call(before, was, now) {
+    if was?.stage is some(:called(earlier)) and not has_lost_call(before, was, now) {
       from = before.machines.get(earlier.machine)?.last_contact
       to = after.machines.get(earlier.machine)?.last_contact
       return call.silent_for == earlier.silent_for + silence(from, to)
@@ -136,7 +136,7 @@ pub fn keeps_places(before: State, after: State, now: Moment) -> Bool {
       some(:waiting(earlier)) =>
         place == earlier or place == (Place { ..earlier, is_moved_up: true })
       some(:called(call)) => place.is_displaced
-        and (not is_in_service(after, call.machine) or has_dead_call(before, was, now))
+        and (not is_in_service(after, call.machine) or has_lost_call(before, was, now))
       some(:seated(session)) => place.is_displaced
         == (not is_in_service(after, session.machine) or has_dead_session(before, was, now))
       some(:ended(_)) => false
@@ -187,9 +187,9 @@ pub fn is_judged(before: State, after: State, name: Str, now: Moment) -> Bool {
   if before.occupant(name) is some((id, called)) and called.stage is :called(_) {
     visit = after.visits.get(id)
     if visit?.stage is some(:seated(_)) { return machine.standing is :trusted }
-    if has_dead_call(before, called, now)
+    if has_lost_call(before, called, now)
         and visit?.stage is some(:waiting(_)) | some(:called(_))
-        and not has_dead_call(after, visit, now) {
+        and not has_lost_call(after, visit, now) {
       // A call that a pause takes back doesn't count.
       if machine.is_paused and machine.standing == was.standing { return true }
       if was.standing is :trusted { return machine.standing is :lost_a_call }
@@ -346,7 +346,7 @@ fn is_cut_off(before: State, after: State, was: Visit?, visit: Visit?, now: Mome
 }
 
 // Whether the patron is called to a machine that has been silent for over two minutes of the call.
-fn has_dead_call(state: State, visit: Visit?, now: Moment) -> Bool {
+fn has_lost_call(state: State, visit: Visit?, now: Moment) -> Bool {
   some(:called(call)) = visit?.stage else return false
   machine = state.machines.get(call.machine) else return false
   call.silent_for + silence(machine.last_contact, now) > 2m
@@ -359,10 +359,10 @@ fn has_dead_session(state: State, visit: Visit?, now: Moment) -> Bool {
   state.hours.closures.any(closure => min(now, closure.until) - max(last, closure.from) > 2m)
 }
 
-// One change may give up on a dead call or session and make the next call, which is then judged as
-// any new call is.
+// One change may give up on a lost call or a dead session and make the next call, which is then
+// judged as any new call is.
 fn is_called_again(before: State, was: Visit?, visit: Visit?, now: Moment) -> Bool {
-  (has_dead_call(before, was, now) or has_dead_session(before, was, now))
+  (has_lost_call(before, was, now) or has_dead_session(before, was, now))
     and visit?.stage is some(:called(_))
 }
 

@@ -3,7 +3,7 @@
 part proofs/turns
 
 import ./fairness {
-  is_ahead, is_free, has_dead_call, has_dead_session, has_stalled, is_warnable, waiting,
+  is_ahead, is_free, has_lost_call, has_dead_session, has_stalled, is_warnable, waiting,
 }
 import ./kinds { Kind }
 import ./plans
@@ -22,13 +22,13 @@ pub spec fn are_kept(before: State, after: State, now: Moment) -> Bool {
   }
 }
 
-// A patron whose dead call or session is replaced by a live call passes through the front of the
-// line.
+// A patron whose lost call or dead session is replaced by a live call passes through the front of
+// the line.
 spec fn in_line(before: State, after: State, id: Str, now: Moment) -> Visit? {
   visit = try before.visits.row(id)
-  is_called_again = (has_dead_call(before, id, now) or has_dead_session(before, id, now))
+  is_called_again = (has_lost_call(before, id, now) or has_dead_session(before, id, now))
     and after.visits.row(id)?.stage is some(:called(_))
-    and not has_dead_call(after, id, now)
+    and not has_lost_call(after, id, now)
   if not is_called_again { return waiting(before, id) }
   Visit { ..visit, stage: :waiting(Place { since: now, is_displaced: true }) }
 }

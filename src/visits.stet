@@ -8,6 +8,9 @@ import ./times { Span, warning_time }
 // How long a machine waits for the patron that it has called.
 const arrival_time = 5m
 
+// A machine whose silences add up to more than this can't keep a patron waiting on its call.
+const max_silence_in_call = 2m
+
 // How far a warning may fall behind before the line stops waiting for it.
 const max_warning_delay = 2m
 
@@ -38,6 +41,12 @@ pub data Place { since: Moment, is_displaced: Bool = false, is_moved_up: Bool = 
 pub data Call { machine: Text, held_for: Span = 0s, silent_for: Span = 0s }
 
 pub fn Call.time_left(self) -> Span { max(arrival_time - @held_for, 0s) }
+
+// A call is lost when its machine has been silent for too much of it. The next check-in from any
+// machine takes it back.
+pub fn Call.is_lost(self, current_silence: Span) -> Bool {
+  @silent_for + current_silence > max_silence_in_call
+}
 
 // A session has no end time. Whatever it uses beyond the guarantee is extra time.
 pub data Session {
@@ -105,15 +114,15 @@ pub fn Visit.guarantee_now(self, hours: Hours, now: Moment) -> Span {
 pub fn Visit.may_be_warned(self) -> Bool { @unused() <= warning_time }
 
 // Counts time for which the patron's machine was working, and time for which it was silent.
-pub fn Visit.spend(edit self, time: Span, silence: Span) {
+pub fn Visit.count_time(edit self, worked: Span, silent: Span) {
   match edit @stage {
     :called(call) => {
-      call.held_for += time
-      call.silent_for += silence
+      call.held_for += worked
+      call.silent_for += silent
     }
     :seated(session) => {
-      session.used += time
-      if session.warning is :shown_for(shown) { session.warning = :shown_for(shown + time) }
+      session.used += worked
+      if session.warning is :shown_for(shown) { session.warning = :shown_for(shown + worked) }
     }
     :waiting(_) | :ended(_) => {}
   }

@@ -42,7 +42,7 @@ pub fn screen(state: State, name: Str, now: Moment) -> Screen {
     :seated(session) if session.warning is not :unwarned => :warning(Warned {
       number: visit.number,
       seconds_left: session.warning.time_left(),
-      reason: if state.hours.is_closing(now) { :closing } else { :line },
+      reason: if state.hours.is_closing_or_closed(now) { :closing } else { :line },
     })
     :seated(_) =>
       :session(InSession { number: visit.number, guaranteed_seconds_left: visit.unused() })

@@ -114,8 +114,8 @@ pub proof fn call_keeps_turns(
   }
 }
 
-// Sending the patrons of dead calls and sessions to the front first doesn't change how a call is
-// judged.
+// Sending the patrons of lost calls and dead sessions to the front first doesn't change how a call
+// is judged.
 pub proof fn displacing_keeps_turns(before: State, swept: State, after: State, now: Moment) {
   require are_kept(swept, after, now)
   require every id: Text {
