@@ -195,7 +195,7 @@ In these rules:
 - No session is ended for a patron while a machine that would do for them is free and suits nobody else
   in the line.
 
-**Proved of a check-in,** which makes all of today's calls and warnings (src/floor.stet, in the terms
+**Proved of a check-in,** which makes all of today's calls and warnings (src/serving.stet, in the terms
 of src/fairness.stet and src/plans.stet). The first three go further than the rules above, since they
 share the machines among the whole line, one to a patron:
 - A free machine takes a patron only if every plainer free one that they could use is needed too.
@@ -214,7 +214,7 @@ share the machines among the whole line, one to a patron:
 - Whatever closing has made due is done first, even if that closure is over by now. The same goes for a join.
 - A check-in never records that a patron left or logged out.
 
-**Proved of other actions** (src/floor.stet and src/api/screens.stet). That each route passes on what was
+**Proved of other actions** (src/floor.stet, src/serving.stet and src/api/screens.stet). That each route passes on what was
 sent is only tested, and a change can still be refused if it can't be saved, as on a full disk:
 - A known machine is never refused a check-in, a pause or a resume, and a resume leaves it trusted with
   nothing counted. A new name is accepted up to the limit.

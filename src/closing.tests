@@ -3,6 +3,7 @@
 import error
 import ./api/screens
 import ./floor
+import ./serving
 import ./kinds { Kind }
 
 const desks = ["a", "b", "c"]
@@ -40,7 +41,8 @@ fn Twins.play(edit self, event: Event) {
   match event {
     :join(needs) =>
       @act((state, now) => floor.join(edit state, "{state.last_number}", needs, "pin", now))
-    :turn_up(desk) => @act((state, now) => floor.start_session(edit state, desks[desk], "pin", now))
+    :turn_up(desk) =>
+      @act((state, now) => serving.start_session(edit state, desks[desk], "pin", now))
     :pause(desk) => @act((state, now) => floor.pause(edit state, desks[desk], now))
     :resume(desk) => @act((state, _) => floor.resume(edit state, desks[desk]))
     :announce(plan) => @act((state, now) => set_closures(edit state, closures_of(plan, now), now))
@@ -54,7 +56,7 @@ fn Twins.advance(edit self, awake: [Bool]) {
   catch_up(edit @prompt, @now)
   for desk, is_awake in awake {
     if not is_awake { continue }
-    @act((state, now) => floor.check_in(edit state, desks[desk], shows_warning: true, now))
+    @act((state, now) => serving.check_in(edit state, desks[desk], shows_warning: true, now))
     expect screens.screen(@prompt, desks[desk], @now) == screens.screen(@late, desks[desk], @now)
   }
 }

@@ -2,6 +2,8 @@
 // anyone would keep them too, so this checks that the line moves. It also times each patron with a
 // stopwatch of its own, going only by what the screens show.
 import ./api/screens { Screen }
+import ./serving
+import ./visits { Call }
 
 const tick = 30s
 
@@ -54,7 +56,7 @@ fn Day.play(edit self, event: Event) {
       move_up(edit @state, visit.number)
     }
     :log_out(desk) => if seated_number(@shown[desk]) is some(number) {
-      finish_session(edit @state, "{desk}", number, @now)
+      serving.finish_session(edit @state, "{desk}", number, @now)
       @shown[desk] = :free
     }
     :pause(desk) => {
@@ -75,9 +77,9 @@ fn Day.visit_desk(edit self, desk: Int) {
   was_seated = seated_number(@shown[desk])
   was_warned = @shown[desk] is :warning(_)
   @warned_for[desk] = if was_warned { @warned_for[desk] + tick } else { 0s }
-  check_in(edit @state, "{desk}", was_warned, @now)
+  serving.check_in(edit @state, "{desk}", was_warned, @now)
   if screens.screen(@state, "{desk}", @now) is :calling(_) {
-    start_session(edit @state, "{desk}", "pin", @now)
+    serving.start_session(edit @state, "{desk}", "pin", @now)
   }
 
   @shown[desk] = screens.screen(@state, "{desk}", @now)
@@ -171,7 +173,10 @@ test "however check-ins are timed, one session is warned for each patron, longes
 
 // Checks in, and again at once to report any warning that went up.
 fn Day.gets_warning(edit self, desk: Int) -> Bool {
-  for _ in 0..2 { check_in(edit @state, "{desk}", shows_warning: true, @now) }
+  for _ in 0..2 {
+    serving.check_in(edit @state, "{desk}", shows_warning: true, @now)
+  }
+
   screens.screen(@state, "{desk}", @now) is :warning(_)
 }
 
@@ -262,7 +267,7 @@ fn expect_sound_desk_serves(kinds: [Kind], starts: [StartTick], habits: [Habit],
     for desk, habit in habits {
       conduct = habit[ticks % habit.size]
       if conduct is :stays_silent { continue }
-      check_in(edit day.state, "{desk}", conduct is :shows_warning, day.now)
+      serving.check_in(edit day.state, "{desk}", conduct is :shows_warning, day.now)
     }
   }
 
@@ -314,14 +319,14 @@ fn Watch.play(edit self, incident: Incident) {
     :join(needs) => @day.play(:join(needs))
     :move_up(at) => @day.play(:move_up(at))
     :turn_up(desk) => if screens.screen(@day.state, "{desk}", @day.now) is :calling(_) {
-      start_session(edit @day.state, "{desk}", "pin", @day.now)
+      serving.start_session(edit @day.state, "{desk}", "pin", @day.now)
       @heard_at["{desk}"] = @day.now
       @missed["{desk}"] = 0
       @lost["{desk}"] = 0
     }
     :log_out(desk) => if seated_number(screens.screen(@day.state, "{desk}", @day.now))
         is some(number) {
-      finish_session(edit @day.state, "{desk}", number, @day.now)
+      serving.finish_session(edit @day.state, "{desk}", number, @day.now)
       @heard_at["{desk}"] = @day.now
     }
     :pause(desk) => @day.play(:pause(desk))
@@ -341,7 +346,7 @@ fn Watch.play(edit self, incident: Incident) {
 
 fn Watch.hear_from(edit self, name: Str) {
   before = @day.state.visits.all().to_list()
-  check_in(edit @day.state, name, shows_warning: true, @day.now)
+  serving.check_in(edit @day.state, name, shows_warning: true, @day.now)
   for (id, was) in before {
     visit = @day.state.visits.get(id) else panic("a check-in forgets no visit")
     if visit != was and visit.stage is :ended(ending) and ending.reason is :missed_call {
@@ -416,8 +421,11 @@ test "however its machine's check-ins are spaced, no call lasts over eight minut
   // Each call records a wait, so the first is over if there's a second.
   while tens == 0 or (day.state.occupant("0") is not none and day.state.waits.size() == 1) {
     expect 10s * tens <= 8m
-    if checks_in_at(pace, tens) { check_in(edit day.state, "0", shows_warning: false, day.now) }
-    check_in(edit day.state, "1", shows_warning: false, day.now)
+    if checks_in_at(pace, tens) {
+      serving.check_in(edit day.state, "0", shows_warning: false, day.now)
+    }
+
+    serving.check_in(edit day.state, "1", shows_warning: false, day.now)
     day.now += 10s
     tens += 1
   }
@@ -444,7 +452,7 @@ test "however some empty machines come and go, they can't keep a patron from a s
     expect 10s * tens <= (8m + 5m) * 2 * paces.size + 6m
     for desk, pace in paces {
       if checks_in_at(pace, tens + starts[desk]) {
-        check_in(edit day.state, "{desk}", shows_warning: false, day.now)
+        serving.check_in(edit day.state, "{desk}", shows_warning: false, day.now)
       }
     }
 
@@ -501,12 +509,12 @@ fn Day.send_stray_requests(edit self, name: Str) {
   screen = screens.screen(@state, name, @now)
   for pin in ["pin", "guess"] {
     if pin == "pin" and screen is :calling(_) { continue }
-    @attempt((state, now) => start_session(edit state, name, pin, now))
+    @attempt((state, now) => serving.start_session(edit state, name, pin, now))
   }
 
   for number in 0..=@state.last_number {
     if number == seated_number(screen) { continue }
-    @attempt((state, now) => finish_session(edit state, name, number, now))
+    @attempt((state, now) => serving.finish_session(edit state, name, number, now))
   }
 }
 

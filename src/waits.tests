@@ -1,6 +1,7 @@
 import error
 import ./closing
 import ./floor
+import ./serving
 import ./hours { Closure }
 
 const opening = Moment.epoch()
@@ -10,13 +11,13 @@ test "waits count under what the patron needs, once for each time in the line, f
   var state = State {}
   floor.add_machine(edit state, "scan", :scanner, "key")
   floor.join(edit state, "ann", :ordinary, "1", opening)
-  floor.check_in(edit state, "scan", false, opening + 6m)
+  serving.check_in(edit state, "scan", false, opening + 6m)
   floor.join(edit state, "bo", :scanner, "2", opening + 6m)
   floor.pause(edit state, "scan", opening + 7m)
   expect report(state, opening + 7m).all(kind => kind.working_machines == 0)
 
   floor.resume(edit state, "scan")
-  floor.check_in(edit state, "scan", false, opening + 9m)
+  serving.check_in(edit state, "scan", false, opening + 9m)
   kinds = report(state, opening + 10m)
   (ordinary, scanner) = (kinds[Int(Kind.ordinary)], kinds[Int(Kind.scanner)])
   expect kinds.map(kind => kind.working_machines) == [1, 1, 1, 0, 0]
@@ -51,8 +52,8 @@ fn play(edit state: State, event: Event, now: Moment) {
     :give_up(number) => floor.leave(edit state, "{number}", now)
     :remove(number) => floor.remove_from_line(edit state, number, now)
     :move_up(number) => floor.move_up(edit state, number)
-    :check_in => floor.check_in(edit state, "pc", shows_warning: true, now)
-    :turn_up => floor.start_session(edit state, "pc", "pin", now)
+    :check_in => serving.check_in(edit state, "pc", shows_warning: true, now)
+    :turn_up => serving.start_session(edit state, "pc", "pin", now)
     :pause => {
       floor.pause(edit state, "pc", now)
       floor.resume(edit state, "pc")

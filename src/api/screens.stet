@@ -6,7 +6,7 @@ import time
 import server/http { Request, Response }
 import server/verbs { Verbs }
 import ../access { AsMachine }
-import ../floor
+import ../serving
 import ../state { database, State }
 
 pub fn add_routes(edit router: http.Router<Text>) {
@@ -54,7 +54,7 @@ data CheckIn is Json { shows_warning: Bool }
 
 fn check_in(machine: AsMachine, request: Request, sent: CheckIn) -> Response {
   database.write(request, machine.author(), (state, tx) => {
-    floor.check_in(edit state, machine.name, sent.shows_warning, tx.now)
+    serving.check_in(edit state, machine.name, sent.shows_warning, tx.now)
     http.json_of(200, screen(state, machine.name, tx.now))
   })
 }
@@ -63,7 +63,7 @@ data Start is Json { pin: Text }
 
 fn start_session(machine: AsMachine, request: Request, start: Start) -> Response {
   database.write(request, machine.author(), (state, tx) => {
-    floor.start_session(edit state, machine.name, start.pin, tx.now)
+    serving.start_session(edit state, machine.name, start.pin, tx.now)
     http.json_of(200, screen(state, machine.name, tx.now))
   })
 }
@@ -72,7 +72,7 @@ data Finish is Json { number: Int }
 
 fn finish_session(machine: AsMachine, request: Request, finish: Finish) -> Response {
   database.write(request, machine.author(), (state, tx) => {
-    floor.finish_session(edit state, machine.name, finish.number, tx.now)
+    serving.finish_session(edit state, machine.name, finish.number, tx.now)
     http.json_of(200, screen(state, machine.name, tx.now))
   })
 }

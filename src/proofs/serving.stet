@@ -1,6 +1,6 @@
 // All that `answer_machine` can do to a visit, so that proofs about a whole check-in needn't follow
 // it through the matching.
-part of floor
+part of serving
 
 spec fn is_answered(
   before: State,
