@@ -196,7 +196,7 @@ In these rules:
   in the line.
 
 **Proved of a check-in,** which makes all of today's calls and warnings (src/serving.stet, in the terms
-of src/fairness.stet and src/plans.stet). The first three go further than the rules above, since they
+of src/duties.stet, src/fairness.stet and src/plans.stet). The first three go further than the rules above, since they
 share the machines among the whole line, one to a patron:
 - A free machine takes a patron only if every plainer free one that they could use is needed too.
 - It passes over a patron who could use it, or stays free while calls are allowed, only if there's

@@ -5,6 +5,7 @@ part proofs/serving
 import error
 import ./closing
 import ./dispatch
+import ./duties
 import ./fairness
 import ./kinds { Kind }
 import ./machines { Machine }
@@ -12,7 +13,7 @@ import ./promises
 import ./state { State }
 import ./times
 import ./turns
-import ./visits { Call, Place, Session, Visit }
+import ./visits { Call, Session, Visit }
 import ./waits
 
 // A machine asks what to do next. The service calls, warns and ends only here, and only at the
@@ -21,65 +22,13 @@ import ./waits
 pub fn check_in(edit state: State, name: Str, shows_warning: Bool, now: Moment) {
   claim succeeds == (old state).machines.has(name)
   claim turns.are_kept(old state, state, now)
-
-  // The promises ask for no warning if the patron logged out, so this must never say that they did.
-  claim every id: Text {
-    if state.visits.row(id)?.stage is some(:ended(ending)) {
-      ending.reason is :time_up | :missed_call | :closed
-        or state.visits.row(id) == (old state).visits.row(id)
-    }
-  }
-
-  // Unless the machine shows a warning that it was asked for, its patron stays, with none counted.
-  claim every id: Text {
-    if (old state).machines.row(name)?.is_paused == false
-        and (old state).visits.row(id)?.stage is some(:seated(was))
-        and was.machine == name
-        and not fairness.has_dead_session(old state, id, now)
-        and (was.warning is :unwarned or not shows_warning) {
-      state.visits.row(id)?.stage is some(:seated(session)) and session.warning is not :shown_for(_)
-    }
-  }
-
-  // Nobody is left waiting on a call from any machine that has gone silent.
-  claim every id: Text {
-    if succeeds { not fairness.has_lost_call(state, id, now) }
-  }
-
-  // Such a patron waits again at the front, unless this machine gives them a whole new call.
-  claim every id: Text {
-    if succeeds and fairness.has_lost_call(old state, id, now) {
-      state.visits.row(id)?.stage == :waiting(Place { since: now, is_displaced: true })
-        or state.visits.row(id)?.stage == :called(Call { machine: name, held_for: 0s })
-    }
-  }
-
-  // While it may call, it's left with nobody only if there's another free machine for everyone who
-  // could use it.
-  claim if state.machines.row(name) is some(machine)
-      and not machine.is_paused
-      and machine.standing is not :set_aside(_)
-      and not fairness.closes_within(old state, 5m, now) {
-    (any id: Text { state.is_at(id, name) }) or fairness.is_spare(state, machine.kind, now)
-  }
-
-  // Whatever a closure has made due is done, even if the service missed all of it.
-  claim every id: Text {
-    stage = state.visits.row(id)?.stage
-    if succeeds and fairness.is_closed_out(old state, id, now) {
-      stage is some(:ended(ending)) and ending.reason is :closed
-    } else if succeeds and fairness.has_dead_session(old state, id, now) {
-      (stage is some(:waiting(place)) and place.is_displaced)
-        or stage == :called(Call { machine: name, held_for: 0s })
-    } else {
-      true
-    }
-  }
-
-  // Its own session is warned for closing as soon as it can be, and ended as soon as it can be.
-  claim if state.machines.row(name)?.is_paused == false {
-    fairness.is_winding_down(state, name, now)
-  }
+  claim duties.logs_nobody_out(old state, state)
+  claim duties.counts_no_hidden_warning(old state, state, name, shows_warning, now)
+  claim duties.calls_unless_spare(old state, state, name, now)
+  claim duties.winds_down_for_closing(state, name, now)
+  claim fails or duties.leaves_no_lost_call(state, now)
+  claim fails or duties.makes_up_for_lost_calls(old state, state, name, now)
+  claim fails or duties.catches_up_with_closing(old state, state, name, now)
 
   // Each call that's taken back counts against its machine, and this one may be trusted again.
   claim every other: Text {
@@ -109,16 +58,8 @@ fn answer_machine(edit state: State, name: Str, shows_warning: Bool, now: Moment
   }
 
   claim turns.are_kept(old state, state, now)
-  claim if state.machines.row(name) is some(machine)
-      and not machine.is_paused
-      and machine.standing is not :set_aside(_)
-      and not fairness.closes_within(old state, 5m, now) {
-    (any id: Text { state.is_at(id, name) }) or fairness.is_spare(state, machine.kind, now)
-  }
-
-  claim if state.machines.row(name)?.is_paused == false {
-    fairness.is_winding_down(state, name, now)
-  }
+  claim duties.calls_unless_spare(old state, state, name, now)
+  claim duties.winds_down_for_closing(state, name, now)
 
   machine = record_contact(edit state, name, now)
   if machine.is_paused { return }
