@@ -62,11 +62,13 @@ fn answer_machine(edit state: State, name: Str, shows_warning: Bool, now: Moment
   claim duties.winds_down_for_closing(state, name, now)
 
   machine = record_contact(edit state, name, now)
-  if machine.is_paused { return }
-  if state.occupant(name) is some((id, visit)) {
+  may_call = is_allowed_to_call(state, machine, now)
+  if not machine.is_paused and state.occupant(name) is some((id, visit)) {
     match visit.stage {
-      :seated(session) =>
-        return review_session(edit state, id, visit, session, machine, shows_warning, now)
+      :seated(session) => {
+        next = if may_call { dispatch.next_for_busy(state, name, machine.kind, now) } else { none }
+        return review_session(edit state, id, visit, session, next, shows_warning, now)
+      }
       :called(call) if call.time_left() == 0s => {
         state.visits.put(id, visit.ended(:missed_call, now))
         state.machines.put(name, Machine { ..machine, missed_calls: machine.missed_calls + 1 })
@@ -75,11 +77,12 @@ fn answer_machine(edit state: State, name: Str, shows_warning: Bool, now: Moment
     }
   }
 
-  if may_call(state, machine, now) { call_next(edit state, name, machine.kind, now) }
+  if may_call { call_next(edit state, name, machine.kind, now) }
 }
 
-fn may_call(state: State, machine: Machine, now: Moment) -> Bool {
-  not machine.is_set_aside() and not state.hours.is_closing_or_closed(now)
+// This is the whole rule, for an empty machine and for one whose session would have to end.
+fn is_allowed_to_call(state: State, machine: Machine, now: Moment) -> Bool {
+  not machine.is_paused and not machine.is_set_aside() and not state.hours.is_closing_or_closed(now)
 }
 
 // A silent machine's call would never run out. A patron who has sat down may still be working, so
@@ -152,19 +155,25 @@ fn call_next(edit state: State, name: Str, kind: Kind, now: Moment) {
   proof turns.call_keeps_turns(old state, state, name, id, is_handover: false, now)
 }
 
-// Extends a session, warns its patron, or ends it, for closing or for a patron whom it then calls.
+// Extends a session, warns its patron, or ends it, for closing or for `next`, whom it then calls.
 fn review_session(
   edit state: State,
   id: Str,
   visit: Visit,
   session: Session,
-  machine: Machine,
+  next: (Text, Visit)?,
   shows_warning: Bool,
   now: Moment,
 ) {
-  proved require state.machines.row(session.machine) == machine
   proved require state.visits.row(id) == visit and visit.stage == :seated(session)
   proved require not fairness.has_dead_session(state, id, now)
+  proved require if next is some((next_id, patron)) {
+    state.is_waiting(next_id, patron)
+      and fairness.is_next(state, session.machine, next_id, now)
+      and state.machines.row(session.machine) is some(machine)
+      and turns.wrongs_nobody(state, machine.kind, next_id, patron, is_handover: true, now)
+  }
+
   claim turns.are_kept(old state, state, now)
 
   // A warning stands only while someone needs the machine or the library is closing, and counts
@@ -172,13 +181,7 @@ fn review_session(
   claim if state.visits.row(id)?.stage is some(:seated(kept)) and kept.warning is not :unwarned {
     (shows_warning or kept.warning is :requested)
       and ((fairness.closes_within(state, 5m, now) and visit.guaranteed - session.used <= 5m)
-        or any next: Text { fairness.is_next(old state, session.machine, next, now) })
-  }
-
-  next = if may_call(state, machine, now) {
-    dispatch.next_for_busy(state, session.machine, machine.kind, now)
-  } else {
-    none
+        or any other: Text { fairness.is_next(old state, session.machine, other, now) })
   }
 
   is_wanted = next is not none or (state.hours.is_closing_or_closed(now) and visit.may_be_warned())
