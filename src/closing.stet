@@ -3,7 +3,6 @@ import ./fairness
 import ./hours { Closure, Closures }
 import ./state { State }
 import ./visits { Visit }
-import ./waits
 
 pub fn set_closures(edit state: State, closures: Closures, now: Moment) {
   catch_up(edit state, now)
@@ -58,24 +57,29 @@ fn settle_visits(edit state: State, due: [Closure], now: Moment) {
     }
 
     prove (old state).visits.row(id) == visit
-    next = outcome(state, visit, due, now) else continue
-    waits.record_if_never_called(edit state, visit, now)
-    state.visits.put(id, next)
+    match outcome(state, visit, due, now) {
+      :unchanged => {}
+      :ended => state.end_visit(id, visit, :closed, now)
+      :displaced(since) => state.visits.put(id, visit.displaced(since))
+    }
   }
 }
 
-// What these closures do to a visit, if anything.
-fn outcome(state: State, visit: Visit, due: [Closure], now: Moment) -> Visit? {
+// What these closures do to a visit.
+type Outcome = unchanged | ended | displaced(since: Moment)
+
+fn outcome(state: State, visit: Visit, due: [Closure], now: Moment) -> Outcome {
   is_spent = visit.unused() == 0s and due.any(closure => closure.from <= now)
   match visit.stage {
-    :waiting(place) if is_spent or not place.is_displaced => visit.ended(:closed, now)
+    :waiting(place) if is_spent or not place.is_displaced => :ended
     :seated(session) => {
-      machine = try state.machines.get(session.machine)
-      closure = try due.first_where(each => machine.seems_switched_off(each, now))
+      machine = state.machines.get(session.machine) else return :unchanged
+      closure =
+        due.first_where(each => machine.seems_switched_off(each, now)) else return :unchanged
 
       // However late this is noticed, the patron's wait has to count from the reopening.
-      if is_spent { visit.ended(:closed, now) } else { visit.displaced(min(now, closure.until)) }
+      if is_spent { :ended } else { :displaced(min(now, closure.until)) }
     }
-    :waiting(_) | :called(_) | :ended(_) => none
+    :waiting(_) | :called(_) | :ended(_) => :unchanged
   }
 }

@@ -5,6 +5,7 @@ import ./api/screens
 import ./floor
 import ./serving
 import ./kinds { Kind }
+import ./waits
 
 const desks = ["a", "b", "c"]
 

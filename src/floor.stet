@@ -6,7 +6,6 @@ import ./kinds { Kind }
 import ./machines { Machine, MachineName }
 import ./state { State }
 import ./visits { Place, Visit }
-import ./waits
 
 const max_machines = 1_000
 const max_waiting = 2_000
@@ -97,14 +96,12 @@ pub fn join(edit state: State, id: Str, needs: Kind, pin: Str, now: Moment) {
 pub fn leave(edit state: State, id: Str, now: Moment) {
   visit = error.found(state.visits.get(id))
   if visit.stage is :ended(_) { return }
-  waits.record_if_never_called(edit state, visit, now)
-  state.visits.put(id, visit.ended(:left, now))
+  state.end_visit(id, visit, :left, now)
 }
 
 pub fn remove_from_line(edit state: State, number: Int, now: Moment) {
   (id, visit) = find_waiting(state, number)
-  waits.record_if_never_called(edit state, visit, now)
-  state.visits.put(id, visit.ended(:removed, now))
+  state.end_visit(id, visit, :removed, now)
 }
 
 pub fn move_up(edit state: State, number: Int) {

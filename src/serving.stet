@@ -70,7 +70,7 @@ fn answer_machine(edit state: State, name: Str, shows_warning: Bool, now: Moment
         return review_session(edit state, id, visit, session, next, shows_warning, now)
       }
       :called(call) if call.time_left() == 0s => {
-        state.visits.put(id, visit.ended(:missed_call, now))
+        state.end_visit(id, visit, :missed_call, now)
         state.machines.put(name, Machine { ..machine, missed_calls: machine.missed_calls + 1 })
       }
       else => return
@@ -188,11 +188,11 @@ fn review_session(
   warning = visits.next_warning(session.warning, is_wanted, shows_warning)
   may_end = visit.unused() == 0s and warning.time_left() == 0s
   if may_end and state.hours.is_closed(now) {
-    state.visits.put(id, visit.ended(:closed, now))
+    state.end_visit(id, visit, :closed, now)
   } else if may_end and next is some((next_id, next_visit)) {
     // The call comes first, since it's judged by the sessions as they were when it was chosen.
     call_patron(edit state, next_id, next_visit, session.machine, now)
-    state.visits.put(id, visit.ended(:time_up, now))
+    state.end_visit(id, visit, :time_up, now)
     proof turns.call_keeps_turns(old state, state, session.machine, next_id, is_handover: true, now)
   } else {
     state.visits.put(id, Visit { ..visit, stage: :seated(session.with_warning(warning, now)) })
@@ -245,7 +245,7 @@ pub fn finish_session(edit state: State, name: Str, number: Int, now: Moment) {
   }
 
   _ = record_contact(edit state, name, now)
-  state.visits.put(id, visit.ended(:finished, now))
+  state.end_visit(id, visit, :finished, now)
 }
 
 // The line waits for a machine that's in touch. So this is only for a check-in, or for the start or

@@ -8,7 +8,7 @@ import ./hours { Hours }
 import ./machines { Machine, MachineIndexes }
 import ./promises
 import ./turns
-import ./visits { Visit, VisitIndexes }
+import ./visits { EndReason, Visit, VisitIndexes }
 import ./waits { Wait, WaitIndexes }
 
 pub type State {
@@ -76,6 +76,12 @@ pub spec fn State.is_at(self, id: Str, name: Str) -> Bool {
     some(:seated(session)) => session.machine == name
     some(:waiting(_)) | some(:ended(_)) | none => false
   }
+}
+
+// Every visit ends here, so that the report can't miss a patron who was never called.
+pub fn State.end_visit(edit self, id: Str, visit: Visit, reason: EndReason, now: Moment) {
+  waits.record_if_never_called(edit self, visit, now)
+  @visits.put(id, visit.ended(reason, now))
 }
 
 pub fn State.machine_with_key(self, hash: Str) -> Text? {
