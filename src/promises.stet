@@ -1,6 +1,7 @@
 // What the library promises its patrons, as tests of one change to the State. They spell out their
 // own times and sums, so that a slip in the actions or their helpers isn't repeated here.
 import ./access { Actor }
+import ./machines { Machine }
 import ./state { State }
 import ./visits { Place, Session, Visit }
 
@@ -65,8 +66,9 @@ pub fn adds_up_silences(before: State, after: State, now: Moment) -> Bool {
   })
 }
 
-// The four above measure time between a machine's contacts. So each contact has to be recorded
-// when it happens, and a call, a session or a warning has to begin at one.
+// Minutes, warnings, calls and silences are all measured between a machine's contacts. So each
+// contact has to be recorded when it happens, and a call, a session or a warning has to begin at
+// one.
 pub fn counts_real_time(before: State, after: State, now: Moment) -> Bool {
   are_contacts_true = after.machines.all_changes(before.machines, (_, was, machine) => {
     machine is none or machine?.last_contact == was?.last_contact or machine?.last_contact == now
@@ -74,7 +76,7 @@ pub fn counts_real_time(before: State, after: State, now: Moment) -> Bool {
 
   are_contacts_true and after.visits.all_changes(before.visits, (_, was, visit) => {
     name = machine_of(visit) else return true
-    is_called = machine_of(was) is none or is_called_again(before, was, visit, now)
+    is_called = is_new_call(before, was, visit, now)
     sits_down = was?.stage is not some(:seated(_)) and visit?.stage is some(:seated(_))
     sees_warning = time_warned(was) is none and time_warned(visit) is not none
     not (is_called or sits_down or sees_warning) or after.machines.get(name)?.last_contact == now
@@ -128,7 +130,7 @@ pub fn makes_up_for_faults(before: State, after: State, now: Moment) -> Bool {
 // A patron keeps their place for as long as they wait, except that they may be moved up, and only a
 // fault puts one at the front. Nothing else takes a call back either, since that would cost a
 // displaced patron their place.
-pub fn keeps_places(before: State, after: State, now: Moment) -> Bool {
+pub fn keeps_places_in_line(before: State, after: State, now: Moment) -> Bool {
   after.visits.all_changes(before.visits, (_, was, visit) => {
     some(:waiting(place)) = visit?.stage else return true
     match was?.stage {
@@ -156,11 +158,11 @@ pub fn moves_up_alone(before: State, after: State) -> Bool {
   })
 }
 
-pub fn places_well(before: State, after: State, now: Moment) -> Bool {
+pub fn calls_to_usable_machines(before: State, after: State, now: Moment) -> Bool {
   after.visits.all_changes(before.visits, (_, was, visit) => {
     name = machine_of(visit) else return true
-    if machine_of(was) is some(earlier) and not is_called_again(before, was, visit, now) {
-      return name == earlier and visit?.needs == was?.needs
+    if not is_new_call(before, was, visit, now) {
+      return machine_of(was) == name and visit?.needs == was?.needs
     }
 
     machine = after.machines.get(name) else return false
@@ -173,38 +175,63 @@ pub fn places_well(before: State, after: State, now: Moment) -> Bool {
 
 // An unsteady machine that isn't set aside keeps patrons from the sound ones, and a sound one that
 // is goes unused. So its standing has to follow its lost calls and its check-ins.
-pub fn judges_machines(before: State, after: State, now: Moment) -> Bool {
-  after.machines.all_changes(before.machines, (name, _, _) => is_judged(before, after, name, now))
+pub fn sets_aside_while_unsteady(before: State, after: State, now: Moment) -> Bool {
+  after.machines.all_changes(
+    before.machines,
+    (name, _, _) => has_earned_standing(before, after, name, now),
+  )
     and after.visits.all_changes(before.visits, (_, was, _) => {
       some(:called(call)) = was?.stage else return true
-      is_judged(before, after, call.machine, now)
+      has_earned_standing(before, after, call.machine, now)
     })
 }
 
-pub fn is_judged(before: State, after: State, name: Str, now: Moment) -> Bool {
+pub fn has_earned_standing(before: State, after: State, name: Str, now: Moment) -> Bool {
   machine = after.machines.get(name) else return true
   was = before.machines.get(name) else return machine.standing is :trusted
-  if before.occupant(name) is some((id, called)) and called.stage is :called(_) {
-    visit = after.visits.get(id)
-    if visit?.stage is some(:seated(_)) { return machine.standing is :trusted }
-    if has_lost_call(before, called, now)
-        and visit?.stage is some(:waiting(_)) | some(:called(_))
-        and not has_lost_call(after, visit, now) {
-      // A call that a pause takes back doesn't count.
-      if machine.is_paused and machine.standing == was.standing { return true }
-      if was.standing is :trusted { return machine.standing is :lost_a_call }
-      return machine.standing is :set_aside(time) and time <= time_worked(before, after, name)
-    }
+  worked = time_worked(before, after, name)
+  if starts_session(before, after, name) {
+    machine.standing is :trusted
+  } else if takes_back_lost_call(before, after, name, now) {
+    counts_lost_call(was, machine, worked)
+  } else if machine.last_contact != was.last_contact {
+    counts_steady_time(was, machine, worked)
+  } else {
+    // With no contact, it can only be resumed.
+    machine.standing == was.standing or machine.standing is :trusted
+  }
+}
+
+fn starts_session(before: State, after: State, name: Str) -> Bool {
+  before.occupant(name) is some((id, was))
+    and was.stage is :called(_)
+    and after.visits.get(id)?.stage is some(:seated(_))
+}
+
+fn takes_back_lost_call(before: State, after: State, name: Str, now: Moment) -> Bool {
+  (id, was) = before.occupant(name) else return false
+  visit = after.visits.get(id)
+  has_lost_call(before, was, now)
+    and visit?.stage is some(:waiting(_)) | some(:called(_))
+    and not has_lost_call(after, visit, now)
+}
+
+// The second sets the machine aside. One that a pause takes back doesn't count.
+fn counts_lost_call(was: Machine, machine: Machine, worked: Duration) -> Bool {
+  is_counted = if was.standing is :trusted {
+    machine.standing is :lost_a_call
+  } else {
+    machine.standing is :set_aside(time) and time <= worked
   }
 
-  // With no contact, it can only be resumed.
-  if machine.last_contact == was.last_contact {
-    return machine.standing == was.standing or machine.standing is :trusted
-  }
+  is_counted or (machine.is_paused and machine.standing == was.standing)
+}
 
+// One that's set aside is trusted again after ten minutes with no silence.
+fn counts_steady_time(was: Machine, machine: Machine, worked: Duration) -> Bool {
   :set_aside(earlier) = was.standing else return machine.standing == was.standing
   is_steady = silence(was.last_contact, machine.last_contact) == 0s
-  steady_for = if is_steady { earlier + time_worked(before, after, name) } else { 0s }
+  steady_for = if is_steady { earlier + worked } else { 0s }
   if machine.standing is :set_aside(time) {
     time == steady_for and time < 10m
   } else {
@@ -217,8 +244,7 @@ pub fn is_judged(before: State, after: State, name: Str, now: Moment) -> Bool {
 pub fn keeps_hours(before: State, after: State, now: Moment) -> Bool {
   after.visits.all_changes(before.visits, (_, old_visit, visit) => {
     was = old_visit else return not is_closed(before, now)
-    is_called = machine_of(was) is none or is_called_again(before, was, visit, now)
-    if machine_of(visit) is none or not is_called { return true }
+    if not is_new_call(before, was, visit, now) { return true }
     not closes_within(before, 5m, now) and not is_closed_out(before, was, now)
   })
 }
@@ -357,6 +383,12 @@ fn has_dead_session(state: State, visit: Visit?, now: Moment) -> Bool {
   some(:seated(session)) = visit?.stage else return false
   last = state.machines.get(session.machine)?.last_contact else return false
   state.hours.closures.any(closure => min(now, closure.until) - max(last, closure.from) > 2m)
+}
+
+// Whether this change sends the patron to a machine.
+fn is_new_call(before: State, was: Visit?, visit: Visit?, now: Moment) -> Bool {
+  machine_of(visit) is not none
+    and (machine_of(was) is none or is_called_again(before, was, visit, now))
 }
 
 // One change may give up on a lost call or a dead session and make the next call, which is then

@@ -152,20 +152,21 @@ test "a waiting patron can't lose the front of the line, or be given it" {
   (was_displaced, is_displaced) = (each(true, false), each(true, false))
   before = library(now, [patron(waiting(was_displaced))])
   after = library(now, [patron(waiting(is_displaced))])
-  expect keeps_places(before, after, now) == (was_displaced == is_displaced)
+  expect keeps_places_in_line(before, after, now) == (was_displaced == is_displaced)
 }
 
 test "only a patron whose own machine has failed can be put at the front" {
   (front, is_paused) = (patron(waiting(is_displaced: true)), each(true, false))
   after = library(now, [front], is_paused)
-  expect keeps_places(library(now, [patron(each(called(), seated(0s)))]), after, now) == is_paused
-  expect not keeps_places(library(now, [patron(each(waiting(), cut_off()))]), after, now)
-  expect not keeps_places(library(now, []), after, now)
+  expect keeps_places_in_line(library(now, [patron(each(called(), seated(0s)))]), after, now)
+    == is_paused
+  expect not keeps_places_in_line(library(now, [patron(each(waiting(), cut_off()))]), after, now)
+  expect not keeps_places_in_line(library(now, []), after, now)
 }
 
 test "a patron who has been called can't be sent to the back" {
   after = library(now, [patron(waiting())], is_paused: each(true, false))
-  expect not keeps_places(library(now, [patron(called())]), after, now)
+  expect not keeps_places_in_line(library(now, [patron(called())]), after, now)
 }
 
 fn silent_for(silence: Duration, patrons: [Visit]) -> State { library(now - silence, patrons) }
@@ -174,8 +175,9 @@ test "silence takes back a call only after two minutes, to the front and with th
   silence = each(-1h, 2m, 2m + 1ms)
   before = silent_for(silence, [patron(called(), 40m)])
   front = waiting(is_displaced: true)
-  expect keeps_places(before, silent_for(silence, [patron(front, 40m)]), now) == (silence > 2m)
-  expect not keeps_places(before, silent_for(silence, [patron(waiting(), 40m)]), now)
+  expect keeps_places_in_line(before, silent_for(silence, [patron(front, 40m)]), now)
+    == (silence > 2m)
+  expect not keeps_places_in_line(before, silent_for(silence, [patron(waiting(), 40m)]), now)
   expect not keeps_minutes(before, silent_for(silence, [patron(each(front, called(1s)), 39m)]), now)
 }
 
@@ -185,7 +187,7 @@ test "an earlier silence takes a call back only with another of over a minute" {
   silence = each(1m, 1m + 1ms)
   before = silent_for(silence, [patron(called_through(90s))])
   after = silent_for(silence, [patron(waiting(is_displaced: true))])
-  expect keeps_places(before, after, now) == (silence > 1m)
+  expect keeps_places_in_line(before, after, now) == (silence > 1m)
 }
 
 test "a call's silence can't be made up, cut short, or carried over to the next call" {
@@ -204,7 +206,7 @@ test "a call's silence can't be made up, cut short, or carried over to the next 
 test "silence can't cost a patron their seat or any of their minutes" {
   before = silent_for(1h, [patron(seated(20m))])
   moved = silent_for(1h, [patron(waiting(is_displaced: true), 40m)])
-  expect not keeps_places(before, moved, now) and not keeps_minutes(before, moved, now)
+  expect not keeps_places_in_line(before, moved, now) and not keeps_minutes(before, moved, now)
   expect not keeps_minutes(before, library(now, [patron(seated(20m + 1s))]), now)
 }
 
@@ -229,7 +231,7 @@ test "only a silent machine's call can move, and only as a new call to a machine
   (was, stage) = (each(called(), seated(0s)), each(call, seat))
   before = with_spare(silent_for(silence, [patron(was)]), kind, is_paused)
   after = with_spare(silent_for(silence, [patron(stage)]), kind, is_paused)
-  expect places_well(before, after, now)
+  expect calls_to_usable_machines(before, after, now)
     == (silence > 2m and was == called() and stage == call and kind == :ordinary and not is_paused)
 }
 
@@ -247,9 +249,17 @@ test "a session can end for a patron who is called elsewhere only if that machin
 
 test "a patron can't be called to a paused or unsuitable machine" {
   before = library(now, [patron(waiting())])
-  expect places_well(before, library(now, [patron(called())]), now)
-  expect not places_well(before, library(now, [patron(called())], is_paused: true), now)
-  expect not places_well(before, library(now, [patron(called(), needs: :accessible)]), now)
+  expect calls_to_usable_machines(before, library(now, [patron(called())]), now)
+  expect not calls_to_usable_machines(
+    before,
+    library(now, [patron(called())], is_paused: true),
+    now,
+  )
+  expect not calls_to_usable_machines(
+    before,
+    library(now, [patron(called(), needs: :accessible)]),
+    now,
+  )
 }
 
 fn with_standing(take state: State, standing: Standing) -> State {
@@ -260,8 +270,8 @@ fn with_standing(take state: State, standing: Standing) -> State {
 test "a patron can't be called to a machine that's set aside" {
   before = each(library(now, [patron(waiting())]), silent_for(3m, [patron(called(10s))]))
   after = library(now, [patron(called())])
-  expect places_well(before, with_standing(copy after, :lost_a_call), now)
-  expect not places_well(before, with_standing(after, :set_aside(9m)), now)
+  expect calls_to_usable_machines(before, with_standing(copy after, :lost_a_call), now)
+  expect not calls_to_usable_machines(before, with_standing(after, :set_aside(9m)), now)
 }
 
 fn any_standing() -> Standing { each(Standing.trusted, :lost_a_call, :set_aside(0s)) }
@@ -271,7 +281,8 @@ test "a lost call has to be counted once, and only the second sets a machine asi
   (standing, front) = (any_standing(), patron(waiting(is_displaced: true)))
   before = with_standing(silent_for(3m, [patron(called(10s))]), was)
   after = each(silent_for(3m, [front]), library(now, [patron(called())]))
-  expect judges_machines(before, with_standing(after, standing), now) == (standing == right)
+  expect sets_aside_while_unsteady(before, with_standing(after, standing), now)
+    == (standing == right)
 }
 
 test "a session's start clears a lost call, and a missed call neither clears nor adds one" {
@@ -279,7 +290,7 @@ test "a session's start clears a lost call, and a missed call neither clears nor
   standing = any_standing()
   before = with_standing(library(earlier, [patron(called(5m))]), :lost_a_call)
   after = with_standing(library(now, [patron(stage)]), standing)
-  expect judges_machines(before, after, now) == (standing == right)
+  expect sets_aside_while_unsteady(before, after, now) == (standing == right)
 }
 
 test "a machine is trusted again after just ten minutes with no gap of over a minute" {
@@ -290,7 +301,7 @@ test "a machine is trusted again after just ten minutes with no gap of over a mi
   )
   standing = each(any_standing(), :set_aside(9m), :set_aside(9m + 59s), :set_aside(10m))
   before = with_standing(silent_for(gap, []), :set_aside(steady_for))
-  expect judges_machines(before, with_standing(library(now, []), standing), now)
+  expect sets_aside_while_unsteady(before, with_standing(library(now, []), standing), now)
     == (standing == right)
 }
 
@@ -447,7 +458,7 @@ test "silence moves a seated patron only after two minutes of a closure, with al
   before = with_closure(silent_for(silence, [patron(seated(20m))]), from, until)
   front = waiting(is_displaced: true)
   moved = silent_for(silence, [patron(front, 40m)])
-  expect keeps_places(before, moved, now) == is_dead
+  expect keeps_places_in_line(before, moved, now) == is_dead
     and keeps_minutes(before, moved, now) == is_dead
   expect warns_in_full(before, silent_for(silence, [patron(ended(:closed))]), now) == is_dead
   for wrong in [patron(front, 39m), patron(called(), 39m), patron(ended(:closed))] {
@@ -475,10 +486,10 @@ test "only a librarian moves a ticket up" {
 
 test "moving a ticket up can't put it at the front, restart its wait, or be undone" {
   (before, after) = (library(now, [patron(waiting())]), library(now, [patron(moved_up())]))
-  expect keeps_places(before, after, now) and not keeps_places(after, before, now)
+  expect keeps_places_in_line(before, after, now) and not keeps_places_in_line(after, before, now)
 
   wrong = each(moved_up(is_displaced: true), moved_up(since: now))
-  expect not keeps_places(before, library(now, [patron(wrong)]), now)
+  expect not keeps_places_in_line(before, library(now, [patron(wrong)]), now)
 }
 
 test "moving a ticket up can't change its minutes, or touch another ticket" {

@@ -32,7 +32,7 @@ pub fn check_in(edit state: State, name: Str, shows_warning: Bool, now: Moment) 
 
   // Each call that's taken back counts against its machine, and this one may be trusted again.
   claim every other: Text {
-    if succeeds { promises.is_judged(old state, state, other, now) }
+    if succeeds { promises.has_earned_standing(old state, state, other, now) }
   }
 
   // These come before the contact is recorded, since the silence may have been this machine's own.

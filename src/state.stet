@@ -146,7 +146,7 @@ pub State is saved_state.Stored {
 
     kept_places = tx.keeps_rule(
       "a patron is put at the front only by a fault, and keeps their place",
-      promises.keeps_places(before, after, tx.now),
+      promises.keeps_places_in_line(before, after, tx.now),
     )
     proved require kept_places
 
@@ -158,13 +158,13 @@ pub State is saved_state.Stored {
 
     kept_placements = tx.keeps_rule(
       "nobody is sent to a machine that is paused, is set aside or won't do",
-      promises.places_well(before, after, tx.now),
+      promises.calls_to_usable_machines(before, after, tx.now),
     )
     proved require kept_placements
 
     kept_standings = tx.keeps_rule(
       "a machine is set aside from its second lost call until it's resumed or steady",
-      promises.judges_machines(before, after, tx.now),
+      promises.sets_aside_while_unsteady(before, after, tx.now),
     )
     proved require kept_standings
 
