@@ -1,35 +1,36 @@
 # Notes
 
-## Open questions
-None.
-
 ## Rules that must always hold
-1. Nobody loses their guaranteed minutes. Closing never takes away any that a patron was guaranteed on
-   sitting down.
-2. Extra time ends only after a full warning. Closing ends no session at a working computer without one.
-3. A session is ended only for someone who can use that computer, or by a closure that has begun.
-4. A patron whose computer fails goes to the front with exactly their unused minutes. They stay there
-   while they wait, and nothing but a failure puts anyone there. A closure ends their visit only if
-   they have no guaranteed minutes left.
-5. Nobody is sent to a computer that is paused, is set aside, is taken, or lacks what they need.
-6. Scarce equipment goes to someone who doesn't need it only when every plainer free computer that
+`State.rules` in src/state.stet cites these by number.
+
+1. **Minutes.** Nobody loses their guaranteed minutes. Closing never takes away any that a patron was
+   guaranteed on sitting down, and nor does their computer's silence.
+2. **Warnings.** Extra time ends only after a full warning. Closing ends no session at a working computer
+   without one.
+3. **Ending a session.** A session is ended only for someone who can use that computer, or by a closure that
+   has begun.
+4. **Failures.** A call is taken back, or a patron is sent from their seat to the line, only when their computer
+   fails: it's paused or removed, or it's silent for over two minutes of that call or, in a session, of a
+   closure. The patron then goes to the front with exactly their unused minutes. They stay there while they
+   wait, and nothing else puts anyone there. A closure ends their visit only if they have no guaranteed
+   minutes left.
+5. **Usable computers.** Nobody is sent to a computer that is paused, is set aside, is taken, or lacks what
+   they need.
+6. **Scarce equipment.** It goes to someone who doesn't need it only when every plainer free computer that
    they could use is needed too.
-7. Patrons with the same needs are called in the line's order, and a computer passes over someone who
-   could use it only when there's another for them.
-8. A patron who is called has the full time to sit down.
-9. A ticket's needs, number and PIN never change, nor does a computer's kind. An ended ticket stays ended.
-10. Only a librarian manages computers, sets closures, or removes or moves up a ticket, and a computer
-    speaks only for itself.
-11. A ticket's id and PIN are shown only to whoever took it, or already has its id or the
+7. **Turns.** Patrons with the same needs are called in the line's order, and a computer passes over someone
+   who could use it only when there's another for them.
+8. **Time to sit down.** A patron who is called has the full time to sit down.
+9. **Records.** A ticket's needs, number and PIN never change, nor does a computer's kind. An ended ticket
+   stays ended.
+10. **Roles.** Only a librarian manages computers, sets closures, or removes or moves up a ticket, and a
+    computer speaks only for itself.
+11. **Secrets.** A ticket's id and PIN are shown only to whoever took it, or already has its id or the
     idempotency key that it was taken with.
-12. A call is taken back only from a computer that was paused, was removed or has been silent for over
-    two minutes of that call, and its patron then goes to the front with exactly the minutes they had.
-13. Nobody who has sat down loses any minutes because their computer is silent. They lose their seat
-    only if it's silent for over two minutes of a closure.
-14. Nobody joins while the library is closed. Nobody is called from five minutes before closing until
-    reopening.
-15. Moving a ticket up changes nobody's minutes, and leaves the other tickets in the same order among
-    themselves.
+12. **Closing.** Nobody joins while the library is closed. Nobody is called from five minutes before closing
+    until reopening.
+13. **Moving up.** Moving a ticket up changes nobody's minutes, and leaves the other tickets in the same order
+    among themselves.
 
 ## Other rules
 - A short stay is guaranteed 15 minutes, and any other 60. A warning lasts 5 minutes, and a patron who

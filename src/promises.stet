@@ -1,9 +1,12 @@
 // What the library promises its patrons, as tests of one change to the State. They spell out their
-// own times and sums, so that a slip in the actions or their helpers isn't repeated here.
+// own times and sums, so that a slip in the actions or their helpers isn't repeated here. They're
+// in the order of NOTES.md's rules, and rules 6 and 7 are in turns.stet.
 import ./access { Actor }
 import ./machines { Machine }
 import ./state { State }
 import ./visits { Place, Session, Visit }
+
+// Rule 1: minutes.
 
 pub fn keeps_minutes(before: State, after: State, now: Moment) -> Bool {
   after.visits.all_changes(before.visits, (_, old_visit, new_visit) => {
@@ -26,6 +29,8 @@ pub fn keeps_minutes(before: State, after: State, now: Moment) -> Bool {
   })
 }
 
+// Rule 2: warnings.
+
 pub fn warns_in_full(before: State, after: State, now: Moment) -> Bool {
   after.visits.all_changes(before.visits, (_, was, visit) => {
     elapsed = time_seated(before, after, was)
@@ -35,53 +40,7 @@ pub fn warns_in_full(before: State, after: State, now: Moment) -> Bool {
   })
 }
 
-// A missed call costs a patron all of their minutes, so they get the whole time to answer it.
-pub fn holds_calls(before: State, after: State, now: Moment) -> Bool {
-  after.visits.all_changes(before.visits, (_, was, visit) => {
-    held = if was?.stage is some(:called(call)) and not has_lost_call(before, was, now) {
-      call.held_for + time_worked(before, after, call.machine)
-    } else {
-      0s
-    }
-
-    match visit?.stage {
-      some(:called(call)) => call.held_for == held
-      some(:ended(ending)) => ending.reason is not :missed_call or held >= 5m
-      some(:waiting(_)) | some(:seated(_)) | none => true
-    }
-  })
-}
-
-// Silence gets a call taken back, so a call is charged with just the silences that it has had.
-pub fn adds_up_silences(before: State, after: State, now: Moment) -> Bool {
-  after.visits.all_changes(before.visits, (_, was, visit) => {
-    some(:called(call)) = visit?.stage else return true
-    if was?.stage is some(:called(earlier)) and not has_lost_call(before, was, now) {
-      from = before.machines.get(earlier.machine)?.last_contact
-      to = after.machines.get(earlier.machine)?.last_contact
-      return call.silent_for == earlier.silent_for + silence(from, to)
-    }
-
-    call.silent_for == 0s
-  })
-}
-
-// Minutes, warnings, calls and silences are all measured between a machine's contacts. So each
-// contact has to be recorded when it happens, and a call, a session or a warning has to begin at
-// one.
-pub fn counts_real_time(before: State, after: State, now: Moment) -> Bool {
-  are_contacts_true = after.machines.all_changes(before.machines, (_, was, machine) => {
-    machine is none or machine?.last_contact == was?.last_contact or machine?.last_contact == now
-  })
-
-  are_contacts_true and after.visits.all_changes(before.visits, (_, was, visit) => {
-    name = machine_of(visit) else return true
-    is_called = is_new_call(before, was, visit, now)
-    sits_down = was?.stage is not some(:seated(_)) and visit?.stage is some(:seated(_))
-    sees_warning = time_warned(was) is none and time_warned(visit) is not none
-    not (is_called or sits_down or sees_warning) or after.machines.get(name)?.last_contact == now
-  })
-}
+// Rule 3: ending a session.
 
 pub fn ends_only_for_someone(before: State, after: State, now: Moment) -> Bool {
   after.visits.all_changes(before.visits, (_, was, visit) => {
@@ -113,6 +72,8 @@ pub fn stalls_only_when_behind(before: State, after: State, now: Moment) -> Bool
       and (session.has_stalled == earlier.has_stalled or (session.has_stalled and is_behind))
   })
 }
+
+// Rule 4: failures.
 
 pub fn makes_up_for_faults(before: State, after: State, now: Moment) -> Bool {
   after.machines.all_changes(before.machines, (name, old_machine, machine) => {
@@ -146,17 +107,21 @@ pub fn keeps_places_in_line(before: State, after: State, now: Moment) -> Bool {
   })
 }
 
-// A wait never begins moved up, and the change that moves one up does nothing else to any ticket.
-// So everyone keeps their minutes, and the others keep their order.
-pub fn moves_up_alone(before: State, after: State) -> Bool {
-  after.visits.all_changes(before.visits, (id, old_visit, visit) => {
-    if not gets_moved_up(old_visit, visit) { return true }
-    was = old_visit else return false
-    :waiting(place) = was.stage else return false
-    visit == (Visit { ..was, stage: :waiting(Place { ..place, is_moved_up: true }) })
-      and after.visits.all_changes(before.visits, (changed, _, _) => changed == id)
+// Silence gets a call taken back, so a call is charged with just the silences that it has had.
+pub fn adds_up_silences(before: State, after: State, now: Moment) -> Bool {
+  after.visits.all_changes(before.visits, (_, was, visit) => {
+    some(:called(call)) = visit?.stage else return true
+    if was?.stage is some(:called(earlier)) and not has_lost_call(before, was, now) {
+      from = before.machines.get(earlier.machine)?.last_contact
+      to = after.machines.get(earlier.machine)?.last_contact
+      return call.silent_for == earlier.silent_for + silence(from, to)
+    }
+
+    call.silent_for == 0s
   })
 }
+
+// Rule 5: usable machines.
 
 pub fn calls_to_usable_machines(before: State, after: State, now: Moment) -> Bool {
   after.visits.all_changes(before.visits, (_, was, visit) => {
@@ -239,15 +204,26 @@ fn counts_steady_time(was: Machine, machine: Machine, worked: Duration) -> Bool 
   }
 }
 
-// Nobody joins during a closure. Nobody is called from five minutes before one, when they may have
-// been sent home, or after one that should have ended their visit.
-pub fn keeps_hours(before: State, after: State, now: Moment) -> Bool {
-  after.visits.all_changes(before.visits, (_, old_visit, visit) => {
-    was = old_visit else return not is_closed(before, now)
-    if not is_new_call(before, was, visit, now) { return true }
-    not closes_within(before, 5m, now) and not is_closed_out(before, was, now)
+// Rule 8: time to sit down.
+
+// A missed call costs a patron all of their minutes, so they get the whole time to answer it.
+pub fn holds_calls(before: State, after: State, now: Moment) -> Bool {
+  after.visits.all_changes(before.visits, (_, was, visit) => {
+    held = if was?.stage is some(:called(call)) and not has_lost_call(before, was, now) {
+      call.held_for + time_worked(before, after, call.machine)
+    } else {
+      0s
+    }
+
+    match visit?.stage {
+      some(:called(call)) => call.held_for == held
+      some(:ended(ending)) => ending.reason is not :missed_call or held >= 5m
+      some(:waiting(_)) | some(:seated(_)) | none => true
+    }
   })
 }
+
+// Rule 9: records.
 
 // The other promises rest on these facts, so a change could get around them by rewriting one. A
 // ticket starts in the line with a higher number than any before it, and is never reopened.
@@ -272,6 +248,8 @@ pub fn keeps_records(before: State, after: State) -> Bool {
 
   are_kinds_kept and are_tickets_kept and after.last_number >= before.last_number
 }
+
+// Rule 10: roles.
 
 // The other promises let off a patron who leaves, a ticket that's moved up and a machine that's
 // paused, and trust a contact. So each of those has to come from the right kind of caller.
@@ -303,6 +281,53 @@ pub fn keeps_closures(before: State, after: State, actor: Actor, now: Moment) ->
   (was, closures) = (before.hours.closures[..], after.hours.closures[..])
   actor is :librarian or closures == was or closures == was.filter(closure => now < closure.until)
 }
+
+// Rule 12: closing.
+
+// Nobody joins during a closure. Nobody is called from five minutes before one, when they may have
+// been sent home, or after one that should have ended their visit.
+pub fn keeps_hours(before: State, after: State, now: Moment) -> Bool {
+  after.visits.all_changes(before.visits, (_, old_visit, visit) => {
+    was = old_visit else return not is_closed(before, now)
+    if not is_new_call(before, was, visit, now) { return true }
+    not closes_within(before, 5m, now) and not is_closed_out(before, was, now)
+  })
+}
+
+// Rule 13: moving up.
+
+// A wait never begins moved up, and the change that moves one up does nothing else to any ticket.
+// So everyone keeps their minutes, and the others keep their order.
+pub fn moves_up_alone(before: State, after: State) -> Bool {
+  after.visits.all_changes(before.visits, (id, old_visit, visit) => {
+    if not gets_moved_up(old_visit, visit) { return true }
+    was = old_visit else return false
+    :waiting(place) = was.stage else return false
+    visit == (Visit { ..was, stage: :waiting(Place { ..place, is_moved_up: true }) })
+      and after.visits.all_changes(before.visits, (changed, _, _) => changed == id)
+  })
+}
+
+// What rules 1, 2, 4 and 8 rest on.
+
+// Minutes, warnings, calls and silences are all measured between a machine's contacts. So each
+// contact has to be recorded when it happens, and a call, a session or a warning has to begin at
+// one.
+pub fn counts_real_time(before: State, after: State, now: Moment) -> Bool {
+  are_contacts_true = after.machines.all_changes(before.machines, (_, was, machine) => {
+    machine is none or machine?.last_contact == was?.last_contact or machine?.last_contact == now
+  })
+
+  are_contacts_true and after.visits.all_changes(before.visits, (_, was, visit) => {
+    name = machine_of(visit) else return true
+    is_called = is_new_call(before, was, visit, now)
+    sits_down = was?.stage is not some(:seated(_)) and visit?.stage is some(:seated(_))
+    sees_warning = time_warned(was) is none and time_warned(visit) is not none
+    not (is_called or sits_down or sees_warning) or after.machines.get(name)?.last_contact == now
+  })
+}
+
+// Terms that the promises share.
 
 fn gets_moved_up(was: Visit?, visit: Visit?) -> Bool {
   visit?.stage is some(:waiting(place))

@@ -95,37 +95,23 @@ pub State is saved_state.Stored {
     if @machine_with_key(hash) is none { fail error.new(401, code: "key_revoked") }
   }
 
+  // The numbers are those of the rules in NOTES.md.
   fn rules(before: State, after: State, edit tx: Tx) {
+    // Rule 1: minutes.
     kept_minutes = tx.keeps_rule(
       "nobody loses their guaranteed minutes",
       promises.keeps_minutes(before, after, tx.now),
     )
     proved require kept_minutes
 
+    // Rule 2: warnings.
     kept_warnings = tx.keeps_rule(
       "extra time ends only after a full warning",
       promises.warns_in_full(before, after, tx.now),
     )
     proved require kept_warnings
 
-    kept_calls = tx.keeps_rule(
-      "a call is missed only after five minutes",
-      promises.holds_calls(before, after, tx.now),
-    )
-    proved require kept_calls
-
-    kept_silences = tx.keeps_rule(
-      "a call's silences are added up exactly",
-      promises.adds_up_silences(before, after, tx.now),
-    )
-    proved require kept_silences
-
-    kept_time = tx.keeps_rule(
-      "time is counted only as it passes",
-      promises.counts_real_time(before, after, tx.now),
-    )
-    proved require kept_time
-
+    // Rule 3: ending a session.
     kept_handovers = tx.keeps_rule(
       "a session is ended only for someone who can use its machine, or by a closure",
       promises.ends_only_for_someone(before, after, tx.now),
@@ -138,6 +124,7 @@ pub State is saved_state.Stored {
     )
     proved require kept_stalls
 
+    // Rule 4: failures.
     kept_faults = tx.keeps_rule(
       "a failed machine's patron goes to the front with their unused minutes",
       promises.makes_up_for_faults(before, after, tx.now),
@@ -150,12 +137,13 @@ pub State is saved_state.Stored {
     )
     proved require kept_places
 
-    kept_moves = tx.keeps_rule(
-      "moving a ticket up changes nothing else about it, and no other ticket",
-      promises.moves_up_alone(before, after),
+    kept_silences = tx.keeps_rule(
+      "a call's silences are added up exactly",
+      promises.adds_up_silences(before, after, tx.now),
     )
-    proved require kept_moves
+    proved require kept_silences
 
+    // Rule 5: usable machines. It's the unique index of visits by machine that refuses a taken one.
     kept_placements = tx.keeps_rule(
       "nobody is sent to a machine that is paused, is set aside or won't do",
       promises.calls_to_usable_machines(before, after, tx.now),
@@ -168,19 +156,26 @@ pub State is saved_state.Stored {
     )
     proved require kept_standings
 
-    kept_hours = tx.keeps_rule(
-      "nobody joins while the library is closed, or is called from five minutes before",
-      promises.keeps_hours(before, after, tx.now),
-    )
-    proved require kept_hours
+    // Rules 6 and 7: scarce equipment, and turns. This is about every row, so it's proved without
+    // also being tested at each change. `serving.call_patron` asks for the rest of rule 6.
+    proved require turns.are_kept(before, after, tx.now)
 
+    // Rule 8: time to sit down.
+    kept_calls = tx.keeps_rule(
+      "a call is missed only after five minutes",
+      promises.holds_calls(before, after, tx.now),
+    )
+    proved require kept_calls
+
+    // Rule 9: records.
     kept_records = tx.keeps_rule(
       "a ticket's details and a machine's kind are never rewritten",
       promises.keeps_records(before, after),
     )
     proved require kept_records
 
-    // A proof doesn't know who a route's caller is, so these two are only tested at each change.
+    // Rule 10: roles. A proof doesn't know who a route's caller is, so these are only tested at
+    // each change. Rule 11 is about replies, which can't be seen from here.
     tx.guard_rule(
       "only the right caller ends a visit, moves one up, or speaks for a machine",
       promises.respects_roles(before, after, access.actor(tx), tx.now),
@@ -190,7 +185,25 @@ pub State is saved_state.Stored {
       promises.keeps_closures(before, after, access.actor(tx), tx.now),
     )
 
-    // This is about every row, so it's proved without also being tested at each change.
-    proved require turns.are_kept(before, after, tx.now)
+    // Rule 12: closing.
+    kept_hours = tx.keeps_rule(
+      "nobody joins while the library is closed, or is called from five minutes before",
+      promises.keeps_hours(before, after, tx.now),
+    )
+    proved require kept_hours
+
+    // Rule 13: moving up.
+    kept_moves = tx.keeps_rule(
+      "moving a ticket up changes nothing else about it, and no other ticket",
+      promises.moves_up_alone(before, after),
+    )
+    proved require kept_moves
+
+    // Rules 1, 2, 4 and 8 all rest on this.
+    kept_time = tx.keeps_rule(
+      "time is counted only as it passes",
+      promises.counts_real_time(before, after, tx.now),
+    )
+    proved require kept_time
   }
 }
