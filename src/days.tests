@@ -17,10 +17,43 @@ pub type Event =
   | join(Kind)
   | give_up
   | move_up(Position)
+  | check_in(Desk)
+  | turn_up(Desk)  // A patron types their PIN.
   | log_out(Desk)
   | pause(Desk)
   | resume(Desk)
-  | pass(Ticks)
+  | lapse(Gap)       // Only the clock moves.
+  | sound(Ticks)     // Every machine checks in at each tick, and whoever is called sits down.
+  | unsteady(Spell)  // Only the machines that are awake check in, and nobody sits down.
+
+pub data Spell { awake: [Bool; 4], gap: Gap, rounds: RoundCount }
+pub type RoundCount = Int where 1 <= it <= 12
+
+// These lie on either side of the limits on silence.
+pub table Gap | length: Duration {
+  usual       | 10s
+  slow        | 1m
+  too_slow    | 1m + 1ms
+  at_limit    | 2m
+  over_limit  | 2m + 1ms
+}
+
+// The lapses and check-ins that make up an event, for a test that looks at the day after each.
+pub fn Event.steps(self) -> List<Event> {
+  if self is :unsteady(spell) { rounds(spell.rounds, spell.gap, spell.awake) } else { [self] }
+}
+
+fn rounds(count: Size, gap: Gap, awake: [Bool; 4]) -> List<Event> {
+  var steps = List<Event>()
+  for _ in 0..count {
+    steps.push(:lapse(gap))
+    for desk, is_awake in awake {
+      if is_awake { steps.push(:check_in(desk)) }
+    }
+  }
+
+  steps
+}
 
 pub data Day {
   state: State = State {},
@@ -61,7 +94,11 @@ pub fn Day.play(edit self, event: Event) {
     :move_up(at) => if @state.line().get(at) is some((_, visit)) {
       floor.move_up(edit @state, visit.number)
     }
-    :log_out(desk) => if seated_number(@shown[desk]) is some(number) {
+    :check_in(desk) => serving.check_in(edit @state, "{desk}", shows_warning: true, @now)
+    :turn_up(desk) => if @screen(desk) is :calling(_) {
+      serving.start_session(edit @state, "{desk}", "pin", @now)
+    }
+    :log_out(desk) => if seated_number(@screen(desk)) is some(number) {
       serving.finish_session(edit @state, "{desk}", number, @now)
       @shown[desk] = :free
     }
@@ -70,9 +107,13 @@ pub fn Day.play(edit self, event: Event) {
       @shown[desk] = :paused
     }
     :resume(desk) => floor.resume(edit @state, "{desk}")
-    :pass(ticks) => for _ in 0..ticks { @advance() }
+    :lapse(gap) => @now += gap.length
+    :sound(ticks) => for _ in 0..ticks { @advance() }
+    :unsteady(_) => for step in event.steps() { @play(step) }
   }
 }
+
+pub fn Day.screen(self, desk: Int) -> Screen { screens.screen(@state, "{desk}", @now) }
 
 pub fn Day.advance(edit self) {
   @now += tick
@@ -84,11 +125,9 @@ pub fn Day.visit_desk(edit self, desk: Int) {
   was_warned = @shown[desk] is :warning(_)
   @warned_for[desk] = if was_warned { @warned_for[desk] + tick } else { 0s }
   serving.check_in(edit @state, "{desk}", was_warned, @now)
-  if screens.screen(@state, "{desk}", @now) is :calling(_) {
-    serving.start_session(edit @state, "{desk}", "pin", @now)
-  }
+  if @screen(desk) is :calling(_) { serving.start_session(edit @state, "{desk}", "pin", @now) }
 
-  @shown[desk] = screens.screen(@state, "{desk}", @now)
+  @shown[desk] = @screen(desk)
 
   if was_seated is some(number) {
     owed = max(@owed_to(number) - tick, 0s)

@@ -1,10 +1,12 @@
 // The promises are proved, but a service that never called anyone would keep them too. So these
 // play generated days, and check that the line moves.
-import ./api/screens
-import ./days { Day, Desk, Event, Position, seated_number, tick }
+import ./days { Day, Event, Position, seated_number, tick }
 import ./floor
 
-type Events = List<Event> where it.size <= 40
+type SoundEvent = Event
+  where it is :join(_) | :give_up | :move_up(_) | :log_out(_) | :pause(_) | :resume(_) | :sound(_)
+
+type SoundEvents = List<SoundEvent> where it.size <= 40
 
 // How many are waiting who could use a machine that isn't paused.
 fn Day.servable(self) -> Int {
@@ -15,7 +17,7 @@ fn Day.servable(self) -> Int {
 test "everyone gets their minutes and their warning, and the line clears" (
   kinds: [Kind; 4],
   crowd: [Kind; 6],
-  events: Events,
+  events: SoundEvents,
 ) {
   set_time_limit(120s)
   var day = Day.open(kinds)
@@ -76,7 +78,7 @@ test "however check-ins are timed, one session is warned for each patron, longes
 fn Day.gets_warning(edit self, desk: Int) -> Bool {
   for _ in 0..2 { check_in(edit @state, "{desk}", shows_warning: true, @now) }
 
-  screens.screen(@state, "{desk}", @now) is :warning(_)
+  @screen(desk) is :warning(_)
 }
 
 type StartTick = Int where 0 <= it < 20
@@ -155,7 +157,7 @@ test "two machines that hide their warnings can't take turns to keep a patron wa
 fn expect_sound_desk_serves(kinds: [Kind], starts: [StartTick], habits: [Habit], crowd: [Kind]) {
   sound = habits.size
   var day = Day.staggered(kinds, starts)
-  day.play(:pass(30))
+  day.play(:sound(30))
   in_extra_time = seated_number(day.shown[sound])
   for needs in crowd { day.play(:join(needs)) }
 
@@ -172,139 +174,6 @@ fn expect_sound_desk_serves(kinds: [Kind], starts: [StartTick], habits: [Habit],
 
   is_needed = day.state.line().any(((_, visit)) => kinds[sound].suits(visit.needs))
   expect not is_needed or seated_number(day.shown[sound]) != in_extra_time
-}
-
-// Machines check in only when they're awake, and patrons sit down only when they turn up.
-type Incident =
-  | join(Kind)
-  | move_up(Position)
-  | turn_up(Desk)
-  | log_out(Desk)
-  | pause(Desk)
-  | resume(Desk)
-  | pass(Spell)
-
-type Incidents = List<Incident> where it.size <= 30
-data Spell { awake: [Bool; 4], gap: Gap, rounds: RoundCount }
-type RoundCount = Int where 1 <= it <= 12
-
-table Gap    | length: Duration {
-  usual      | 10s
-  slow       | 1m
-  too_slow   | 1m + 1ms
-  at_limit   | 2m
-  over_limit | 2m + 1ms
-}
-
-// A day, and what an onlooker has noted of it.
-type Watch {
-  day: Day,
-  heard_at: Map<Text, Moment> = Map(),  // by machine
-  missed: Map<Text, Int> = Map(),  // by machine
-  lapses: Map<Text, Duration> = Map(),  // by machine: the silences that have ended, in its call
-  lost: Map<Text, Int> = Map(),  // by machine: the calls that were taken back for silence
-  steady_since: Map<Text, Moment> = Map(),  // by machine: its first check-in after a gap
-}
-
-fn Watch.open(kinds: [Kind], crowd: [Kind]) -> Watch {
-  var watch = Watch { day: Day.open(kinds) }
-  for needs in crowd { watch.play(:join(needs)) }
-  for desk in 0..kinds.size { watch.hear_from("{desk}") }
-  watch
-}
-
-fn Watch.play(edit self, incident: Incident) {
-  match incident {
-    :join(needs) => @day.play(:join(needs))
-    :move_up(at) => @day.play(:move_up(at))
-    :turn_up(desk) => if screens.screen(@day.state, "{desk}", @day.now) is :calling(_) {
-      start_session(edit @day.state, "{desk}", "pin", @day.now)
-      @heard_at["{desk}"] = @day.now
-      @missed["{desk}"] = 0
-      @lost["{desk}"] = 0
-    }
-    :log_out(desk) => if seated_number(screens.screen(@day.state, "{desk}", @day.now))
-        is some(number) {
-      finish_session(edit @day.state, "{desk}", number, @day.now)
-      @heard_at["{desk}"] = @day.now
-    }
-    :pause(desk) => @day.play(:pause(desk))
-    :resume(desk) => {
-      @day.play(:resume(desk))
-      @missed["{desk}"] = 0
-      @lost["{desk}"] = 0
-    }
-    :pass(spell) => for _ in 0..spell.rounds {
-      @day.now += spell.gap.length
-      for desk, is_awake in spell.awake {
-        if is_awake { @hear_from("{desk}") }
-      }
-    }
-  }
-}
-
-fn Watch.hear_from(edit self, name: Str) {
-  before = @day.state.visits.all().to_list()
-  check_in(edit @day.state, name, shows_warning: true, @day.now)
-  for (id, was) in before {
-    visit = @day.state.visits.get(id) else panic("a check-in forgets no visit")
-    if visit != was and visit.stage is :ended(ending) and ending.reason is :missed_call {
-      @missed.increment(name)
-    }
-
-    match was.stage {
-      :called(call) if @silence_in_call(call.machine) > 2m => {
-        @lost.increment(call.machine)
-        front = Visit {
-          ..was,
-          stage: :waiting(visits.Place { since: @day.now, is_displaced: true }),
-        }
-
-        expect visit == front or visit == Visit { ..was, stage: :called(Call { machine: name }) }
-      }
-      :called(call) if call.machine != name => expect visit == was
-      :called(call) => expect visit.unused() == was.unused() or call.time_left() <= 1m
-      :seated(session) if session.machine != name => expect visit == was
-      :seated(_) if @silence_of(name) > 1m =>
-        expect visit.stage is :seated(_) and visit.unused() == was.unused()
-      :seated(_) | :waiting(_) | :ended(_) => {}
-    }
-  }
-
-  keeps_call = before.any(
-    ((id, was)) => was.stage is :called(call)
-      and call.machine == name
-      and @silence_in_call(name) <= 2m
-      and @day.state.visits.get(id)?.stage is some(:called(_))
-  )
-  @lapses[name] = if keeps_call { @silence_in_call(name) } else { 0s }
-  if not @heard_at.has(name) or @silence_of(name) > 1m { @steady_since[name] = @day.now }
-  if @is_set_aside(name) and @day.now - (@steady_since.get(name) else @day.now) >= 10m {
-    @lost[name] = 0
-  }
-
-  @heard_at[name] = @day.now
-}
-
-fn Watch.is_set_aside(self, name: Str) -> Bool { (@lost.get(name) else 0) >= 2 }
-
-// Silences of over a minute add up, each in full, including one that's still under way.
-fn Watch.silence_in_call(self, name: Str) -> Duration {
-  silence = @silence_of(name)
-  (@lapses.get(name) else 0s) + if silence > 1m { silence } else { 0s }
-}
-
-fn Watch.silence_of(self, name: Str) -> Duration {
-  @day.now - (@heard_at.get(name) else panic("a machine with a patron has been heard from"))
-}
-
-test "whichever machines go silent, their calls are taken back, and nobody else is moved" (
-  kinds: [Kind; 4],
-  crowd: [Kind; 6],
-  incidents: Incidents,
-) {
-  var watch = Watch.open(kinds, crowd)
-  for incident in incidents { watch.play(incident) }
 }
 
 // The gaps between a machine's check-ins, in tens of seconds, over and over.
@@ -364,79 +233,4 @@ test "however some empty machines come and go, they can't keep a patron from a s
   }
 
   expect day.state.visits.get("2")?.stage is some(:ended(ending)) and ending.reason is :missed_call
-}
-
-test "a machine is set aside from its second lost call until it's resumed or steady for ten minutes" (
-  kinds: [Kind; 4],
-  crowd: [Kind; 6],
-  incidents: Incidents,
-) {
-  var watch = Watch.open(kinds, crowd)
-  outage = Incident.pass(Spell { awake: [true; 4], gap: :over_limit, rounds: 1 })
-  for incident in [outage] + incidents {
-    watch.play(incident)
-    for (name, machine) in watch.day.state.machines.all().to_list() {
-      expect machine.is_set_aside() == watch.is_set_aside(name)
-      if machine.is_set_aside() {
-        expect screens.screen(watch.day.state, name, watch.day.now) is :free | :paused
-      }
-    }
-  }
-}
-
-test "each machine counts its own run of missed calls, and nobody's visit depends on that" (
-  kinds: [Kind; 4],
-  crowd: [Kind; 6],
-  incidents: Incidents,
-) {
-  // This is the same library, except that its first machine starts with a long run.
-  var watch = Watch.open(kinds, crowd), twin = Watch.open(kinds, crowd)
-  expect twin.day.state.machines.update("0", machine => { machine.missed_calls = 100 })
-
-  five_minutes = Incident.pass(Spell { awake: [true; 4], gap: :slow, rounds: 5 })
-  for incident in [five_minutes] + incidents {
-    watch.play(incident)
-    twin.play(incident)
-    expect twin.day.state.visits.all().to_list() == watch.day.state.visits.all().to_list()
-    for (name, machine) in watch.day.state.machines.all().to_list() {
-      expect machine.missed_calls == (watch.missed.get(name) else 0)
-    }
-  }
-}
-
-// Sends each start and finish that can't start or end a session here. As in the service, one that's
-// refused changes nothing.
-fn Day.send_stray_requests(edit self, name: Str) {
-  screen = screens.screen(@state, name, @now)
-  for pin in ["pin", "guess"] {
-    if pin == "pin" and screen is :calling(_) { continue }
-    @attempt((state, now) => start_session(edit state, name, pin, now))
-  }
-
-  for number in 0..=@state.last_number {
-    if number == seated_number(screen) { continue }
-    @attempt((state, now) => finish_session(edit state, name, number, now))
-  }
-}
-
-fn Day.attempt(edit self, action: fn(edit State, Moment) fails error.Error) {
-  var state = copy @state
-  action(edit state, @now) catch error.Error { status: 403 | 409, .. } { return }
-  @state = state
-}
-
-test "requests that start or end no session make no difference to any patron or machine" (
-  kinds: [Kind; 4],
-  crowd: [Kind; 6],
-  incidents: Incidents,
-) {
-  // This is the same library, except that its machines keep sending such requests.
-  var watch = Watch.open(kinds, crowd), twin = Watch.open(kinds, crowd)
-  for incident in incidents {
-    watch.play(incident)
-    twin.play(incident)
-    for desk in 0..4 { twin.day.send_stray_requests("{desk}") }
-    expect twin.day.state.visits.all().to_list() == watch.day.state.visits.all().to_list()
-    expect twin.day.state.machines.all().to_list() == watch.day.state.machines.all().to_list()
-  }
 }
