@@ -10,7 +10,6 @@ import ./state { State }
 pub const tick = 30s
 
 pub type Desk = Int where 0 <= it < 4
-pub type Ticks = Int where 1 <= it <= 130
 pub type Position = Int where 0 <= it < 6
 
 pub type Event =
@@ -22,10 +21,11 @@ pub type Event =
   | log_out(Desk)
   | pause(Desk)
   | resume(Desk)
-  | lapse(Gap)       // Only the clock moves.
-  | sound(Ticks)     // Every machine checks in at each tick, and whoever is called sits down.
-  | unsteady(Spell)  // Only the machines that are awake check in, and nobody sits down.
+  | lapse(Gap)        // Only the clock moves.
+  | sound(SoundTime)  // Every machine checks in at each tick, and whoever is called sits down.
+  | unsteady(Spell)   // Only the machines that are awake check in, and nobody sits down.
 
+pub type SoundTime = Duration where tick <= it <= 65m
 pub data Spell { awake: [Bool; 4], gap: Gap, rounds: RoundCount }
 pub type RoundCount = Int where 1 <= it <= 12
 
@@ -108,7 +108,7 @@ pub fn Day.play(edit self, event: Event) {
     }
     :resume(desk) => floor.resume(edit @state, "{desk}")
     :lapse(gap) => @now += gap.length
-    :sound(ticks) => for _ in 0..ticks { @advance() }
+    :sound(length) => for _ in 0..length / tick { @advance() }
     :unsteady(_) => for step in event.steps() { @play(step) }
   }
 }

@@ -38,8 +38,8 @@ test "everyone gets their minutes and their warning, and the line clears" (
 }
 
 type LineSize = Int where 0 <= it <= 5
-type GapMs = Int where 1 <= it <= 5_000
-data Round { waiting: LineSize, gaps: [GapMs; 4] }
+type Delay = Duration where 1ms <= it <= 5s
+data Round { waiting: LineSize, delays: [Delay; 4] }
 type Rounds = List<Round> where it.size <= 12  // These are over before any warning is.
 
 test "however check-ins are timed, one session is warned for each patron, longest first" (
@@ -67,8 +67,8 @@ test "however check-ins are timed, one session is warned for each patron, longes
     warned.truncate(round.waiting)
     unwarned = [3, 2, 1, 0].filter(desk => not warned.has(desk))
     warned.append(unwarned.first_items(round.waiting - warned.size).sorted())
-    for desk, gap in round.gaps {
-      day.now += Duration.from_ms(gap)
+    for desk, delay in round.delays {
+      day.now += delay
       expect day.gets_warning(desk) == warned.has(desk)
     }
   }
@@ -81,15 +81,15 @@ fn Day.gets_warning(edit self, desk: Int) -> Bool {
   @screen(desk) is :warning(_)
 }
 
-type StartTick = Int where 0 <= it < 20
+type Start = Duration where 0s <= it < 10m
 
 // Starts a short stay at each desk at its own time, so that they can be warned one after another.
-fn Day.staggered(kinds: [Kind], starts: [StartTick]) -> Day {
+fn Day.staggered(kinds: [Kind], starts: [Start]) -> Day {
   var day = Day.open(kinds)
   for desk in 0..kinds.size { floor.pause(edit day.state, "{desk}", day.now) }
-  for ticks in 0..20 {
+  for ticks in 0..10m / tick {
     for desk, start in starts {
-      if start != ticks { continue }
+      if start / tick != ticks { continue }
       floor.resume(edit day.state, "{desk}")
       day.play(:join(:short_stay))
     }
@@ -104,7 +104,7 @@ type Crowd = List<Kind> where 1 <= it.size <= 4
 
 test "while nobody gives up, a warning is withdrawn only for a plainer machine" (
   others: [Kind; 2],
-  starts: [StartTick; 4],
+  starts: [Start; 4],
   crowd: Crowd,
   moved: Position?,
 ) {
@@ -136,7 +136,7 @@ type Habit = List<Conduct> where 1 <= it.size <= 12
 
 test "whatever the other machines do, extra time on a sound one ends for a patron who needs it" (
   kinds: [Kind; 4],
-  starts: [StartTick; 4],
+  starts: [Start; 4],
   habits: [Habit; 3],
   crowd: Crowd,
 ) {
@@ -147,17 +147,17 @@ test "two machines that hide their warnings can't take turns to keep a patron wa
   hides: Habit = [:hides_warning]
   expect_sound_desk_serves(
     kinds: [:scanner, :accessible, :scanner, :accessible],
-    starts: [0, 0, 0, 0],
+    starts: [0s, 0s, 0s, 0s],
     habits: [hides, hides, [:stays_silent, :stays_silent, :hides_warning]],
     crowd: [:ordinary],
   )
 }
 
 // The last desk is sound, and the others each have a habit.
-fn expect_sound_desk_serves(kinds: [Kind], starts: [StartTick], habits: [Habit], crowd: [Kind]) {
+fn expect_sound_desk_serves(kinds: [Kind], starts: [Start], habits: [Habit], crowd: [Kind]) {
   sound = habits.size
   var day = Day.staggered(kinds, starts)
-  day.play(:sound(30))
+  day.play(:sound(15m))
   in_extra_time = seated_number(day.shown[sound])
   for needs in crowd { day.play(:join(needs)) }
 
@@ -176,28 +176,38 @@ fn expect_sound_desk_serves(kinds: [Kind], starts: [StartTick], habits: [Habit],
   expect not is_needed or seated_number(day.shown[sound]) != in_extra_time
 }
 
-// The gaps between a machine's check-ins, in tens of seconds, over and over.
-type Tens = Int where 1 <= it <= 30
-type Pace = List<Tens> where 1 <= it.size <= 6
+const usual_interval = 10s
 
-fn checks_in_at(pace: [Tens], tens: Int) -> Bool {
-  List.filled_by(pace.size, count => pace[..count].sum(gap => gap)).has(tens % pace.sum(gap => gap))
+// The times between a machine's check-ins, over and over. Each is rounded down to a multiple of the
+// usual one.
+type Interval = Duration where usual_interval <= it <= 5m
+type Pace = List<Interval> where 1 <= it.size <= 6
+
+fn checks_in_at(pace: [Interval], elapsed: Duration) -> Bool {
+  target = elapsed.round_down(usual_interval)
+  var due = 0s, count = 0
+  while due < target {
+    due += pace[count % pace.size].round_down(usual_interval)
+    count += 1
+  }
+
+  due == target
 }
 
 // That's five minutes to arrive, two of silence, and one before the next gap counts as silence.
 test "however its machine's check-ins are spaced, no call lasts over eight minutes" (pace: Pace) {
   var day = Day.open([:ordinary, :short_stay])
   day.play(:join(:ordinary))
-  var tens = 0
+  var elapsed = 0s
 
   // Each call records a wait, so the first is over if there's a second.
-  while tens == 0 or (day.state.occupant("0") is not none and day.state.waits.size() == 1) {
-    expect 10s * tens <= 8m
-    if checks_in_at(pace, tens) { check_in(edit day.state, "0", shows_warning: false, day.now) }
+  while elapsed == 0s or (day.state.occupant("0") is not none and day.state.waits.size() == 1) {
+    expect elapsed <= 8m
+    if checks_in_at(pace, elapsed) { check_in(edit day.state, "0", shows_warning: false, day.now) }
 
     check_in(edit day.state, "1", shows_warning: false, day.now)
-    day.now += 10s
-    tens += 1
+    day.now += usual_interval
+    elapsed += usual_interval
   }
 }
 
@@ -206,7 +216,7 @@ test "however its machine's check-ins are spaced, no call lasts over eight minut
 test "however some empty machines come and go, they can't keep a patron from a sound one" (
   kinds: [Kind; 4],
   paces: [Pace; 3],
-  starts: [Tens; 3],
+  starts: [Interval; 3],
 ) {
   sound = paces.size
   var day = Day.open(kinds)
@@ -217,19 +227,19 @@ test "however some empty machines come and go, they can't keep a patron from a s
   }
 
   day.play(:join(:short_stay))
-  var tens = 0
+  var elapsed = 0s
   while day.state.visits.get("2")?.stage is some(:waiting(_)) | some(:called(_)) {
-    expect 10s * tens <= (8m + 5m) * 2 * paces.size + 6m
+    expect elapsed <= (8m + 5m) * 2 * paces.size + 6m
     for desk, pace in paces {
-      if checks_in_at(pace, tens + starts[desk]) {
+      if checks_in_at(pace, elapsed + starts[desk]) {
         check_in(edit day.state, "{desk}", shows_warning: false, day.now)
       }
     }
 
     _ = day.gets_warning(sound)
     if day.state.occupant("{sound}")?.0 == "2" { return }
-    day.now += 10s
-    tens += 1
+    day.now += usual_interval
+    elapsed += usual_interval
   }
 
   expect day.state.visits.get("2")?.stage is some(:ended(ending)) and ending.reason is :missed_call
