@@ -1,32 +1,51 @@
-// Plays days at a small library, for the tests that need no server. It also times each patron with
-// a stopwatch of its own, going only by what the screens show.
+// Plays days at a small library, for the tests that need no server. Each test draws the events that
+// it can judge, by a `where` on Event.
 import error
 import ./api/screens { Screen }
+import ./closing
 import ./floor
+import ./hours { Closure, Closures }
 import ./kinds { Kind }
 import ./serving
 import ./state { State }
+import ./visits { Visit }
 
 pub const tick = 30s
 
-pub type Desk = Int where 0 <= it < 4
-pub type Position = Int where 0 <= it < 6
-
 pub type Event =
   | join(Kind)
-  | give_up
-  | move_up(Position)
+  | give_up(Patron)
+  | remove(Patron)
+  | move_up(Patron)
   | check_in(Desk)
-  | turn_up(Desk)  // A patron types their PIN.
+  | turn_up(Desk)  // The right PIN is typed, whatever the screen shows.
   | log_out(Desk)
   | pause(Desk)
   | resume(Desk)
-  | lapse(Gap)        // Only the clock moves.
-  | sound(SoundTime)  // Every machine checks in at each tick, and whoever is called sits down.
-  | unsteady(Spell)   // Only the machines that are awake check in, and nobody sits down.
+  | announce(Plan)
+  | catch_up                // The background job runs.
+  // Time passes in these.
+  | lapse(Gap)              // Nothing else happens.
+  | outage(Stretch)         // Nor does it for this long, a minute at a time.
+  | steady(Stretch, Awake)  // These machines check in once a minute.
+  | unsteady(Spell)         // These check in after each gap.
+  | sound(SoundTime)        // All check in at each tick, and whoever is called sits down at once.
 
+// In a library with fewer machines, this wraps around.
+pub type Desk = Int where 0 <= it < 4
+pub type Awake = [Bool; 4]
+
+// This counts from the front of the line, and then goes on to the tickets that aren't in it.
+pub type Patron = Int where 0 <= it < 8
+
+// Only its whole minutes count, so that events often fall just on a closure's limits.
+pub type Stretch = Duration where 1m <= it <= 40m
 pub type SoundTime = Duration where tick <= it <= 65m
-pub data Spell { awake: [Bool; 4], gap: Gap, rounds: RoundCount }
+
+// How long the library is open and then closed, starting a quarter of an hour ago.
+pub type Plan = List<(Stretch, Stretch)> where it.size <= 3
+
+pub data Spell { awake: Awake, gap: Gap, rounds: RoundCount }
 pub type RoundCount = Int where 1 <= it <= 12
 
 // These lie on either side of the limits on silence.
@@ -40,10 +59,15 @@ pub table Gap | length: Duration {
 
 // The lapses and check-ins that make up an event, for a test that looks at the day after each.
 pub fn Event.steps(self) -> List<Event> {
-  if self is :unsteady(spell) { rounds(spell.rounds, spell.gap, spell.awake) } else { [self] }
+  match self {
+    :outage(length) => rounds(length / 1m, :slow, [false; 4])
+    :steady(length, awake) => rounds(length / 1m, :slow, awake)
+    :unsteady(spell) => rounds(spell.rounds, spell.gap, spell.awake)
+    else => [self]
+  }
 }
 
-fn rounds(count: Size, gap: Gap, awake: [Bool; 4]) -> List<Event> {
+fn rounds(count: Int, gap: Gap, awake: Awake) -> List<Event> {
   var steps = List<Event>()
   for _ in 0..count {
     steps.push(:lapse(gap))
@@ -55,9 +79,13 @@ fn rounds(count: Size, gap: Gap, awake: [Bool; 4]) -> List<Event> {
   steps
 }
 
+// A machine is named for its desk, and a ticket's id is its number.
 pub data Day {
   state: State = State {},
   now: Moment = Moment.epoch(),
+  refusals: Int = 0,
+  // While all is sound, each patron is timed by a stopwatch that goes only by what the screens
+  // show.
   shown: List<Screen> = [],          // by desk
   warned_for: List<Duration> = [],   // by desk
   owed: Map<Int, Duration> = Map(),  // by ticket number
@@ -78,42 +106,85 @@ pub fn Day.play(edit self, event: Event) {
   match event {
     :join(needs) => {
       number = @state.last_number + 1
-      floor.join(
-        edit @state,
-        "{number}",
-        needs,
-        "pin",
-        @now,
-      ) catch error.Error { status: 409, .. } {
-        return
+      if @attempt(409, (state, now) => floor.join(edit state, "{number}", needs, "pin", now)) {
+        @owed[number] = if needs is :short_stay { 15m } else { 60m }
       }
-
-      @owed[number] = if needs is :short_stay { 15m } else { 60m }
     }
-    :give_up => if @state.line().first() is some((id, _)) { floor.leave(edit @state, id, @now) }
-    :move_up(at) => if @state.line().get(at) is some((_, visit)) {
-      floor.move_up(edit @state, visit.number)
+    :give_up(patron) => if @visit_of(patron) is some(visit) {
+      floor.leave(edit @state, "{visit.number}", @now)
+      for edit screen in @shown {
+        if seated_number(screen) == visit.number { screen = :free }
+      }
     }
-    :check_in(desk) => serving.check_in(edit @state, "{desk}", shows_warning: true, @now)
-    :turn_up(desk) => if @screen(desk) is :calling(_) {
-      serving.start_session(edit @state, "{desk}", "pin", @now)
+    :remove(patron) => if @visit_of(patron) is some(visit) {
+      expect @attempt(404, (state, now) => floor.remove_from_line(edit state, visit.number, now))
+        == (visit.stage is :waiting(_))
+    }
+    :move_up(patron) => if @visit_of(patron) is some(visit) {
+      expect @attempt(404, (state, _) => floor.move_up(edit state, visit.number))
+        == (visit.stage is :waiting(_))
+    }
+    :check_in(desk) => serving.check_in(edit @state, @name(desk), shows_warning: true, @now)
+    :turn_up(desk) => {
+      (name, is_calling) = (@name(desk), @screen(desk) is :calling(_))
+      is_accepted =
+        @attempt(409, (state, now) => serving.start_session(edit state, name, "pin", now))
+      expect is_accepted or not is_calling
     }
     :log_out(desk) => if seated_number(@screen(desk)) is some(number) {
-      serving.finish_session(edit @state, "{desk}", number, @now)
-      @shown[desk] = :free
+      serving.finish_session(edit @state, @name(desk), number, @now)
+      @shown[desk % @shown.size] = :free
     }
     :pause(desk) => {
-      floor.pause(edit @state, "{desk}", @now)
-      @shown[desk] = :paused
+      floor.pause(edit @state, @name(desk), @now)
+      @shown[desk % @shown.size] = :paused
     }
-    :resume(desk) => floor.resume(edit @state, "{desk}")
+    :resume(desk) => floor.resume(edit @state, @name(desk))
+    :announce(plan) => closing.set_closures(edit @state, closures_of(plan, @now), @now)
+    :catch_up => closing.catch_up(edit @state, @now)
     :lapse(gap) => @now += gap.length
+    :outage(_) | :steady(_, _) | :unsteady(_) => for step in event.steps() { @play(step) }
     :sound(length) => for _ in 0..length / tick { @advance() }
-    :unsteady(_) => for step in event.steps() { @play(step) }
   }
 }
 
-pub fn Day.screen(self, desk: Int) -> Screen { screens.screen(@state, "{desk}", @now) }
+// Returns false if the action is refused with this status. As in the service, nothing then changes.
+pub fn Day.attempt(
+  edit self,
+  refusal: Int,
+  action: fn(edit State, Moment) fails error.Error,
+) -> Bool {
+  var state = copy @state
+  action(edit state, @now) catch refused {
+    expect refused.status == refusal
+    @refusals += 1
+    return false
+  }
+
+  @state = state
+  true
+}
+
+fn Day.name(self, desk: Int) -> Text { "{desk % @shown.size}" }
+
+pub fn Day.screen(self, desk: Int) -> Screen { screens.screen(@state, @name(desk), @now) }
+
+fn Day.visit_of(self, patron: Patron) -> Visit? {
+  others = @state.visits.all().values().filter(visit => visit.stage is not :waiting(_))
+  patrons = @state.line().map(((_, visit)) => visit) + others
+  patrons.get(patron)
+}
+
+fn closures_of(plan: Plan, now: Moment) -> Closures {
+  var closures = List<Closure>(), until = now - 15m
+  for (open_for, closed_for) in plan {
+    from = until + open_for.round_down(1m)
+    until = from + closed_for.round_down(1m)
+    closures.push(Closure { from, until })
+  }
+
+  closures
+}
 
 pub fn Day.advance(edit self) {
   @now += tick

@@ -1,10 +1,16 @@
 // The promises are proved, but a service that never called anyone would keep them too. So these
 // play generated days, and check that the line moves.
-import ./days { Day, Event, Position, seated_number, tick }
+import ./days { Day, Event, Patron, seated_number, tick }
 import ./floor
 
 type SoundEvent = Event
-  where it is :join(_) | :give_up | :move_up(_) | :log_out(_) | :pause(_) | :resume(_) | :sound(_)
+  where it is :join(_)
+    | :give_up(_)
+    | :move_up(_)
+    | :log_out(_)
+    | :pause(_)
+    | :resume(_)
+    | :sound(_)
 
 type SoundEvents = List<SoundEvent> where it.size <= 40
 
@@ -61,7 +67,7 @@ test "however check-ins are timed, one session is warned for each patron, longes
   var warned = List<Int>()
   for round in rounds {
     while day.state.line().size < round.waiting { day.play(:join(:short_stay)) }
-    while day.state.line().size > round.waiting { day.play(:give_up) }
+    while day.state.line().size > round.waiting { day.play(:give_up(0)) }
 
     // Desks ask in order, so that's the order in which new warnings begin.
     warned.truncate(round.waiting)
@@ -106,12 +112,12 @@ test "while nobody gives up, a warning is withdrawn only for a plainer machine" 
   others: [Kind; 2],
   starts: [Start; 4],
   crowd: Crowd,
-  moved: Position?,
+  moved: Patron?,
 ) {
   kinds: List<Kind> = [:scanner, :accessible, others[0], others[1]]
   var day = Day.staggered(kinds, starts)
   for needs in crowd { day.play(:join(needs)) }
-  if moved is some(at) { day.play(:move_up(at)) }
+  if moved is some(patron) { day.play(:move_up(patron)) }
   for _ in 0..40 {
     before = copy day.shown
     day.advance()

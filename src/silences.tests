@@ -1,6 +1,5 @@
 // Plays generated days on which machines go silent, and patrons sit down only when they turn up. An
 // onlooker keeps notes of its own on each machine, and judges every check-in by them.
-import error
 import ./days { Day, Event, Spell, seated_number }
 import ./kinds { Kind }
 import ./serving
@@ -176,20 +175,14 @@ fn Day.send_stray_requests(edit self, desk: Int) {
   screen = @screen(desk)
   for pin in ["pin", "guess"] {
     if pin == "pin" and screen is :calling(_) { continue }
-    @attempt((state, now) => serving.start_session(edit state, "{desk}", pin, now))
+    refusal = if screen is :free | :paused { 409 } else { 403 }
+    _ = @attempt(refusal, (state, now) => serving.start_session(edit state, "{desk}", pin, now))
   }
 
   for number in 0..=@state.last_number {
     if number == seated_number(screen) { continue }
-    @attempt((state, now) => serving.finish_session(edit state, "{desk}", number, now))
+    _ = @attempt(409, (state, now) => serving.finish_session(edit state, "{desk}", number, now))
   }
-}
-
-// As in the service, a request that's refused changes nothing.
-fn Day.attempt(edit self, action: fn(edit State, Moment) fails error.Error) {
-  var state = copy @state
-  action(edit state, @now) catch error.Error { status: 403 | 409, .. } { return }
-  @state = state
 }
 
 test "requests that start or end no session make no difference to any patron or machine" (
@@ -197,9 +190,10 @@ test "requests that start or end no session make no difference to any patron or 
   crowd: [Kind; 6],
   events: UnsteadyEvents,
 ) {
-  // This is the same library, except that its machines keep sending such requests.
+  // This is the same library, except that only its machines keep sending such requests.
   var day = Day.open(kinds), twin = Day.open(kinds), onlooker = Onlooker {}
   for event in opening(crowd) + events {
+    if event is :turn_up(desk) and day.screen(desk) is not :calling(_) { continue }
     onlooker.watch(edit day, event)
     twin.play(event)
     for desk in 0..4 { twin.send_stray_requests(desk) }

@@ -1,5 +1,5 @@
-import error
 import ./closing
+import ./days { Day, Event, Stretch }
 import ./floor
 import ./serving
 import ./hours { Closure }
@@ -30,57 +30,36 @@ test "waits count under what the patron needs, once for each time in the line, f
   expect report(state, opening)[Int(Kind.scanner)].waiting_now.longest_seconds == 0s
 }
 
-type Minutes = Int where 1 <= it <= 40
-type Ticket = Int where 1 <= it <= 8
+type TicketEvent = Event
+  where it is :join(_)
+    | :give_up(_)
+    | :remove(_)
+    | :move_up(_)
+    | :check_in(_)
+    | :turn_up(_)
+    | :pause(_)
+    | :catch_up
+    | :outage(_)
 
-type Event =
-  | join(Kind)
-  | give_up(Ticket)
-  | remove(Ticket)
-  | move_up(Ticket)
-  | check_in
-  | turn_up
-  | pause
-  | catch_up
-  | pass(Minutes)
-
-type Events = List<Event> where it.size <= 30  // These take less than a day.
-
-fn play(edit state: State, event: Event, now: Moment) {
-  match event {
-    :join(needs) => floor.join(edit state, "{state.last_number + 1}", needs, "pin", now)
-    :give_up(number) => floor.leave(edit state, "{number}", now)
-    :remove(number) => floor.remove_from_line(edit state, number, now)
-    :move_up(number) => floor.move_up(edit state, number)
-    :check_in => serving.check_in(edit state, "pc", shows_warning: true, now)
-    :turn_up => serving.start_session(edit state, "pc", "pin", now)
-    :pause => {
-      floor.pause(edit state, "pc", now)
-      floor.resume(edit state, "pc")
-    }
-    :catch_up => closing.catch_up(edit state, now)
-    :pass(_) => {}
-  }
-}
+type TicketEvents = List<TicketEvent> where it.size <= 30  // These take less than a day.
 
 test "however a ticket ends, the report has its wait as never called unless it has been called" (
-  open_for: Minutes,
-  closed_for: Minutes,
+  open_for: Stretch,
+  closed_for: Stretch,
   crowd: [Kind; 4],
-  events: Events,
+  events: TicketEvents,
 ) {
-  from = opening + 30m + 1m * open_for
-  closure = Closure { from, until: from + 1m * closed_for }
-  var state = State {}, now = opening
-  floor.add_machine(edit state, "pc", :accessible_scanner, "key")
-  closing.set_closures(edit state, [closure], now)
+  from = opening + 30m + open_for.round_down(1m)
+  closure = Closure { from, until: from + closed_for.round_down(1m) }
+  var day = Day.open([:accessible_scanner])
+  closing.set_closures(edit day.state, [closure], day.now)
 
   var joined_at = Map<Text, Moment>(), called = Set<Text>()
   for event in crowd.map(needs => Event.join(needs)) + events {
-    if event is :pass(minutes) { now += 1m * minutes }
-    play(edit state, event, now) catch error.Error { status: 404 | 409, .. } { continue }
-    for (id, visit) in state.visits.all().to_list() {
-      if not joined_at.has(id) { joined_at[id] = now }
+    day.play(event)
+    if event is :pause(desk) { day.play(:resume(desk)) }  // It's the only machine.
+    for (id, visit) in day.state.visits.all().to_list() {
+      if not joined_at.has(id) { joined_at[id] = day.now }
       if visit.stage is :called(_) { called.add(id) }
     }
   }
@@ -88,14 +67,14 @@ test "however a ticket ends, the report has its wait as never called unless it h
   for needs in Kind.all {
     var lengths = List<Span>()
     for id, joined in joined_at {
-      visit = state.visits.get(id) else panic("no ticket is forgotten here")
+      visit = day.state.visits.get(id) else panic("no ticket is forgotten here")
       if visit.needs == needs and visit.stage is :ended(ending) and not called.has(id) {
         end = if joined < from { min(ending.at, from) } else { ending.at }
         lengths.push(end - joined)
       }
     }
 
-    expect report(state, now)[Int(needs)].never_called_in_last_day == summarize(lengths)
+    expect report(day.state, day.now)[Int(needs)].never_called_in_last_day == summarize(lengths)
   }
 }
 
