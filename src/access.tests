@@ -1,6 +1,6 @@
 import server/scenarios { Reply, TestClient, anonymous, wait }
 import server/two_worlds
-import ./api/scenes { Patron, Terminal, install, join, librarian, send_move_up, with_server }
+import ./api/scenes { Patron, Terminal, install, join, librarian, pause, send_move_up, with_server }
 
 with scenarios
 
@@ -42,7 +42,7 @@ test "nobody else can tell what a ticket's id or PIN is, at any stage of its vis
     // The PIN that she types differs between the worlds, but the screen mustn't.
     expect pc.type_pin(ticket.text_at("pin")).status() == 200
     look_around(pc, bo, shown: "session")
-    expect librarian().post("/machines/pc/pause", "").status() == 204
+    pause("pc")
     look_around(pc, bo, shown: "paused")
     expect send_move_up(ticket.int_at("number")).status() == 204
     look_around(pc, bo, shown: "paused")

@@ -1,12 +1,12 @@
 import tasks
-import time
 import server/scenarios { anonymous, kill, start, wait }
 import ../hours { Closure }
 import ../waits { Summary }
 import ./screens { Screen }
 import ./scenes {
-  Patron, Terminal, announce, at, clock, closure, send_closures, install, join, librarian,
-  missed_calls, pause, run_until, send_move_up, skip_to, with_server,
+  Patron, Terminal, announce, at, clock, closure, install, join, librarian, longest_wait,
+  missed_calls, pause, reported, resume, rounded, run_until, send_closures, send_move_up, skip_to,
+  with_server,
 }
 
 with scenarios
@@ -15,7 +15,7 @@ const morning = 24h + 9h
 
 fn night() -> Closure { closure(17h, morning) }
 
-fn listed() -> List<Closure> {
+fn listed_closures() -> List<Closure> {
   json.decode<ClosureList>(anonymous().get("/closures").body).closures
 }
 
@@ -27,11 +27,11 @@ fn with_closure(scene: fn()) {
   })
 }
 
-// Requests take a moment, so this gives the screen's count to the nearest second.
+// This gives the screen's count to the nearest second.
 fn screen_of(terminal: Terminal) -> Text {
   match json.decode<Screen>(terminal.check_in().body) {
-    :session(session) => "session {(session.guaranteed_seconds_left + 500ms).seconds()}"
-    :warning(warned) => "{warned.reason.name} warning {(warned.seconds_left + 500ms).seconds()}"
+    :session(session) => "session {rounded(session.guaranteed_seconds_left).seconds()}"
+    :warning(warned) => "{warned.reason.name} warning {rounded(warned.seconds_left).seconds()}"
     :free | :closed | :paused | :calling(_) => "no session"
   }
 }
@@ -52,11 +52,6 @@ fn is_join_refused() -> Bool {
   reply.status() == 409 and reply.text_at("error") == "closed"
 }
 
-// Of the patrons who need an ordinary machine.
-fn longest_wait(summary: Str) -> Duration {
-  json.decode<time.Seconds>(librarian().get("/waits").json_at("waits.1.{summary}.longest_seconds"))
-}
-
 fn nights(count: Size) -> List<Closure> {
   List.filled_by(count, day => closure(17h + 24h * day, morning + 24h * day))
 }
@@ -68,9 +63,9 @@ test "anyone can see a closure until it's over, even after a restart" {
     expect anonymous().get("/closures").body
       == `{"closures":[{"from":"2027-03-01T17:00:00.000Z","until":"2027-03-02T09:00:00.000Z"}]}`
     skip_to(morning - 1s)
-    expect listed() == [night()]
+    expect listed_closures() == [night()]
     skip_to(morning)
-    expect listed().is_empty()
+    expect listed_closures().is_empty()
   })
 }
 
@@ -90,17 +85,17 @@ test "only a librarian sets closures, and a bad list changes nothing" {
     }
 
     expect librarian().put("/closures", `{}`).status() == 400
-    expect listed() == [night()]
+    expect listed_closures() == [night()]
   })
 }
 
 test "a list replaces the last one, without the closures that are over" {
   with_closure(() => {
     announce(nights(400))
-    expect listed() == nights(400)
+    expect listed_closures() == nights(400)
     announce([closure(1h, 2h), closure(8h, 10h)])
     skip_to(0s)
-    expect listed() == [closure(8h, 10h)]
+    expect listed_closures() == [closure(8h, 10h)]
   })
 }
 
@@ -166,14 +161,15 @@ test "a closed library calls nobody, and a displaced patron's wait counts from t
 
     // Sending the same closure again doesn't reopen the library, but cancelling it does.
     announce([night()])
-    expect b.shows() == "closed" and longest_wait("waiting_now") > 7h
+    expect b.shows() == "closed" and longest_wait(:ordinary, "waiting_now") > 7h
     reopening = each(20h, morning)
     skip_to(reopening)
     if reopening < morning { announce([]) }
-    skip_to(reopening + 3m + 500ms)
+    skip_to(reopening + 3m)
     since = json.decode<Moment>(librarian().get("/line").json_at("line.0.since"))
-    expect (since - at(reopening)).seconds() == 0 and longest_wait("waiting_now").seconds() == 180
-    expect b.is_calling(ann) and longest_wait("called_in_last_day").seconds() == 180
+    expect rounded(since - at(reopening)) == 0s
+      and rounded(longest_wait(:ordinary, "waiting_now")) == 180s
+    expect b.is_calling(ann) and rounded(longest_wait(:ordinary, "called_in_last_day")) == 180s
   })
 }
 
@@ -213,14 +209,14 @@ test "until a patron sits down, their ticket shows the time that there is before
     a = install("a", :ordinary)
     skip_to(16h + 30m)
     (ann, bo) = (join(:ordinary), join(:short_stay))
-    expect ann.unused().round_up(1s) == 30m and bo.unused() == 15m
+    expect rounded(ann.unused()) == 30m and bo.unused() == 15m
     run_until(16h + 32m, [a])
-    expect ann.unused().round_up(1s) == 28m and a.type_pin(ann.pin).status() == 200
+    expect rounded(ann.unused()) == 28m and a.type_pin(ann.pin).status() == 200
 
     // Once she has, no other list changes her minutes.
     given = ann.unused()
     announce(if each(true, false) { [] } else { [closure(16h + 40m, morning)] })
-    expect given.round_up(1s) == 28m and ann.unused() == given
+    expect rounded(given) == 28m and ann.unused() == given
   })
 }
 
@@ -376,13 +372,13 @@ test "a session after a failure has exactly the unused minutes, even past closin
 test "a patron who isn't served again before closing has their minutes in the morning" {
   with_ten_minutes_owed((a, ann) => {
     skip_to(17h + 30m)
-    expect librarian().post("/machines/a/resume", "").status() == 204
+    resume("a")
     while clock() < morning {
       expect a.shows() == "closed" and ann.position() == 1
       skip_to(min(clock() + 1h, morning))
     }
 
-    expect a.is_calling(ann) and longest_wait("called_in_last_day").seconds() == 0
+    expect a.is_calling(ann) and rounded(longest_wait(:ordinary, "called_in_last_day")) == 0s
     expect a.type_pin(ann.pin).status() == 200 and screen_of(a) == "session 600"
   })
 }
@@ -442,11 +438,11 @@ test "a service that was down for the whole closure catches up before it calls a
     kill()
     skip_to(morning + 5m)
     start([])
-    expect machines[0].is_calling(patrons[1]) and patrons[1].unused().round_up(1s) == 20m
+    expect machines[0].is_calling(patrons[1]) and rounded(patrons[1].unused()) == 20m
     expect machines[1].shows() == "free" and missed_calls() == [0, 0]
     expect is_closed_out(patrons[0]) and is_closed_out(patrons[2])
     expect librarian().get("/line").int_at("line.size") == 0
-    expect longest_wait("called_in_last_day").seconds() == 300
+    expect rounded(longest_wait(:ordinary, "called_in_last_day")) == 300s
   })
 }
 
@@ -508,7 +504,7 @@ test "moving a ticket up doesn't change when its wait began" {
     expect send_move_up(2).status() == 204
     expect librarian().get("/line").text_at("line.0.since") == since
     skip_to(10h + 30m)
-    expect a.is_calling(bo) and (longest_wait("called_in_last_day") + 500ms).seconds() == 1500
+    expect a.is_calling(bo) and rounded(longest_wait(:ordinary, "called_in_last_day")) == 1500s
   })
 }
 
@@ -519,7 +515,7 @@ test "a ticket that's moved up has its minutes cut at closing, and ends at last 
     (ann, bo) = (join(:ordinary), join(:ordinary))
     skip_to(16h + 40m)
     expect send_move_up(2).status() == 204
-    expect bo.position() == 1 and bo.unused().round_up(1s) == 1200s
+    expect bo.position() == 1 and rounded(bo.unused()) == 1200s
     wait(16h + 45m + 15s - clock())
     expect is_closed_out(ann) and is_closed_out(bo) and send_move_up(2).status() == 404
   })
@@ -547,7 +543,7 @@ test "a patron who is sent home just before closing has their minutes in the mor
     run_until(17h, [b])
     expect b.shows() == "closed"
     run_until(17h + 4m, [b])
-    expect ann.position() == 1 and (ann.unused() + 500ms).seconds() == seconds
+    expect ann.position() == 1 and rounded(ann.unused()).seconds() == seconds
 
     skip_to(morning)
     expect b.is_calling(ann) and b.type_pin(ann.pin).status() == 200
@@ -583,27 +579,22 @@ fn with_one_left_waiting(scene: fn(Terminal)) {
 }
 
 // The count, and the average and longest to the nearest second, for patrons who need a scanner.
-fn never_called() -> (Int, Int?, Int?) {
-  sent = librarian().get("/waits").json_at("waits.2.never_called_in_last_day")
-  summary = json.decode<Summary>(sent)
-  (
-    summary.count,
-    summary.average_seconds.map(length => (length + 500ms).seconds()),
-    summary.longest_seconds.map(length => (length + 500ms).seconds()),
-  )
+fn never_called() -> (Int, Duration?, Duration?) {
+  summary = reported<Summary>(:scanner, "never_called_in_last_day")
+  (summary.count, summary.average_seconds.map(rounded), summary.longest_seconds.map(rounded))
 }
 
 test "the report has those who gave up, were removed or met last call, for a day" {
   with_one_left_waiting(s => {
     run_until(16h + 46m, [s])
-    expect never_called() == (3, some(1680), some(3240))
+    expect never_called() == (3, some(1680s), some(3240s))
     kill()
     start([])
-    expect never_called() == (3, some(1680), some(3240))
-    expect librarian().get("/waits").int_at("waits.2.called_in_last_day.count") == 1
+    expect never_called() == (3, some(1680s), some(3240s))
+    expect reported<Int>(:scanner, "called_in_last_day.count") == 1
 
     skip_to(24h + 16h + 12m)
-    expect never_called() == (1, some(3240), some(3240))
+    expect never_called() == (1, some(3240s), some(3240s))
     skip_to(24h + 16h + 46m)
     expect never_called() == (0, none, none)
   })
@@ -615,7 +606,7 @@ test "a wait that the service ends late is timed only until closing" {
     skip_to(morning + 5m)
     start([])
     _ = s.check_in()
-    expect never_called() == (3, some(1980), some(4140))
+    expect never_called() == (3, some(1980s), some(4140s))
   })
 }
 
@@ -632,8 +623,8 @@ test "a displaced patron's wait that ends with no call isn't reported" {
     expect ann.leave().status() == 204
 
     counts = ["called_in_last_day", "never_called_in_last_day", "waiting_now"].map(
-      summary => librarian().get("/waits").int_at("waits.1.{summary}.count")
+      summary => reported<Int>(:ordinary, "{summary}.count")
     )
-    expect counts == [1, 0, 0] and (longest_wait("called_in_last_day") + 500ms).seconds() == 60
+    expect counts == [1, 0, 0] and rounded(longest_wait(:ordinary, "called_in_last_day")) == 60s
   })
 }

@@ -17,8 +17,8 @@ pub fn add_routes(edit router: http.Router<Text>) {
   router.read("GET /machines", list_machines)
   router.write("POST /machines", add_machine)
   router.write("DELETE /machines/:name", remove_machine)
-  router.write("POST /machines/:name/pause", pause)
-  router.write("POST /machines/:name/resume", resume)
+  router.write("POST /machines/:name/pause", pause_machine)
+  router.write("POST /machines/:name/resume", resume_machine)
   router.read("GET /line", show_line)
   router.write("DELETE /line/:number", remove_from_line)
   router.write("POST /line/:number/move-up", move_up)
@@ -67,14 +67,14 @@ fn remove_machine(librarian: Librarian, request: Request, name: Str) -> Response
   })
 }
 
-fn pause(librarian: Librarian, request: Request, name: Str) -> Response {
+fn pause_machine(librarian: Librarian, request: Request, name: Str) -> Response {
   database.write(request, librarian, (state, tx) => {
     floor.pause(edit state, name, tx.now)
     http.empty(204)
   })
 }
 
-fn resume(librarian: Librarian, request: Request, name: Str) -> Response {
+fn resume_machine(librarian: Librarian, request: Request, name: Str) -> Response {
   database.write(request, librarian, (state, _) => {
     floor.resume(edit state, name)
     http.empty(204)

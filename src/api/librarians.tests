@@ -1,6 +1,9 @@
 import tasks
 import server/scenarios { anonymous, becomes_true, kill, move_clock, start, stored_rows, wait }
-import ./scenes { install, join, librarian, missed_calls, run_for, send_move_up, with_server }
+import ./scenes {
+  install, join, librarian, missed_calls, pause, resume, rounded, run_for, send_move_up, send_pause,
+  send_resume, with_server,
+}
 
 with scenarios
 
@@ -37,13 +40,10 @@ test "a patron whose machine dies goes to the front with the minutes that they h
     (ann, bo) = (join(:scanner), pc.seat(:ordinary))
     run_for(23m, [pc])
     unused = bo.unused()
-    expect unused.round_up(10s) == 37m
+    expect rounded(unused) == 37m
 
     wait(8m)  // It takes Bo this long to find a librarian.
-    for _ in 0..2 {
-      expect librarian().post("/machines/pc/pause", "").status() == 204
-    }
-
+    for _ in 0..2 { pause("pc") }
     expect [bo.position(), ann.position()] == [1, 2]
     expect scan.is_calling(bo) and scan.type_pin(bo.pin).status() == 200
     expect bo.unused() == unused
@@ -56,7 +56,7 @@ test "a patron whose machine fails in extra time goes to the front, and still ge
     ann = a.seat(:short_stay)
     run_for(16m, [a])
     bo = join(:short_stay)
-    _ = librarian().post("/machines/a/pause", "")
+    pause("a")
     expect ann.position() == 1 and ann.unused() == 0s
 
     expect b.is_calling(ann) and b.type_pin(ann.pin).status() == 200
@@ -70,14 +70,14 @@ test "a patron whose machine fails in extra time goes to the front, and still ge
 test "a paused machine calls nobody, and nobody waits for it, until it's resumed" {
   with_server(() => {
     (pc, scan) = (install("pc", :ordinary), install("scan", :scanner))
-    _ = librarian().post("/machines/pc/pause", "")
+    pause("pc")
     ann = join(:ordinary)
     expect pc.shows() == "paused" and scan.is_calling(ann)
 
     bo = join(:ordinary)
-    expect librarian().post("/machines/pc/resume", "").status() == 204
+    resume("pc")
     expect pc.is_calling(bo)
-    expect librarian().post("/machines/other/{each("pause", "resume")}", "").status() == 404
+    expect each(send_pause("other"), send_resume("other")).status() == 404
   })
 }
 
@@ -86,10 +86,8 @@ test "whatever fails, a patron who sits down as their machine is paused keeps th
     pc = install("pc", :ordinary)
     ann = join(:ordinary)
     expect pc.is_calling(ann)
-    _ = simulate(
-      () => tasks.all(() => pc.type_pin(ann.pin), () => librarian().post("/machines/pc/pause", ""))
-    )
-    expect librarian().post("/machines/pc/pause", "").status() == 204
+    _ = simulate(() => tasks.all(() => pc.type_pin(ann.pin), () => send_pause("pc")))
+    pause("pc")
     expect ann.position() == 1 and ann.unused() == 60m
   })
 }
@@ -129,10 +127,12 @@ test "a resume clears a machine's missed calls, but a pause or a ticket given up
     expect pc.shows() == "free" and missed_calls() == [1]
 
     if each(true, false) {
-      expect librarian().post("/machines/pc/pause", "").status() == 204 and missed_calls() == [1]
+      pause("pc")
+      expect missed_calls() == [1]
     }
 
-    expect librarian().post("/machines/pc/resume", "").status() == 204 and missed_calls() == [0]
+    resume("pc")
+    expect missed_calls() == [0]
   })
 }
 
@@ -167,7 +167,7 @@ test "librarians see waits by equipment, and a day later they're deleted" {
     expect scan.is_calling(ann)
     kinds = json.decode<WaitReport>(librarian().get("/waits").body).waits
     expect kinds.map(kind => kind.waiting_now.count) == [0, 1, 0, 0, 0]
-    expect kinds[Int(Kind.scanner)].called_in_last_day.longest_seconds?.seconds() == 120
+    expect kinds[Int(Kind.scanner)].called_in_last_day.longest_seconds.map(rounded) == 120s
 
     expect stored_rows("waits").size == 1
     move_clock(25h)
@@ -202,17 +202,17 @@ test "a patron whose machine fails doesn't lose the equipment that they need to 
     (spare_scan, spare_desk) = (install("scan-2", :scanner), install("desk", :accessible))
     expect spare_scan.shows() == "free" and spare_desk.shows() == "free"
 
-    for name in ["pc", "scan"] { _ = librarian().post("/machines/{name}/pause", "") }
+    for name in ["pc", "scan"] { pause(name) }
     for _ in 0..2 { _ = join(:accessible) }
     expect spare_scan.is_calling(bo) and spare_desk.is_calling(ann)
   })
 }
 
-fn listed() -> List<Waiting> { json.decode<Line>(librarian().get("/line").body).line }
-fn line_numbers() -> List<Int> { listed().map(entry => entry.number) }
+fn listed_line() -> List<Waiting> { json.decode<Line>(librarian().get("/line").body).line }
+fn line_numbers() -> List<Int> { listed_line().map(entry => entry.number) }
 
 fn moved_up_numbers() -> List<Int> {
-  listed().filter(entry => entry.is_moved_up).map(entry => entry.number)
+  listed_line().filter(entry => entry.is_moved_up).map(entry => entry.number)
 }
 
 test "a ticket that's moved up is first, even after a restart, and has its usual minutes" {
@@ -240,8 +240,8 @@ test "tickets that are moved up are in order of number, and moving one again cha
     expect send_move_up(2).status() == 204 and line_numbers() == [2, 4, 1, 3]
     expect send_move_up(3).status() == 204 and line_numbers() == [2, 3, 4, 1]
 
-    before = listed()
-    expect send_move_up(4).status() == 204 and listed() == before
+    before = listed_line()
+    expect send_move_up(4).status() == 204 and listed_line() == before
   })
 }
 
@@ -282,8 +282,10 @@ test "a ticket that's moved up stays behind a patron whose machine fails, before
   with_server(() => {
     (_, quick) = (install("a", :ordinary), install("quick", :short_stay))
     (_, _, _) = (join(:ordinary), join(:ordinary), quick.seat(:short_stay))
-    paths: List<Text> = ["/machines/quick/pause", "/line/2/move-up"]
-    for path in each(paths, paths.reversed()) { expect librarian().post(path, "").status() == 204 }
+    pauses_first = each(true, false)
+    if pauses_first { pause("quick") }
+    expect send_move_up(2).status() == 204
+    if not pauses_first { pause("quick") }
     expect line_numbers() == [3, 2, 1] and moved_up_numbers() == [2]
     expect send_move_up(3).status() == 204 and moved_up_numbers() == [3, 2]
     expect install("b", :ordinary).check_in().int_at("number") == 3
@@ -293,9 +295,9 @@ test "a ticket that's moved up stays behind a patron whose machine fails, before
 test "a patron whose machine failed can be moved up past the others at the front" {
   with_server(() => {
     for name in ["a", "b"] { _ = install(name, :ordinary).seat(:ordinary) }
-    for name in ["a", "b"] { _ = librarian().post("/machines/{name}/pause", "") }
+    for name in ["a", "b"] { pause(name) }
     expect send_move_up(2).status() == 204 and line_numbers() == [2, 1]
-    expect listed().all(entry => entry.is_displaced)
+    expect listed_line().all(entry => entry.is_displaced)
   })
 }
 
@@ -305,7 +307,7 @@ test "a ticket is no longer moved up once it's been called, even if its machine 
     (_, bo) = (a.seat(:ordinary), join(:ordinary))
     expect send_move_up(2).status() == 204 and b.is_calling(bo)
     if each(false, true) { expect b.type_pin(bo.pin).status() == 200 }
-    for name in ["a", "b"] { _ = librarian().post("/machines/{name}/pause", "") }
+    for name in ["a", "b"] { pause(name) }
     expect line_numbers() == [1, 2] and moved_up_numbers().is_empty()
   })
 }

@@ -1,5 +1,5 @@
 // Helpers for the tests that run the real server on a simulated network, disk and clock.
-import json
+import json { Json }
 import time
 import server/scenarios { Reply, TestClient, anonymous, as_user, checkpoint, move_clock, wait }
 import ../hours { Closure }
@@ -61,12 +61,26 @@ pub fn missed_calls() -> List<Int> {
   List.filled_by(listed.int_at("machines.size"), at => listed.int_at("machines.{at}.missed_calls"))
 }
 
-// Of those that would do for an ordinary ticket.
-pub fn working_machines() -> Int { librarian().get("/waits").int_at("waits.1.working_machines") }
-
-pub fn pause(name: Str) {
-  expect librarian().post("/machines/{name}/pause", "").status() == 204
+// This reads each field by its name, so that it doesn't share a slip with the report's own types.
+pub fn reported<T: Json + Owned>(needs: Kind, field: Str) -> T {
+  (report, entry) = (librarian().get("/waits"), "waits.{Int(needs)}")
+  expect report.text_at("{entry}.needs") == needs.name
+  json.decode<T>(report.json_at("{entry}.{field}"))
 }
+
+pub fn working_machines(needs: Kind) -> Int { reported<Int>(needs, "working_machines") }
+
+pub fn longest_wait(needs: Kind, summary: Str) -> Duration {
+  reported<time.Seconds>(needs, "{summary}.longest_seconds")
+}
+
+// Requests take a moment, so a time that spans some is compared to the nearest second.
+pub fn rounded(length: Duration) -> Duration { (length + 500ms).round_down(1s) }
+
+pub fn send_pause(name: Str) -> Reply { librarian().post("/machines/{name}/pause", "") }
+pub fn send_resume(name: Str) -> Reply { librarian().post("/machines/{name}/resume", "") }
+pub fn pause(name: Str) { expect send_pause(name).status() == 204 }
+pub fn resume(name: Str) { expect send_resume(name).status() == 204 }
 
 pub fn are_set_aside() -> List<Bool> {
   listed = librarian().get("/machines")

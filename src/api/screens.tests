@@ -1,8 +1,8 @@
 import tasks
 import server/scenarios { anonymous, move_clock, power_loss, start, stored_rows, wait }
 import ./scenes {
-  announce, are_set_aside, clock, closure, install, join, librarian, missed_calls, pause, run_for,
-  run_until, send_move_up, skip_to, with_server, working_machines,
+  Patron, Terminal, announce, are_set_aside, clock, closure, install, join, librarian, missed_calls,
+  pause, resume, rounded, run_for, run_until, send_move_up, skip_to, with_server, working_machines,
 }
 
 with scenarios
@@ -73,7 +73,7 @@ test "only the patron who was called can sit down, and their minutes begin when 
     // Typing the PIN again doesn't start the hour again.
     run_for(10m, [pc])
     expect pc.type_pin(ann.pin).status() == 200
-    expect ann.unused().round_up(10s) == 50m
+    expect rounded(ann.unused()) == 50m
   })
 }
 
@@ -129,7 +129,7 @@ test "the patron who has had the most extra time is warned, and nobody else" {
 }
 
 // Ann is in extra time, and has had all but half a minute of a warning because Bo is waiting.
-fn with_warning_nearly_over(scene: fn(scenes.Terminal, scenes.Patron)) {
+fn with_warning_nearly_over(scene: fn(Terminal, Patron)) {
   with_server(() => {
     quick = install("quick", :short_stay)
     _ = quick.seat(:short_stay)
@@ -196,7 +196,7 @@ test "when one of two warnings is no longer needed, the later one is withdrawn" 
 test "a machine that repeats an idempotency key is told what to show now, and no reply is kept" {
   with_server(() => {
     pc = install("pc", :ordinary)
-    retrying = ["check-in", "start", "finish"].map(key => scenes.Terminal {
+    retrying = ["check-in", "start", "finish"].map(key => Terminal {
       client: pc.client.with_header("idempotency-key", key),
     })
 
@@ -205,7 +205,7 @@ test "a machine that repeats an idempotency key is told what to show now, and no
     expect retrying[0].shows() == "session" and retrying[1].type_pin(ann.pin).status() == 200
     expect retrying[2].log_out(ann).text_at("show") == "free"
 
-    _ = librarian().post("/machines/pc/pause", "")
+    pause("pc")
     expect retrying[0].shows() == "paused" and retrying[1].type_pin(ann.pin).status() == 409
     expect retrying[2].log_out(ann).text_at("show") == "paused"
     expect stored_rows().size == rows
@@ -290,12 +290,13 @@ test "a patron whose call is taken back is at the front, and the same machine ma
 test "a patron whose second machine goes silent too still has exactly their unused minutes" {
   with_server(() => {
     (a, b, c) = (install("a", :ordinary), install("b", :ordinary), install("c", :ordinary))
+    skip_to(10h)
     ann = a.seat(:ordinary)
-    run_for(20m, [a], interval: 10s)
+    run_until(10h + 20m, [a])
     unused = ann.unused()
-    expect unused.round_up(10s) == 40m
+    expect rounded(unused) == 40m
 
-    _ = librarian().post("/machines/a/pause", "")
+    pause("a")
     expect b.is_calling(ann)
     run_for(150s, [a, c], interval: 10s)
     expect c.is_calling(ann) and c.type_pin(ann.pin).text_at("show") == "session"
@@ -306,10 +307,11 @@ test "a patron whose second machine goes silent too still has exactly their unus
 test "a patron who has sat down keeps their seat and their minutes while their machine is silent" {
   with_server(() => {
     (a, b) = (install("a", :ordinary), install("b", :ordinary))
+    skip_to(10h)
     ann = a.seat(:ordinary)
-    run_for(20m, [a], interval: 10s)
+    run_until(10h + 20m, [a])
     unused = ann.unused()
-    expect unused.round_up(10s) == 40m
+    expect rounded(unused) == 40m
 
     run_for(10m, [b], interval: 10s)
     expect ann.status() == "seated" and ann.ticket().text_at("status.machine") == "a"
@@ -373,7 +375,7 @@ test "a machine that only resends a log-out is out of touch, and keeps nobody fr
       expect a.log_out(ann).status() == 200
     }
 
-    expect bo.ticket().text_at("status.machine") == "s" and working_machines() == 1
+    expect bo.ticket().text_at("status.machine") == "s" and working_machines(:ordinary) == 1
     expect librarian().get("/machines").json_at("machines.0.is_in_touch") == "false"
   })
 }
@@ -444,7 +446,7 @@ test "a machine that keeps rebooting is set aside, and its patron gets a sound o
     start([])
     run_until(11h + 18m, [b])
     expect a.shows() == "free" and are_set_aside() == [true, false]
-    expect bo.position() == 1 and working_machines() == 1
+    expect bo.position() == 1 and working_machines(:ordinary) == 1
 
     // A third warning would have to start from five minutes.
     run_until(11h + 21m + 20s, [b])
@@ -464,7 +466,7 @@ test "a silent machine's call still takes its PIN until some machine checks in" 
 }
 
 // The only machine called a patron at 10:00, lost that call, and has just called again at 10:03.
-fn with_one_call_lost(scene: fn(scenes.Terminal, scenes.Patron)) {
+fn with_one_call_lost(scene: fn(Terminal, Patron)) {
   with_server(() => {
     a = install("a", :ordinary)
     ann = join(:ordinary)
@@ -509,7 +511,7 @@ test "a session between two lost calls keeps a machine from being set aside" {
 }
 
 // The only machine called a patron at 10:00 and at 10:03, and has just checked in again at 10:06.
-fn with_machine_set_aside(scene: fn(scenes.Terminal, scenes.Patron)) {
+fn with_machine_set_aside(scene: fn(Terminal, Patron)) {
   with_server(() => {
     a = install("a", :ordinary)
     ann = join(:ordinary)
@@ -535,11 +537,11 @@ test "a machine that's set aside is trusted again after ten steady minutes" {
     if has_gap { skip_to(10h + 11m) }
     back_at = if has_gap { 10h + 21m + 10s } else { 10h + 16m }
     run_until(back_at - 10s, [a])
-    expect a.shows() == "free" and are_set_aside() == [true] and working_machines() == 0
+    expect a.shows() == "free" and are_set_aside() == [true] and working_machines(:ordinary) == 0
 
     // The extra 100 ms is for the time that the first check-in took.
     wait(back_at + 100ms - clock())
-    expect a.is_calling(ann) and are_set_aside() == [false] and working_machines() == 1
+    expect a.is_calling(ann) and are_set_aside() == [false] and working_machines(:ordinary) == 1
   })
 }
 
@@ -552,7 +554,7 @@ test "a machine that's set aside is trusted again when it's resumed, and not whe
     }
 
     wait(5s)
-    expect librarian().post("/machines/a/resume", "").status() == 204
+    resume("a")
     expect are_set_aside() == [false] and ann.position() == 1
     run_until(10h + 8m + 10s, [a])
     expect ann.status() == "called"
