@@ -17,7 +17,7 @@ fn own_ticket(patron: TestClient) -> Reply {
 }
 
 fn look_around(pc: Terminal, bo: Patron, shown: Str) {
-  expect pc.shows() == shown and bo.status() == "waiting"
+  expect pc.check_in().shows() == shown and bo.status() == "waiting"
   for path in ["/closures", "/line", "/machines", "/waits"] {
     expect librarian().get(path).status() == 200
   }

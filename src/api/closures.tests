@@ -2,7 +2,6 @@ import tasks
 import server/scenarios { anonymous, kill, start, wait }
 import ../hours { Closure }
 import ../waits { Summary }
-import ./screens { Screen }
 import ./scenes {
   Patron, Terminal, announce, at, clock, closure, install, join, librarian, longest_wait,
   missed_calls, pause, reported, resume, rounded, run_until, send_closures, send_move_up, skip_to,
@@ -27,15 +26,6 @@ fn with_closure(scene: fn()) {
   })
 }
 
-// This gives the screen's count to the nearest second.
-fn screen_of(terminal: Terminal) -> Text {
-  match json.decode<Screen>(terminal.check_in().body) {
-    :session(session) => "session {rounded(session.guaranteed_seconds_left).seconds()}"
-    :warning(warned) => "{warned.reason.name} warning {rounded(warned.seconds_left).seconds()}"
-    :free | :closed | :paused | :calling(_) => "no session"
-  }
-}
-
 fn is_closed_out(patron: Patron) -> Bool {
   patron.ticket().json_at("status") == `{"is":"ended","reason":"closed"}`
 }
@@ -44,7 +34,7 @@ fn expect_closed_out_at(time_of_day: Duration, patron: Patron, terminal: Termina
   run_until(time_of_day - 10s, [terminal])
   expect patron.status() == "seated"
   run_until(time_of_day + 10s, [terminal])
-  expect is_closed_out(patron) and terminal.shows() == "closed"
+  expect is_closed_out(patron) and terminal.check_in().shows() == "closed"
 }
 
 fn is_join_refused() -> Bool {
@@ -106,7 +96,7 @@ test "last call refuses joins and empties the line, which withdraws its warning"
     _ = a.seat(:ordinary)
     run_until(16h + 42m, [a])
     bo = join(:ordinary)
-    expect screen_of(a) == "line warning 300"
+    expect a.check_in().countdown() == "line warning 300"
 
     run_until(16h + 44m + 50s, [a])
     wait(9s)
@@ -114,9 +104,9 @@ test "last call refuses joins and empties the line, which withdraws its warning"
     skip_to(16h + 45m)
     expect is_join_refused()
     run_until(16h + 45m + 30s, [a])
-    expect is_closed_out(bo) and is_closed_out(cy) and a.shows() == "session"
+    expect is_closed_out(bo) and is_closed_out(cy) and a.check_in().shows() == "session"
     run_until(16h + 55m, [a])
-    expect screen_of(a) == "closing warning 300"
+    expect a.check_in().countdown() == "closing warning 300"
   })
 }
 
@@ -138,7 +128,7 @@ test "a closure that was missed altogether ends the old tickets first, and no ne
     ann = join(:ordinary)
     skip_to(morning)
     match each("check in", "replace the list", "join") {
-      "check in" => expect a.shows() == "free"
+      "check in" => expect a.check_in().shows() == "free"
       "replace the list" => announce([])
       else => {}
     }
@@ -146,7 +136,7 @@ test "a closure that was missed altogether ends the old tickets first, and no ne
     bo = join(:ordinary)
     expect is_closed_out(ann)
     wait(15s)
-    expect a.is_calling(bo)
+    expect a.check_in().is_calling(bo)
   })
 }
 
@@ -156,12 +146,12 @@ test "a closed library calls nobody, and a displaced patron's wait counts from t
     ann = a.seat(:ordinary)
     pause("a")
     skip_to(17h)
-    expect [a.shows(), b.shows()] == ["paused", "closed"]
+    expect [a.check_in().shows(), b.check_in().shows()] == ["paused", "closed"]
     expect librarian().get("/machines").text_at("machines.1.screen.show") == "closed"
 
     // Sending the same closure again doesn't reopen the library, but cancelling it does.
     announce([night()])
-    expect b.shows() == "closed" and longest_wait(:ordinary, "waiting_now") > 7h
+    expect b.check_in().shows() == "closed" and longest_wait(:ordinary, "waiting_now") > 7h
     reopening = each(20h, morning)
     skip_to(reopening)
     if reopening < morning { announce([]) }
@@ -169,7 +159,8 @@ test "a closed library calls nobody, and a displaced patron's wait counts from t
     since = json.decode<Moment>(librarian().get("/line").json_at("line.0.since"))
     expect rounded(since - at(reopening)) == 0s
       and rounded(longest_wait(:ordinary, "waiting_now")) == 180s
-    expect b.is_calling(ann) and rounded(longest_wait(:ordinary, "called_in_last_day")) == 180s
+    expect b.check_in().is_calling(ann)
+      and rounded(longest_wait(:ordinary, "called_in_last_day")) == 180s
   })
 }
 
@@ -194,13 +185,13 @@ test "a call that's under way at closing keeps its full time, and no other follo
     (ann, bo) = (a.seat(:ordinary), b.seat(:ordinary))
     for name in ["a", "b"] { pause(name) }
     skip_to(16h + 59m)
-    expect c.is_calling(ann)
+    expect c.check_in().is_calling(ann)
     announce([night()])
     run_until(17h + 3m + 50s, [c])
-    expect c.is_calling(ann)
+    expect c.check_in().is_calling(ann)
     run_until(17h + 4m + 10s, [c])
     expect ann.ticket().text_at("status.reason") == "missed_call"
-    expect c.shows() == "closed" and bo.position() == 1
+    expect c.check_in().shows() == "closed" and bo.position() == 1
   })
 }
 
@@ -224,11 +215,11 @@ test "a call that was taken back isn't a first session, but one that fails at on
   with_server(() => {
     (a, b) = (install("a", :ordinary), install("b", :ordinary))
     (ann, sits_down) = (join(:ordinary), each(true, false))
-    expect a.is_calling(ann)
+    expect a.check_in().is_calling(ann)
     if sits_down { _ = a.type_pin(ann.pin) }
     pause("a")
     skip_to(16h + 59m)
-    expect b.is_calling(ann)
+    expect b.check_in().is_calling(ann)
     announce([night()])
     run_until(17h + 1m, [b])
     expect b.type_pin(ann.pin).int_at("guaranteed_seconds_left") == if sits_down { 3600 } else { 0 }
@@ -240,12 +231,13 @@ test "a displaced patron who has yet to sit down keeps their place overnight, an
     (a, b) = (install("a", :ordinary), install("b", :ordinary))
     skip_to(16h + 44m)
     ann = join(:ordinary)
-    expect a.is_calling(ann)
+    expect a.check_in().is_calling(ann)
     pause("a")
     skip_to(18h)
-    expect b.shows() == "closed" and ann.position() == 1 and ann.unused() == 0s
+    expect b.check_in().shows() == "closed" and ann.position() == 1 and ann.unused() == 0s
     skip_to(morning)
-    expect b.is_calling(ann) and b.type_pin(ann.pin).int_at("guaranteed_seconds_left") == 3600
+    expect b.check_in().is_calling(ann)
+      and b.type_pin(ann.pin).int_at("guaranteed_seconds_left") == 3600
   })
 }
 
@@ -256,21 +248,21 @@ fn with_closing_warning(scene: fn(Terminal, Patron)) {
     skip_to(16h + 30m)
     ann = join(:ordinary)
     run_until(16h + 32m, [a])
-    expect a.type_pin(ann.pin).status() == 200 and screen_of(a) == "session 1680"
+    expect a.type_pin(ann.pin).status() == 200 and a.check_in().countdown() == "session 1680"
     run_until(16h + 54m + 50s, [a])
-    expect screen_of(a) == "session 310"
+    expect a.check_in().countdown() == "session 310"
     run_until(16h + 55m, [a])
-    expect screen_of(a) == "closing warning 300"
+    expect a.check_in().countdown() == "closing warning 300"
     scene(a, ann)
   })
 }
 
 test "a session is warned five minutes before closing, and the morning starts afresh" {
   with_closing_warning((a, ann) => {
-    expect a.check_in().text_at("reason") == "closing"
+    expect a.check_in().reply.text_at("reason") == "closing"
     expect_closed_out_at(17h, ann, a)
     skip_to(morning)
-    expect a.shows() == "free" and missed_calls() == [0]
+    expect a.check_in().shows() == "free" and missed_calls() == [0]
     bo = join(:ordinary)
     expect bo.number == 2 and bo.unused() == 60m
   })
@@ -282,9 +274,9 @@ test "cancelling the closure withdraws its warning, and gives back no minutes" {
     wait(5s)
     announce([])
     run_until(16h + 57m + 10s, [a])
-    expect screen_of(a) == "session 170"
+    expect a.check_in().countdown() == "session 170"
     run_until(17h + 10m, [a])
-    expect screen_of(a) == "session 0" and join(:ordinary).position() == 1
+    expect a.check_in().countdown() == "session 0" and join(:ordinary).position() == 1
   })
 }
 
@@ -295,11 +287,13 @@ test "if the library reopens first, a closing warning goes on only if the line n
     _ = a.seat(:short_stay)
     run_until(16h + 58m, [a])
     announce([closure(17h, 17h + 55s)])
-    expect screen_of(a) == "closing warning 300" and screen_of(a) == "closing warning 300"
+
+    // The first check-in asks for the warning, and the second says that it's up.
+    for _ in 0..2 { expect a.check_in().countdown() == "closing warning 300" }
     run_until(17h + 50s, [a])
     wait(10s)
     if is_needed { _ = join(:ordinary) }
-    expect screen_of(a) == if is_needed { "line warning 120" } else { "session 0" }
+    expect a.check_in().countdown() == if is_needed { "line warning 120" } else { "session 0" }
   })
 }
 
@@ -312,7 +306,7 @@ test "a warning that's running keeps its count, and once it's complete it waits 
     _ = join(:ordinary)
     run_until(16h + 56m, [a])
     announce([night()])
-    expect screen_of(a) == "closing warning 120"
+    expect a.check_in().countdown() == "closing warning 120"
     expect_closed_out_at(17h, ann, a)
   })
 }
@@ -321,8 +315,8 @@ test "a closing warning that isn't on the screen ends no session" {
   with_closing_warning((a, ann) => {
     run_until(16h + 59m + 50s, [a])
     wait(20s)
-    expect a.report(shows_warning: false).int_at("seconds_left") == 300
-    expect screen_of(a) == "closing warning 300"
+    expect a.check_in(shows_warning: false).seconds_left() == 300
+    expect a.check_in().countdown() == "closing warning 300"
     expect_closed_out_at(17h + 5m + 10s, ann, a)
   })
 }
@@ -335,9 +329,9 @@ test "a patron who sat down before the closure was sent has their whole hour" {
     run_until(16h + 30m, [a])
     announce([night()])
     run_until(17h, [a])
-    expect screen_of(a) == "session 1200"
+    expect a.check_in().countdown() == "session 1200"
     run_until(17h + 15m, [a])
-    expect screen_of(a) == "closing warning 300"
+    expect a.check_in().countdown() == "closing warning 300"
     expect_closed_out_at(17h + 20m, ann, a)
   })
 }
@@ -348,7 +342,7 @@ fn with_ten_minutes_owed(scene: fn(Terminal, Patron)) {
     a = install("a", :ordinary)
     skip_to(16h + 30m)
     ann = a.seat(:ordinary)
-    expect screen_of(a) == "session 1800"
+    expect a.check_in().countdown() == "session 1800"
     run_until(16h + 50m, [a])
     pause("a")
     scene(a, ann)
@@ -358,13 +352,13 @@ fn with_ten_minutes_owed(scene: fn(Terminal, Patron)) {
 test "a session after a failure has exactly the unused minutes, even past closing" {
   with_ten_minutes_owed((_, ann) => {
     b = install("b", :ordinary)
-    expect b.is_calling(ann)
+    expect b.check_in().is_calling(ann)
     run_until(16h + 53m, [b])
-    expect b.type_pin(ann.pin).status() == 200 and screen_of(b) == "session 600"
+    expect b.type_pin(ann.pin).status() == 200 and b.check_in().countdown() == "session 600"
     run_until(16h + 57m + 50s, [b])
-    expect screen_of(b) == "session 310"
+    expect b.check_in().countdown() == "session 310"
     run_until(16h + 58m, [b])
-    expect screen_of(b) == "closing warning 300"
+    expect b.check_in().countdown() == "closing warning 300"
     expect_closed_out_at(17h + 3m, ann, b)
   })
 }
@@ -374,12 +368,13 @@ test "a patron who isn't served again before closing has their minutes in the mo
     skip_to(17h + 30m)
     resume("a")
     while clock() < morning {
-      expect a.shows() == "closed" and ann.position() == 1
+      expect a.check_in().shows() == "closed" and ann.position() == 1
       skip_to(min(clock() + 1h, morning))
     }
 
-    expect a.is_calling(ann) and rounded(longest_wait(:ordinary, "called_in_last_day")) == 0s
-    expect a.type_pin(ann.pin).status() == 200 and screen_of(a) == "session 600"
+    expect a.check_in().is_calling(ann)
+      and rounded(longest_wait(:ordinary, "called_in_last_day")) == 0s
+    expect a.type_pin(ann.pin).status() == 200 and a.check_in().countdown() == "session 600"
   })
 }
 
@@ -393,7 +388,7 @@ test "after last call, extra time ends for a displaced patron until five minutes
     pause("a")
     if is_in_time {
       run_until(16h + 54m + 20s, [b])
-      expect b.is_calling(ann) and bo.ticket().text_at("status.reason") == "time_up"
+      expect b.check_in().is_calling(ann) and bo.ticket().text_at("status.reason") == "time_up"
     } else {
       expect_closed_out_at(17h, bo, b)
       expect ann.position() == 1
@@ -414,7 +409,7 @@ test "a session fails once its machine has been silent for over two minutes of t
     wait(max(switched_off, 17h) + 119s - clock())
     expect ann.status() == "seated"
     wait(16s)
-    expect ann.position() == 1 and ann.unused() == unused and a.shows() == "closed"
+    expect ann.position() == 1 and ann.unused() == unused and a.check_in().shows() == "closed"
   })
 }
 
@@ -438,8 +433,8 @@ test "a service that was down for the whole closure catches up before it calls a
     kill()
     skip_to(morning + 5m)
     start([])
-    expect machines[0].is_calling(patrons[1]) and rounded(patrons[1].unused()) == 20m
-    expect machines[1].shows() == "free" and missed_calls() == [0, 0]
+    expect machines[0].check_in().is_calling(patrons[1]) and rounded(patrons[1].unused()) == 20m
+    expect machines[1].check_in().shows() == "free" and missed_calls() == [0, 0]
     expect is_closed_out(patrons[0]) and is_closed_out(patrons[2])
     expect librarian().get("/line").int_at("line.size") == 0
     expect rounded(longest_wait(:ordinary, "called_in_last_day")) == 300s
@@ -450,12 +445,12 @@ test "no request that gets in before the background job can hide a night's silen
   with_three_patrons_at_16_40((machines, patrons) => {
     skip_to(morning + 5m)
     match each("check in", "type the PIN", "pause") {
-      "check in" => expect machines[1].is_calling(patrons[1])
+      "check in" => expect machines[1].check_in().is_calling(patrons[1])
       "type the PIN" => expect machines[0].type_pin(patrons[0].pin).status() == 409
       else => pause("a")
     }
 
-    expect machines[1].is_calling(patrons[1]) and is_closed_out(patrons[0])
+    expect machines[1].check_in().is_calling(patrons[1]) and is_closed_out(patrons[0])
   })
 }
 
@@ -476,7 +471,7 @@ test "whatever fails, machines and a new patron who all arrive at opening find a
       ),
     )
     expect kiosk.post("/tickets", body).int_at("number") == 3
-    expect [a, b].map(each => each.check_in().int_at("number")).sorted() == [1, 3]
+    expect [a, b].map(each => each.check_in().number()).sorted() == [1, 3]
     expect ann.unused() == 60m and is_closed_out(bo)
   })
 }
@@ -486,7 +481,9 @@ test "a closure may reach as far as a date can" {
     a = install("a", :ordinary)
     body = `{"closures":[{"from":"0000-01-01T00:00:00.000Z","until":"9999-12-31T23:59:59.999Z"}]}`
     expect librarian().put("/closures", body).status() == 204
-    expect anonymous().get("/closures").body == body and a.shows() == "closed" and is_join_refused()
+    expect anonymous().get("/closures").body == body
+      and a.check_in().shows() == "closed"
+      and is_join_refused()
   })
 }
 
@@ -504,7 +501,8 @@ test "moving a ticket up doesn't change when its wait began" {
     expect send_move_up(2).status() == 204
     expect librarian().get("/line").text_at("line.0.since") == since
     skip_to(10h + 30m)
-    expect a.is_calling(bo) and rounded(longest_wait(:ordinary, "called_in_last_day")) == 1500s
+    expect a.check_in().is_calling(bo)
+      and rounded(longest_wait(:ordinary, "called_in_last_day")) == 1500s
   })
 }
 
@@ -539,24 +537,24 @@ test "a patron who is sent home just before closing has their minutes in the mor
   (paused_at, seconds) = each((16h + 58m, 2520), (16h + 54m + 50s, 2710))
   with_patron_sent_home(paused_at, (b, ann) => {
     run_until(16h + 59m + 50s, [b])
-    expect b.shows() == "free"
+    expect b.check_in().shows() == "free"
     run_until(17h, [b])
-    expect b.shows() == "closed"
+    expect b.check_in().shows() == "closed"
     run_until(17h + 4m, [b])
     expect ann.position() == 1 and rounded(ann.unused()).seconds() == seconds
 
     skip_to(morning)
-    expect b.is_calling(ann) and b.type_pin(ann.pin).status() == 200
-    expect screen_of(b) == "session {seconds}"
+    expect b.check_in().is_calling(ann) and b.type_pin(ann.pin).status() == 200
+    expect b.check_in().countdown() == "session {seconds}"
   })
 }
 
 test "a patron whose machine is paused any sooner is called elsewhere, and can still sit down" {
   with_patron_sent_home(16h + 54m + 40s, (b, ann) => {
     run_until(16h + 54m + 50s, [b])
-    expect b.is_calling(ann)
+    expect b.check_in().is_calling(ann)
     run_until(16h + 57m, [b])
-    expect b.type_pin(ann.pin).status() == 200 and screen_of(b) == "session 2720"
+    expect b.type_pin(ann.pin).status() == 200 and b.check_in().countdown() == "session 2720"
   })
 }
 
@@ -616,7 +614,7 @@ test "a displaced patron's wait that ends with no call isn't reported" {
     skip_to(10h)
     ann = join(:ordinary)
     skip_to(10h + 1m)
-    expect a.is_calling(ann) and a.type_pin(ann.pin).status() == 200
+    expect a.check_in().is_calling(ann) and a.type_pin(ann.pin).status() == 200
     run_until(10h + 5m, [a])
     pause("a")
     skip_to(10h + 20m)

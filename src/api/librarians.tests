@@ -45,7 +45,7 @@ test "a patron whose machine dies goes to the front with the minutes that they h
     wait(8m)  // It takes Bo this long to find a librarian.
     for _ in 0..2 { pause("pc") }
     expect [bo.position(), ann.position()] == [1, 2]
-    expect scan.is_calling(bo) and scan.type_pin(bo.pin).status() == 200
+    expect scan.check_in().is_calling(bo) and scan.type_pin(bo.pin).status() == 200
     expect bo.unused() == unused
   })
 }
@@ -59,11 +59,11 @@ test "a patron whose machine fails in extra time goes to the front, and still ge
     pause("a")
     expect ann.position() == 1 and ann.unused() == 0s
 
-    expect b.is_calling(ann) and b.type_pin(ann.pin).status() == 200
+    expect b.check_in().is_calling(ann) and b.type_pin(ann.pin).status() == 200
     run_for(5m, [b])
     expect ann.status() == "seated"
     run_for(30s, [b])
-    expect b.is_calling(bo)
+    expect b.check_in().is_calling(bo)
   })
 }
 
@@ -72,11 +72,11 @@ test "a paused machine calls nobody, and nobody waits for it, until it's resumed
     (pc, scan) = (install("pc", :ordinary), install("scan", :scanner))
     pause("pc")
     ann = join(:ordinary)
-    expect pc.shows() == "paused" and scan.is_calling(ann)
+    expect pc.check_in().shows() == "paused" and scan.check_in().is_calling(ann)
 
     bo = join(:ordinary)
     resume("pc")
-    expect pc.is_calling(bo)
+    expect pc.check_in().is_calling(bo)
     expect each(send_pause("other"), send_resume("other")).status() == 404
   })
 }
@@ -85,7 +85,7 @@ test "whatever fails, a patron who sits down as their machine is paused keeps th
   with_server(() => {
     pc = install("pc", :ordinary)
     ann = join(:ordinary)
-    expect pc.is_calling(ann)
+    expect pc.check_in().is_calling(ann)
     _ = simulate(() => tasks.all(() => pc.type_pin(ann.pin), () => send_pause("pc")))
     pause("pc")
     expect ann.position() == 1 and ann.unused() == 60m
@@ -109,7 +109,7 @@ test "a run of missed calls is counted, outlasts a restart, and ends when a sess
     (_, _, cy) = (join(:ordinary), join(:ordinary), join(:ordinary))
     expect missed_calls() == [0]
     run_for(10m, [pc], interval: 10s)
-    expect pc.is_calling(cy) and missed_calls() == [2]
+    expect pc.check_in().is_calling(cy) and missed_calls() == [2]
 
     kill()
     start([])
@@ -123,8 +123,8 @@ test "a resume clears a machine's missed calls, but a pause or a ticket given up
     pc = install("pc", :ordinary)
     (_, bo) = (join(:ordinary), join(:ordinary))
     run_for(5m, [pc], interval: 10s)
-    expect pc.is_calling(bo) and bo.leave().status() == 204
-    expect pc.shows() == "free" and missed_calls() == [1]
+    expect pc.check_in().is_calling(bo) and bo.leave().status() == 204
+    expect pc.check_in().shows() == "free" and missed_calls() == [1]
 
     if each(true, false) {
       pause("pc")
@@ -141,8 +141,8 @@ test "removing a machine sends its patron to the front, and revokes its key for 
     pc = install("pc", :ordinary)
     (ann, _) = (pc.seat(:ordinary), join(:ordinary))
     expect librarian().delete("/machines/pc").status() == 204
-    expect install("pc", :ordinary).is_calling(ann)
-    expect pc.check_in().status() == 401
+    expect install("pc", :ordinary).check_in().is_calling(ann)
+    expect pc.check_in().reply.status() == 401
   })
 }
 
@@ -164,7 +164,7 @@ test "librarians see waits by equipment, and a day later they're deleted" {
     scan = install("scan", :scanner)
     (ann, _) = (join(:scanner), join(:ordinary))
     wait(2m)
-    expect scan.is_calling(ann)
+    expect scan.check_in().is_calling(ann)
     kinds = json.decode<WaitReport>(librarian().get("/waits").body).waits
     expect kinds.map(kind => kind.waiting_now.count) == [0, 1, 0, 0, 0]
     expect kinds[Int(Kind.scanner)].called_in_last_day.longest_seconds.map(rounded) == 120s
@@ -200,11 +200,11 @@ test "a patron whose machine fails doesn't lose the equipment that they need to 
     (pc, scan) = (install("pc", :ordinary), install("scan", :scanner))
     (ann, bo) = (pc.seat(:ordinary), scan.seat(:scanner))
     (spare_scan, spare_desk) = (install("scan-2", :scanner), install("desk", :accessible))
-    expect spare_scan.shows() == "free" and spare_desk.shows() == "free"
+    expect spare_scan.check_in().shows() == "free" and spare_desk.check_in().shows() == "free"
 
     for name in ["pc", "scan"] { pause(name) }
     for _ in 0..2 { _ = join(:accessible) }
-    expect spare_scan.is_calling(bo) and spare_desk.is_calling(ann)
+    expect spare_scan.check_in().is_calling(bo) and spare_desk.check_in().is_calling(ann)
   })
 }
 
@@ -228,7 +228,8 @@ test "a ticket that's moved up is first, even after a restart, and has its usual
     expect line_numbers() == [3, 1, 2] and moved_up_numbers() == [3]
     expect librarian().get("/line").json_at("line.1.is_moved_up") == "false"
     expect [cy.position(), ann.position(), bo.position()] == [1, 2, 3]
-    expect a.is_calling(cy) and a.type_pin(cy.pin).int_at("guaranteed_seconds_left") == 3600
+    expect a.check_in().is_calling(cy)
+      and a.type_pin(cy.pin).int_at("guaranteed_seconds_left") == 3600
   })
 }
 
@@ -251,17 +252,18 @@ test "a ticket that's moved up passes a patron who needs equipment, even for the
     (_, _, cy) = (join(:ordinary), join(:scanner), join(:short_stay))
     expect line_numbers() == [2, 1, 3]
     expect send_move_up(3).status() == 204 and line_numbers() == [3, 2, 1]
-    expect s.is_calling(cy) and s.type_pin(cy.pin).int_at("guaranteed_seconds_left") == 900
+    expect s.check_in().is_calling(cy)
+      and s.type_pin(cy.pin).int_at("guaranteed_seconds_left") == 900
   })
 }
 
 test "a ticket that's moved up leaves the scanner alone while a plainer machine is free" {
   with_server(() => {
     (a, s) = (install("a", :ordinary), install("s", :scanner))
-    expect a.shows() == "free"
+    expect a.check_in().shows() == "free"
     (ann, bo, cy) = (join(:ordinary), join(:scanner), join(:short_stay))
     expect send_move_up(3).status() == 204
-    expect s.is_calling(bo) and a.is_calling(cy) and ann.position() == 1
+    expect s.check_in().is_calling(bo) and a.check_in().is_calling(cy) and ann.position() == 1
   })
 }
 
@@ -269,7 +271,7 @@ test "a ticket is moved up only by a librarian, and only while it's waiting" {
   with_server(() => {
     a = install("a", :ordinary)
     patrons = List.filled_by(4, _ => join(:ordinary))
-    expect a.is_calling(patrons[0]) and patrons[1].leave().status() == 204
+    expect a.check_in().is_calling(patrons[0]) and patrons[1].leave().status() == 204
     expect anonymous().post("/line/4/move-up", "").status() == 401
     expect a.client.post("/line/4/move-up", "").status() == 403
     for number in [1, 2, 99] { expect send_move_up(number).status() == 404 }
@@ -288,7 +290,7 @@ test "a ticket that's moved up stays behind a patron whose machine fails, before
     if not pauses_first { pause("quick") }
     expect line_numbers() == [3, 2, 1] and moved_up_numbers() == [2]
     expect send_move_up(3).status() == 204 and moved_up_numbers() == [3, 2]
-    expect install("b", :ordinary).check_in().int_at("number") == 3
+    expect install("b", :ordinary).check_in().number() == 3
   })
 }
 
@@ -305,7 +307,7 @@ test "a ticket is no longer moved up once it's been called, even if its machine 
   with_server(() => {
     (a, b) = (install("a", :ordinary), install("b", :ordinary))
     (_, bo) = (a.seat(:ordinary), join(:ordinary))
-    expect send_move_up(2).status() == 204 and b.is_calling(bo)
+    expect send_move_up(2).status() == 204 and b.check_in().is_calling(bo)
     if each(false, true) { expect b.type_pin(bo.pin).status() == 200 }
     for name in ["a", "b"] { pause(name) }
     expect line_numbers() == [1, 2] and moved_up_numbers().is_empty()
@@ -321,7 +323,7 @@ test "when two tickets are moved up as a machine checks in, one patron is called
       () => tasks.all(() => tasks.map([4, 3], number => send_move_up(number)), () => a.check_in()),
     )
     expect moves.all(reply => reply.status() == 204)
-    called = screen.int_at("number")
+    called = screen.number()
     expect called != 2 and line_numbers() == [3, 4, 1, 2].filter(number => number != called)
   })
 }

@@ -31,7 +31,7 @@ test "a patron may join for a paused machine, and stays in the line once it's re
 
     refused = anonymous().post("/tickets", `{"needs":"scanner"}`)
     expect refused.status() == 409 and refused.text_at("error") == "no_suitable_machine"
-    expect install("t", :scanner).is_calling(ann)
+    expect install("t", :scanner).check_in().is_calling(ann)
   })
 }
 

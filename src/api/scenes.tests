@@ -5,6 +5,7 @@ import server/scenarios { Reply, TestClient, anonymous, as_user, checkpoint, mov
 import ../hours { Closure }
 import ../kinds { Kind }
 import ../main
+import ./screens { Screen }
 
 const librarian_token = "a-token-for-the-tests-only"
 
@@ -25,19 +26,31 @@ pub fn install(name: Str, kind: Kind) -> Terminal {
   Terminal { client: as_user(name).with_header("authorization", "Bearer {key}") }
 }
 
-pub fn Terminal.report(self, shows_warning: Bool) -> Reply {
-  @client.post("/machine/check-in", json.object().put("shows_warning", shows_warning).finish())
+// Saying that a warning is shown does nothing until one is requested. So by default this acts as a
+// machine that shows each one promptly, without having to remember its screen.
+pub fn Terminal.check_in(self, shows_warning: Bool = true) -> Answer {
+  body = json.object().put("shows_warning", shows_warning).finish()
+  Answer { reply: @client.post("/machine/check-in", body) }
 }
 
-// Saying that a warning is shown does nothing until one is requested. So this acts as a machine
-// that shows each one promptly, without having to remember its screen.
-pub fn Terminal.check_in(self) -> Reply { @report(shows_warning: true) }
+// What one check-in was told. Looking at it sends nothing.
+pub data Answer { reply: Reply }
 
-pub fn Terminal.shows(self) -> Text { @check_in().text_at("show") }
+pub fn Answer.shows(self) -> Text { @reply.text_at("show") }
+pub fn Answer.number(self) -> Int { @reply.int_at("number") }
+pub fn Answer.seconds_left(self) -> Int { @reply.int_at("seconds_left") }
 
-pub fn Terminal.is_calling(self, patron: Patron) -> Bool {
-  screen = @check_in()
-  screen.text_at("show") == "calling" and screen.int_at("number") == patron.number
+pub fn Answer.is_calling(self, patron: Patron) -> Bool {
+  @shows() == "calling" and @number() == patron.number
+}
+
+// A seated patron's screen, with its count to the nearest second.
+pub fn Answer.countdown(self) -> Text {
+  match json.decode<Screen>(@reply.body) {
+    :session(session) => "session {rounded(session.guaranteed_seconds_left).seconds()}"
+    :warning(warned) => "{warned.reason.name} warning {rounded(warned.seconds_left).seconds()}"
+    :free | :closed | :paused | :calling(_) => "no session"
+  }
 }
 
 pub fn Terminal.type_pin(self, pin: Str) -> Reply {
@@ -51,7 +64,7 @@ pub fn Terminal.log_out(self, patron: Patron) -> Reply {
 // A new patron joins, is called to this machine and sits down.
 pub fn Terminal.seat(self, needs: Kind) -> Patron {
   patron = join(needs)
-  expect @is_calling(patron) and @type_pin(patron.pin).text_at("show") == "session"
+  expect @check_in().is_calling(patron) and @type_pin(patron.pin).text_at("show") == "session"
   patron
 }
 
@@ -96,7 +109,7 @@ pub fn send_move_up(number: Int) -> Reply { librarian().post("/line/{number}/mov
 pub fn run_for(length: Duration, terminals: [Terminal], interval: Duration = 30s) {
   for round in 0..=length / interval {
     if round > 0 { wait(interval) }
-    for terminal in terminals { expect terminal.check_in().status() == 200 }
+    for terminal in terminals { expect terminal.check_in().reply.status() == 200 }
   }
 }
 
@@ -123,13 +136,13 @@ pub fn run_until(time_of_day: Duration, terminals: [Terminal]) {
   while clock() < time_of_day {
     wait((clock() + 1ms).round_up(10s) - clock())
     for terminal in terminals {
-      if is_new_warning(terminal.check_in()) { _ = terminal.check_in() }
+      if terminal.check_in().is_new_warning() { _ = terminal.check_in() }
     }
   }
 }
 
-fn is_new_warning(screen: Reply) -> Bool {
-  screen.text_at("show") == "warning" and screen.json_at("seconds_left") == "300"
+fn Answer.is_new_warning(self) -> Bool {
+  @shows() == "warning" and @reply.json_at("seconds_left") == "300"
 }
 
 pub data Patron { id: Text, number: Int, pin: Text }

@@ -10,9 +10,9 @@ with scenarios
 test "a free machine calls the next patron, and goes on calling them" {
   with_server(() => {
     pc = install("pc", :ordinary)
-    expect pc.shows() == "free"
+    expect pc.check_in().shows() == "free"
     (ann, bo) = (join(:ordinary), join(:ordinary))
-    for _ in 0..2 { expect pc.is_calling(ann) }
+    for _ in 0..2 { expect pc.check_in().is_calling(ann) }
     expect ann.ticket().text_at("status.machine") == "pc" and bo.position() == 1
   })
 }
@@ -22,9 +22,9 @@ test "the scanner stays free while a plainer machine is asking for patrons" {
     (pc, scan) = (install("pc", :ordinary), install("scan", :scanner))
     _ = pc.check_in()
     ann = join(:ordinary)
-    expect scan.shows() == "free"
+    expect scan.check_in().shows() == "free"
     wait(61s)
-    expect scan.is_calling(ann)
+    expect scan.check_in().is_calling(ann)
   })
 }
 
@@ -33,9 +33,9 @@ test "a patron who doesn't come within five minutes loses their turn" {
     pc = install("pc", :ordinary)
     (ann, bo) = (join(:ordinary), join(:ordinary))
     run_for(4m, [pc])
-    expect pc.is_calling(ann)
+    expect pc.check_in().is_calling(ann)
     run_for(1m, [pc])
-    expect pc.is_calling(bo)
+    expect pc.check_in().is_calling(bo)
     expect ann.ticket().text_at("status.reason") == "missed_call"
   })
 }
@@ -45,8 +45,8 @@ test "machines that ask at the same time call different patrons" {
     machines = ["a", "b", "c"].map(name => install(name, :ordinary))
     for _ in 0..2 { _ = join(:ordinary) }
     screens = simulate(only: [], () => tasks.map_index(3, i => machines[i].check_in()))
-    calling = screens.filter(shown => shown.text_at("show") == "calling")
-    expect calling.map(shown => shown.int_at("number")).sorted() == [1, 2]
+    calling = screens.filter(shown => shown.shows() == "calling")
+    expect calling.map(shown => shown.number()).sorted() == [1, 2]
   })
 }
 
@@ -105,13 +105,13 @@ test "with a line, the warning fills the last five guaranteed minutes" {
     ann = quick.seat(:short_stay)
     bo = join(:short_stay)
     run_for(9m + 30s, [quick])
-    expect quick.shows() == "session"
+    expect quick.check_in().shows() == "session"
     run_for(30s, [quick])
-    expect quick.check_in().int_at("seconds_left") == 300
+    expect quick.check_in().seconds_left() == 300
     run_for(4m + 30s, [quick])
-    expect quick.shows() == "warning"
+    expect quick.check_in().shows() == "warning"
     run_for(30s, [quick])
-    expect quick.is_calling(bo) and ann.ticket().text_at("status.reason") == "time_up"
+    expect quick.check_in().is_calling(bo) and ann.ticket().text_at("status.reason") == "time_up"
   })
 }
 
@@ -124,7 +124,8 @@ test "the patron who has had the most extra time is warned, and nobody else" {
     run_for(20m, [a, b])
     wait(20s)
     _ = join(:short_stay)
-    expect [a.shows(), b.shows(), a.shows()] == ["session", "warning", "session"]
+    expect [a.check_in().shows(), b.check_in().shows(), a.check_in().shows()]
+      == ["session", "warning", "session"]
   })
 }
 
@@ -135,7 +136,7 @@ fn with_warning_nearly_over(scene: fn(Terminal, Patron)) {
     _ = quick.seat(:short_stay)
     run_for(16m, [quick])
     bo = join(:short_stay)
-    expect quick.shows() == "warning"
+    expect quick.check_in().shows() == "warning"
     run_for(4m + 30s, [quick])
     scene(quick, bo)
   })
@@ -143,11 +144,16 @@ fn with_warning_nearly_over(scene: fn(Terminal, Patron)) {
 
 test "a warning is withdrawn when the line empties, and the next one is a full one" {
   with_warning_nearly_over((quick, bo) => {
-    if each(true, false) { _ = bo.leave() } else { expect install("pc", :ordinary).is_calling(bo) }
+    if each(true, false) {
+      _ = bo.leave()
+    } else {
+      expect install("pc", :ordinary).check_in().is_calling(bo)
+    }
+
     wait(40s)
-    expect quick.shows() == "session"
+    expect quick.check_in().shows() == "session"
     _ = join(:short_stay)
-    for _ in 0..2 { expect quick.check_in().int_at("seconds_left") == 300 }
+    for _ in 0..2 { expect quick.check_in().seconds_left() == 300 }
   })
 }
 
@@ -155,7 +161,7 @@ test "a warning that isn't on the screen doesn't count" {
   with_warning_nearly_over((quick, _) => {
     for _ in 0..12 {
       wait(40s)
-      expect quick.report(shows_warning: false).int_at("seconds_left") == 300
+      expect quick.check_in(shows_warning: false).seconds_left() == 300
     }
   })
 }
@@ -165,9 +171,9 @@ test "neither an outage nor a reset clock uses up a warning" {
     power_loss()
     move_clock(each(10m, -10m))
     start([])
-    expect quick.shows() == "warning"
+    expect quick.check_in().shows() == "warning"
     run_for(30s, [quick])
-    expect quick.shows() == "calling"
+    expect quick.check_in().shows() == "calling"
   })
 }
 
@@ -178,16 +184,16 @@ test "when one of two warnings is no longer needed, the later one is withdrawn" 
     run_for(16m, [a, b])
     (cy, _) = (join(:short_stay), join(:short_stay))
     for machine in [a, b] {
-      for _ in 0..2 { expect machine.shows() == "warning" }
+      for _ in 0..2 { expect machine.check_in().shows() == "warning" }
       wait(1s)
     }
 
     // The machines now take turns, so whichever is asking has had more of its warning counted.
     _ = cy.leave()
     for _ in 0..3 {
-      expect a.shows() == "warning"
+      expect a.check_in().shows() == "warning"
       wait(5s)
-      expect b.shows() == "session"
+      expect b.check_in().shows() == "session"
       wait(5s)
     }
   })
@@ -202,11 +208,13 @@ test "a machine that repeats an idempotency key is told what to show now, and no
 
     ann = pc.seat(:ordinary)
     rows = stored_rows().size
-    expect retrying[0].shows() == "session" and retrying[1].type_pin(ann.pin).status() == 200
+    expect retrying[0].check_in().shows() == "session"
+      and retrying[1].type_pin(ann.pin).status() == 200
     expect retrying[2].log_out(ann).text_at("show") == "free"
 
     pause("pc")
-    expect retrying[0].shows() == "paused" and retrying[1].type_pin(ann.pin).status() == 409
+    expect retrying[0].check_in().shows() == "paused"
+      and retrying[1].type_pin(ann.pin).status() == 409
     expect retrying[2].log_out(ann).text_at("show") == "paused"
     expect stored_rows().size == rows
   })
@@ -223,7 +231,7 @@ test "a warning doesn't start again on a machine that's just as scarce" {
     // The scanner reaches its last five minutes when the desk's warning has one to go.
     cy = join(:ordinary)
     run_for(6m, [desk, scan])
-    expect desk.is_calling(cy) and scan.shows() == "session"
+    expect desk.check_in().is_calling(cy) and scan.check_in().shows() == "session"
   })
 }
 
@@ -234,13 +242,13 @@ test "a machine that never shows its warning doesn't keep a patron from the othe
     run_for(16m, [stuck, sound])
     cy = join(:short_stay)
     for _ in 0..=8m / 30s {
-      expect stuck.report(shows_warning: false).text_at("show") == "warning"
-      if sound.is_calling(cy) { break }
+      expect stuck.check_in(shows_warning: false).shows() == "warning"
+      if sound.check_in().is_calling(cy) { break }
       wait(30s)
     }
 
-    expect sound.is_calling(cy)
-    expect stuck.shows() == "session" and ann.status() == "seated"
+    expect sound.check_in().is_calling(cy)
+    expect stuck.check_in().shows() == "session" and ann.status() == "seated"
   })
 }
 
@@ -248,14 +256,14 @@ test "a patron who was called to a machine that goes silent is called to another
   with_server(() => {
     (a, b) = (install("a", :ordinary), install("b", :ordinary))
     ann = join(:ordinary)
-    expect a.is_calling(ann)
+    expect a.check_in().is_calling(ann)
     run_for(110s, [b], interval: 10s)
     expect ann.status() == "called" and ann.ticket().text_at("status.machine") == "a"
 
     wait(11s)
-    expect b.is_calling(ann) and ann.time_to_arrive() == 5m
+    expect b.check_in().is_calling(ann) and ann.time_to_arrive() == 5m
     expect b.type_pin(ann.pin).int_at("guaranteed_seconds_left") == 3600
-    expect a.shows() == "free" and missed_calls() == [0, 0]
+    expect a.check_in().shows() == "free" and missed_calls() == [0, 0]
   })
 }
 
@@ -263,11 +271,11 @@ test "a machine that's back within two minutes keeps its call" {
   with_server(() => {
     (a, b) = (install("a", :ordinary), install("b", :ordinary))
     ann = join(:ordinary)
-    expect a.is_calling(ann)
+    expect a.check_in().is_calling(ann)
     run_for(110s, [b], interval: 10s)
-    expect a.is_calling(ann) and ann.time_to_arrive() == 5m
+    expect a.check_in().is_calling(ann) and ann.time_to_arrive() == 5m
     run_for(1m, [a, b], interval: 10s)
-    expect a.is_calling(ann) and b.shows() == "free"
+    expect a.check_in().is_calling(ann) and b.check_in().shows() == "free"
   })
 }
 
@@ -275,7 +283,7 @@ test "a patron whose call is taken back is at the front, and the same machine ma
   with_server(() => {
     (scan, a) = (install("s", :scanner), install("a", :ordinary))
     (_, bo) = (scan.seat(:scanner), join(:ordinary))
-    expect a.is_calling(bo)
+    expect a.check_in().is_calling(bo)
     cy = join(:scanner)
     run_for(150s, [scan], interval: 10s)
     expect [bo.position(), cy.position()] == [1, 2]
@@ -283,7 +291,7 @@ test "a patron whose call is taken back is at the front, and the same machine ma
 
     refused = a.type_pin(bo.pin)
     expect refused.status() == 409 and refused.text_at("error") == "not_calling"
-    expect a.is_calling(bo) and bo.time_to_arrive() == 5m
+    expect a.check_in().is_calling(bo) and bo.time_to_arrive() == 5m
   })
 }
 
@@ -297,9 +305,9 @@ test "a patron whose second machine goes silent too still has exactly their unus
     expect rounded(unused) == 40m
 
     pause("a")
-    expect b.is_calling(ann)
+    expect b.check_in().is_calling(ann)
     run_for(150s, [a, c], interval: 10s)
-    expect c.is_calling(ann) and c.type_pin(ann.pin).text_at("show") == "session"
+    expect c.check_in().is_calling(ann) and c.type_pin(ann.pin).text_at("show") == "session"
     expect ann.unused() == unused
   })
 }
@@ -315,7 +323,7 @@ test "a patron who has sat down keeps their seat and their minutes while their m
 
     run_for(10m, [b], interval: 10s)
     expect ann.status() == "seated" and ann.ticket().text_at("status.machine") == "a"
-    expect a.shows() == "session" and ann.unused() == unused
+    expect a.check_in().shows() == "session" and ann.unused() == unused
   })
 }
 
@@ -329,8 +337,8 @@ test "an outage counts as silence, whichever machine is the first to check in af
     start([])
 
     (first, second) = if each(true, false) { (a, b) } else { (b, a) }
-    expect first.is_calling(ann) and ann.time_to_arrive() == 5m
-    expect second.shows() == "free"
+    expect first.check_in().is_calling(ann) and ann.time_to_arrive() == 5m
+    expect second.check_in().shows() == "free"
   })
 }
 
@@ -345,7 +353,7 @@ test "a warning that's under way ends for the patron who has been moved up, and 
     run_for(2m, [scan])
     expect ann.status() == "seated"
     run_for(30s, [scan])
-    expect scan.is_calling(cy) and bo.position() == 1
+    expect scan.check_in().is_calling(cy) and bo.position() == 1
   })
 }
 
@@ -355,9 +363,9 @@ test "a session is warned for a patron who is left without a machine when anothe
     _ = quick.seat(:short_stay)
     run_for(16m, [quick, pc])
     (_, cy) = (join(:short_stay), join(:ordinary))
-    expect quick.shows() == "session"
+    expect quick.check_in().shows() == "session"
     expect send_move_up(cy.number).status() == 204
-    expect quick.shows() == "warning" and pc.is_calling(cy)
+    expect quick.check_in().shows() == "warning" and pc.check_in().is_calling(cy)
   })
 }
 
@@ -394,10 +402,11 @@ test "a machine that only resends a start uses no minutes, and keeps nobody from
       if round == 6 { _ = join(:short_stay) }
       wait(2s)
       _ = b.check_in()
-      if round == 60 { expect b.shows() == "warning" }
+      if round == 60 { expect b.check_in().shows() == "warning" }
     }
 
-    expect b.check_in().int_at("number") == 3 and b.shows() == "calling"
+    answer = b.check_in()
+    expect answer.shows() == "calling" and answer.number() == 3
     expect ann.status() == "seated" and ann.unused() == 900s
   })
 }
@@ -407,10 +416,10 @@ test "a call is taken back once its machine's silences add up to over two minute
     (a, b) = (install("a", :ordinary), install("b", :ordinary))
     skip_to(10h)
     ann = join(:ordinary)
-    expect a.is_calling(ann)
+    expect a.check_in().is_calling(ann)
     run_until(10h + 90s, [b])
     wait(100ms)
-    expect a.is_calling(ann)
+    expect a.check_in().is_calling(ann)
     if each(false, true) {
       power_loss()
       start([])
@@ -421,7 +430,9 @@ test "a call is taken back once its machine's silences add up to over two minute
     run_until(10h + 160s, [b])
     expect ann.ticket().text_at("status.machine") == "b" and ann.time_to_arrive() == 300s
     run_until(10h + 3m, [b])
-    expect a.shows() == "free" and ann.unused() == 60m and are_set_aside() == [false, false]
+    expect a.check_in().shows() == "free"
+      and ann.unused() == 60m
+      and are_set_aside() == [false, false]
   })
 }
 
@@ -434,18 +445,18 @@ test "a machine that keeps rebooting is set aside, and its patron gets a sound o
     bo = join(:ordinary)
     for called_at in [11h + 10m, 11h + 14m] {
       run_until(called_at, [b])
-      expect a.is_calling(bo) and b.shows() == "session"
+      expect a.check_in().is_calling(bo) and b.check_in().shows() == "session"
       run_until(called_at + 2m, [b])
       expect bo.status() == "called" and are_set_aside() == [false, false]
       run_until(called_at + 2m + 10s, [b])
-      expect bo.position() == 1 and b.shows() == "warning"
+      expect bo.position() == 1 and b.check_in().shows() == "warning"
     }
 
     expect are_set_aside() == [true, false] and missed_calls() == [0, 0]
     power_loss()
     start([])
     run_until(11h + 18m, [b])
-    expect a.shows() == "free" and are_set_aside() == [true, false]
+    expect a.check_in().shows() == "free" and are_set_aside() == [true, false]
     expect bo.position() == 1 and working_machines(:ordinary) == 1
 
     // A third warning would have to start from five minutes.
@@ -459,7 +470,7 @@ test "a silent machine's call still takes its PIN until some machine checks in" 
     a = install("a", :ordinary)
     skip_to(10h)
     ann = join(:ordinary)
-    expect a.is_calling(ann)
+    expect a.check_in().is_calling(ann)
     skip_to(10h + 4m)
     expect a.type_pin(ann.pin).int_at("guaranteed_seconds_left") == 3600
   })
@@ -472,7 +483,7 @@ fn with_one_call_lost(scene: fn(Terminal, Patron)) {
     ann = join(:ordinary)
     for called_at in [10h, 10h + 3m] {
       skip_to(called_at)
-      expect a.is_calling(ann)
+      expect a.check_in().is_calling(ann)
     }
 
     scene(a, ann)
@@ -485,7 +496,7 @@ test "a silent machine's call doesn't count against it if a pause takes the call
     checks_in_first = each(false, true)
     if checks_in_first { _ = a.check_in() }
     pause("a")
-    expect a.shows() == "paused" and are_set_aside() == [checks_in_first]
+    expect a.check_in().shows() == "paused" and are_set_aside() == [checks_in_first]
     expect ann.position() == 1 and ann.unused() == 3600s
   })
 }
@@ -496,7 +507,7 @@ test "a missed call between two lost ones doesn't keep a machine from being set 
     while ann.status() == "called" { run_until(clock() + 1ms, [a]) }
     expect ann.ticket().text_at("status.reason") == "missed_call" and bo.status() == "called"
     wait(3m)
-    expect a.shows() == "free" and are_set_aside() == [true] and missed_calls() == [1]
+    expect a.check_in().shows() == "free" and are_set_aside() == [true] and missed_calls() == [1]
   })
 }
 
@@ -504,9 +515,9 @@ test "a session between two lost calls keeps a machine from being set aside" {
   with_one_call_lost((a, ann) => {
     bo = join(:ordinary)
     expect a.type_pin(ann.pin).status() == 200 and a.log_out(ann).status() == 200
-    expect a.is_calling(bo)
+    expect a.check_in().is_calling(bo)
     wait(3m)
-    expect a.is_calling(bo) and are_set_aside() == [false] and missed_calls() == [0]
+    expect a.check_in().is_calling(bo) and are_set_aside() == [false] and missed_calls() == [0]
   })
 }
 
@@ -517,13 +528,13 @@ fn with_machine_set_aside(scene: fn(Terminal, Patron)) {
     ann = join(:ordinary)
     for called_at in [10h, 10h + 3m] {
       skip_to(called_at)
-      expect a.is_calling(ann)
+      expect a.check_in().is_calling(ann)
       power_loss()
       start([])
     }
 
     skip_to(10h + 6m)
-    expect a.shows() == "free" and are_set_aside() == [true]
+    expect a.check_in().shows() == "free" and are_set_aside() == [true]
     scene(a, ann)
   })
 }
@@ -537,11 +548,15 @@ test "a machine that's set aside is trusted again after ten steady minutes" {
     if has_gap { skip_to(10h + 11m) }
     back_at = if has_gap { 10h + 21m + 10s } else { 10h + 16m }
     run_until(back_at - 10s, [a])
-    expect a.shows() == "free" and are_set_aside() == [true] and working_machines(:ordinary) == 0
+    expect a.check_in().shows() == "free"
+      and are_set_aside() == [true]
+      and working_machines(:ordinary) == 0
 
     // The extra 100 ms is for the time that the first check-in took.
     wait(back_at + 100ms - clock())
-    expect a.is_calling(ann) and are_set_aside() == [false] and working_machines(:ordinary) == 1
+    expect a.check_in().is_calling(ann)
+      and are_set_aside() == [false]
+      and working_machines(:ordinary) == 1
   })
 }
 
@@ -550,7 +565,7 @@ test "a machine that's set aside is trusted again when it's resumed, and not whe
     run_until(10h + 8m, [a])
     if each(false, true) {
       pause("a")
-      expect a.shows() == "paused" and are_set_aside() == [true]
+      expect a.check_in().shows() == "paused" and are_set_aside() == [true]
     }
 
     wait(5s)
@@ -569,6 +584,6 @@ test "a machine's ten steady minutes run while it's paused or the library is clo
     run_until(10h + 15m + 50s, [a])
     expect are_set_aside() == [true]
     run_until(10h + 16m + 10s, [a])
-    expect are_set_aside() == [false] and a.shows() == shown and ann.position() == 1
+    expect are_set_aside() == [false] and a.check_in().shows() == shown and ann.position() == 1
   })
 }
