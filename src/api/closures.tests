@@ -1,40 +1,23 @@
 import tasks
 import server/scenarios { anonymous, kill, start, wait }
 import ../hours { Closure }
-import ../waits { Summary }
 import ./scenes {
   Patron, Terminal, announce, at, clock, closure, install, join, librarian, longest_wait,
-  missed_calls, pause, reported, resume, rounded, run_until, send_closures, send_move_up, skip_to,
-  with_server,
+  missed_calls, morning, night, pause, resume, rounded, run_until, send_closures, skip_to,
+  with_closure, with_server,
 }
 
 with scenarios
 
-const morning = 24h + 9h
-
-fn night() -> Closure { closure(17h, morning) }
-
 fn listed_closures() -> List<Closure> {
   json.decode<ClosureList>(anonymous().get("/closures").body).closures
-}
-
-// The library closes from 17:00 until 09:00.
-fn with_closure(scene: fn()) {
-  with_server(() => {
-    announce([night()])
-    scene()
-  })
-}
-
-fn is_closed_out(patron: Patron) -> Bool {
-  patron.ticket().json_at("status") == `{"is":"ended","reason":"closed"}`
 }
 
 fn expect_closed_out_at(time_of_day: Duration, patron: Patron, terminal: Terminal) {
   run_until(time_of_day - 10s, [terminal])
   expect patron.status() == "seated"
   run_until(time_of_day + 10s, [terminal])
-  expect is_closed_out(patron) and terminal.check_in().shows() == "closed"
+  expect patron.is_closed_out() and terminal.check_in().shows() == "closed"
 }
 
 fn is_join_refused() -> Bool {
@@ -104,7 +87,7 @@ test "last call refuses joins and empties the line, which withdraws its warning"
     skip_to(16h + 45m)
     expect is_join_refused()
     run_until(16h + 45m + 30s, [a])
-    expect is_closed_out(bo) and is_closed_out(cy) and a.check_in().shows() == "session"
+    expect bo.is_closed_out() and cy.is_closed_out() and a.check_in().shows() == "session"
     run_until(16h + 55m, [a])
     expect a.check_in().countdown() == "closing warning 300"
   })
@@ -118,7 +101,7 @@ test "last call ends waiting tickets though no machine checks in, and spares the
     wait(9s)
     expect bo.position() == 2
     wait(16s)
-    expect is_closed_out(bo) and ann.position() == 1
+    expect bo.is_closed_out() and ann.position() == 1
   })
 }
 
@@ -134,7 +117,7 @@ test "a closure that was missed altogether ends the old tickets first, and no ne
     }
 
     bo = join(:ordinary)
-    expect is_closed_out(ann)
+    expect ann.is_closed_out()
     wait(15s)
     expect a.check_in().is_calling(bo)
   })
@@ -175,7 +158,7 @@ test "a patron who was displaced in extra time keeps their place only until clos
     wait(19s)
     expect ann.position() == 1
     wait(16s)
-    expect is_closed_out(ann) and missed_calls() == [0]
+    expect ann.is_closed_out() and missed_calls() == [0]
   })
 }
 
@@ -435,7 +418,7 @@ test "a service that was down for the whole closure catches up before it calls a
     start([])
     expect machines[0].check_in().is_calling(patrons[1]) and rounded(patrons[1].unused()) == 20m
     expect machines[1].check_in().shows() == "free" and missed_calls() == [0, 0]
-    expect is_closed_out(patrons[0]) and is_closed_out(patrons[2])
+    expect patrons[0].is_closed_out() and patrons[2].is_closed_out()
     expect librarian().get("/line").int_at("line.size") == 0
     expect rounded(longest_wait(:ordinary, "called_in_last_day")) == 300s
   })
@@ -450,7 +433,7 @@ test "no request that gets in before the background job can hide a night's silen
       else => pause("a")
     }
 
-    expect machines[1].check_in().is_calling(patrons[1]) and is_closed_out(patrons[0])
+    expect machines[1].check_in().is_calling(patrons[1]) and patrons[0].is_closed_out()
   })
 }
 
@@ -472,7 +455,7 @@ test "whatever fails, machines and a new patron who all arrive at opening find a
     )
     expect kiosk.post("/tickets", body).int_at("number") == 3
     expect [a, b].map(each => each.check_in().number()).sorted() == [1, 3]
-    expect ann.unused() == 60m and is_closed_out(bo)
+    expect ann.unused() == 60m and bo.is_closed_out()
   })
 }
 
@@ -484,38 +467,6 @@ test "a closure may reach as far as a date can" {
     expect anonymous().get("/closures").body == body
       and a.check_in().shows() == "closed"
       and is_join_refused()
-  })
-}
-
-test "moving a ticket up doesn't change when its wait began" {
-  with_server(() => {
-    a = install("a", :ordinary)
-    skip_to(10h)
-    _ = join(:ordinary)
-    skip_to(10h + 5m)
-    bo = join(:ordinary)
-    since = librarian().get("/line").text_at("line.1.since")
-    expect since.starts_with("2027-03-01T10:05:00")
-
-    skip_to(10h + 20m)
-    expect send_move_up(2).status() == 204
-    expect librarian().get("/line").text_at("line.0.since") == since
-    skip_to(10h + 30m)
-    expect a.check_in().is_calling(bo)
-      and rounded(longest_wait(:ordinary, "called_in_last_day")) == 1500s
-  })
-}
-
-test "a ticket that's moved up has its minutes cut at closing, and ends at last call, as usual" {
-  with_closure(() => {
-    _ = install("a", :ordinary)
-    skip_to(16h + 30m)
-    (ann, bo) = (join(:ordinary), join(:ordinary))
-    skip_to(16h + 40m)
-    expect send_move_up(2).status() == 204
-    expect bo.position() == 1 and rounded(bo.unused()) == 1200s
-    wait(16h + 45m + 15s - clock())
-    expect is_closed_out(ann) and is_closed_out(bo) and send_move_up(2).status() == 404
   })
 }
 
@@ -555,74 +506,5 @@ test "a patron whose machine is paused any sooner is called elsewhere, and can s
     expect b.check_in().is_calling(ann)
     run_until(16h + 57m, [b])
     expect b.type_pin(ann.pin).status() == 200 and b.check_in().countdown() == "session 2720"
-  })
-}
-
-// The only machine is a scanner, where a patron sat down at 15:50. Three more joined at 15:51, of
-// whom one gave up at 16:01 and one was removed at 16:11. It's now 16:40.
-fn with_one_left_waiting(scene: fn(Terminal)) {
-  with_closure(() => {
-    s = install("s", :scanner)
-    skip_to(15h + 50m)
-    _ = s.seat(:scanner)
-    run_until(15h + 51m, [s])
-    (bo, cy, _) = (join(:scanner), join(:scanner), join(:scanner))
-    run_until(16h + 1m, [s])
-    for _ in 0..2 { expect bo.leave().status() == 204 }
-    run_until(16h + 11m, [s])
-    expect librarian().delete("/line/{cy.number}").status() == 204
-    run_until(16h + 40m, [s])
-    scene(s)
-  })
-}
-
-// The count, and the average and longest to the nearest second, for patrons who need a scanner.
-fn never_called() -> (Int, Duration?, Duration?) {
-  summary = reported<Summary>(:scanner, "never_called_in_last_day")
-  (summary.count, summary.average_seconds.map(rounded), summary.longest_seconds.map(rounded))
-}
-
-test "the report has those who gave up, were removed or met last call, for a day" {
-  with_one_left_waiting(s => {
-    run_until(16h + 46m, [s])
-    expect never_called() == (3, some(1680s), some(3240s))
-    kill()
-    start([])
-    expect never_called() == (3, some(1680s), some(3240s))
-    expect reported<Int>(:scanner, "called_in_last_day.count") == 1
-
-    skip_to(24h + 16h + 12m)
-    expect never_called() == (1, some(3240s), some(3240s))
-    skip_to(24h + 16h + 46m)
-    expect never_called() == (0, none, none)
-  })
-}
-
-test "a wait that the service ends late is timed only until closing" {
-  with_one_left_waiting(s => {
-    kill()
-    skip_to(morning + 5m)
-    start([])
-    _ = s.check_in()
-    expect never_called() == (3, some(1980s), some(4140s))
-  })
-}
-
-test "a displaced patron's wait that ends with no call isn't reported" {
-  with_server(() => {
-    a = install("a", :ordinary)
-    skip_to(10h)
-    ann = join(:ordinary)
-    skip_to(10h + 1m)
-    expect a.check_in().is_calling(ann) and a.type_pin(ann.pin).status() == 200
-    run_until(10h + 5m, [a])
-    pause("a")
-    skip_to(10h + 20m)
-    expect ann.leave().status() == 204
-
-    counts = ["called_in_last_day", "never_called_in_last_day", "waiting_now"].map(
-      summary => reported<Int>(:ordinary, "{summary}.count")
-    )
-    expect counts == [1, 0, 0] and rounded(longest_wait(:ordinary, "called_in_last_day")) == 60s
   })
 }

@@ -131,6 +131,18 @@ pub fn send_closures(client: TestClient, closures: List<Closure>) -> Int {
 
 pub fn announce(closures: List<Closure>) { expect send_closures(librarian(), closures) == 204 }
 
+pub const morning = 24h + 9h
+
+pub fn night() -> Closure { closure(17h, morning) }
+
+// The library closes from 17:00 until 09:00.
+pub fn with_closure(scene: fn()) {
+  with_server(() => {
+    announce([night()])
+    scene()
+  })
+}
+
 // The machines check in on the minute and every 10 seconds after, and at once with a new warning.
 pub fn run_until(time_of_day: Duration, terminals: [Terminal]) {
   while clock() < time_of_day {
@@ -156,6 +168,10 @@ pub fn Patron.ticket(self) -> Reply { anonymous().get("/tickets/{@id}") }
 pub fn Patron.position(self) -> Int { @ticket().int_at("status.position") }
 pub fn Patron.leave(self) -> Reply { anonymous().delete("/tickets/{@id}") }
 pub fn Patron.status(self) -> Text { @ticket().text_at("status.is") }
+
+pub fn Patron.is_closed_out(self) -> Bool {
+  @ticket().json_at("status") == `{"is":"ended","reason":"closed"}`
+}
 
 pub fn Patron.unused(self) -> Duration {
   json.decode<time.Seconds>(@ticket().json_at("guaranteed_seconds_left"))

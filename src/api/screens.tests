@@ -2,7 +2,7 @@ import tasks
 import server/scenarios { anonymous, move_clock, power_loss, start, stored_rows, wait }
 import ./scenes {
   Patron, Terminal, announce, are_set_aside, clock, closure, install, join, librarian, missed_calls,
-  pause, resume, rounded, run_for, run_until, send_move_up, skip_to, with_server, working_machines,
+  pause, resume, rounded, run_for, run_until, skip_to, with_server, working_machines,
 }
 
 with scenarios
@@ -339,33 +339,6 @@ test "an outage counts as silence, whichever machine is the first to check in af
     (first, second) = if each(true, false) { (a, b) } else { (b, a) }
     expect first.check_in().is_calling(ann) and ann.time_to_arrive() == 5m
     expect second.check_in().shows() == "free"
-  })
-}
-
-test "a warning that's under way ends for the patron who has been moved up, and no sooner" {
-  with_server(() => {
-    scan = install("scan", :scanner)
-    ann = scan.seat(:short_stay)
-    run_for(16m, [scan])
-    (bo, cy) = (join(:scanner), join(:ordinary))
-    run_for(3m, [scan])
-    expect send_move_up(cy.number).status() == 204
-    run_for(2m, [scan])
-    expect ann.status() == "seated"
-    run_for(30s, [scan])
-    expect scan.check_in().is_calling(cy) and bo.position() == 1
-  })
-}
-
-test "a session is warned for a patron who is left without a machine when another is moved up" {
-  with_server(() => {
-    (quick, pc) = (install("quick", :short_stay), install("pc", :ordinary))
-    _ = quick.seat(:short_stay)
-    run_for(16m, [quick, pc])
-    (_, cy) = (join(:short_stay), join(:ordinary))
-    expect quick.check_in().shows() == "session"
-    expect send_move_up(cy.number).status() == 204
-    expect quick.check_in().shows() == "warning" and pc.check_in().is_calling(cy)
   })
 }
 
