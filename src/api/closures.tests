@@ -1,3 +1,4 @@
+// Closing the library, and opening it again.
 import tasks
 import server/scenarios { anonymous, kill, start, wait }
 import ../hours { Closure }
@@ -69,6 +70,17 @@ test "a list replaces the last one, without the closures that are over" {
     announce([closure(1h, 2h), closure(8h, 10h)])
     skip_to(0s)
     expect listed_closures() == [closure(8h, 10h)]
+  })
+}
+
+test "a closure may reach as far as a date can" {
+  with_server(() => {
+    a = install("a", :ordinary)
+    body = `{"closures":[{"from":"0000-01-01T00:00:00.000Z","until":"9999-12-31T23:59:59.999Z"}]}`
+    expect librarian().put("/closures", body).status() == 204
+    expect anonymous().get("/closures").body == body
+      and a.check_in().shows() == "closed"
+      and is_join_refused()
   })
 }
 
@@ -456,17 +468,6 @@ test "whatever fails, machines and a new patron who all arrive at opening find a
     expect kiosk.post("/tickets", body).int_at("number") == 3
     expect [a, b].map(each => each.check_in().number()).sorted() == [1, 3]
     expect ann.unused() == 60m and bo.is_closed_out()
-  })
-}
-
-test "a closure may reach as far as a date can" {
-  with_server(() => {
-    a = install("a", :ordinary)
-    body = `{"closures":[{"from":"0000-01-01T00:00:00.000Z","until":"9999-12-31T23:59:59.999Z"}]}`
-    expect librarian().put("/closures", body).status() == 204
-    expect anonymous().get("/closures").body == body
-      and a.check_in().shows() == "closed"
-      and is_join_refused()
   })
 }
 

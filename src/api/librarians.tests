@@ -1,3 +1,4 @@
+// Librarians manage the machines and the line.
 import tasks
 import server/scenarios { anonymous, kill, start, wait }
 import ./scenes {
@@ -64,6 +65,19 @@ test "a patron whose machine fails in extra time goes to the front, and still ge
     expect ann.status() == "seated"
     run_for(30s, [b])
     expect b.check_in().is_calling(bo)
+  })
+}
+
+test "a patron whose machine fails doesn't lose the equipment that they need to a crowd behind" {
+  with_server(() => {
+    (pc, scan) = (install("pc", :ordinary), install("scan", :scanner))
+    (ann, bo) = (pc.seat(:ordinary), scan.seat(:scanner))
+    (spare_scan, spare_desk) = (install("scan-2", :scanner), install("desk", :accessible))
+    expect spare_scan.check_in().shows() == "free" and spare_desk.check_in().shows() == "free"
+
+    for name in ["pc", "scan"] { pause(name) }
+    for _ in 0..2 { _ = join(:accessible) }
+    expect spare_scan.check_in().is_calling(bo) and spare_desk.check_in().is_calling(ann)
   })
 }
 
@@ -176,18 +190,5 @@ test "neither a patron nor a machine can use a librarian's routes" {
       expect anonymous().call(method, path, "").status() == 401
       expect pc.client.call(method, path, "").status() == 403
     }
-  })
-}
-
-test "a patron whose machine fails doesn't lose the equipment that they need to a crowd behind" {
-  with_server(() => {
-    (pc, scan) = (install("pc", :ordinary), install("scan", :scanner))
-    (ann, bo) = (pc.seat(:ordinary), scan.seat(:scanner))
-    (spare_scan, spare_desk) = (install("scan-2", :scanner), install("desk", :accessible))
-    expect spare_scan.check_in().shows() == "free" and spare_desk.check_in().shows() == "free"
-
-    for name in ["pc", "scan"] { pause(name) }
-    for _ in 0..2 { _ = join(:accessible) }
-    expect spare_scan.check_in().is_calling(bo) and spare_desk.check_in().is_calling(ann)
   })
 }

@@ -1,3 +1,4 @@
+// Patrons join and leave.
 import tasks
 import server/scenarios { anonymous, wait }
 import ./scenes { install, join, librarian, pause, with_server }

@@ -68,95 +68,6 @@ pub fn Terminal.seat(self, needs: Kind) -> Patron {
   patron
 }
 
-// Each machine's count, in the order of their names.
-pub fn missed_calls() -> List<Int> {
-  listed = librarian().get("/machines")
-  List.filled_by(listed.int_at("machines.size"), at => listed.int_at("machines.{at}.missed_calls"))
-}
-
-// This reads each field by its name, so that it doesn't share a slip with the report's own types.
-pub fn reported<T: Json + Owned>(needs: Kind, field: Str) -> T {
-  (report, entry) = (librarian().get("/waits"), "waits.{Int(needs)}")
-  expect report.text_at("{entry}.needs") == needs.name
-  json.decode<T>(report.json_at("{entry}.{field}"))
-}
-
-pub fn working_machines(needs: Kind) -> Int { reported<Int>(needs, "working_machines") }
-
-pub fn longest_wait(needs: Kind, summary: Str) -> Duration {
-  reported<time.Seconds>(needs, "{summary}.longest_seconds")
-}
-
-// Requests take a moment, so a time that spans some is compared to the nearest second.
-pub fn rounded(length: Duration) -> Duration { (length + 500ms).round_down(1s) }
-
-pub fn send_pause(name: Str) -> Reply { librarian().post("/machines/{name}/pause", "") }
-pub fn send_resume(name: Str) -> Reply { librarian().post("/machines/{name}/resume", "") }
-pub fn pause(name: Str) { expect send_pause(name).status() == 204 }
-pub fn resume(name: Str) { expect send_resume(name).status() == 204 }
-
-pub fn are_set_aside() -> List<Bool> {
-  listed = librarian().get("/machines")
-  List.filled_by(
-    listed.int_at("machines.size"),
-    at => listed.json_at("machines.{at}.is_set_aside") == "true",
-  )
-}
-
-pub fn send_move_up(number: Int) -> Reply { librarian().post("/line/{number}/move-up", "") }
-
-// Lets time pass while these machines check in.
-pub fn run_for(length: Duration, terminals: [Terminal], interval: Duration = 30s) {
-  for round in 0..=length / interval {
-    if round > 0 { wait(interval) }
-    for terminal in terminals { expect terminal.check_in().reply.status() == 200 }
-  }
-}
-
-// A time on the scene's first day, or from 24h on the next.
-pub fn at(time_of_day: Duration) -> Moment {
-  (time.parse("2027-03-01T00:00:00Z") else panic("it's a valid time")) + time_of_day
-}
-
-pub fn clock() -> Duration { Moment.from_ms(checkpoint().at) - at(0s) }
-pub fn skip_to(time_of_day: Duration) { move_clock(time_of_day - clock()) }
-
-pub fn closure(from: Duration, until: Duration) -> Closure {
-  Closure { from: at(from), until: at(until) }
-}
-
-pub fn send_closures(client: TestClient, closures: List<Closure>) -> Int {
-  client.put("/closures", json.object().put("closures", closures).finish()).status()
-}
-
-pub fn announce(closures: List<Closure>) { expect send_closures(librarian(), closures) == 204 }
-
-pub const morning = 24h + 9h
-
-pub fn night() -> Closure { closure(17h, morning) }
-
-// The library closes from 17:00 until 09:00.
-pub fn with_closure(scene: fn()) {
-  with_server(() => {
-    announce([night()])
-    scene()
-  })
-}
-
-// The machines check in on the minute and every 10 seconds after, and at once with a new warning.
-pub fn run_until(time_of_day: Duration, terminals: [Terminal]) {
-  while clock() < time_of_day {
-    wait((clock() + 1ms).round_up(10s) - clock())
-    for terminal in terminals {
-      if terminal.check_in().is_new_warning() { _ = terminal.check_in() }
-    }
-  }
-}
-
-fn Answer.is_new_warning(self) -> Bool {
-  @shows() == "warning" and @reply.json_at("seconds_left") == "300"
-}
-
 pub data Patron { id: Text, number: Int, pin: Text }
 
 pub fn join(needs: Kind) -> Patron {
@@ -179,4 +90,93 @@ pub fn Patron.unused(self) -> Duration {
 
 pub fn Patron.time_to_arrive(self) -> Duration {
   json.decode<time.Seconds>(@ticket().json_at("status.seconds_to_arrive"))
+}
+
+pub fn send_pause(name: Str) -> Reply { librarian().post("/machines/{name}/pause", "") }
+pub fn send_resume(name: Str) -> Reply { librarian().post("/machines/{name}/resume", "") }
+pub fn pause(name: Str) { expect send_pause(name).status() == 204 }
+pub fn resume(name: Str) { expect send_resume(name).status() == 204 }
+
+pub fn send_move_up(number: Int) -> Reply { librarian().post("/line/{number}/move-up", "") }
+
+// Each machine's count, in the order of their names.
+pub fn missed_calls() -> List<Int> {
+  listed = librarian().get("/machines")
+  List.filled_by(listed.int_at("machines.size"), at => listed.int_at("machines.{at}.missed_calls"))
+}
+
+pub fn are_set_aside() -> List<Bool> {
+  listed = librarian().get("/machines")
+  List.filled_by(
+    listed.int_at("machines.size"),
+    at => listed.json_at("machines.{at}.is_set_aside") == "true",
+  )
+}
+
+// A field of what the report of waits says of patrons with these needs.
+pub fn reported<T: Json + Owned>(needs: Kind, field: Str) -> T {
+  (report, entry) = (librarian().get("/waits"), "waits.{Int(needs)}")
+  expect report.text_at("{entry}.needs") == needs.name
+  json.decode<T>(report.json_at("{entry}.{field}"))
+}
+
+pub fn working_machines(needs: Kind) -> Int { reported<Int>(needs, "working_machines") }
+
+pub fn longest_wait(needs: Kind, summary: Str) -> Duration {
+  reported<time.Seconds>(needs, "{summary}.longest_seconds")
+}
+
+// A time on the scene's first day, or from 24h on the next.
+pub fn at(time_of_day: Duration) -> Moment {
+  (time.parse("2027-03-01T00:00:00Z") else panic("it's a valid time")) + time_of_day
+}
+
+pub fn clock() -> Duration { Moment.from_ms(checkpoint().at) - at(0s) }
+pub fn skip_to(time_of_day: Duration) { move_clock(time_of_day - clock()) }
+
+// Requests take a moment, so a time that spans some is compared to the nearest second.
+pub fn rounded(length: Duration) -> Duration { (length + 500ms).round_down(1s) }
+
+// Lets time pass while these machines check in.
+pub fn run_for(length: Duration, terminals: [Terminal], interval: Duration = 30s) {
+  for round in 0..=length / interval {
+    if round > 0 { wait(interval) }
+    for terminal in terminals { expect terminal.check_in().reply.status() == 200 }
+  }
+}
+
+// The machines check in on the minute and every 10 seconds after, and at once with a new warning.
+pub fn run_until(time_of_day: Duration, terminals: [Terminal]) {
+  while clock() < time_of_day {
+    wait((clock() + 1ms).round_up(10s) - clock())
+    for terminal in terminals {
+      if terminal.check_in().is_new_warning() { _ = terminal.check_in() }
+    }
+  }
+}
+
+fn Answer.is_new_warning(self) -> Bool {
+  @shows() == "warning" and @reply.json_at("seconds_left") == "300"
+}
+
+pub fn closure(from: Duration, until: Duration) -> Closure {
+  Closure { from: at(from), until: at(until) }
+}
+
+pub fn send_closures(client: TestClient, closures: List<Closure>) -> Int {
+  client.put("/closures", json.object().put("closures", closures).finish()).status()
+}
+
+pub fn announce(closures: List<Closure>) { expect send_closures(librarian(), closures) == 204 }
+
+pub const morning = 24h + 9h
+
+pub fn night() -> Closure { closure(17h, morning) }
+
+// The library closes from 17:00 until 09:00.
+pub fn with_closure(scene: fn()) {
+  with_server(() => {
+    announce([night()])
+    scene()
+  })
 }
