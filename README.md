@@ -1,17 +1,61 @@
 # Library computer waiting list
 
-An HTTP service where a library's free computers claim the next suitable patron, and sessions extend
-until someone waiting needs that kind of machine.
+This is an HTTP service that shares a public library's computers among its patrons. Patrons join one line and
+say what equipment they need, and each free computer, or *machine*, asks the service whom to serve next. A
+session goes on past its guaranteed time for as long as nobody who is waiting needs that machine.
 
-A machine is `short_stay`, `ordinary`, `scanner`, `accessible` or `accessible_scanner`, and a patron
-asks for the plainest of those that will do. A short stay is guaranteed 15 minutes, and any other 60.
-Extra time ends after a 5-minute warning. NOTES.md has the finer rules.
+## How a visit goes
+
+1. **The patron joins the line,** and gets a ticket with a number and a PIN. They ask for the plainest kind of
+   machine that will do, which is `short_stay`, `ordinary`, `scanner`, `accessible` or `accessible_scanner`.
+2. **A machine calls them.** Each machine checks in about every 10 seconds. A free one is given a patron whom
+   it suits, and shows their number. The plainest machines are used first, so that equipment stays available.
+3. **They sit down and type their PIN.** They have 5 minutes to do so. A missed call ends the ticket.
+4. **They use the machine.** A short stay is guaranteed 15 minutes on any machine, and any other visit 60.
+   After that, either kind goes on as extra time.
+5. **They leave.** They can log out at any time. If someone who is waiting needs the machine, or the library
+   is closing, the screen shows a 5-minute warning. The session ends once that and the guaranteed minutes are
+   both over.
+
+If a machine breaks, a librarian pauses it. Its patron is then *displaced*, which means that they go to the
+front of the line with the guaranteed minutes that they haven't used.
+
+The rest of this page says how to run the service, what's proved of it, and what its routes do. NOTES.md has
+the finer rules.
 
 ## Running it
 
-    stet build
-    export TOKEN=$(python3 -c 'import secrets; print(secrets.token_hex(16))')
-    LIBRARIAN_TOKENS=lee:$TOKEN tmp/main &
+This takes one patron through a whole visit. Run it from the project's folder, with `stet`, `python3` and
+`curl` installed. The first build takes a minute or two.
+
+```sh
+stet build
+TOKEN=$(python3 -c 'import secrets; print(secrets.token_hex(16))')
+LIBRARIAN_TOKENS=lee:$TOKEN DATA=$(mktemp -d) PORT=8080 tmp/main 2>server.log &
+curl -s -o /dev/null --retry 10 --retry-connrefused 127.0.0.1:8080/healthz
+
+field() { python3 -c "import json, sys; print(json.load(sys.stdin)['$1'])"; }
+post() { curl -s -w '\n' "127.0.0.1:8080$1" --json "$2" -H "authorization:${3:+ Bearer $3}"; }
+
+# A librarian adds a machine, and a patron joins the line.
+KEY=$(post /machines '{"name": "pc-1", "kind": "scanner"}' $TOKEN | field key)
+PIN=$(post /tickets '{"needs": "scanner"}' | field pin)
+
+# The machine calls the patron, who sits down, and later logs out.
+post /machine/check-in '{"shows_warning": false}' $KEY
+post /machine/start "{\"pin\": \"$PIN\"}" $KEY
+post /machine/finish '{"number": 1}' $KEY
+
+kill $!
+```
+
+The last three requests print what the machine should show:
+
+```json
+{"show":"calling","number":1,"seconds_to_arrive":300}
+{"show":"session","number":1,"guaranteed_seconds_left":3600}
+{"show":"free"}
+```
 
 `LIBRARIAN_TOKENS` is `name:token` pairs, separated by commas. The service listens on `HOST` and
 `PORT` (127.0.0.1:8080), and keeps its data in the folder `DATA` (data/). If it's called by a domain
@@ -20,18 +64,74 @@ name, put that in `HOSTS`.
 The service logs to standard error, and every check-in adds a line of about 120 bytes. That's about 1 MB
 a day for each machine that stays on, so the log needs rotating.
 
-```sh
-field() { python3 -c "import json, sys; print(json.load(sys.stdin)['$1'])"; }
-post() { curl -s "127.0.0.1:8080$1" --json "$2" ${3:+--oauth2-bearer "$3"}; }
+There may be 1,000 machines and 2,000 waiting patrons, though a displaced patron always gets back in. One
+address may join or leave 120 times a minute. A machine's name is 1 to 40 of `a-z`, `0-9` and `-`.
 
-KEY=$(post /machines '{"name": "pc-1", "kind": "scanner"}' $TOKEN | field key)
-PIN=$(post /tickets '{"needs": "scanner"}' | field pin)
-post /machine/check-in '{"shows_warning": false}' $KEY
-# {"show":"calling","number":1,"seconds_to_arrive":300}
-post /machine/start "{\"pin\": \"$PIN\"}" $KEY
-# {"show":"session","number":1,"guaranteed_seconds_left":3600}
-curl -s 127.0.0.1:8080/waits --oauth2-bearer $TOKEN
-```
+## What's proved, and what's only tested
+
+**SPEC.md's four promises are proved of every route and background job,** with the exceptions given here. They
+are also checked whenever the data changes. A machine *fails* when it's paused or removed, or when it's silent
+for over two minutes of a call or, during a session, of a closure.
+
+1. **Nobody loses their guaranteed minutes.** A seated patron has all of them, unless they leave or log out.
+   A first session is guaranteed the usual time or the time until closing, whichever is less, and nothing if
+   it starts while closed. A ticket ends, along with any minutes that it's owed, if its patron misses a
+   five-minute call or a librarian removes it from the line. From 15 minutes before closing, a waiting ticket
+   also ends unless it's displaced.
+2. **Extra time ends only after a full warning** of five minutes, unless the patron leaves or logs out, or their
+   machine fails. Minutes and warnings are counted only between a machine's requests, and not across a gap of
+   over a minute.
+3. **A session is ended only for someone who can use that machine,** and who is called to it at once, or because
+   the library is closed. This has the same exceptions as the second promise.
+4. **A patron whose machine fails goes to the front with exactly their unused minutes.** A pause or a removal
+   does that at once. For silence, it's proved of the next check-in from any machine, which may call them again
+   straight away. While they wait, they're ahead of everyone who isn't displaced, and only a failure displaces
+   anyone. If they have no guaranteed minutes left, a closure that has begun ends their visit instead.
+
+The proofs are about the stored data, and about requests that don't panic. They trust the store's library and
+the server's clock. They don't cover how a request is read or a reply is sent, or what a machine really shows.
+So a broken machine that still checks in uses up its patron's minutes until it's paused.
+
+**These are proved too,** some only of the action that does the job today, such as a check-in. A machine is
+*free* if it has no patron, isn't paused or set aside (see Faulty machines), and was heard from in the last minute.
+- Nobody is called to a machine that's paused, is set aside or lacks what they need. Only a called patron's own
+  PIN starts their session.
+- Patrons with the same needs are called in the line's order. A machine passes over a patron who could use it
+  only if another that suits them is free or, when it's ending a session, could be warned instead. So a
+  patron at the front may wait out a warning while someone behind them is called.
+- A free machine takes a patron only if every plainer free one that they could use is needed too. While calls
+  are allowed, it stays free only if there's another free machine for everyone who could use it.
+- Apart from closing, a session is warned or ended only if the free machines leave out someone who could use
+  its machine. A warning begins no sooner than the last five guaranteed minutes, and doesn't count unless the
+  machine says that it's showing.
+- Nobody joins from 15 minutes before closing, or is called from 5 minutes before, until reopening. A machine
+  that checks in has its session warned and ended for closing as soon as the table under Closing allows.
+- A machine is set aside just when a second call of its own is taken back for silence, counting from when a
+  session last started there or it was last resumed or came back. It comes back after ten steady minutes, and
+  no sooner through its own requests.
+- Any waiting ticket can be moved up. That changes nobody's minutes, and no other ticket passes anyone.
+- A ticket's needs, number and PIN never change, and an ended ticket stays ended.
+
+**These are only checked as the service runs.** No machine has two patrons, and nobody is in the line twice.
+Only a librarian manages machines and closures, or removes or moves up a ticket, and a machine speaks only for
+itself. A list of closures is in order, and has at most 400.
+
+**These are only tested:**
+- A session is warned and ended for the line when it should be, the right one ends first, and a warning stays
+  where it is.
+- The line keeps moving, even past faulty machines, and a call is over in 8 minutes while any machine keeps
+  checking in.
+- The machines are shared among as many patrons as they could be, and those nearest the front.
+- Each route passes on what was sent, and joining, leaving, logging out and removing a machine or a ticket are
+  accepted. Any change can still be refused if it can't be saved, as on a full disk.
+- Callers have to sign in where the routes below say so, only its patron can give up a ticket, and replies to
+  others don't depend on a ticket's id or PIN.
+- The replies are right, including positions, times, `missed_calls` and the report of waits.
+- A list of closures is stored as sent, and what it makes due is done within 15 seconds with no requests.
+- The service recovers from crashes and disk faults, and works at its limits.
+
+`stet prove` checks the proofs, and `stet prove --list-claims` prints all of them in full. `stet test --scripts`
+runs the tests. The two scripts in slow/ take over two minutes each, so they're run by hand.
 
 ## Routes
 
@@ -42,6 +142,7 @@ shown that ticket.
 
 | Caller | Route | What it does |
 |-|-|-|
+| Anyone | `GET /healthz` | Answers 200 while the service is up |
 | Patron | `POST /tickets` `{needs}` | Joins. The ticket has a secret `id`, a `number` and a `pin` |
 | | `GET /tickets/:id` | Shows their position, their machine, or why their visit ended |
 | | `DELETE /tickets/:id` | Gives up their place or their session |
@@ -64,6 +165,8 @@ shown that ticket.
 tickets that were given up, removed or ended by last call without ever being called. Each is timed from
 joining to its end, but never past closing.
 
+## What a machine has to do
+
 A machine should check in about every 10 seconds, and at once when it puts up a warning. Each reply's
 `show` is `free`, `closed`, `paused`, `calling`, `session` or `warning`, and a warning's `reason` is
 `line` or `closing`. The machine logs its patron out when `show` is no longer `session` or `warning`, and
@@ -71,9 +174,11 @@ never by a countdown of its own. Its requests are safe to send again, and any `i
 is ignored. A `start` or `finish` that starts or ends no session doesn't count as hearing from the machine,
 for any rule or report, so it has to go on checking in.
 
+## Faulty machines
+
 While a machine is calling someone, its silences of over a minute add up, each in full, including one that's
-still under way. Once they total over two minutes, the call is taken back, and the patron goes to the front
-of the line.
+still under way. Once they total over two minutes, the call is *lost*. It's taken back, and the patron
+goes to the front of the line.
 
 A machine is **set aside** once two of its calls are taken back for silence, with no session started there
 between them. Like a paused one, it calls nobody and isn't counted as free or working, though it shows `free`
@@ -87,7 +192,8 @@ over a minute, or is resumed. Coming back, or any resume, starts the count afres
 The service can't tell a broken keyboard from a patron who has gone home, so a missed call always costs
 the ticket. A machine that checks in but takes no PIN ends a ticket every 5 minutes until it's paused.
 Librarians can spot one by its `missed_calls`, the number of tickets in a row that ended there as
-`missed_call`. That goes back to 0 when a session starts there, or when it's resumed, paused or not.
+`missed_call`. That goes back to 0 when a session starts there, or when it's resumed, paused or not. It has no
+effect on who is called where.
 
 ## Moving a ticket up
 
@@ -104,7 +210,8 @@ in this order, and by ticket number within each group:
 4. Everyone else.
 
 Calls and warnings follow that order. So a moved-up patron may get the last scanner ahead of someone who
-needs it, if nothing plainer is free. They still wait out other patrons' guaranteed minutes and warnings.
+needs it, if nothing plainer is free. They still wait out other patrons' guaranteed minutes and warnings, so
+a move doesn't always get them called sooner, and can get them called a few minutes later.
 
 A move lasts until the ticket is called, and can't be undone. It doesn't change the ticket's minutes,
 when its wait began, or what last call does to it.
@@ -142,117 +249,3 @@ overnight, and a machine spends 5 minutes calling them in the morning.
 
 **The service's own outage during a closure counts as the machines' silence.** So one of over two minutes
 logs out everyone who is still seated, with no warning. They keep any guaranteed minutes, and the front.
-
-## What's proved
-
-The proofs are about the stored data, and about requests that don't panic. They trust the store's
-library and the server's clock. They don't cover how a request is read or a reply is sent, or what a
-machine really shows. So a broken machine that still checks in uses up its patron's minutes until it's paused.
-
-In these rules:
-- A machine is *free* if it has no patron, isn't paused or set aside, and was heard from in the last minute.
-- A call *fails* when its machine is paused or removed, or when its gaps of over a minute add up to over two
-  minutes. A session fails when its machine is paused, removed, or silent for over two minutes on end during
-  a closure. The patron who then waits again is *displaced*.
-- A session has *stalled* if a warning on it fell behind, because its machine hid it or was silent.
-
-**Proved of every route and background job** (src/promises.stet, whose rules are also checked at every change):
-- A patron loses their seat only when their guaranteed minutes are used up and five minutes of warning
-  have been counted, unless they leave or log out, or their session fails.
-- When a session is ended that way, either the library is closed, or the machine goes at once to a
-  waiting patron who can use it.
-- A first session is guaranteed the usual time or the time until closing, whichever is less, and nothing
-  if it starts while closed. A later one has exactly the unused minutes, whatever the closures are.
-- Minutes, warnings and calls are counted down only by the time between their machine's requests, and
-  not by a gap of over a minute.
-- A call is missed only after five minutes. That ends the ticket, along with any minutes that it's owed.
-- A call is taken back only if it fails.
-- Pausing or removing a machine displaces its patron, unless closing was already due to end their visit.
-- A displaced patron has exactly their unused minutes, and is ahead of everyone who isn't displaced for as
-  long as they wait. Only a failure displaces anyone. Being ahead doesn't always mean being called first,
-  as the rules on passing over say below.
-- Closing ends a ticket without a warning in just two cases. One is a waiting ticket that isn't displaced,
-  from 15 minutes before closing. The other is a patron with no guaranteed minutes left, once the closure
-  has begun, who is displaced or whose session has failed.
-- Nobody joins while the library is closed, or is called from five minutes before closing until reopening.
-- Nobody is called to a machine that's paused, is set aside or lacks what they need.
-- A machine is set aside when, and only when, a second call of its own is taken back for silence. The count
-  starts afresh when a session starts there, or it comes back. It comes back when it has been heard from for
-  ten minutes with no gap of over a minute. The only other way for it to come back, or for its count to be
-  cleared, is a change in which it isn't heard from, as a resume is.
-- A session counts as stalled only once a warning has fallen over two minutes behind.
-- Moving a ticket up changes nothing else about it, and no other ticket. It stays moved up for the rest
-  of that wait, and no longer.
-- A ticket starts in the line, with a higher number than any before it. Its needs, number and PIN never
-  change, it's never reopened, and a machine's kind never changes.
-
-**Proved of every call of a patron** (src/turns.stet):
-- Patrons with the same needs are called in the line's order.
-- A machine passes over a patron who could use it only if another that suits them is free. One whose
-  session has just been ended may also pass over them if another that suits them can be warned, and
-  hasn't stalled. So a displaced or moved-up patron may wait out a warning while someone behind them is called.
-- Nobody is called to a machine while a plainer one that would do is free and suits nobody else in the line.
-- No session is ended for a patron while a machine that would do for them is free and suits nobody else
-  in the line.
-
-**Proved of a check-in,** which makes all of today's calls and warnings (src/serving.stet, in the terms
-of src/duties.stet, src/fairness.stet and src/plans.stet). The first three go further than the rules above, since they
-share the machines among the whole line, one to a patron:
-- A free machine takes a patron only if every plainer free one that they could use is needed too.
-- It passes over a patron who could use it, or stays free while calls are allowed, only if there's
-  another free machine for them.
-- Apart from closing, a session is warned or ended only if the free machines leave out someone who could
-  use its machine. Every plainer machine that suits them and can be warned must be needed too, or have
-  stalled.
-- A session is warned only in its last five guaranteed minutes or later.
-- If a machine doesn't report a warning that it was asked to show, its session goes on, and none of the
-  warning counts. The exception is a session that had already failed.
-- Every call whose silences add up to over two minutes is taken back. Its patron is displaced, or gets a
-  whole new call from the machine that's asking.
-- From five minutes before closing until reopening, the machine's session is warned if it has at most five
-  guaranteed minutes left. While closed, it's ended once its guarantee and its warning are over.
-- Whatever closing has made due is done first, even if that closure is over by now. The same goes for a join.
-- A check-in never records that a patron left or logged out.
-
-**Proved of other actions** (src/floor.stet, src/serving.stet and src/api/screens.stet). That each route passes on what was
-sent is only tested, and a change can still be refused if it can't be saved, as on a full disk:
-- A known machine is never refused a check-in, a pause or a resume, and a resume leaves it trusted with
-  nothing counted. A new name is accepted up to the limit.
-- No join is accepted from 15 minutes before closing until reopening.
-- A called patron's PIN starts their session, and no other PIN does.
-- A `start` or `finish` that's accepted, but starts or ends no session, doesn't count as hearing from the machine.
-- A seated patron's screen is their warning if they have one, and otherwise their session, unless the
-  machine is paused.
-- Any waiting ticket can be moved up, and no other. That leaves nobody ahead of it but displaced patrons,
-  and moved-up tickets with lower numbers. Everyone keeps their minutes, and no other ticket passes anyone.
-  It doesn't follow that the ticket is called any sooner, and it can be called a few minutes later.
-
-**Only checked at run time:**
-- At every change, no machine has two patrons.
-- At every change, only a librarian adds, pauses, resumes or removes a machine, ends its time set aside early,
-  removes or moves up a ticket, or adds or cancels a closure. Only a machine itself checks in, logs its
-  patron out or times them out. A visit ends as `left` only in a change that has no signed-in caller.
-- A list of closures that's sent has at most 400, in order.
-- Whenever the line is read, nobody is in it twice.
-
-**Only tested:**
-- That a session is warned and ended for the line when it should be, whose ends first, and that a warning
-  stays where it is.
-- That the line keeps moving, even past faulty machines, and that a call is over in 8 minutes while any
-  machine keeps checking in.
-- That the free machines, and then those that can be warned, are each shared among as many patrons as they
-  could be, and those nearest the front.
-- That joining, leaving, logging out and removing a machine or a ticket are accepted.
-- Signing in, who may read each route, and that only its patron can give up a ticket.
-- That replies to others don't depend on a ticket's id or PIN (src/access.tests, where a new route has to
-  be added).
-- The count of missed calls, and that no call depends on it.
-- That a list of closures is stored as sent, and that what it makes due is done within 15 seconds with no
-  requests.
-- The replies, including positions, the times on a screen, the `closed` screen and a warning's `reason`.
-- The report of waits, which count from a reopening, and that it has every ticket that was never called.
-- Recovery from crashes and disk faults.
-
-test/full_library.py and test/full_closing.py run the built service at its limits. slow/lost_calls.py takes
-back two calls from each of 1,000 machines, and slow/missed_closure.py fails a session on each. Those
-two need over two minutes, so they're run by hand.
