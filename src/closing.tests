@@ -1,18 +1,21 @@
 // Plays the same generated day at two libraries. The background job runs promptly at one, and never
 // at the other, and nobody should be able to tell them apart.
-import ./days { Day, Event, Plan }
+import ./days { Day, Draw, Event, Plan }
 import ./waits
 
-type ClosingEvent = Event
-  where it is :join(_)
-    | :turn_up(_)
-    | :pause(_)
-    | :resume(_)
-    | :announce(_)
-    | :steady(_, _)
-    | :outage(_)
-
-type ClosingEvents = List<ClosingEvent> where it.size <= 30
+fn closing_events(drawn: Draw) -> List<Event> {
+  days.select(
+    drawn,
+    at_most: 30,
+    event => event is :join(_)
+      | :turn_up(_)
+      | :pause(_)
+      | :resume(_)
+      | :announce(_)
+      | :steady(_, _)
+      | :outage(_),
+  )
+}
 
 // Four sessions begin in turn, and the first is in extra time when a fifth patron joins.
 fn opening() -> List<Event> {
@@ -41,10 +44,10 @@ fn waits_of(state: State, was_called: Bool) -> List<waits.Wait> {
 
 test "catching up late gives the same screens, minutes, endings and waits as keeping up" (
   plan: Plan,
-  events: ClosingEvents,
+  drawn: Draw,
 ) {
   var prompt = Day.open([:accessible_scanner; 4]), late = Day.open([:accessible_scanner; 4])
-  for event in opening() + [:announce(plan)] + events + [:catch_up] {
+  for event in opening() + [:announce(plan)] + closing_events(drawn) + [:catch_up] {
     for step in event.steps() {
       prompt.play(step)
       late.play(step)

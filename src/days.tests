@@ -1,5 +1,5 @@
-// Plays days at a small library, for the tests that need no server. Each test draws the events that
-// it can judge, by a `where` on Event.
+// Plays days at a small library, for the tests that need no server. Each test selects the kinds of
+// event that it can judge.
 import error
 import ./api/screens { Screen }
 import ./closing
@@ -24,12 +24,21 @@ pub type Event =
   | resume(Desk)
   | announce(Plan)
   | catch_up                // The background job runs.
-  // Time passes in these.
-  | lapse(Gap)              // Nothing else happens.
-  | outage(Stretch)         // Nor does it for this long, a minute at a time.
+  | lapse(Gap)              // Only the clock moves.
+  | outage(Stretch)         // Only the clock moves, a minute at a time.
   | steady(Stretch, Awake)  // These machines check in once a minute.
   | unsteady(Spell)         // These check in after each gap.
   | sound(SoundTime)        // All check in at each tick, and whoever is called sits down at once.
+
+// A test selects from a long draw. A `where` on Event would be neater, but the lists that are
+// generated of such a type are too short to reach the later stages of a day.
+pub type Draw = List<Event> where it.size <= 150
+
+pub fn select(drawn: Draw, at_most: Size, is_wanted: fn(Event) -> Bool) -> List<Event> {
+  var events = drawn.filter(is_wanted)
+  events.truncate(at_most)
+  events
+}
 
 // In a library with fewer machines, this wraps around.
 pub type Desk = Int where 0 <= it < 4

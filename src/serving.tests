@@ -1,18 +1,21 @@
 // The promises are proved, but a service that never called anyone would keep them too. So these
 // play generated days, and check that the line moves.
-import ./days { Day, Event, Patron, seated_number, tick }
+import ./days { Day, Draw, Event, Patron, seated_number, tick }
 import ./floor
 
-type SoundEvent = Event
-  where it is :join(_)
-    | :give_up(_)
-    | :move_up(_)
-    | :log_out(_)
-    | :pause(_)
-    | :resume(_)
-    | :sound(_)
-
-type SoundEvents = List<SoundEvent> where it.size <= 40
+fn sound_events(drawn: Draw) -> List<Event> {
+  days.select(
+    drawn,
+    at_most: 40,
+    event => event is :join(_)
+      | :give_up(_)
+      | :move_up(_)
+      | :log_out(_)
+      | :pause(_)
+      | :resume(_)
+      | :sound(_),
+  )
+}
 
 // How many are waiting who could use a machine that isn't paused.
 fn Day.servable(self) -> Int {
@@ -23,12 +26,12 @@ fn Day.servable(self) -> Int {
 test "everyone gets their minutes and their warning, and the line clears" (
   kinds: [Kind; 4],
   crowd: [Kind; 6],
-  events: SoundEvents,
+  drawn: Draw,
 ) {
   set_time_limit(120s)
   var day = Day.open(kinds)
   for needs in crowd { day.play(:join(needs)) }
-  for event in events { day.play(event) }
+  for event in sound_events(drawn) { day.play(event) }
 
   // Someone is called at least once in each guaranteed hour.
   while day.servable() > 0 {

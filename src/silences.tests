@@ -1,21 +1,24 @@
 // Plays generated days on which machines go silent, and patrons sit down only when they turn up. An
 // onlooker keeps notes of its own on each machine, and judges every check-in by them.
-import ./days { Day, Event, Spell, seated_number }
+import ./days { Day, Draw, Event, Spell, seated_number }
 import ./kinds { Kind }
 import ./serving
 import ./state { State }
 import ./visits { Call, Place, Visit }
 
-type UnsteadyEvent = Event
-  where it is :join(_)
-    | :move_up(_)
-    | :turn_up(_)
-    | :log_out(_)
-    | :pause(_)
-    | :resume(_)
-    | :unsteady(_)
-
-type UnsteadyEvents = List<UnsteadyEvent> where it.size <= 30
+fn unsteady_events(drawn: Draw) -> List<Event> {
+  days.select(
+    drawn,
+    at_most: 30,
+    event => event is :join(_)
+      | :move_up(_)
+      | :turn_up(_)
+      | :log_out(_)
+      | :pause(_)
+      | :resume(_)
+      | :unsteady(_),
+  )
+}
 
 // The crowd joins, and then every machine checks in.
 fn opening(crowd: [Kind]) -> List<Event> {
@@ -125,20 +128,20 @@ fn Onlooker.note_check_in(edit self, pairs: [(Visit, Visit)], asking: Int, now: 
 test "whichever machines go silent, their calls are taken back, and nobody else is moved" (
   kinds: [Kind; 4],
   crowd: [Kind; 6],
-  events: UnsteadyEvents,
+  drawn: Draw,
 ) {
   var day = Day.open(kinds), onlooker = Onlooker {}
-  for event in opening(crowd) + events { onlooker.watch(edit day, event) }
+  for event in opening(crowd) + unsteady_events(drawn) { onlooker.watch(edit day, event) }
 }
 
 test "a machine is set aside from its second lost call until it's resumed or steady for ten minutes" (
   kinds: [Kind; 4],
   crowd: [Kind; 6],
-  events: UnsteadyEvents,
+  drawn: Draw,
 ) {
   var day = Day.open(kinds), onlooker = Onlooker {}
   outage = Event.unsteady(Spell { awake: [true; 4], gap: :over_limit, rounds: 1 })
-  for event in opening(crowd) + [outage] + events {
+  for event in opening(crowd) + [outage] + unsteady_events(drawn) {
     onlooker.watch(edit day, event)
     for desk, machine in day.state.machines.all().values() {
       expect machine.is_set_aside() == onlooker.desks[desk].is_set_aside()
@@ -150,14 +153,14 @@ test "a machine is set aside from its second lost call until it's resumed or ste
 test "each machine counts its own run of missed calls, and nobody's visit depends on that" (
   kinds: [Kind; 4],
   crowd: [Kind; 6],
-  events: UnsteadyEvents,
+  drawn: Draw,
 ) {
   // This is the same library, except that its first machine starts with a long run.
   var day = Day.open(kinds), twin = Day.open(kinds), onlooker = Onlooker {}
   expect twin.state.machines.update("0", machine => { machine.missed_calls = 100 })
 
   five_minutes = Event.unsteady(Spell { awake: [true; 4], gap: :slow, rounds: 5 })
-  for event in opening(crowd) + [five_minutes] + events {
+  for event in opening(crowd) + [five_minutes] + unsteady_events(drawn) {
     for step in event.steps() {
       onlooker.watch(edit day, step)
       twin.play(step)
@@ -188,11 +191,11 @@ fn Day.send_stray_requests(edit self, desk: Int) {
 test "requests that start or end no session make no difference to any patron or machine" (
   kinds: [Kind; 4],
   crowd: [Kind; 6],
-  events: UnsteadyEvents,
+  drawn: Draw,
 ) {
   // This is the same library, except that only its machines keep sending such requests.
   var day = Day.open(kinds), twin = Day.open(kinds), onlooker = Onlooker {}
-  for event in opening(crowd) + events {
+  for event in opening(crowd) + unsteady_events(drawn) {
     if event is :turn_up(desk) and day.screen(desk) is not :calling(_) { continue }
     onlooker.watch(edit day, event)
     twin.play(event)

@@ -1,5 +1,5 @@
 import ./closing
-import ./days { Day, Event, Stretch }
+import ./days { Day, Draw, Event, Stretch }
 import ./floor
 import ./serving
 import ./hours { Closure }
@@ -30,24 +30,28 @@ test "waits count under what the patron needs, once for each time in the line, f
   expect report(state, opening)[Int(Kind.scanner)].waiting_now.longest_seconds == 0s
 }
 
-type TicketEvent = Event
-  where it is :join(_)
-    | :give_up(_)
-    | :remove(_)
-    | :move_up(_)
-    | :check_in(_)
-    | :turn_up(_)
-    | :pause(_)
-    | :catch_up
-    | :outage(_)
-
-type TicketEvents = List<TicketEvent> where it.size <= 30  // These take less than a day.
+// These take less than a day.
+fn ticket_events(drawn: Draw) -> List<Event> {
+  days.select(
+    drawn,
+    at_most: 30,
+    event => event is :join(_)
+      | :give_up(_)
+      | :remove(_)
+      | :move_up(_)
+      | :check_in(_)
+      | :turn_up(_)
+      | :pause(_)
+      | :catch_up
+      | :outage(_),
+  )
+}
 
 test "however a ticket ends, the report has its wait as never called unless it has been called" (
   open_for: Stretch,
   closed_for: Stretch,
   crowd: [Kind; 4],
-  events: TicketEvents,
+  drawn: Draw,
 ) {
   from = opening + 30m + open_for.round_down(1m)
   closure = Closure { from, until: from + closed_for.round_down(1m) }
@@ -55,7 +59,7 @@ test "however a ticket ends, the report has its wait as never called unless it h
   closing.set_closures(edit day.state, [closure], day.now)
 
   var joined_at = Map<Text, Moment>(), called = Set<Text>()
-  for event in crowd.map(needs => Event.join(needs)) + events {
+  for event in crowd.map(needs => Event.join(needs)) + ticket_events(drawn) {
     day.play(event)
     if event is :pause(desk) { day.play(:resume(desk)) }  // It's the only machine.
     for (id, visit) in day.state.visits.all().to_list() {
