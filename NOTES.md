@@ -57,7 +57,7 @@ These are the ones that neither SPEC.md nor README.md gives.
 - A warning goes to the plainest kind of computer that will do, and there to whoever has had the most extra
   time. It's withdrawn when nobody needs that computer any longer, as when a plainer one can be warned instead.
   Of two on the same kind, the one that would end later is withdrawn, unless it has stalled. The next starts
-  from 5 minutes.
+  from 5 minutes. Even a displaced patron waits out that warning, while someone behind may get another kind.
 - A warning that the computer stops showing starts again, so one that never shows it keeps its session.
   Librarians see that warning stay at 300 seconds, and can pause the computer. A warning has stalled once
   it's over 2 minutes behind, because it was hidden or its computer was silent, even through the service's
@@ -65,9 +65,9 @@ These are the ones that neither SPEC.md nor README.md gives.
   other warning is withdrawn. The same goes for any later warning in a session that has stalled.
 
 ### Failures
-- A computer that's silent for over a minute is left out of the matching, and that time doesn't count against
-  its call either. While the library is open, a patron who has sat down there stays until a librarian pauses it.
-  The failure is then dated from its last check-in.
+- A computer that's silent for over a minute is left out of the matching, and that time doesn't come off a
+  called patron's 5 minutes. While the library is open, one who has sat down there stays until a librarian pauses
+  it. The failure is then dated from its last check-in.
 - A patron whose computer fails in extra time still goes to the front, with no guaranteed minutes. Their
   next session is all extra time, so it lasts at least one warning.
 - A lost call can be taken back by the check-in of a paused computer, or of the silent one itself. Until it is,
